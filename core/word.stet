@@ -1,0 +1,39 @@
+// The format of a word that holds a value, in an object's field, a root or a table.
+//
+//   bits 63..2   an integer, or an address, where address 0 means nil
+//   bit 1        set while this word's place is in a remembered set
+//   bit 0        set for an integer
+
+pub type Word = u64
+
+// A position in the heap's memory, counted in words.
+pub type Address = Int where 0 <= it < 1 << 62
+
+// An integer that fits in a word beside the two flags.
+pub type SmallInt = Int where -(1 << 61) <= it < 1 << 61
+
+pub const nil: Word = 0
+
+// No object starts below this, so none is mistaken for nil.
+pub const first_address = 1
+
+const int_flag: Word = 1
+
+pub fn of_int(number: SmallInt) -> Word {
+  claim is_int(result) and to_int(result) == number
+
+  (u64.wrap(number) <<% 2) | int_flag
+}
+
+pub fn of_address(address: Address) -> Word {
+  claim not is_int(result) and to_address(result) == address
+  claim (result == nil) == (address < first_address)
+
+  u64(address) << 2
+}
+
+pub fn is_int(word: Word) -> Bool { (word & int_flag) != 0 }
+
+pub fn to_int(word: Word) -> SmallInt { Int.wrap(word) >> 2 }
+
+pub fn to_address(word: Word) -> Address { Int(word >> 2) }
