@@ -1,21 +1,31 @@
 // A heap with a copying collector, whose objects can still be used as table keys.
+//
+// Nothing ties a reference or a handle to its heap, so use each only with the heap that made it.
 
 pub module
 
+part collection
+
+import hint
 import ./core/area { Area }
+import ./core/evacuation { Evacuation }
 import ./core/header
 import ./core/word { Word }
 
 pub type Address = word.Address
 pub type SmallInt = word.SmallInt
 
-// A direct reference to an object. Use it only with the heap that it came from.
-pub type Object { pub readonly address: Address }
+// A direct reference to an object, which is good until the next collection. Any allocation may
+// collect, so hold an object in a Root if you need it after one. Using a stale Object panics.
+pub type Object { pub readonly address: Address, collections: Int }
 
 pub Object is Equal
 
 // What a field holds.
 pub type Value = nil | int(SmallInt) | object(Object)
+
+// Keeps an object alive, and follows it as it moves, until it's released.
+pub unique type Root { slot: Size }
 
 // Sizes are in words of eight bytes.
 pub data Options {
@@ -24,7 +34,18 @@ pub data Options {
 }
 
 // The young area is at the bottom of memory and ends at young_end. The old area is above that.
-pub unique type Heap { memory: List<Word>, young_area: Area, young_end: Address, old_area: Area }
+pub unique type Heap {
+  memory: List<Word>,
+  young_area: Area,
+  young_end: Address,
+  old_area: Area,
+  roots: List<Word> = [],
+  vacant_roots: List<Size> = [],
+  // The fields of the object that's being made, which are roots while room is made for it.
+  new_fields: List<Word> = [],
+  // How many collections there have been.
+  pub readonly collections: Int = 0,
+}
 
 pub fn Heap.new(options: Options = Options {}) -> Heap {
   young_end = word.first_address + options.young_words
@@ -37,15 +58,15 @@ pub fn Heap.new(options: Options = Options {}) -> Heap {
 }
 
 // Makes an object with these fields. The heap stores its kind, and gives that no meaning.
+// It may collect first, and the objects in `fields` survive that.
 pub fn Heap.allocate(edit self, fields: [Value], kind: u16 = 0) -> Object {
-  address = @place(1 + fields.size)
-  @memory[address] = header.new(kind, fields.size)
-  for index, value in fields { @memory[address + 1 + index] = @encode(value) }
-  @object_at(address)
+  if not @has_young_room(1 + fields.size) { return @allocate_after_making_room(fields, kind) }
+  @build(fields, kind)
 }
 
-// Makes an object whose fields are all nil.
+// Makes an object whose fields are all nil. It may collect first.
 pub fn Heap.allocate_blank(edit self, field_count: Size, kind: u16 = 0) -> Object {
+  if not @has_young_room(1 + field_count) { @make_room(1 + field_count) }
   address = @place(1 + field_count)
   @memory[address] = header.new(kind, field_count)
   @memory[address + 1..address + 1 + field_count].fill(word.nil)
@@ -74,15 +95,62 @@ pub fn Heap.is_young(self, object: Object) -> Bool { @address_of(object) < @youn
 // The words that all objects take up, including garbage that hasn't been collected yet.
 pub fn Heap.used_words(self) -> Int { @young_area.used_words() + @old_area.used_words() }
 
+pub fn Heap.hold(edit self, object: Object) -> Root {
+  slot = @vacant_roots.pop() else @roots.size
+  @roots.grow_to(slot + 1, word.nil)
+  root = Root { slot }
+  @set_root(root, object)
+  root
+}
+
+// Returns a root's object, wherever that is now.
+pub fn Heap.resolve(self, root: Root) -> Object { @object_at(word.to_address(@roots[root.slot])) }
+
+// Makes a root hold another object.
+pub fn Heap.set_root(edit self, root: Root, object: Object) {
+  @roots[root.slot] = @encode(:object(object))
+}
+
+// Gives up a root, and returns its object.
+pub fn Heap.release(edit self, take root: Root) -> ignorable Object {
+  object = @resolve(root)
+  @roots[root.slot] = word.nil
+  @vacant_roots.push(root.slot)
+  object
+}
+
+fn Heap.has_young_room(self, words: Size) -> Bool { words <= @young_end - @young_area.top }
+
+fn Heap.allocate_after_making_room(edit self, fields: [Value], kind: u16) -> Object {
+  hint.no_inline()
+  @new_fields = fields.map(value => @encode(value))
+  @make_room(1 + fields.size)
+  stored = @new_fields.take()
+  @build(stored.map(field => @decode(field)), kind)
+}
+
+fn Heap.build(edit self, fields: [Value], kind: u16) -> Object {
+  address = @place(1 + fields.size)
+  @memory[address] = header.new(kind, fields.size)
+  for index, value in fields { @memory[address + 1 + index] = @encode(value) }
+  @object_at(address)
+}
+
+// Takes words from the young area, or from the old area if they don't fit there.
 fn Heap.place(edit self, words: Size) -> Address {
-  if words <= @young_end - @young_area.top { return @young_area.extend(words) }
+  if @has_young_room(words) { return @young_area.extend(words) }
   @memory.grow_to(@old_area.top + words, word.nil)
   @old_area.extend(words)
 }
 
-fn Heap.object_at(self, address: Address) -> Object { Object { address } }
+fn Heap.object_at(self, address: Address) -> Object {
+  Object { address, collections: @collections }
+}
 
-fn Heap.address_of(self, object: Object) -> Address { object.address }
+fn Heap.address_of(self, object: Object) -> Address {
+  if object.collections != @collections { panic("an Object was used after a collection") }
+  object.address
+}
 
 fn Heap.header_of(self, object: Object) -> Word { @memory[@address_of(object)] }
 

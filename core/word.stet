@@ -7,7 +7,7 @@
 pub type Word = u64
 
 // A position in the heap's memory, counted in words.
-pub type Address = Int where 0 <= it < 1 << 62
+pub type Address = Int where 0 <= it < 1 << 61
 
 // An integer that fits in a word beside the two flags.
 pub type SmallInt = Int where -(1 << 61) <= it < 1 << 61
@@ -37,3 +37,8 @@ pub fn is_int(word: Word) -> Bool { (word & int_flag) != 0 }
 pub fn to_int(word: Word) -> SmallInt { Int.wrap(word) >> 2 }
 
 pub fn to_address(word: Word) -> Address { Int(word >> 2) }
+
+// Whether a word refers to an object whose address is below end.
+pub fn points_below(word: Word, end: Address) -> Bool {
+  not is_int(word) and first_address <= to_address(word) < end
+}

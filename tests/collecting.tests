@@ -1,0 +1,48 @@
+import moving_heap { Heap, Options }
+import ./helpers { child }
+
+test "a collection moves what's held, and frees the rest" {
+  var heap = Heap()
+  _ = heap.allocate_blank(10)
+  before = heap.allocate([:int(7)], 3)
+  root = heap.hold(before)
+  expect heap.collect_all().moved_words == 2 and heap.used_words() == 2
+
+  after = heap.release(root)
+  expect after.address != before.address and not heap.is_young(after)
+  expect heap.kind(after) == 3 and heap.field(after, 0) == :int(7)
+  heap.collect_all()
+  expect heap.used_words() == 0
+}
+
+test "cycles and shared objects keep their shape" {
+  var heap = Heap()
+  inner = heap.allocate([:nil])
+  root = heap.hold(heap.allocate([:object(inner), :object(inner)]))
+  heap.set_field(inner, 0, :object(heap.resolve(root)))
+  for _ in 0..3 {
+    heap.collect_all()
+    outer = heap.resolve(root)
+    expect child(heap, outer, 0) == child(heap, outer, 1)
+    expect child(heap, child(heap, outer, 0), 0) == outer
+  }
+}
+
+test "the fields of a new object survive the collection that makes room for it" {
+  var heap = Heap(Options { young_words: 16 })
+  var list = heap.allocate([])
+  for number in 0..500 { list = heap.allocate([:int(number), :object(list)]) }
+  expect heap.collections >= 99
+  for number in reverse 0..500 {
+    expect heap.field(list, 0) == :int(number)
+    list = child(heap, list, 1)
+  }
+}
+
+test "an integer that looks like an address keeps nothing alive" {
+  var heap = Heap()
+  address = heap.allocate([]).address
+  root = heap.hold(heap.allocate([:int(address)]))
+  heap.collect_all()
+  expect heap.used_words() == 2 and heap.field(heap.resolve(root), 0) == :int(address)
+}

@@ -1,0 +1,47 @@
+// A caller's mistake has to panic, since carrying on would corrupt the heap.
+
+import moving_heap { Heap, Options }
+import runtime
+import sim
+import tasks
+
+fn panic_message(action: fn()) -> Text? {
+  sim.allow_panics(1)
+  tasks.isolated(action) catch _ { return runtime.last_stop()?.message }
+  none
+}
+
+type Use = read_field | write_field | store | allocate | hold
+
+fn use_object(use: Use, is_stale: Bool) {
+  var heap = Heap(Options { young_words: 16 })
+  object = heap.allocate([:nil])
+  if is_stale { heap.collect_all() }
+
+  // After a collection, this has the stale object's address.
+  fresh = heap.allocate([:nil])
+  match use {
+    :read_field => _ = heap.field(object, 0)
+    :write_field => heap.set_field(object, 0, :nil)
+    :store => heap.set_field(fresh, 0, :object(object))
+    :allocate => _ = heap.allocate([:object(object)])
+    :hold => _ = heap.hold(object)
+  }
+}
+
+test "an Object from before a collection is refused" {
+  use = each(Use.all)
+  expect panic_message(() => use_object(use, false)) is none
+  expect panic_message(() => use_object(use, true)) == "an Object was used after a collection"
+}
+
+test "a field outside the object is refused" {
+  index = each(-1, 2)
+  message = panic_message(() => {
+    var heap = Heap(Options { young_words: 16 })
+    object = heap.allocate_blank(2)
+    heap.set_field(object, index, :nil)
+  })
+
+  expect message == "the object has no field with that index"
+}
