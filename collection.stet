@@ -10,33 +10,75 @@ pub data Report {
   moved_words: Int = 0,
 }
 
-// Collects, if that's due before an object of this size is made.
-fn Heap.make_room(edit self, words: Size) {
-  if words <= @young_end - @young_area.start { @collect_all() }
-}
+type Scope = young | full
+
+// Collects the young area, whose survivors become old. Old objects stay where they are, and what
+// they refer to survives even if they're garbage.
+pub fn Heap.collect_young(edit self) -> ignorable Report { @collect(:young) }
 
 // Collects both areas. Every live object moves, and is old afterward.
-pub fn Heap.collect_all(edit self) -> ignorable Report {
-  reserved_words = @used_words()
-  start = @old_area.room_beside(@young_end, reserved_words)
-  @memory.grow_to(start + reserved_words, word.nil)
+pub fn Heap.collect_all(edit self) -> ignorable Report { @collect(:full) }
 
-  var mover = Evacuation(@old_area.top, start, start + reserved_words)
-  @move_survivors(edit mover)
+// Runs whichever collection is due, before making an object that the young area has no room for.
+fn Heap.make_room(edit self, words: Size) {
+  young_words = @young_end - @young_area.start
 
-  moved_words = mover.free - start
-  @young_area.restart_at(@young_area.start)
-  @old_area.restart_at(start)
-  @old_area.extend(moved_words)
-  @collections += 1
-  Report { reserved_words, moved_words }
+  // Waiting for the heap to double keeps the cost of copying in proportion to what's allocated.
+  if @used_words() + words > 2 * (@last_live_words + 2 * young_words) {
+    @collect_all()
+  } else if words <= young_words {
+    @collect_young()
+  }
 }
 
-fn Heap.move_survivors(edit self, edit mover: Evacuation) {
+fn Heap.collect(edit self, scope: Scope) -> Report {
+  mover = @reserve(scope)
+  @evacuate(scope, mover)
+}
+
+// Takes all the memory that a collection could need, as if every object were going to survive.
+fn Heap.reserve(edit self, scope: Scope) -> Evacuation {
+  (condemned_end, start, words) = match scope {
+    :young => (@young_end, @old_area.top, @young_area.used_words())
+    :full => {
+      both = @young_area.used_words() + @old_area.used_words()
+      (@old_area.top, @old_area.room_beside(@young_end, both), both)
+    }
+  }
+
+  @memory.grow_to(start + words, word.nil)
+  Evacuation(condemned_end, start, start + words)
+}
+
+// Moves the survivors into the room that was reserved.
+fn Heap.evacuate(edit self, scope: Scope, take mover: Evacuation) -> Report {
   // So memory can't run out while the heap is half moved.
   claim never allocates
 
-  for edit root in @roots { root = mover.keep(edit @memory, root) }
-  for edit field in @new_fields { field = mover.keep(edit @memory, field) }
+  @keep_roots(scope, edit mover)
   mover.keep_reachable(edit @memory)
+
+  @young_area.restart_at(@young_area.start)
+  if scope is :full { @old_area.restart_at(mover.start) }
+  @old_area.extend(mover.moved_words())
+  if scope is :full { @last_live_words = mover.moved_words() }
+  @collections += 1
+  Report { reserved_words: mover.reserved_words(), moved_words: mover.moved_words() }
+}
+
+fn Heap.keep_roots(edit self, scope: Scope, edit mover: Evacuation) {
+  if scope is :young {
+    for at in @remembered_fields.places { @memory[at] = mover.keep(edit @memory, @memory[at]) }
+    for at in @remembered_roots.places { @roots[at] = mover.keep(edit @memory, @roots[at]) }
+  }
+
+  // This comes before any old object is copied, or the copy's fields would keep their flags.
+  @remembered_fields.clear(edit @memory)
+  @remembered_roots.clear(edit @roots)
+
+  if scope is :full {
+    for edit root in @roots { root = mover.keep(edit @memory, root) }
+  }
+
+  for edit field in @new_fields { field = mover.keep(edit @memory, field) }
 }

@@ -10,6 +10,7 @@ import hint
 import ./core/area { Area }
 import ./core/evacuation { Evacuation }
 import ./core/header
+import ./core/remembered { RememberedSet }
 import ./core/word { Word }
 
 pub type Address = word.Address
@@ -39,10 +40,14 @@ pub unique type Heap {
   young_area: Area,
   young_end: Address,
   old_area: Area,
+  remembered_fields: RememberedSet = RememberedSet(),
   roots: List<Word> = [],
+  remembered_roots: RememberedSet = RememberedSet(),
   vacant_roots: List<Size> = [],
   // The fields of the object that's being made, which are roots while room is made for it.
   new_fields: List<Word> = [],
+  // The words that survived the last full collection.
+  last_live_words: Int = 0,
   // How many collections there have been.
   pub readonly collections: Int = 0,
 }
@@ -80,7 +85,7 @@ pub fn Heap.field(self, object: Object, index: Int) -> Value {
 
 // Writes a field. It panics if the object has no such field.
 pub fn Heap.set_field(edit self, object: Object, index: Int, value: Value) {
-  @memory[@field_address(object, index)] = @encode(value)
+  @store_field(@field_address(object, index), @encode(value))
 }
 
 pub fn Heap.field_count(self, object: Object) -> Size { header.field_count(@header_of(object)) }
@@ -108,13 +113,13 @@ pub fn Heap.resolve(self, root: Root) -> Object { @object_at(word.to_address(@ro
 
 // Makes a root hold another object.
 pub fn Heap.set_root(edit self, root: Root, object: Object) {
-  @roots[root.slot] = @encode(:object(object))
+  @store_root(root, @encode(:object(object)))
 }
 
 // Gives up a root, and returns its object.
 pub fn Heap.release(edit self, take root: Root) -> ignorable Object {
   object = @resolve(root)
-  @roots[root.slot] = word.nil
+  @store_root(root, word.nil)
   @vacant_roots.push(root.slot)
   object
 }
@@ -132,7 +137,7 @@ fn Heap.allocate_after_making_room(edit self, fields: [Value], kind: u16) -> Obj
 fn Heap.build(edit self, fields: [Value], kind: u16) -> Object {
   address = @place(1 + fields.size)
   @memory[address] = header.new(kind, fields.size)
-  for index, value in fields { @memory[address + 1 + index] = @encode(value) }
+  for index, value in fields { @store_field(address + 1 + index, @encode(value)) }
   @object_at(address)
 }
 
@@ -141,6 +146,18 @@ fn Heap.place(edit self, words: Size) -> Address {
   if @has_young_room(words) { return @young_area.extend(words) }
   @memory.grow_to(@old_area.top + words, word.nil)
   @old_area.extend(words)
+}
+
+fn Heap.store_field(edit self, at: Size, stored: Word) {
+  if at < @young_end {
+    @memory[at] = stored
+  } else {
+    @remembered_fields.store(edit @memory, at, stored, word.points_below(stored, @young_end))
+  }
+}
+
+fn Heap.store_root(edit self, root: Root, stored: Word) {
+  @remembered_roots.store(edit @roots, root.slot, stored, word.points_below(stored, @young_end))
 }
 
 fn Heap.object_at(self, address: Address) -> Object {

@@ -28,3 +28,23 @@ test "an object that's too large for the young area starts old" {
   object = heap.allocate_blank(field_count)
   expect heap.is_young(object) == (field_count == 7)
 }
+
+test "a steady turnover of objects, small or large, needs no more memory" {
+  var heap = Heap(Options { young_words: 16 })
+  root = heap.hold(heap.allocate([]))
+  field_count = each(7, 31)
+  for _ in 0..5000 { heap.set_root(root, heap.allocate_blank(field_count)) }
+  expect heap.memory.size <= 400
+}
+
+test "a field is remembered once, however often it's written" {
+  var heap = Heap(Options { young_words: 4 })
+  large = heap.allocate_blank(4)
+  young = heap.allocate([])
+  for _ in 0..10 {
+    heap.set_field(large, 0, :object(young))
+    heap.set_field(large, 0, :nil)
+  }
+
+  expect heap.remembered_fields.places.size == 1
+}

@@ -4,19 +4,24 @@
 import ./header
 import ./word { Address, Word }
 
-// Objects below condemned_end are moved or die. The copies fill the reserved room, which ends at
-// limit: those below scanned have had their fields updated, and the next one goes at free.
+// Objects below condemned_end are moved or die. The copies fill the reserved room, from start up
+// to limit. Those below scanned have had their fields updated, and the next one goes at free.
 pub type Evacuation {
   condemned_end: Address,
+  pub readonly start: Address,
   scanned: Address,
-  pub readonly free: Address,
+  free: Address,
   limit: Address,
 }
 
 // Begins to move the objects below condemned_end into the room from start up to limit.
 pub fn Evacuation.new(condemned_end: Address, start: Address, limit: Address) -> Evacuation {
-  Evacuation { condemned_end, scanned: start, free: start, limit }
+  Evacuation { condemned_end, start, scanned: start, free: start, limit }
 }
+
+pub fn Evacuation.reserved_words(self) -> Size { @limit - @start }
+
+pub fn Evacuation.moved_words(self) -> Size { @free - @start }
 
 // Keeps a value alive, and returns what to store in its place. Call it once for each place, since
 // the address of a copy can look condemned too.

@@ -18,6 +18,7 @@ pub const nil: Word = 0
 pub const first_address = 1
 
 const int_flag: Word = 1
+const remembered_flag: Word = 2
 
 pub fn of_int(number: SmallInt) -> Word {
   claim is_int(result) and to_int(result) == number
@@ -41,4 +42,14 @@ pub fn to_address(word: Word) -> Address { Int(word >> 2) }
 // Whether a word refers to an object whose address is below end.
 pub fn points_below(word: Word, end: Address) -> Bool {
   not is_int(word) and first_address <= to_address(word) < end
+}
+
+pub fn is_remembered(word: Word) -> Bool { (word & remembered_flag) != 0 }
+
+pub fn with_remembered(word: Word, is_set: Bool) -> Word {
+  claim is_remembered(result) == is_set
+  claim is_int(result) == is_int(word)
+  claim to_int(result) == to_int(word) and to_address(result) == to_address(word)
+
+  if is_set { word | remembered_flag } else { word & ~remembered_flag }
 }

@@ -46,3 +46,41 @@ test "an integer that looks like an address keeps nothing alive" {
   heap.collect_all()
   expect heap.used_words() == 2 and heap.field(heap.resolve(root), 0) == :int(address)
 }
+
+test "a young collection leaves old objects where they are" {
+  var heap = Heap()
+  elder = heap.hold(heap.allocate([]))
+  heap.collect_young()
+  address = heap.resolve(elder).address
+  newcomer = heap.hold(heap.allocate([:nil]))
+  expect heap.collect_young().moved_words == 2
+  expect heap.resolve(elder).address == address and not heap.is_young(heap.resolve(newcomer))
+}
+
+test "a young object that only an old one refers to survives, time after time" {
+  var heap = Heap()
+  root = heap.hold(heap.allocate_blank(1))
+  heap.collect_young()
+  is_full = each(false, true)
+  for number in 0..3 {
+    // The field is remembered, but holds an integer by the time of the collection.
+    discarded = heap.allocate([])
+    heap.set_field(heap.resolve(root), 0, :object(discarded))
+    heap.set_field(heap.resolve(root), 0, :int(9))
+    if is_full { heap.collect_all() } else { heap.collect_young() }
+    expect heap.field(heap.resolve(root), 0) == :int(9)
+
+    young = heap.allocate([:int(number)])
+    heap.set_field(heap.resolve(root), 0, :object(young))
+    expect heap.collect_young().moved_words == 2
+    expect heap.field(child(heap, heap.resolve(root), 0), 0) == :int(number)
+  }
+}
+
+test "an object that starts old keeps its young fields alive" {
+  var heap = Heap(Options { young_words: 4 })
+  young = heap.allocate([:int(5)])
+  root = heap.hold(heap.allocate([:nil, :nil, :nil, :object(young)]))
+  expect heap.collect_young().moved_words == 2
+  expect heap.field(child(heap, heap.resolve(root), 3), 0) == :int(5)
+}
