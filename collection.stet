@@ -2,15 +2,17 @@
 
 part of moving_heap
 
+// Whether a collection covers the young area or both.
+pub type Scope = young | full
+
 // What one collection did.
 pub data Report {
+  scope: Scope,
   // The room that was set aside before anything moved.
-  reserved_words: Int = 0,
+  reserved_words: Int,
   // How much of that room the survivors took.
-  moved_words: Int = 0,
+  moved_words: Int,
 }
-
-type Scope = young | full
 
 // Collects the young area, whose survivors become old. Old objects stay where they are, and what
 // they refer to survives even if they're garbage.
@@ -33,7 +35,11 @@ fn Heap.make_room(edit self, words: Size) {
 
 fn Heap.collect(edit self, scope: Scope) -> Report {
   mover = @reserve(scope)
-  @evacuate(scope, mover)
+  report = @evacuate(scope, mover)
+  if scope is :full { @last_live_words = report.moved_words }
+  @collections += 1
+  @last_report = report
+  report
 }
 
 // Takes all the memory that a collection could need, as if every object were going to survive.
@@ -61,9 +67,7 @@ fn Heap.evacuate(edit self, scope: Scope, take mover: Evacuation) -> Report {
   @young_area.restart_at(@young_area.start)
   if scope is :full { @old_area.restart_at(mover.start) }
   @old_area.extend(mover.moved_words())
-  if scope is :full { @last_live_words = mover.moved_words() }
-  @collections += 1
-  Report { reserved_words: mover.reserved_words(), moved_words: mover.moved_words() }
+  Report { scope, reserved_words: mover.reserved_words(), moved_words: mover.moved_words() }
 }
 
 fn Heap.keep_roots(edit self, scope: Scope, edit mover: Evacuation) {

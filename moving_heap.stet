@@ -50,6 +50,8 @@ pub unique type Heap {
   last_live_words: Int = 0,
   // How many collections there have been.
   pub readonly collections: Int = 0,
+  // What the latest collection did, even if an allocation started it.
+  pub readonly last_report: Report? = none,
 }
 
 pub fn Heap.new(options: Options = Options {}) -> Heap {

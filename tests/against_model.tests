@@ -1,0 +1,163 @@
+// Takes the same steps on a real heap and on the model, and compares the two after each.
+
+import moving_heap { Heap, Object, Options, Root, Value }
+import random
+import ./model { Content, Id, Model, Node }
+
+// A Pick chooses one of the objects that can be reached, one of the roots, or one of the fields.
+type Pick = u8
+type Operand = nil | int(i8) | object(Pick)
+type Operands = List<Operand> where it.size <= 12
+
+type Step =
+  | allocate(Operands)
+  | write(Pick, Pick, Operand)
+  | set_root(Pick, Pick)
+  | release(Pick)
+  | collect_young
+  | collect_all
+
+// `objects` says where each reachable node of the model is in the heap.
+type World {
+  young_words: Size,
+  heap: Heap,
+  model: Model = Model {},
+  roots: List<Root> = [],
+  objects: Map<Id, Object> = Map(),
+}
+
+fn run(young_words: Size, steps: [Step]) {
+  var world = World { young_words, heap: Heap(Options { young_words }) }
+  for step in steps {
+    if world.roots.is_empty() { world.take_step(:allocate([:nil])) }
+    world.take_step(step)
+  }
+}
+
+fn World.take_step(edit self, step: Step) {
+  match step {
+    :allocate(operands) => @allocate(operands.map(operand => @content(operand)))
+    :write(object, field, operand) => @write(@picked(object), field, @content(operand))
+    :set_root(root, object) => {
+      at = Int(root) % @roots.size
+      @heap.set_root(@roots[at], @object(@picked(object)))
+      @model.roots[at] = @picked(object)
+    }
+    :release(root) => {
+      at = Int(root) % @roots.size
+      @heap.release(@roots.remove(at))
+      @model.roots.remove(at)
+    }
+    :collect_young => {
+      expect @heap.collect_young().scope == :young
+      @follow_collection([])
+    }
+    :collect_all => {
+      expect @heap.collect_all().scope == :full
+      @follow_collection([])
+    }
+  }
+
+  @compare()
+}
+
+fn World.allocate(edit self, fields: [Content]) {
+  collections = @heap.collections
+  object = @heap.allocate(fields.map(field => @value(field)), u16(@model.next_id))
+  if @heap.collections != collections { @follow_collection(fields) }
+  @roots.push(@heap.hold(object))
+  id = @model.add(Node { fields, is_old: 1 + fields.size > @young_words })
+  @model.roots.push(id)
+}
+
+fn World.write(edit self, id: Id, field: Pick, content: Content) {
+  field_count = @node(id).fields.size
+  if field_count == 0 { return }
+  index = Int(field) % field_count
+  @heap.set_field(@object(id), index, @value(content))
+  @node(id).fields[index] = content
+}
+
+fn World.follow_collection(edit self, pending: [Content]) {
+  report = @heap.last_report else panic("a collection leaves a report")
+  outcome = @model.collect(report.scope is :full, pending)
+  expect report.moved_words == outcome.moved_words
+  expect report.moved_words <= report.reserved_words
+}
+
+fn World.compare(edit self) {
+  expect @heap.used_words() == @model.words()
+  @objects.clear()
+  for at in 0..@roots.size {
+    @compare_value(:object(@heap.resolve(@roots[at])), :node(@model.roots[at]))
+  }
+}
+
+fn World.compare_value(edit self, value: Value, content: Content) {
+  if content is :node(id) and not @objects.has(id) and value is :object(object) {
+    @objects[id] = object
+    @compare_object(object, id)
+  }
+
+  expect value == @value(content)
+}
+
+fn World.compare_object(edit self, object: Object, id: Id) {
+  node = @node(id)
+  expect @heap.kind(object) == id and @heap.field_count(object) == node.fields.size
+  expect @heap.object_words(object) == node.words()
+  expect @heap.is_young(object) == not node.is_old
+  for index, content in node.fields { @compare_value(@heap.field(object, index), content) }
+}
+
+fn World.picked(self, pick: Pick) -> Id { @objects.keys()[Int(pick) % @objects.size] }
+
+fn World.object(self, id: Id) -> Object { @objects.get(id) else panic("the heap lost an object") }
+
+fn World.node(self, id: Id) -> edit Node { @model.nodes.get(id) else panic("the node is dead") }
+
+fn World.content(self, operand: Operand) -> Content {
+  match operand {
+    :nil => :nil
+    :int(number) => :int(number)
+    :object(pick) => :node(@picked(pick))
+  }
+}
+
+fn World.value(self, content: Content) -> Value {
+  match content {
+    :nil => :nil
+    :int(number) => :int(number)
+    :node(id) => :object(@object(id))
+  }
+}
+
+test "the heap agrees with the model" (young_words: u8, steps: List<Step>) {
+  run(young_words, steps)
+}
+
+// Generated lists are short, so these runs reach the collections that the heap starts by itself.
+test "the heap agrees with the model over a long run" (seed: u32) {
+  var rng = random.new(seed)
+  run(rng.below(24), List.filled_by(300, _ => random_step(edit rng)))
+}
+
+fn random_step(edit rng: random.Rng) -> Step {
+  (first, second) = (u8(rng.below(256)), u8(rng.below(256)))
+  match rng.below(60) {
+    0 => :collect_all
+    1..=2 => :collect_young
+    3..=5 => :set_root(first, second)
+    6..=24 => :release(first)
+    25..=37 => :write(first, second, random_operand(edit rng))
+    else => :allocate(List.filled_by(rng.below(5), _ => random_operand(edit rng)))
+  }
+}
+
+fn random_operand(edit rng: random.Rng) -> Operand {
+  match rng.below(3) {
+    0 => :nil
+    1 => :int(i8(rng.between(-100, 100)))
+    else => :object(u8(rng.below(256)))
+  }
+}
