@@ -12,6 +12,8 @@ pub data Report {
   reserved_words: Int,
   // How much of that room the survivors took.
   moved_words: Int,
+  // The objects that gained a hidden word.
+  grown_objects: Int,
 }
 
 // Collects the young area, whose survivors become old. Old objects stay where they are, and what
@@ -44,16 +46,13 @@ fn Heap.collect(edit self, scope: Scope) -> Report {
 
 // Takes all the memory that a collection could need, as if every object were going to survive.
 fn Heap.reserve(edit self, scope: Scope) -> Evacuation {
-  (condemned_end, start, words) = match scope {
-    :young => (@young_end, @old_area.top, @young_area.used_words())
-    :full => {
-      both = @young_area.used_words() + @old_area.used_words()
-      (@old_area.top, @old_area.room_beside(@young_end, both), both)
-    }
+  mover = match scope {
+    :young => Evacuation.of_young(@young_area, @old_area)
+    :full => Evacuation.of_both(@young_area, @old_area, @young_end)
   }
 
-  @memory.grow_to(start + words, word.nil)
-  Evacuation(condemned_end, start, start + words)
+  @memory.grow_to(mover.limit, word.nil)
+  mover
 }
 
 // Moves the survivors into the room that was reserved.
@@ -67,7 +66,12 @@ fn Heap.evacuate(edit self, scope: Scope, take mover: Evacuation) -> Report {
   @young_area.restart_at(@young_area.start)
   if scope is :full { @old_area.restart_at(mover.start) }
   @old_area.extend(mover.moved_words())
-  Report { scope, reserved_words: mover.reserved_words(), moved_words: mover.moved_words() }
+  Report {
+    scope,
+    reserved_words: mover.reserved_words(),
+    moved_words: mover.moved_words(),
+    grown_objects: mover.grown_objects,
+  }
 }
 
 fn Heap.keep_roots(edit self, scope: Scope, edit mover: Evacuation) {

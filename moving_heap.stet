@@ -10,6 +10,7 @@ import hint
 import ./core/area { Area }
 import ./core/evacuation { Evacuation }
 import ./core/header
+import ./core/identity
 import ./core/remembered { RememberedSet }
 import ./core/word { Word }
 
@@ -94,13 +95,32 @@ pub fn Heap.field_count(self, object: Object) -> Size { header.field_count(@head
 
 pub fn Heap.kind(self, object: Object) -> u16 { header.kind(@header_of(object)) }
 
-// The words that an object takes up: its header and its fields.
+// The words that an object takes up: its header, its fields and any hidden word.
 pub fn Heap.object_words(self, object: Object) -> Size { header.object_words(@header_of(object)) }
 
 pub fn Heap.is_young(self, object: Object) -> Bool { @address_of(object) < @young_end }
 
 // The words that all objects take up, including garbage that hasn't been collected yet.
 pub fn Heap.used_words(self) -> Int { @young_area.used_words() + @old_area.used_words() }
+
+// Returns a hash that stays the same for the object's whole life, and that no other object of this
+// heap ever has. It never collects. The object grows by one hidden word when it next moves.
+pub fn Heap.identity_hash(edit self, object: Object) -> u64 {
+  claim never allocates
+  claim @used_words() == (old self).used_words() and @collections == old @collections
+
+  head = @header_of(object)
+  if header.has_hidden_word(head) {
+    return @memory[object.address + header.object_words(head) - 1]
+  }
+
+  if header.is_unhashed(head) {
+    @memory[object.address] = header.after_hashing(head)
+    if @is_young(object) { @young_area.note_hashed() } else { @old_area.note_hashed() }
+  }
+
+  identity.hash_at(@young_area, @old_area, object.address)
+}
 
 pub fn Heap.hold(edit self, object: Object) -> Root {
   slot = @vacant_roots.pop() else @roots.size
@@ -147,7 +167,11 @@ fn Heap.build(edit self, fields: [Value], kind: u16) -> Object {
 fn Heap.place(edit self, words: Size) -> Address {
   if @has_young_room(words) { return @young_area.extend(words) }
   @memory.grow_to(@old_area.top + words, word.nil)
-  @old_area.extend(words)
+  address = @old_area.extend(words)
+
+  // The write barrier would mistake bits that earlier objects left here for its own flags.
+  @memory[address..address + words].fill(word.nil)
+  address
 }
 
 fn Heap.store_field(edit self, at: Size, stored: Word) {

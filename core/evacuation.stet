@@ -1,22 +1,54 @@
 // The copying at the heart of a collection, by Cheney's algorithm. The copies themselves are the
 // queue of objects to scan, so it needs no stack, and no memory beyond what was reserved.
 
+import ./area { Area }
 import ./header
+import ./identity
 import ./word { Address, Word }
 
 // Objects below condemned_end are moved or die. The copies fill the reserved room, from start up
 // to limit. Those below scanned have had their fields updated, and the next one goes at free.
-pub type Evacuation {
+pub unique type Evacuation {
+  // The areas as they were before the collection, which is what hashes are worked out from.
+  young_area: Area,
+  old_area: Area,
   condemned_end: Address,
   pub readonly start: Address,
   scanned: Address,
   free: Address,
-  limit: Address,
+  pub readonly limit: Address,
+  pub readonly grown_objects: Int = 0,
 }
 
-// Begins to move the objects below condemned_end into the room from start up to limit.
-pub fn Evacuation.new(condemned_end: Address, start: Address, limit: Address) -> Evacuation {
-  Evacuation { condemned_end, start, scanned: start, free: start, limit }
+// Plans to move the young area's objects to the top of the old area.
+pub fn Evacuation.of_young(young_area: Area, old_area: Area) -> Evacuation {
+  require young_area.top <= old_area.start
+  claim result.limit - result.start == room_for(young_area)
+  claim result.is_clear_of(young_area) and result.is_clear_of(old_area)
+
+  start = old_area.top
+  limit = start + young_area.words_after_move()
+  condemned_end = young_area.top
+  Evacuation { young_area, old_area, condemned_end, start, scanned: start, free: start, limit }
+}
+
+// Plans to move the objects of both areas to a new old area, at or above floor.
+pub fn Evacuation.of_both(young_area: Area, old_area: Area, floor: Address) -> Evacuation {
+  require young_area.top <= floor <= old_area.start
+  claim result.limit - result.start == room_for(young_area) + room_for(old_area)
+  claim result.is_clear_of(young_area) and result.is_clear_of(old_area)
+
+  words = young_area.words_after_move() + old_area.words_after_move()
+  start = old_area.room_beside(floor, words)
+  limit = start + words
+  condemned_end = old_area.top
+  Evacuation { young_area, old_area, condemned_end, start, scanned: start, free: start, limit }
+}
+
+spec fn room_for(area: Area) -> Int { area.top - area.start + area.pending_growth }
+
+spec fn Evacuation.is_clear_of(self, area: Area) -> Bool {
+  @limit <= area.start or area.top <= @start
 }
 
 pub fn Evacuation.reserved_words(self) -> Size { @limit - @start }
@@ -49,10 +81,16 @@ inline fn Evacuation.move(edit self, edit memory: [Word], from: Address) -> Addr
   if header.is_forwarded(head) { return header.forwarding_address(head) }
 
   to = @free
-  words = header.object_words(head)
-  @free += words
+  new_head = header.after_move(head)
+  @free += header.object_words(new_head)
   if @free > @limit { panic("a collection needed more room than it reserved") }
-  memory.copy_items(from, to, words)
+  memory.copy_items(from, to, header.object_words(head))
   memory[from] = header.forwarded_to(to)
+  if header.is_hashed_in_place(head) {
+    memory[to] = new_head
+    memory[@free - 1] = identity.hash_at(@young_area, @old_area, from)
+    @grown_objects += 1
+  }
+
   to
 }

@@ -49,7 +49,7 @@ pub fn is_remembered(word: Word) -> Bool { (word & remembered_flag) != 0 }
 pub fn with_remembered(word: Word, is_set: Bool) -> Word {
   claim is_remembered(result) == is_set
   claim is_int(result) == is_int(word)
-  claim to_int(result) == to_int(word) and to_address(result) == to_address(word)
+  claim result >> 2 == word >> 2  // The integer or the address is the same.
 
   if is_set { word | remembered_flag } else { word & ~remembered_flag }
 }

@@ -14,6 +14,7 @@ type Step =
   | write(Pick, Pick, Operand)
   | set_root(Pick, Pick)
   | release(Pick)
+  | hash(Pick)
   | collect_young
   | collect_all
 
@@ -24,6 +25,7 @@ type World {
   model: Model = Model {},
   roots: List<Root> = [],
   objects: Map<Id, Object> = Map(),
+  hashes_seen: Set<u64> = Set(),
 }
 
 fn run(young_words: Size, steps: [Step]) {
@@ -48,6 +50,7 @@ fn World.take_step(edit self, step: Step) {
       @heap.release(@roots.remove(at))
       @model.roots.remove(at)
     }
+    :hash(object) => @hash(@picked(object))
     :collect_young => {
       expect @heap.collect_young().scope == :young
       @follow_collection([])
@@ -78,10 +81,23 @@ fn World.write(edit self, id: Id, field: Pick, content: Content) {
   @node(id).fields[index] = content
 }
 
+fn World.hash(edit self, id: Id) {
+  hash = @heap.identity_hash(@object(id))
+  if @node(id).hash is none {
+    expect not @hashes_seen.has(hash)
+    @hashes_seen.add(hash)
+    @node(id).hash = hash
+  }
+
+  expect @node(id).hash == hash
+}
+
 fn World.follow_collection(edit self, pending: [Content]) {
   report = @heap.last_report else panic("a collection leaves a report")
   outcome = @model.collect(report.scope is :full, pending)
   expect report.moved_words == outcome.moved_words
+  expect report.reserved_words == outcome.reserved_words
+  expect report.grown_objects == outcome.grown_objects
   expect report.moved_words <= report.reserved_words
 }
 
@@ -107,6 +123,7 @@ fn World.compare_object(edit self, object: Object, id: Id) {
   expect @heap.kind(object) == id and @heap.field_count(object) == node.fields.size
   expect @heap.object_words(object) == node.words()
   expect @heap.is_young(object) == not node.is_old
+  if node.hash is not none { @hash(id) }
   for index, content in node.fields { @compare_value(@heap.field(object, index), content) }
 }
 
@@ -144,12 +161,13 @@ test "the heap agrees with the model over a long run" (seed: u32) {
 
 fn random_step(edit rng: random.Rng) -> Step {
   (first, second) = (u8(rng.below(256)), u8(rng.below(256)))
-  match rng.below(60) {
+  match rng.below(70) {
     0 => :collect_all
     1..=2 => :collect_young
     3..=5 => :set_root(first, second)
     6..=24 => :release(first)
     25..=37 => :write(first, second, random_operand(edit rng))
+    38..=47 => :hash(first)
     else => :allocate(List.filled_by(rng.below(5), _ => random_operand(edit rng)))
   }
 }

@@ -1,4 +1,4 @@
-import moving_heap { Heap, Options }
+import moving_heap { Heap, Options, Value }
 import ./helpers { child }
 
 test "a collection moves what's held, and frees the rest" {
@@ -83,4 +83,24 @@ test "an object that starts old keeps its young fields alive" {
   root = heap.hold(heap.allocate([:nil, :nil, :nil, :object(young)]))
   expect heap.collect_young().moved_words == 2
   expect heap.field(child(heap, heap.resolve(root), 3), 0) == :int(5)
+}
+
+test "an object that starts old in reused memory keeps its young fields alive" {
+  var heap = Heap(Options { young_words: 8 })
+  for _ in 0..4 {
+    root = heap.hold(heap.allocate([]))
+    _ = heap.identity_hash(heap.resolve(root))
+    heap.collect_young()
+    heap.release(root)
+  }
+
+  // The old area moves away and back, to where those objects left their headers and hashes.
+  heap.collect_all()
+  heap.collect_all()
+  young = heap.allocate([:int(5)])
+  root = heap.hold(heap.allocate(List.filled(8, Value.object(young))))
+  heap.collect_young()
+  for index in 0..8 {
+    expect not heap.is_young(child(heap, heap.resolve(root), index))
+  }
 }

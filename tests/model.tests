@@ -4,13 +4,13 @@
 pub type Id = Int
 pub type Content = nil | int(Int) | node(Id)
 
-pub data Node { fields: List<Content>, is_old: Bool }
+pub data Node { fields: List<Content>, is_old: Bool, hash: u64? = none, has_grown: Bool = false }
 
-pub fn Node.words(self) -> Int { 1 + @fields.size }
+pub fn Node.words(self) -> Int { 1 + @fields.size + Int(@has_grown) }
 
 pub data Model { nodes: Map<Id, Node> = Map(), roots: List<Id> = [], next_id: Id = 0 }
 
-pub data Outcome { moved_words: Int = 0 }
+pub data Outcome { reserved_words: Int = 0, moved_words: Int = 0, grown_objects: Int = 0 }
 
 pub fn Model.add(edit self, take node: Node) -> Id {
   id = @next_id
@@ -24,15 +24,20 @@ pub fn Model.words(self) -> Int { @nodes.values().sum(node => node.words()) }
 // `pending` has the fields of a node that's about to be made.
 pub fn Model.collect(edit self, is_full: Bool, pending: [Content]) -> Outcome {
   live = @survivors(is_full, pending)
-  @nodes.retain((id, _) => live.has(id))
-
   var outcome = Outcome {}
-  for _, edit node in @nodes {
+  for id, edit node in @nodes {
     if node.is_old and not is_full { continue }
+    grows = node.hash is not none and not node.has_grown
     node.is_old = true
-    outcome.moved_words += node.words()
+    if grows { node.has_grown = true }
+    outcome.reserved_words += node.words()
+    if live.has(id) {
+      outcome.moved_words += node.words()
+      outcome.grown_objects += Int(grows)
+    }
   }
 
+  @nodes.retain((id, _) => live.has(id))
   outcome
 }
 

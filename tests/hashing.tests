@@ -1,0 +1,60 @@
+import moving_heap { Heap, Options }
+import ./helpers { child }
+
+type Event = hash | collect_young | collect_all
+
+test "in any order of events, a hash stays the same, and only a move after it adds a word" {
+  var heap = Heap(Options { young_words: 4 })
+  field_count = each(0, 2, 4)  // The last starts old.
+  root = heap.hold(heap.allocate_blank(field_count))
+  var hashes = Set<u64>(), has_grown = false
+  for _ in 0..5 {
+    address = heap.resolve(root).address
+    match each(Event.all) {
+      :hash => hashes.add(heap.identity_hash(heap.resolve(root)))
+      :collect_young => heap.collect_young()
+      :collect_all => heap.collect_all()
+    }
+
+    object = heap.resolve(root)
+    if hashes.size > 0 and object.address != address { has_grown = true }
+    expect hashes.size <= 1
+    expect heap.used_words() == 1 + field_count + Int(has_grown)
+    expect heap.field_count(object) == field_count
+  }
+}
+
+test "there's room even if every object doubles in size" {
+  var heap = Heap(Options { young_words: 100 })
+  roots = List.filled_by(100, _ => heap.hold(heap.allocate([])))
+  hashes = roots.map(root => heap.identity_hash(heap.resolve(root)))
+  expect heap.collections == 0 and heap.used_words() == 100
+
+  report = if each(false, true) { heap.collect_all() } else { heap.collect_young() }
+  expect report.reserved_words == 200 and report.moved_words == 200 and report.grown_objects == 100
+  expect roots.map(root => heap.identity_hash(heap.resolve(root))) == hashes
+}
+
+test "hashing an object costs its neighbors nothing" {
+  var heap = Heap()
+  root = heap.hold(heap.allocate([:object(heap.allocate([:int(1)]))]))
+  _ = heap.identity_hash(heap.resolve(root))
+  expect heap.collect_young().grown_objects == 1
+  neighbor = child(heap, heap.resolve(root), 0)
+  expect heap.object_words(neighbor) == 2 and heap.field(neighbor, 0) == :int(1)
+}
+
+test "objects that are born at one address spread over a table's buckets" {
+  var heap = Heap(Options { young_words: 1 })
+  var hashes = Set<u64>(), low_buckets = [0; 16], high_buckets = [0; 16]
+  for _ in 0..1600 {
+    hash = heap.identity_hash(heap.allocate([]))
+    hashes.add(hash)
+    low_buckets[Int(hash % 16)] += 1
+    high_buckets[Int(hash >> 60)] += 1
+  }
+
+  expect hashes.size == 1600
+  expect low_buckets.all(count => 60 <= count <= 140)
+  expect high_buckets.all(count => 60 <= count <= 140)
+}
