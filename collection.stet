@@ -2,8 +2,8 @@
 
 part of moving_heap
 
-// Whether a collection covers the young area or both.
-pub type Scope = young | full
+// What a collection covers: `:young` for the young area, or `:full` for both.
+pub type Scope = evacuation.Scope
 
 // What one collection did.
 pub data Report {
@@ -14,6 +14,10 @@ pub data Report {
   moved_words: Int,
   // The objects that gained a hidden word.
   grown_objects: Int,
+  // The table entries that it looked at, because their keys or their values were in its scope.
+  visited_entries: Int,
+  // The entries that were filed under a new address, because their keys moved.
+  repaired_entries: Int,
 }
 
 // Collects the young area, whose survivors become old. Old objects stay where they are, and what
@@ -37,7 +41,7 @@ fn Heap.make_room(edit self, words: Size) {
 
 fn Heap.collect(edit self, scope: Scope) -> Report {
   mover = @reserve(scope)
-  report = @evacuate(scope, mover)
+  report = @evacuate(mover)
   if scope is :full { @last_live_words = report.moved_words }
   @collections += 1
   @last_report = report
@@ -52,30 +56,34 @@ fn Heap.reserve(edit self, scope: Scope) -> Evacuation {
   }
 
   @memory.grow_to(mover.limit, word.nil)
+  @tables.reserve(scope)
   mover
 }
 
 // Moves the survivors into the room that was reserved.
-fn Heap.evacuate(edit self, scope: Scope, take mover: Evacuation) -> Report {
+fn Heap.evacuate(edit self, take mover: Evacuation) -> Report {
   // So memory can't run out while the heap is half moved.
   claim never allocates
 
-  @keep_roots(scope, edit mover)
+  @keep_roots(edit mover)
+  entries = @tables.keep_and_repair(edit mover, edit @memory)
   mover.keep_reachable(edit @memory)
 
   @young_area.restart_at(@young_area.start)
-  if scope is :full { @old_area.restart_at(mover.start) }
+  if mover.scope is :full { @old_area.restart_at(mover.start) }
   @old_area.extend(mover.moved_words())
   Report {
-    scope,
+    scope: mover.scope,
     reserved_words: mover.reserved_words(),
     moved_words: mover.moved_words(),
     grown_objects: mover.grown_objects,
+    visited_entries: entries.visited,
+    repaired_entries: entries.repaired,
   }
 }
 
-fn Heap.keep_roots(edit self, scope: Scope, edit mover: Evacuation) {
-  if scope is :young {
+fn Heap.keep_roots(edit self, edit mover: Evacuation) {
+  if mover.scope is :young {
     for at in @remembered_fields.places { @memory[at] = mover.keep(edit @memory, @memory[at]) }
     for at in @remembered_roots.places { @roots[at] = mover.keep(edit @memory, @roots[at]) }
   }
@@ -84,7 +92,7 @@ fn Heap.keep_roots(edit self, scope: Scope, edit mover: Evacuation) {
   @remembered_fields.clear(edit @memory)
   @remembered_roots.clear(edit @roots)
 
-  if scope is :full {
+  if mover.scope is :full {
     for edit root in @roots { root = mover.keep(edit @memory, root) }
   }
 

@@ -4,7 +4,7 @@
 
 pub module
 
-part collection
+part collection, tables
 
 import hint
 import ./core/area { Area }
@@ -12,6 +12,7 @@ import ./core/evacuation { Evacuation }
 import ./core/header
 import ./core/identity
 import ./core/remembered { RememberedSet }
+import ./core/table_set { TableSet }
 import ./core/word { Word }
 
 pub type Address = word.Address
@@ -45,6 +46,7 @@ pub unique type Heap {
   roots: List<Word> = [],
   remembered_roots: RememberedSet = RememberedSet(),
   vacant_roots: List<Size> = [],
+  tables: TableSet = TableSet(),
   // The fields of the object that's being made, which are roots while room is made for it.
   new_fields: List<Word> = [],
   // The words that survived the last full collection.

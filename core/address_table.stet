@@ -4,20 +4,33 @@
 // Entries are numbered, and are chained from their buckets by number. So a repair only relinks an
 // entry: it doesn't move it, search for a vacant slot or leave a tombstone.
 
+import ./evacuation { Scope }
 import ./word { Address, Word }
 
 // An entry's position in its table. Removing an entry gives its number to the last one.
 pub type EntryNumber = u32
 
 const no_entry: EntryNumber = 0xffff_ffff
+const unlisted: u32 = 0xffff_ffff
 const min_buckets = 8
 
-pub type Entry { pub readonly key: Address, pub readonly value: Word, next: EntryNumber }
+pub type Entry {
+  pub readonly key: Address,
+  pub readonly value: Word = word.nil,
+  next: EntryNumber = no_entry,
+  // Where the table's young_entries lists this entry.
+  young_position: u32 = unlisted,
+}
 
 // Says that an entry's key is now at another address.
 pub data Move { entry: EntryNumber, to: Address }
 
-pub type AddressTable { pub readonly entries: List<Entry>, buckets: List<EntryNumber> }
+pub type AddressTable {
+  pub readonly entries: List<Entry>,
+  buckets: List<EntryNumber>,
+  // The entries whose key or value is young, which are all that a young collection can affect.
+  young_entries: List<EntryNumber> = [],
+}
 
 pub fn AddressTable.new() -> AddressTable {
   AddressTable { entries: [], buckets: List.filled(min_buckets, no_entry) }
@@ -25,13 +38,48 @@ pub fn AddressTable.new() -> AddressTable {
 
 pub fn AddressTable.get(self, key: Address) -> Word? { @entries[try @find(key)].value }
 
-pub fn AddressTable.put(edit self, key: Address, value: Word) {
+// is_young says whether the key or the value is a young object.
+pub fn AddressTable.put(edit self, key: Address, value: Word, is_young: Bool) {
   number = @find(key) else { @add(key) }
   @entries[number].value = value
+  if is_young { @list_as_young(number) } else { @unlist(number) }
 }
 
 // Removes a key's entry, and returns its value.
 pub fn AddressTable.remove(edit self, key: Address) -> Word? { @remove_entry(try @find(key)).value }
+
+// How many entries a collection has to visit.
+pub fn AddressTable.count_in(self, scope: Scope) -> Size {
+  match scope {
+    :young => @young_entries.size
+    :full => @entries.size
+  }
+}
+
+// Passes each key and value in a collection's scope to `keep`, which returns what it has become.
+// Values are updated here. The keys that moved are written to `moves`, and their count is returned.
+pub fn AddressTable.list_moves(
+  edit self,
+  scope: Scope,
+  edit moves: [Move],
+  keep: fn(Word) -> Word,
+) -> Size {
+  var moved = 0
+  for position in 0..@count_in(scope) {
+    number = @number_in(scope, position)
+    edit entry = @entries[number]
+    to = word.to_address(keep(word.of_address(entry.key)))
+    entry.value = keep(entry.value)
+    entry.young_position = unlisted  // Every survivor is old.
+    if to != entry.key {
+      moves[moved] = Move { entry: number, to }
+      moved += 1
+    }
+  }
+
+  @young_entries.clear()
+  moved
+}
 
 // Files each listed entry under its key's new address, in time that depends only on the length of
 // the list. No entry may be listed twice.
@@ -52,6 +100,13 @@ pub fn AddressTable.repair(edit self, moves: [Move]) {
   }
 }
 
+fn AddressTable.number_in(self, scope: Scope, position: Size) -> EntryNumber {
+  match scope {
+    :young => @young_entries[position]
+    :full => u32(position)
+  }
+}
+
 fn AddressTable.find(self, key: Address) -> EntryNumber? {
   var number = @buckets[@bucket_of(key)]
   while number != no_entry {
@@ -66,7 +121,7 @@ fn AddressTable.add(edit self, key: Address) -> EntryNumber {
   if @entries.size >= no_entry { panic("a table has fewer than 2^32 entries") }
   if @entries.size >= @buckets.size { @grow_buckets() }
   number = u32(@entries.size)
-  @entries.push(Entry { key, value: word.nil, next: no_entry })
+  @entries.push(Entry { key })
   @link(number)
   number
 }
@@ -79,8 +134,27 @@ fn AddressTable.grow_buckets(edit self) {
 fn AddressTable.remove_entry(edit self, number: EntryNumber) -> ignorable Entry {
   last = u32(@entries.size - 1)
   @unlink(number)
-  if number != last { @redirect(last, number) }
+  @unlist(number)
+  if number != last {
+    @redirect(last, number)
+    position = @entries[last].young_position
+    if position != unlisted { @young_entries[position] = number }
+  }
+
   @entries.swap_remove(number)
+}
+
+fn AddressTable.list_as_young(edit self, number: EntryNumber) {
+  if @entries[number].young_position != unlisted { return }
+  @entries[number].young_position = u32(@young_entries.size)
+  @young_entries.push(number)
+}
+
+fn AddressTable.unlist(edit self, number: EntryNumber) {
+  position = replace(edit @entries[number].young_position, unlisted)
+  if position == unlisted { return }
+  @young_entries.swap_remove(position)
+  if @young_entries.get(position) is some(swapped) { @entries[swapped].young_position = position }
 }
 
 fn AddressTable.link(edit self, number: EntryNumber) {

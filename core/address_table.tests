@@ -12,7 +12,7 @@ type Subject {
 fn Subject.take_step(edit self, step: Step) {
   match step {
     :put(key, value) => {
-      @table.put(@addresses[key], value)
+      @table.put(@addresses[key], value, false)
       @model[key] = value
     }
     :remove(key) => expect @table.remove(@addresses[key]) == @model.swap_remove(key)
@@ -49,14 +49,14 @@ test "it behaves like a Map whose keys never move" (initial_size: u8, steps: Lis
 
 test "two keys can trade addresses in one repair" {
   var table = AddressTable()
-  for key in 1..=each(2, 3) { table.put(key, u64(key)) }
+  for key in 1..=each(2, 3) { table.put(key, u64(key), false) }
   table.repair([Move { entry: 0, to: 2 }, Move { entry: 1, to: 1 }])
   expect table.get(1) == 2 and table.get(2) == 1
 }
 
 test "a table that has emptied gives up its buckets, so later repairs don't pay for them" {
   var table = AddressTable()
-  for key in 0..1000 { table.put(key, 0) }
+  for key in 0..1000 { table.put(key, 0, false) }
   for key in 1..1000 { _ = table.remove(key) }
   table.repair([Move { entry: 0, to: 5000 }])
   expect table.buckets.size == min_buckets and table.get(5000) == 0

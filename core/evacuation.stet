@@ -6,9 +6,12 @@ import ./header
 import ./identity
 import ./word { Address, Word }
 
+pub type Scope = young | full
+
 // Objects below condemned_end are moved or die. The copies fill the reserved room, from start up
 // to limit. Those below scanned have had their fields updated, and the next one goes at free.
 pub unique type Evacuation {
+  pub readonly scope: Scope,
   // The areas as they were before the collection, which is what hashes are worked out from.
   young_area: Area,
   old_area: Area,
@@ -29,7 +32,16 @@ pub fn Evacuation.of_young(young_area: Area, old_area: Area) -> Evacuation {
   start = old_area.top
   limit = start + young_area.words_after_move()
   condemned_end = young_area.top
-  Evacuation { young_area, old_area, condemned_end, start, scanned: start, free: start, limit }
+  Evacuation {
+    scope: :young,
+    young_area,
+    old_area,
+    condemned_end,
+    start,
+    scanned: start,
+    free: start,
+    limit,
+  }
 }
 
 // Plans to move the objects of both areas to a new old area, at or above floor.
@@ -42,7 +54,16 @@ pub fn Evacuation.of_both(young_area: Area, old_area: Area, floor: Address) -> E
   start = old_area.room_beside(floor, words)
   limit = start + words
   condemned_end = old_area.top
-  Evacuation { young_area, old_area, condemned_end, start, scanned: start, free: start, limit }
+  Evacuation {
+    scope: :full,
+    young_area,
+    old_area,
+    condemned_end,
+    start,
+    scanned: start,
+    free: start,
+    limit,
+  }
 }
 
 spec fn room_for(area: Area) -> Int { area.top - area.start + area.pending_growth }

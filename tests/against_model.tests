@@ -1,10 +1,12 @@
 // Takes the same steps on a real heap and on the model, and compares the two after each.
 
-import moving_heap { Heap, Object, Options, Root, Value }
+import moving_heap { Heap, Object, Options, Root, Table, Value }
 import random
-import ./model { Content, Id, Model, Node }
+import ./model { Content, Id, Model, ModelTable, Node }
 
-// A Pick chooses one of the objects that can be reached, one of the roots, or one of the fields.
+const table_count = 3
+
+// A Pick chooses one of the objects that can be reached, or a root, a field or a table.
 type Pick = u8
 type Operand = nil | int(i8) | object(Pick)
 type Operands = List<Operand> where it.size <= 12
@@ -15,21 +17,26 @@ type Step =
   | set_root(Pick, Pick)
   | release(Pick)
   | hash(Pick)
+  | put(Pick, Pick, Operand)
+  | remove(Pick, Pick)
+  | replace_table(Pick)
   | collect_young
   | collect_all
 
-// `objects` says where each reachable node of the model is in the heap.
+// `objects` says where each reachable node of the model is in the heap. An object's kind is its id.
 type World {
   young_words: Size,
   heap: Heap,
   model: Model = Model {},
   roots: List<Root> = [],
+  tables: List<Table> = [],
   objects: Map<Id, Object> = Map(),
   hashes_seen: Set<u64> = Set(),
 }
 
 fn run(young_words: Size, steps: [Step]) {
   var world = World { young_words, heap: Heap(Options { young_words }) }
+  for _ in 0..table_count { world.add_table() }
   for step in steps {
     if world.roots.is_empty() { world.take_step(:allocate([:nil])) }
     world.take_step(step)
@@ -51,6 +58,22 @@ fn World.take_step(edit self, step: Step) {
       @model.roots.remove(at)
     }
     :hash(object) => @hash(@picked(object))
+    :put(table, key, operand) => {
+      at = Int(table) % table_count
+      @heap.put(@tables[at], @object(@picked(key)), @value(@content(operand)))
+      @model.tables[at].entries[@picked(key)] = @content(operand)
+    }
+    :remove(table, key) => {
+      at = Int(table) % table_count
+      removed = @model.tables[at].entries.swap_remove(@picked(key))
+      expect @heap.remove(@tables[at], @object(@picked(key))) == removed.map(held => @value(held))
+    }
+    :replace_table(table) => {
+      at = Int(table) % table_count
+      @heap.release_table(@tables.remove(at))
+      @model.tables.remove(at)
+      @add_table()
+    }
     :collect_young => {
       expect @heap.collect_young().scope == :young
       @follow_collection([])
@@ -92,12 +115,19 @@ fn World.hash(edit self, id: Id) {
   expect @node(id).hash == hash
 }
 
+fn World.add_table(edit self) {
+  @tables.push(@heap.new_table())
+  @model.tables.push(ModelTable {})
+}
+
 fn World.follow_collection(edit self, pending: [Content]) {
   report = @heap.last_report else panic("a collection leaves a report")
   outcome = @model.collect(report.scope is :full, pending)
   expect report.moved_words == outcome.moved_words
   expect report.reserved_words == outcome.reserved_words
   expect report.grown_objects == outcome.grown_objects
+  expect report.visited_entries == outcome.visited_entries
+  expect report.repaired_entries == outcome.repaired_entries
   expect report.moved_words <= report.reserved_words
 }
 
@@ -106,6 +136,26 @@ fn World.compare(edit self) {
   @objects.clear()
   for at in 0..@roots.size {
     @compare_value(:object(@heap.resolve(@roots[at])), :node(@model.roots[at]))
+  }
+
+  for at in 0..table_count { @compare_entries(at) }
+
+  // Every object finds its own entry in each table, or none if it has none.
+  for at, table in @tables {
+    for id, object in @objects {
+      expect @heap.get(table, object) == @model.tables[at].entries.get(id).map(held => @value(held))
+    }
+  }
+}
+
+fn World.compare_entries(edit self, at: Int) {
+  entries = @model.tables[at].entries
+  expect @heap.entry_count(@tables[at]) == entries.size
+  for position in 0..entries.size {
+    (key, value) = @heap.entry_at(@tables[at], position)
+    id = Int(@heap.kind(key))
+    @compare_value(:object(key), :node(id))
+    @compare_value(value, entries.get(id) else panic("the model has no such entry"))
   }
 }
 
@@ -161,13 +211,16 @@ test "the heap agrees with the model over a long run" (seed: u32) {
 
 fn random_step(edit rng: random.Rng) -> Step {
   (first, second) = (u8(rng.below(256)), u8(rng.below(256)))
-  match rng.below(70) {
+  match rng.below(90) {
     0 => :collect_all
     1..=2 => :collect_young
     3..=5 => :set_root(first, second)
     6..=24 => :release(first)
     25..=37 => :write(first, second, random_operand(edit rng))
     38..=47 => :hash(first)
+    48..=61 => :put(first, second, random_operand(edit rng))
+    62..=66 => :remove(first, second)
+    67 => :replace_table(first)
     else => :allocate(List.filled_by(rng.below(5), _ => random_operand(edit rng)))
   }
 }

@@ -11,7 +11,7 @@ fn panic_message(action: fn()) -> Text? {
   none
 }
 
-type Use = read_field | write_field | store | allocate | hold
+type Use = read_field | write_field | store | allocate | hold | hash | get | put | remove
 
 fn use_object(use: Use, is_stale: Bool) {
   var heap = Heap(Options { young_words: 16 })
@@ -20,12 +20,17 @@ fn use_object(use: Use, is_stale: Bool) {
 
   // After a collection, this has the stale object's address.
   fresh = heap.allocate([:nil])
+  table = heap.new_table()
   match use {
     :read_field => _ = heap.field(object, 0)
     :write_field => heap.set_field(object, 0, :nil)
     :store => heap.set_field(fresh, 0, :object(object))
     :allocate => _ = heap.allocate([:object(object)])
     :hold => _ = heap.hold(object)
+    :hash => _ = heap.identity_hash(object)
+    :get => _ = heap.get(table, object)
+    :put => heap.put(table, object, :nil)
+    :remove => heap.remove(table, object)
   }
 }
 

@@ -8,9 +8,22 @@ pub data Node { fields: List<Content>, is_old: Bool, hash: u64? = none, has_grow
 
 pub fn Node.words(self) -> Int { 1 + @fields.size + Int(@has_grown) }
 
-pub data Model { nodes: Map<Id, Node> = Map(), roots: List<Id> = [], next_id: Id = 0 }
+pub data ModelTable { entries: Map<Id, Content> = Map() }
 
-pub data Outcome { reserved_words: Int = 0, moved_words: Int = 0, grown_objects: Int = 0 }
+pub data Model {
+  nodes: Map<Id, Node> = Map(),
+  roots: List<Id> = [],
+  tables: List<ModelTable> = [],
+  next_id: Id = 0,
+}
+
+pub data Outcome {
+  reserved_words: Int = 0,
+  moved_words: Int = 0,
+  grown_objects: Int = 0,
+  visited_entries: Int = 0,
+  repaired_entries: Int = 0,
+}
 
 pub fn Model.add(edit self, take node: Node) -> Id {
   id = @next_id
@@ -25,6 +38,14 @@ pub fn Model.words(self) -> Int { @nodes.values().sum(node => node.words()) }
 pub fn Model.collect(edit self, is_full: Bool, pending: [Content]) -> Outcome {
   live = @survivors(is_full, pending)
   var outcome = Outcome {}
+  for table in @tables {
+    for key, value in table.entries {
+      key_moves = is_full or @is_young(:node(key))
+      outcome.visited_entries += Int(key_moves or @is_young(value))
+      outcome.repaired_entries += Int(key_moves)
+    }
+  }
+
   for id, edit node in @nodes {
     if node.is_old and not is_full { continue }
     grows = node.hash is not none and not node.has_grown
@@ -41,6 +62,10 @@ pub fn Model.collect(edit self, is_full: Bool, pending: [Content]) -> Outcome {
   outcome
 }
 
+fn Model.is_young(self, content: Content) -> Bool {
+  content is :node(id) and @nodes.get(id) is some(node) and not node.is_old
+}
+
 fn Model.survivors(self, is_full: Bool, pending: [Content]) -> Set<Id> {
   var live = Set.of(@roots + ids_in(pending))
   loop {
@@ -48,6 +73,10 @@ fn Model.survivors(self, is_full: Bool, pending: [Content]) -> Set<Id> {
     for id, node in @nodes {
       if node.is_old and not is_full { live.add(id) }
       if live.has(id) { live.extend(ids_in(node.fields)) }
+    }
+
+    for table in @tables {
+      for key, value in table.entries { live.extend(ids_in([:node(key), value])) }
     }
 
     if live.size == known { return live }

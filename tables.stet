@@ -1,0 +1,39 @@
+// Tables that are keyed by raw address. Their keys are never hashed, so they never grow.
+
+part of moving_heap
+
+// A table from objects to values. It keeps both alive, until they're removed or it's released.
+// None of the calls on a table collects.
+pub unique type Table { slot: Size }
+
+pub fn Heap.new_table(edit self) -> Table { Table { slot: @tables.add() } }
+
+// Gives up a table and all of its entries.
+pub fn Heap.release_table(edit self, take table: Table) { @tables.release(table.slot) }
+
+pub fn Heap.get(self, table: Table, key: Object) -> Value? {
+  @decode(try @tables.table(table.slot).get(@address_of(key)))
+}
+
+// Adds an entry, or replaces the key's value if it has one.
+pub fn Heap.put(edit self, table: Table, key: Object, value: Value) {
+  stored = @encode(value)
+  is_young = @is_young(key) or word.points_below(stored, @young_end)
+  @tables.put(table.slot, @address_of(key), stored, is_young)
+}
+
+// Removes a key's entry, and returns its value.
+pub fn Heap.remove(edit self, table: Table, key: Object) -> ignorable Value? {
+  stored = try @tables.remove(table.slot, @address_of(key))
+  @decode(stored)
+}
+
+pub fn Heap.entry_count(self, table: Table) -> Size { @tables.table(table.slot).entries.size }
+
+// Returns the key and the value at a position below `entry_count`. A new entry goes last, and the
+// last takes the place of one that's removed. Moving keys doesn't reorder them, so a loop over a
+// table may allocate.
+pub fn Heap.entry_at(self, table: Table, position: Int) -> (Object, Value) {
+  entry = @tables.table(table.slot).entries[position]
+  (@object_at(entry.key), @decode(entry.value))
+}
