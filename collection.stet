@@ -18,6 +18,8 @@ pub data Report {
   visited_entries: Int,
   // The entries that were filed under a new address, because their keys moved.
   repaired_entries: Int,
+  // The entries that were removed, because their weak keys died.
+  dropped_entries: Int,
 }
 
 // Collects the young area, whose survivors become old. Old objects stay where they are, and what
@@ -50,13 +52,13 @@ fn Heap.collect(edit self, scope: Scope) -> Report {
 
 // Takes all the memory that a collection could need, as if every object were going to survive.
 fn Heap.reserve(edit self, scope: Scope) -> Evacuation {
-  mover = match scope {
+  var mover = match scope {
     :young => Evacuation.of_young(@young_area, @old_area)
     :full => Evacuation.of_both(@young_area, @old_area, @young_end)
   }
 
   @memory.grow_to(mover.limit, word.nil)
-  @tables.reserve(scope)
+  @tables.reserve(edit mover)
   mover
 }
 
@@ -65,9 +67,11 @@ fn Heap.evacuate(edit self, take mover: Evacuation) -> Report {
   // So memory can't run out while the heap is half moved.
   claim never allocates
 
+  var entries = table_set.Counts {}
   @keep_roots(edit mover)
-  entries = @tables.keep_and_repair(edit mover, edit @memory)
+  @tables.keep_entries(edit mover, edit @memory, edit entries)
   mover.keep_reachable(edit @memory)
+  @tables.finish(edit mover, edit @memory, edit entries)
 
   @young_area.restart_at(@young_area.start)
   if mover.scope is :full { @old_area.restart_at(mover.start) }
@@ -79,6 +83,7 @@ fn Heap.evacuate(edit self, take mover: Evacuation) -> Report {
     grown_objects: mover.grown_objects,
     visited_entries: entries.visited,
     repaired_entries: entries.repaired,
+    dropped_entries: entries.dropped,
   }
 }
 

@@ -2,11 +2,16 @@
 
 part of moving_heap
 
-// A table from objects to values. It keeps both alive, until they're removed or it's released.
-// None of the calls on a table collects.
+// A table from objects to values. It lasts until it's released. No call on a table collects.
 pub unique type Table { slot: Size }
 
-pub fn Heap.new_table(edit self) -> Table { Table { slot: @tables.add() } }
+// A `:strong` table keeps its keys and values alive. A `:weak` one keeps a value alive only while
+// something else keeps its key alive, and the collection that frees a key removes its entry.
+pub type KeyStrength = table_set.KeyStrength
+
+pub fn Heap.new_table(edit self, keys: KeyStrength = :strong) -> Table {
+  Table { slot: @tables.add(keys) }
+}
 
 // Gives up a table and all of its entries.
 pub fn Heap.release_table(edit self, take table: Table) { @tables.release(table.slot) }
@@ -32,7 +37,7 @@ pub fn Heap.entry_count(self, table: Table) -> Size { @tables.table(table.slot).
 
 // Returns the key and the value at a position below `entry_count`. A new entry goes last, and the
 // last takes the place of one that's removed. Moving keys doesn't reorder them, so a loop over a
-// table may allocate.
+// strong table may allocate. Copy a weak table's entries to a strong one before such a loop.
 pub fn Heap.entry_at(self, table: Table, position: Int) -> (Object, Value) {
   entry = @tables.table(table.slot).entries[position]
   (@object_at(entry.key), @decode(entry.value))

@@ -56,6 +56,23 @@ pub fn AddressTable.count_in(self, scope: Scope) -> Size {
   }
 }
 
+pub fn AddressTable.each_in(self, scope: Scope, visit: fn(Entry)) {
+  for position in 0..@count_in(scope) { visit(@entries[@number_in(scope, position)]) }
+}
+
+// Removes the entries in a collection's scope whose keys didn't survive it, and returns how many.
+pub fn AddressTable.drop_dead(edit self, scope: Scope, survives: fn(Address) -> Bool) -> Size {
+  size_before = @entries.size
+
+  // A removal fills its gap from the end, which a loop that runs backward has already seen.
+  for position in reverse 0..@count_in(scope) {
+    number = @number_in(scope, position)
+    if not survives(@entries[number].key) { @remove_entry(number) }
+  }
+
+  size_before - @entries.size
+}
+
 // Passes each key and value in a collection's scope to `keep`, which returns what it has become.
 // Values are updated here. The keys that moved are written to `moves`, and their count is returned.
 pub fn AddressTable.list_moves(

@@ -4,6 +4,7 @@
 import ./area { Area }
 import ./header
 import ./identity
+import ./waitlist { Waitlist }
 import ./word { Address, Word }
 
 pub type Scope = young | full
@@ -20,6 +21,7 @@ pub unique type Evacuation {
   scanned: Address,
   free: Address,
   pub readonly limit: Address,
+  waitlist: Waitlist = Waitlist(0),
   pub readonly grown_objects: Int = 0,
 }
 
@@ -72,19 +74,46 @@ spec fn Evacuation.is_clear_of(self, area: Area) -> Bool {
   @limit <= area.start or area.top <= @start
 }
 
+// Makes room for this many calls of `keep_if_key_survives`.
+pub fn Evacuation.reserve_weak_entries(edit self, count: Size) { @waitlist = Waitlist(count) }
+
 pub fn Evacuation.reserved_words(self) -> Size { @limit - @start }
 
 pub fn Evacuation.moved_words(self) -> Size { @free - @start }
 
-// Keeps a value alive, and returns what to store in its place. Call it once for each place, since
-// the address of a copy can look condemned too.
+// Keeps a value alive, and returns what to store in its place. Don't pass that to it again,
+// since the address of a copy can look condemned too.
 pub inline fn Evacuation.keep(edit self, edit memory: [Word], value: Word) -> Word {
   if not word.points_below(value, @condemned_end) { return value }
   word.of_address(@move(edit memory, word.to_address(value)))
 }
 
+// Keeps a weak entry's value alive, now or later, if anything else keeps its key alive.
+pub fn Evacuation.keep_if_key_survives(edit self, edit memory: [Word], key: Address, value: Word) {
+  if not word.points_below(value, @condemned_end) { return }
+  if @survives(memory, key) {
+    _ = @keep(edit memory, value)
+  } else {
+    @waitlist.add(edit memory[key], value)
+  }
+}
+
+// Whether the object that was at this address is known to survive. That's final once there's
+// nothing left for `keep_reachable` to do.
+pub fn Evacuation.survives(self, memory: [Word], address: Address) -> Bool {
+  address >= @condemned_end or header.is_forwarded(memory[address])
+}
+
 // Keeps all that can be reached from what's been kept so far.
 pub fn Evacuation.keep_reachable(edit self, edit memory: [Word]) {
+  loop {
+    @scan_copies(edit memory)
+    value = @waitlist.next_woken() else return
+    _ = @keep(edit memory, value)
+  }
+}
+
+fn Evacuation.scan_copies(edit self, edit memory: [Word]) {
   while @scanned < @free {
     head = memory[@scanned]
     first_field = @scanned + 1
@@ -98,17 +127,18 @@ pub fn Evacuation.keep_reachable(edit self, edit memory: [Word]) {
 
 // Copies an object, unless that's been done, and returns its new address.
 inline fn Evacuation.move(edit self, edit memory: [Word], from: Address) -> Address {
-  head = memory[from]
+  var head = memory[from]
   if header.is_forwarded(head) { return header.forwarding_address(head) }
+  if header.is_awaited(head) { head = @waitlist.wake(head) }
 
   to = @free
   new_head = header.after_move(head)
   @free += header.object_words(new_head)
   if @free > @limit { panic("a collection needed more room than it reserved") }
-  memory.copy_items(from, to, header.object_words(head))
+  memory[to] = new_head
+  memory.copy_items(from + 1, to + 1, header.object_words(head) - 1)
   memory[from] = header.forwarded_to(to)
   if header.is_hashed_in_place(head) {
-    memory[to] = new_head
     memory[@free - 1] = identity.hash_at(@young_area, @old_area, from)
     @grown_objects += 1
   }

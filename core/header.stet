@@ -6,6 +6,7 @@
 //   bits 2..0     a tag, which says where the object's hash is
 //
 // A collection overwrites the header of an object that it has copied with the copy's address.
+// Until then, it may overwrite a weak key's header with a position in its waitlist.
 
 import ./word { Address, Word }
 
@@ -18,6 +19,7 @@ const tag_mask: Word = 7
 // A new object's tag is 0, which means that nobody has asked for its hash.
 const hashed_tag: Word = 1  // Its hash comes from its address.
 const grown_tag: Word = 2   // It was hashed and then moved, so its hash is in its hidden word.
+const awaited_tag: Word = 3
 const forwarded_tag: Word = 4
 
 pub fn new(object_kind: u16, fields: FieldCount) -> Word {
@@ -77,3 +79,13 @@ pub fn forwarded_to(address: Address) -> Word {
 pub fn is_forwarded(header: Word) -> Bool { (header & tag_mask) == forwarded_tag }
 
 pub fn forwarding_address(header: Word) -> Address { Int(header >> 3) }
+
+pub fn awaited_by(position: Size) -> Word {
+  claim is_awaited(result) and waiter(result) == position
+
+  (u64(position) << 3) | awaited_tag
+}
+
+pub fn is_awaited(header: Word) -> Bool { (header & tag_mask) == awaited_tag }
+
+pub fn waiter(header: Word) -> Int { Int(header >> 3) }

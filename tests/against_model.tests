@@ -1,10 +1,10 @@
 // Takes the same steps on a real heap and on the model, and compares the two after each.
 
-import moving_heap { Heap, Object, Options, Root, Table, Value }
+import moving_heap { Heap, KeyStrength, Object, Options, Root, Table, Value }
 import random
 import ./model { Content, Id, Model, ModelTable, Node }
 
-const table_count = 3
+const table_count = 4
 
 // A Pick chooses one of the objects that can be reached, or a root, a field or a table.
 type Pick = u8
@@ -19,7 +19,7 @@ type Step =
   | hash(Pick)
   | put(Pick, Pick, Operand)
   | remove(Pick, Pick)
-  | replace_table(Pick)
+  | replace_table(Pick, KeyStrength)
   | collect_young
   | collect_all
 
@@ -36,7 +36,7 @@ type World {
 
 fn run(young_words: Size, steps: [Step]) {
   var world = World { young_words, heap: Heap(Options { young_words }) }
-  for _ in 0..table_count { world.add_table() }
+  for at in 0..table_count { world.add_table(KeyStrength.all[at % 2]) }
   for step in steps {
     if world.roots.is_empty() { world.take_step(:allocate([:nil])) }
     world.take_step(step)
@@ -68,11 +68,11 @@ fn World.take_step(edit self, step: Step) {
       removed = @model.tables[at].entries.swap_remove(@picked(key))
       expect @heap.remove(@tables[at], @object(@picked(key))) == removed.map(held => @value(held))
     }
-    :replace_table(table) => {
+    :replace_table(table, keys) => {
       at = Int(table) % table_count
       @heap.release_table(@tables.remove(at))
       @model.tables.remove(at)
-      @add_table()
+      @add_table(keys)
     }
     :collect_young => {
       expect @heap.collect_young().scope == :young
@@ -115,9 +115,9 @@ fn World.hash(edit self, id: Id) {
   expect @node(id).hash == hash
 }
 
-fn World.add_table(edit self) {
-  @tables.push(@heap.new_table())
-  @model.tables.push(ModelTable {})
+fn World.add_table(edit self, keys: KeyStrength) {
+  @tables.push(@heap.new_table(keys))
+  @model.tables.push(ModelTable { is_weak: keys is :weak })
 }
 
 fn World.follow_collection(edit self, pending: [Content]) {
@@ -220,7 +220,7 @@ fn random_step(edit rng: random.Rng) -> Step {
     38..=47 => :hash(first)
     48..=61 => :put(first, second, random_operand(edit rng))
     62..=66 => :remove(first, second)
-    67 => :replace_table(first)
+    67..=68 => :replace_table(first, KeyStrength.all[rng.below(2)])
     else => :allocate(List.filled_by(rng.below(5), _ => random_operand(edit rng)))
   }
 }

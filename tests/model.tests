@@ -8,7 +8,7 @@ pub data Node { fields: List<Content>, is_old: Bool, hash: u64? = none, has_grow
 
 pub fn Node.words(self) -> Int { 1 + @fields.size + Int(@has_grown) }
 
-pub data ModelTable { entries: Map<Id, Content> = Map() }
+pub data ModelTable { is_weak: Bool, entries: Map<Id, Content> = Map() }
 
 pub data Model {
   nodes: Map<Id, Node> = Map(),
@@ -23,6 +23,7 @@ pub data Outcome {
   grown_objects: Int = 0,
   visited_entries: Int = 0,
   repaired_entries: Int = 0,
+  dropped_entries: Int = 0,
 }
 
 pub fn Model.add(edit self, take node: Node) -> Id {
@@ -42,7 +43,8 @@ pub fn Model.collect(edit self, is_full: Bool, pending: [Content]) -> Outcome {
     for key, value in table.entries {
       key_moves = is_full or @is_young(:node(key))
       outcome.visited_entries += Int(key_moves or @is_young(value))
-      outcome.repaired_entries += Int(key_moves)
+      outcome.repaired_entries += Int(key_moves and live.has(key))
+      outcome.dropped_entries += Int(not live.has(key))
     }
   }
 
@@ -58,6 +60,7 @@ pub fn Model.collect(edit self, is_full: Bool, pending: [Content]) -> Outcome {
     }
   }
 
+  for edit table in @tables { table.entries.retain((key, _) => live.has(key)) }
   @nodes.retain((id, _) => live.has(id))
   outcome
 }
@@ -76,7 +79,9 @@ fn Model.survivors(self, is_full: Bool, pending: [Content]) -> Set<Id> {
     }
 
     for table in @tables {
-      for key, value in table.entries { live.extend(ids_in([:node(key), value])) }
+      for key, value in table.entries {
+        if live.has(key) or not table.is_weak { live.extend(ids_in([:node(key), value])) }
+      }
     }
 
     if live.size == known { return live }
