@@ -30,14 +30,18 @@ pub fn Heap.collect_young(edit self) -> ignorable Report { @collect(:young) }
 pub fn Heap.collect_all(edit self) -> ignorable Report { @collect(:full) }
 
 // Runs whichever collection is due, before making an object that the young area has no room for.
-fn Heap.make_room(edit self, words: Size) {
+fn Heap.make_room(edit self, words: Int) {
   young_words = @young_end - @young_area.start
 
   // Waiting for the heap to double keeps the cost of copying in proportion to what's allocated.
-  if @used_words() + words > 2 * (@last_live_words + 2 * young_words) {
+  if @used_words() + words > min(2 * (@last_live_words + 2 * young_words), @max_words) {
     @collect_all()
   } else if words <= young_words {
     @collect_young()
+  }
+
+  if @used_words() + words > @max_words {
+    fail HeapFull { requested_words: words, live_words: @used_words(), max_words: @max_words }
   }
 }
 
@@ -45,6 +49,7 @@ fn Heap.collect(edit self, scope: Scope) -> Report {
   mover = @reserve(scope)
   report = @evacuate(mover)
   if scope is :full { @last_live_words = report.moved_words }
+  @update_young_limit()
   @collections += 1
   @last_report = report
   report

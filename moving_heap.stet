@@ -30,10 +30,24 @@ pub type Value = nil | int(SmallInt) | object(Object)
 // Keeps an object alive, and follows it as it moves, until it's released.
 pub unique type Root { slot: Size }
 
-// Sizes are in words of eight bytes.
+// A number of eight-byte words, up to 256 TB, which is the most that a header can describe.
+pub type WordCount = Int where 0 <= it <= header.max_fields
+
 pub data Options {
   // The size of the young area.
-  young_words: Size = 1 << 18,
+  young_words: WordCount = 1 << 18,
+  // An allocation fails if it would take the live objects past this. Hashing and collecting never
+  // fail, so hidden words can go past it. It doesn't cover tables, roots or the room for copying.
+  max_words: WordCount = header.max_fields,
+}
+
+// Even after a full collection, the live objects and a new one wouldn't fit in `max_words`.
+pub data HeapFull { requested_words: Int, live_words: Int, max_words: Int }
+
+HeapFull is Shown {
+  fn text(self) -> Text {
+    "can't fit {@requested_words} words beside {@live_words}, as max_words is {@max_words}"
+  }
 }
 
 // The young area is at the bottom of memory and ends at young_end. The old area is above that.
@@ -41,7 +55,10 @@ pub unique type Heap {
   memory: List<Word>,
   young_area: Area,
   young_end: Address,
+  // Allocation takes its slow path here, which is short of young_end if max_words is near.
+  young_limit: Int,
   old_area: Area,
+  max_words: WordCount,
   remembered_fields: RememberedSet = RememberedSet(),
   roots: List<Word> = [],
   remembered_roots: RememberedSet = RememberedSet(),
@@ -63,19 +80,21 @@ pub fn Heap.new(options: Options = Options {}) -> Heap {
     memory: List.filled(young_end, word.nil),
     young_area: Area(word.first_address),
     young_end,
+    young_limit: min(young_end, word.first_address + options.max_words),
     old_area: Area(young_end),
+    max_words: options.max_words,
   }
 }
 
 // Makes an object with these fields. The heap stores its kind, and gives that no meaning.
 // It may collect first, and the objects in `fields` survive that.
-pub fn Heap.allocate(edit self, fields: [Value], kind: u16 = 0) -> Object {
+pub fn Heap.allocate(edit self, fields: [Value], kind: u16 = 0) -> Object fails HeapFull {
   if not @has_young_room(1 + fields.size) { return @allocate_after_making_room(fields, kind) }
   @build(fields, kind)
 }
 
 // Makes an object whose fields are all nil. It may collect first.
-pub fn Heap.allocate_blank(edit self, field_count: Size, kind: u16 = 0) -> Object {
+pub fn Heap.allocate_blank(edit self, field_count: Size, kind: u16 = 0) -> Object fails HeapFull {
   if not @has_young_room(1 + field_count) { @make_room(1 + field_count) }
   address = @place(1 + field_count)
   @memory[address] = header.new(kind, field_count)
@@ -148,7 +167,12 @@ pub fn Heap.release(edit self, take root: Root) -> ignorable Object {
   object
 }
 
-fn Heap.has_young_room(self, words: Size) -> Bool { words <= @young_end - @young_area.top }
+fn Heap.has_young_room(self, words: Int) -> Bool { words <= @young_limit - @young_area.top }
+
+// Call this whenever the old area's size changes.
+fn Heap.update_young_limit(edit self) {
+  @young_limit = min(@young_end, @young_area.start + @max_words - @old_area.used_words())
+}
 
 fn Heap.allocate_after_making_room(edit self, fields: [Value], kind: u16) -> Object {
   hint.no_inline()
@@ -170,6 +194,7 @@ fn Heap.place(edit self, words: Size) -> Address {
   if @has_young_room(words) { return @young_area.extend(words) }
   @memory.grow_to(@old_area.top + words, word.nil)
   address = @old_area.extend(words)
+  @update_young_limit()
 
   // The write barrier would mistake bits that earlier objects left here for its own flags.
   @memory[address..address + words].fill(word.nil)
