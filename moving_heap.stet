@@ -177,7 +177,11 @@ fn Heap.update_young_limit(edit self) {
 fn Heap.allocate_after_making_room(edit self, fields: [Value], kind: u16) -> Object {
   hint.no_inline()
   @new_fields = fields.map(value => @encode(value))
-  @make_room(1 + fields.size)
+  @make_room(1 + fields.size) catch failure {
+    @new_fields.clear()
+    fail failure
+  }
+
   stored = @new_fields.take()
   @build(stored.map(field => @decode(field)), kind)
 }

@@ -43,3 +43,10 @@ test "an absurd size is refused, with a message that names the limit" {
   _ = heap.allocate_blank(1 << 56) catch failure { message = "{failure}" }
   expect message == "can't fit 72057594037927937 words beside 0, as max_words is 35184372088831"
 }
+
+test "a refused allocation doesn't keep its fields alive" {
+  var heap = Heap(Options { max_words: 10 })
+  large = heap.allocate_blank(9)
+  expect heap.allocate([:object(large)]) fails HeapFull { live_words: 10, .. }
+  expect heap.collect_all().moved_words == 0
+}
