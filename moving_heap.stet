@@ -88,18 +88,18 @@ pub fn Heap.new(options: Options = Options {}) -> Heap {
 
 // Makes an object with these fields. The heap stores its kind, and gives that no meaning.
 // It may collect first, and the objects in `fields` survive that.
-pub fn Heap.allocate(edit self, fields: [Value], kind: u16 = 0) -> Object fails HeapFull {
+pub inline fn Heap.allocate(edit self, fields: [Value], kind: u16 = 0) -> Object fails HeapFull {
   if not @has_young_room(1 + fields.size) { return @allocate_after_making_room(fields, kind) }
-  @build(fields, kind)
+  address = @young_area.extend(1 + fields.size)
+  @memory[address] = header.new(kind, fields.size)
+  for index, value in fields { @memory[address + 1 + index] = @encode(value) }
+  @object_at(address)
 }
 
 // Makes an object whose fields are all nil. It may collect first.
 pub fn Heap.allocate_blank(edit self, field_count: Size, kind: u16 = 0) -> Object fails HeapFull {
   if not @has_young_room(1 + field_count) { @make_room(1 + field_count) }
-  address = @place(1 + field_count)
-  @memory[address] = header.new(kind, field_count)
-  @memory[address + 1..address + 1 + field_count].fill(word.nil)
-  @object_at(address)
+  @object_at(@place_blank(field_count, kind))
 }
 
 // Reads a field. It panics if the object has no such field.
@@ -182,26 +182,27 @@ fn Heap.allocate_after_making_room(edit self, fields: [Value], kind: u16) -> Obj
     fail failure
   }
 
-  stored = @new_fields.take()
-  @build(stored.map(field => @decode(field)), kind)
-}
-
-fn Heap.build(edit self, fields: [Value], kind: u16) -> Object {
-  address = @place(1 + fields.size)
-  @memory[address] = header.new(kind, fields.size)
-  for index, value in fields { @store_field(address + 1 + index, @encode(value)) }
+  address = @place_blank(fields.size, kind)
+  for index, stored in @new_fields.take() { @store_field(address + 1 + index, stored) }
   @object_at(address)
 }
 
-// Takes words from the young area, or from the old area if they don't fit there.
-fn Heap.place(edit self, words: Size) -> Address {
-  if @has_young_room(words) { return @young_area.extend(words) }
+// Puts an object in the young area, or in the old area if it doesn't fit there.
+fn Heap.place_blank(edit self, field_count: Size, kind: u16) -> Address {
+  words = 1 + field_count
+  address = if @has_young_room(words) { @young_area.extend(words) } else { @extend_old_area(words) }
+  @memory[address] = header.new(kind, field_count)
+
+  // This is needed even if the fields are about to be written, since the write barrier would
+  // mistake bits that earlier objects left here for its own flags.
+  @memory[address + 1..address + words].fill(word.nil)
+  address
+}
+
+fn Heap.extend_old_area(edit self, words: Size) -> Address {
   @memory.grow_to(@old_area.top + words, word.nil)
   address = @old_area.extend(words)
   @update_young_limit()
-
-  // The write barrier would mistake bits that earlier objects left here for its own flags.
-  @memory[address..address + words].fill(word.nil)
   address
 }
 

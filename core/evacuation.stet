@@ -7,6 +7,9 @@ import ./identity
 import ./waitlist { Waitlist }
 import ./word { Address, Word }
 
+// How many words ahead to load memory. Objects tend to be reached in the order in which they lie.
+const prefetch_distance = 256
+
 pub type Scope = young | full
 
 // Objects below condemned_end are moved or die. The copies fill the reserved room, from start up
@@ -115,6 +118,7 @@ pub fn Evacuation.keep_reachable(edit self, edit memory: [Word]) {
 
 fn Evacuation.scan_copies(edit self, edit memory: [Word]) {
   while @scanned < @free {
+    memory.prefetch(@scanned + prefetch_distance)
     head = memory[@scanned]
     first_field = @scanned + 1
     for at in first_field..first_field + header.field_count(head) {
@@ -132,6 +136,8 @@ inline fn Evacuation.move(edit self, edit memory: [Word], from: Address) -> Addr
   if header.is_awaited(head) { head = @waitlist.wake(head) }
 
   to = @free
+  memory.prefetch(from + prefetch_distance)
+  memory.prefetch(to + prefetch_distance)
   new_head = header.after_move(head)
   @free += header.object_words(new_head)
   if @free > @limit { panic("a collection needed more room than it reserved") }
