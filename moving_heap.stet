@@ -6,7 +6,6 @@ pub module
 
 part collection, tables
 
-import hint
 import ./core/area { Area }
 import ./core/evacuation { Evacuation }
 import ./core/header
@@ -175,7 +174,6 @@ fn Heap.update_young_limit(edit self) {
 }
 
 fn Heap.allocate_after_making_room(edit self, fields: [Value], kind: u16) -> Object {
-  hint.no_inline()
   @new_fields = fields.map(value => @encode(value))
   @make_room(1 + fields.size) catch failure {
     @new_fields.clear()
