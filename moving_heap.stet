@@ -123,11 +123,13 @@ pub fn Heap.is_young(self, object: Object) -> Bool { @address_of(object) < @youn
 // The words that all objects take up, including garbage that hasn't been collected yet.
 pub fn Heap.used_words(self) -> Int { @young_area.used_words() + @old_area.used_words() }
 
-// Returns a hash that stays the same for the object's whole life, and that no other object of this
-// heap ever has. It never collects. The object grows by one hidden word when it next moves.
+// Returns a hash that stays the same for the object's whole life, that no other object of this heap
+// ever has, and that isn't 0. This never collects. The object gains a word when it next moves.
 pub fn Heap.identity_hash(edit self, object: Object) -> u64 {
   claim never allocates
   claim @used_words() == (old self).used_words() and @collections == old @collections
+  claim @hash_given(object) == result
+  claim if (old self).hash_given(object) is some(earlier) { result == earlier }
 
   head = @header_of(object)
   if header.has_hidden_word(head) {
@@ -142,6 +144,18 @@ pub fn Heap.identity_hash(edit self, object: Object) -> u64 {
   identity.hash_at(@young_area, @old_area, object.address)
 }
 
+// The hash that an object has been given, if it's been asked for one.
+spec fn Heap.hash_given(self, object: Object) -> u64? {
+  head = try @memory.get(object.address)
+  if header.is_unhashed(head) { return none }
+  if header.has_hidden_word(head) {
+    return try @memory.get(object.address + 1 + header.field_count(head))
+  }
+
+  identity.hash_at(@young_area, @old_area, object.address)
+}
+
+// Returns a new root for an object. It never collects.
 pub fn Heap.hold(edit self, object: Object) -> Root {
   slot = @vacant_roots.pop() else @roots.size
   @roots.grow_to(slot + 1, word.nil)

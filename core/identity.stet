@@ -9,7 +9,9 @@ import ./word { Address }
 pub fn hash_at(young_area: Area, old_area: Area, address: Address) -> u64 {
   is_old = address >= old_area.start
   serial = if is_old { old_area.serial(address) } else { young_area.serial(address) }
-  scramble(2 * u64(serial) + u64(is_old))
+
+  // Only 0 scrambles to 0, so adding 1 leaves that hash free for a table to mark its empty slots.
+  scramble(1 + 2 * u64(serial) + u64(is_old))
 }
 
 // SplitMix64's finalizer. Each step can be undone, so no two objects get the same hash.

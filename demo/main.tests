@@ -6,9 +6,9 @@ test "the demo shows a steady hash and a repair of one entry" {
   expect code == 0
   expect stdout.out.utf8_lossy().lines() == [
     "A hashed object grows by a word when it next moves. Others never grow.",
-    "  0000000000000000: 3 words at 1; unhashed: 3 words at 4",
-    "  0000000000000000: 4 words at 262145; unhashed: 3 words at 262149",
-    "  0000000000000000: 4 words at 262152; unhashed: 3 words at 262156",
+    "  5692161d100b05e5: 3 words at 1; unhashed: 3 words at 4",
+    "  5692161d100b05e5: 4 words at 262145; unhashed: 3 words at 262149",
+    "  5692161d100b05e5: 4 words at 262152; unhashed: 3 words at 262156",
     "A table keyed by address is repaired only where its keys moved.",
     "  a new key: 3 words at 1",
     "  visited 1 of 100001 entries",

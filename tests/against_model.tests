@@ -107,7 +107,7 @@ fn World.write(edit self, id: Id, field: Pick, content: Content) {
 fn World.hash(edit self, id: Id) {
   hash = @heap.identity_hash(@object(id))
   if @node(id).hash is none {
-    expect not @hashes_seen.has(hash)
+    expect hash != 0 and not @hashes_seen.has(hash)
     @hashes_seen.add(hash)
     @node(id).hash = hash
   }
