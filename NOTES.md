@@ -11,3 +11,13 @@
 4. A collection has room for all that it moves, growth included, before it moves anything.
 5. A repair revisits just the entries whose keys moved, however large the table is.
 6. Whatever I can still reach comes through a collection as I left it, and a full collection frees the rest.
+
+## Other rules
+- An object that's larger than the young area starts old. Any other becomes old at the first collection that it survives.
+- An allocation runs at most one collection. It's a full one if the heap has roughly doubled since the last full one, or would pass `max_words`.
+- `max_words` counts objects only. Hidden words may take the heap past it, and allocations then fail until enough is released.
+- The heap keeps the memory that it has taken until it's dropped. With the room for copying, that can be about six times the most that was ever live.
+- A hash is never 0, and no two objects of a heap ever share one. Hashes are predictable, so they're no use as secrets.
+- A weak entry's value lives only while something else keeps its key alive. If the key is old, its entry stays until a full collection.
+- Roots and tables aren't heap objects. One that's dropped without being released keeps what it holds alive.
+- A table's entries keep their positions as keys move. When one is removed, or its weak key dies, the last entry takes its place.
