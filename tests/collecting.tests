@@ -104,3 +104,14 @@ test "an object that starts old in reused memory keeps its young fields alive" {
     expect not heap.is_young(child(heap, heap.resolve(root), index))
   }
 }
+
+test "a growing heap is collected in full only as often as it doubles" {
+  var heap = Heap(Options { young_words: 16 }), full_collections = Set<Int>()
+  var list = heap.allocate([])
+  while heap.used_words() < 16 << 10 {
+    list = heap.allocate([:object(list)])
+    if heap.last_report?.scope == :full { full_collections.add(heap.collections) }
+  }
+
+  expect 1 <= full_collections.size <= 10
+}
