@@ -72,8 +72,26 @@ pub unique type Heap {
   // What the latest collection did, even if an allocation started it.
   pub readonly last_report: Report? = none,
 }
+  claim every pub method {
+    @max_words == old @max_words and if (old self).is_young_limit_safe() { @is_young_limit_safe() }
+  }
+
+// Whether filling the young area up to young_limit would keep the heap within max_words.
+spec fn Heap.is_young_limit_safe(self) -> Bool {
+  @young_limit - @young_area.start + @old_area.used_words() <= @max_words
+}
+
+// Whether a heap that has been asked for this many words is right to say that it's full. It has to
+// have just run a full collection, as only that leaves no garbage to count.
+spec fn Heap.is_too_full_for(self, words: Int, before: Heap) -> Bool {
+  @collections == before.collections + 1
+    and @last_report?.scope == :full
+    and @used_words() + words > @max_words
+}
 
 pub fn Heap.new(options: Options = Options {}) -> Heap {
+  claim result.max_words == options.max_words and result.is_young_limit_safe()
+
   young_end = word.first_address + options.young_words
   Heap {
     memory: List.filled(young_end, word.nil),
@@ -88,6 +106,10 @@ pub fn Heap.new(options: Options = Options {}) -> Heap {
 // Makes an object with these fields. The heap stores its kind, and gives that no meaning.
 // It may collect first, and the objects in `fields` survive that.
 pub inline fn Heap.allocate(edit self, fields: [Value], kind: u16 = 0) -> Object fails HeapFull {
+  claim if fails { @is_too_full_for(1 + fields.size, old self) }
+  claim if succeeds and (old self).is_young_limit_safe() { @used_words() <= @max_words }
+  claim @collections <= old @collections + 1
+
   if not @has_young_room(1 + fields.size) { return @allocate_after_making_room(fields, kind) }
   address = @young_area.extend(1 + fields.size)
   @memory[address] = header.new(kind, fields.size)
@@ -97,6 +119,10 @@ pub inline fn Heap.allocate(edit self, fields: [Value], kind: u16 = 0) -> Object
 
 // Makes an object whose fields are all nil. It may collect first.
 pub fn Heap.allocate_blank(edit self, field_count: Size, kind: u16 = 0) -> Object fails HeapFull {
+  claim if fails { @is_too_full_for(1 + field_count, old self) }
+  claim if succeeds and (old self).is_young_limit_safe() { @used_words() <= @max_words }
+  claim @collections <= old @collections + 1
+
   if not @has_young_room(1 + field_count) { @make_room(1 + field_count) }
   @object_at(@place_blank(field_count, kind))
 }

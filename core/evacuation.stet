@@ -27,6 +27,7 @@ pub unique type Evacuation {
   waitlist: Waitlist = Waitlist(0),
   pub readonly grown_objects: Int = 0,
 }
+  claim @free <= @limit
 
 // Plans to move the young area's objects to the top of the old area.
 pub fn Evacuation.of_young(young_area: Area, old_area: Area) -> Evacuation {

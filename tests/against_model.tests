@@ -1,6 +1,6 @@
 // Takes the same steps on a real heap and on the model, and compares the two after each.
 
-import moving_heap { Heap, KeyStrength, Object, Options, Root, Table, Value }
+import moving_heap { Heap, HeapFull, KeyStrength, Object, Options, Root, Table, Value }
 import random
 import ./model { Content, Id, Model, ModelTable, Node }
 
@@ -10,6 +10,9 @@ const table_count = 4
 type Pick = u8
 type Operand = nil | int(i8) | object(Pick)
 type Operands = List<Operand> where it.size <= 12
+
+// A limit that a run soon reaches. It has room for the object that `ensure_root` makes.
+type TightLimit = Int where 2 <= it <= 80
 
 type Step =
   | allocate(Operands)
@@ -25,7 +28,7 @@ type Step =
 
 // `objects` says where each reachable node of the model is in the heap. An object's kind is its id.
 type World {
-  young_words: Size,
+  options: Options,
   heap: Heap,
   model: Model = Model {},
   roots: List<Root> = [],
@@ -34,12 +37,22 @@ type World {
   hashes_seen: Set<u64> = Set(),
 }
 
-fn run(young_words: Size, steps: [Step]) {
-  var world = World { young_words, heap: Heap(Options { young_words }) }
+fn run(options: Options, steps: [Step]) {
+  var world = World { options, heap: Heap(options) }
   for at in 0..table_count { world.add_table(KeyStrength.all[at % 2]) }
   for step in steps {
-    if world.roots.is_empty() { world.take_step(:allocate([:nil])) }
+    world.ensure_root()
     world.take_step(step)
+  }
+}
+
+// Most steps need a root. If the tables leave no room for its object, they're given up in turn.
+fn World.ensure_root(edit self) {
+  while @roots.is_empty() {
+    @take_step(:allocate([:nil]))
+    if @roots.is_empty() {
+      @take_step(:replace_table(0, if @model.tables[0].is_weak { :weak } else { :strong }))
+    }
   }
 }
 
@@ -89,11 +102,25 @@ fn World.take_step(edit self, step: Step) {
 
 fn World.allocate(edit self, fields: [Content]) {
   collections = @heap.collections
-  object = @heap.allocate(fields.map(field => @value(field)), u16(@model.next_id))
-  if @heap.collections != collections { @follow_collection(fields) }
+  (requested_words, max_words) = (1 + fields.size, @options.max_words)
+  object = @heap.allocate(fields.map(field => @value(field)), u16(@model.next_id)) catch failure {
+    live_words = @model.live_words(fields)
+    expect live_words + requested_words > max_words
+    expect failure == HeapFull { requested_words, live_words, max_words }
+    @follow_allocation(collections, fields)
+    return
+  }
+
+  expect @heap.used_words() <= max_words
+  @follow_allocation(collections, fields)
   @roots.push(@heap.hold(object))
-  id = @model.add(Node { fields, is_old: 1 + fields.size > @young_words })
+  id = @model.add(Node { fields, is_old: requested_words > @options.young_words })
   @model.roots.push(id)
+}
+
+fn World.follow_allocation(edit self, collections_before: Int, fields: [Content]) {
+  expect @heap.collections <= collections_before + 1
+  if @heap.collections != collections_before { @follow_collection(fields) }
 }
 
 fn World.write(edit self, id: Id, field: Pick, content: Content) {
@@ -200,13 +227,22 @@ fn World.value(self, content: Content) -> Value {
 }
 
 test "the heap agrees with the model" (young_words: u8, steps: List<Step>) {
-  run(young_words, steps)
+  run(Options { young_words }, steps)
 }
 
 // Generated lists are short, so these runs reach the collections that the heap starts by itself.
 test "the heap agrees with the model over a long run" (seed: u32) {
   var rng = random.new(seed)
-  run(rng.below(24), List.filled_by(300, _ => random_step(edit rng)))
+  run(Options { young_words: rng.below(24) }, List.filled_by(300, _ => random_step(edit rng)))
+}
+
+test "a heap with a limit refuses only what the model's live objects leave no room for" (
+  max_words: TightLimit,
+  seed: u32,
+) {
+  var rng = random.new(seed)
+  options = Options { young_words: rng.below(24), max_words }
+  run(options, List.filled_by(200, _ => random_step(edit rng)))
 }
 
 fn random_step(edit rng: random.Rng) -> Step {

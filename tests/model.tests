@@ -35,6 +35,17 @@ pub fn Model.add(edit self, take node: Node) -> Id {
 
 pub fn Model.words(self) -> Int { @nodes.values().sum(node => node.words()) }
 
+// The words that the reachable nodes would take after a full collection, hidden words included.
+pub fn Model.live_words(self, pending: [Content]) -> Int {
+  live = @survivors(true, pending)
+  var words = 0
+  for id, node in @nodes {
+    if live.has(id) { words += 1 + node.fields.size + Int(node.hash is not none) }
+  }
+
+  words
+}
+
 // `pending` has the fields of a node that's about to be made.
 pub fn Model.collect(edit self, is_full: Bool, pending: [Content]) -> Outcome {
   live = @survivors(is_full, pending)
