@@ -1,8 +1,7 @@
 # Notes
 
 ## Open questions
-- Does a table keep its keys alive? SPEC.md only speaks of "a live key". Here a table does, unless it's made with weak keys.
-- What if there's no room to reserve? SPEC.md gives the heap no size. Here a collection takes more memory from the system, so it's never refused. A limit that the caller sets refuses allocations only, since a heap that couldn't collect could never recover.
+None.
 
 ## Rules that must always hold
 1. An object's identity hash never changes.
@@ -11,13 +10,18 @@
 4. A collection has room for all that it moves, growth included, before it moves anything.
 5. A repair revisits just the entries whose keys moved, however large the table is.
 6. Whatever I can still reach comes through a collection as I left it, and a full collection frees the rest.
+7. I'm told that the heap is full only when what I can still reach leaves no room, whatever I've hashed. That counts the hidden words that live objects have after a full collection, and no garbage. An exact fit is accepted.
+8. An allocation that succeeds never leaves the heap over its limit.
+9. Whether an allocation succeeds or is refused, every hash is unchanged and every live key finds its own entry.
 
 ## Other rules
 - An object that's larger than the young area starts old. Any other becomes old at the first collection that it survives.
-- An allocation runs at most one collection. It's a full one if the heap has roughly doubled since the last full one, or would pass `max_words`.
+- An allocation runs at most one collection. It's a full one if the heap has roughly doubled since the last full one, or could pass `max_words`. For an object that starts young, that supposes that every young object survives, and that the hashed ones grow.
+- A collection takes the memory that it needs from the system, so it's never refused. `max_words` refuses only allocations.
 - `max_words` counts objects only. Hidden words may take the heap past it, and allocations then fail until enough is released.
 - The heap keeps the memory that it has taken until it's dropped. With the room for copying, that can be about six times the most that was ever live.
 - A hash is never 0, and no two objects of a heap ever share one. Hashes are predictable, so they're no use as secrets.
+- A table keeps its keys alive, unless it's made with weak keys.
 - A weak entry's value lives only while something else keeps its key alive. If the key is old, its entry stays until a full collection.
 - Roots and tables aren't heap objects. One that's dropped without being released keeps what it holds alive.
 - A table's entries keep their positions as keys move. When one is removed, or its weak key dies, the last entry takes its place.

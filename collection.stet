@@ -32,11 +32,18 @@ pub fn Heap.collect_all(edit self) -> ignorable Report { @collect(:full) }
 // Runs whichever collection is due, before making an object that the young area has no room for.
 fn Heap.make_room(edit self, words: Int) {
   young_words = @young_end - @young_area.start
+  starts_young = words <= young_words
+  needed_words = @used_words() + words
 
   // Waiting for the heap to double keeps the cost of copying in proportion to what's allocated.
-  if @used_words() + words > min(2 * (@last_live_words + 2 * young_words), @max_words) {
+  has_doubled = needed_words > 2 * (@last_live_words + 2 * young_words)
+
+  // Only a full collection can show that there's no room, and an allocation runs just one. So a
+  // young one has to be sure to leave room, even if every young object survives and grows.
+  growth = if starts_young { @young_area.pending_growth } else { 0 }
+  if has_doubled or needed_words + growth > @max_words {
     @collect_all()
-  } else if words <= young_words {
+  } else if starts_young {
     @collect_young()
   }
 

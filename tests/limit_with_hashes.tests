@@ -93,6 +93,15 @@ test "a young collection is enough if its hidden words are sure to fit" {
   expect_same_hashes(edit heap, keys)
 }
 
+test "far from the limit, hashes don't bring a full collection any sooner" {
+  // With its last object, this heap comes to 16 words, which is the most before a full one is due.
+  var heap = small_heap(1000)
+  _ = heap.allocate_blank(10)
+  _ = make_three_keys(edit heap)
+  expect heap.allocate_blank(1) succeeds
+  expect heap.collections == 1 and heap.last_report?.scope == :young
+}
+
 test "an object that starts old needs no collection if it fits, whatever has been hashed" {
   var heap = small_heap(8)
   keys = make_three_keys(edit heap)
