@@ -43,6 +43,8 @@ demo/main.stet shows both remedies. Build it with `stet build demo/main.stet -o 
 ## How it works
 Memory is one array of words. A young collection copies its survivors to the top of the old area, and a full one copies both areas to a new old area. Each area counts the objects that were hashed in it, so a collection reserves the area's words plus that count, along with room for the tables' lists, and only then starts to move. Each table tracks its entries that have a young key or value, so a young collection looks at no others.
 
+An allocation runs a young collection only if that's sure to leave room within `max_words`, hidden words included, and otherwise a full one. So to keep most collections young, leave well over twice `young_words` between what's live and the limit.
+
 These are rough times from bench/main.stet, with a million live objects on a noisy virtual machine:
 
 | | |
@@ -55,6 +57,8 @@ These are rough times from bench/main.stet, with a million live objects on a noi
 
 ## What's checked
 **Proved**
+- An allocation is refused only straight after a full collection, and only if what survived that and the new object would pass `max_words`. This relies on each copy fitting in the reserved room, which is checked on every call. That just the reachable objects survive, and that `HeapFull` has the right numbers, are only tested.
+- An allocation that succeeds leaves `used_words` within `max_words`, and no allocation runs more than one collection.
 - Asking for a hash again, with nothing done in between, gives the same hash. Asking adds no word and never collects.
 - The header of a copy describes an object that's one word larger if it was hashed and hadn't grown yet, and is otherwise unchanged. That can happen only once.
 - The room that a collection plans is the size of the areas that it collects plus their counts of hashed objects, and overlaps neither area. That those counts are right is only tested.
@@ -64,4 +68,4 @@ These are rough times from bench/main.stet, with a million live objects on a noi
 
 **Checked on every call:** each copy fits in the reserved room, no stale `Object` is used, and no field is outside its object.
 
-**Only tested:** everything about a whole collection. That is, hashes survive moves, live keys find their own entries, only the right objects grow, repairs touch only moved keys, reachable objects are intact and garbage is freed. Generated runs compare all of that with a plain model after every step, and test/large.stet runs a million keys. That no two objects share a hash, and that `max_words` is kept, are also only tested.
+**Only tested:** everything about a whole collection. That is, hashes survive moves, live keys find their own entries, only the right objects grow, repairs touch only moved keys, reachable objects are intact and garbage is freed. Generated runs compare all of that with a plain model after every step, with and without a limit. test/large.stet runs a million keys, and test/hashed_lists.stet builds long hashed lists under a limit. That no two objects share a hash is also only tested.
