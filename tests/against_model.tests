@@ -74,11 +74,11 @@ fn World.take_step(edit self, step: Step) {
     :put(table, key, operand) => {
       at = Int(table) % table_count
       @heap.put(@tables[at], @object(@picked(key)), @value(@content(operand)))
-      @model.tables[at].entries[@picked(key)] = @content(operand)
+      @model.put(at, @picked(key), @content(operand))
     }
     :remove(table, key) => {
       at = Int(table) % table_count
-      removed = @model.tables[at].entries.swap_remove(@picked(key))
+      removed = @model.tables[at].remove(@picked(key))
       expect @heap.remove(@tables[at], @object(@picked(key))) == removed.map(held => @value(held))
     }
     :replace_table(table, keys) => {
@@ -103,24 +103,27 @@ fn World.take_step(edit self, step: Step) {
 fn World.allocate(edit self, fields: [Content]) {
   collections = @heap.collections
   (requested_words, max_words) = (1 + fields.size, @options.max_words)
+  is_full = @model.is_full_due(requested_words, @options.young_words, max_words)
   object = @heap.allocate(fields.map(field => @value(field)), u16(@model.next_id)) catch failure {
     live_words = @model.live_words(fields)
     expect live_words + requested_words > max_words
     expect failure == HeapFull { requested_words, live_words, max_words }
-    @follow_allocation(collections, fields)
+    @follow_allocation(collections, is_full, fields)
     return
   }
 
   expect @heap.used_words() <= max_words
-  @follow_allocation(collections, fields)
+  @follow_allocation(collections, is_full, fields)
   @roots.push(@heap.hold(object))
   id = @model.add(Node { fields, is_old: requested_words > @options.young_words })
   @model.roots.push(id)
 }
 
-fn World.follow_allocation(edit self, collections_before: Int, fields: [Content]) {
-  expect @heap.collections <= collections_before + 1
-  if @heap.collections != collections_before { @follow_collection(fields) }
+fn World.follow_allocation(edit self, collections_before: Int, is_full: Bool?, fields: [Content]) {
+  expect @heap.collections == collections_before + Int(is_full is not none)
+  if is_full is none { return }
+  expect (@heap.last_report?.scope == :full) == is_full
+  @follow_collection(fields)
 }
 
 fn World.write(edit self, id: Id, field: Pick, content: Content) {
@@ -155,6 +158,7 @@ fn World.follow_collection(edit self, pending: [Content]) {
   expect report.grown_objects == outcome.grown_objects
   expect report.visited_entries == outcome.visited_entries
   expect report.repaired_entries == outcome.repaired_entries
+  expect report.dropped_entries == outcome.dropped_entries
   expect report.moved_words <= report.reserved_words
 }
 
@@ -178,9 +182,8 @@ fn World.compare(edit self) {
 fn World.compare_entries(edit self, at: Int) {
   entries = @model.tables[at].entries
   expect @heap.entry_count(@tables[at]) == entries.size
-  for position in 0..entries.size {
+  for position, id in entries.keys() {
     (key, value) = @heap.entry_at(@tables[at], position)
-    id = Int(@heap.kind(key))
     @compare_value(:object(key), :node(id))
     @compare_value(value, entries.get(id) else panic("the model has no such entry"))
   }

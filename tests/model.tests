@@ -8,13 +8,24 @@ pub data Node { fields: List<Content>, is_old: Bool, hash: u64? = none, has_grow
 
 pub fn Node.words(self) -> Int { 1 + @fields.size + Int(@has_grown) }
 
-pub data ModelTable { is_weak: Bool, entries: Map<Id, Content> = Map() }
+// `entries` is in the order of its positions. `young_keys` lists those whose key or value is young.
+pub data ModelTable {
+  is_weak: Bool,
+  entries: Map<Id, Content> = Map(),
+  young_keys: Set<Id> = Set(),
+}
+
+pub fn ModelTable.remove(edit self, key: Id) -> Content? {
+  _ = @young_keys.swap_remove(key)
+  @entries.swap_remove(key)
+}
 
 pub data Model {
   nodes: Map<Id, Node> = Map(),
   roots: List<Id> = [],
   tables: List<ModelTable> = [],
   next_id: Id = 0,
+  last_live_words: Int = 0,
 }
 
 pub data Outcome {
@@ -31,6 +42,28 @@ pub fn Model.add(edit self, take node: Node) -> Id {
   @next_id += 1
   @nodes[id] = node
   id
+}
+
+pub fn Model.put(edit self, table: Int, key: Id, value: Content) {
+  @tables[table].entries[key] = value
+  if @is_young(:node(key)) or @is_young(value) {
+    @tables[table].young_keys.add(key)
+  } else {
+    _ = @tables[table].young_keys.swap_remove(key)
+  }
+}
+
+// Whether an allocation of this many words runs a full collection, or none if it runs no collection.
+pub fn Model.is_full_due(self, words: Int, young_words: Int, max_words: Int) -> Bool? {
+  young_nodes = @nodes.values().filter(node => not node.is_old)
+  needed = @words() + words
+  if young_nodes.sum(node => node.words()) + words <= young_words and needed <= max_words {
+    return none
+  }
+
+  if needed > 2 * (@last_live_words + 2 * young_words) or needed > max_words { return true }
+  if words > young_words { return none }
+  needed + young_nodes.count(node => node.hash is not none) > max_words
 }
 
 pub fn Model.words(self) -> Int { @nodes.values().sum(node => node.words()) }
@@ -71,7 +104,16 @@ pub fn Model.collect(edit self, is_full: Bool, pending: [Content]) -> Outcome {
     }
   }
 
-  for edit table in @tables { table.entries.retain((key, _) => live.has(key)) }
+  for edit table in @tables {
+    visited = if is_full { table.entries.keys() } else { table.young_keys.keys() }
+    for key in reverse visited {
+      if not live.has(key) { _ = table.remove(key) }
+    }
+
+    table.young_keys.clear()
+  }
+
+  if is_full { @last_live_words = outcome.moved_words }
   @nodes.retain((id, _) => live.has(id))
   outcome
 }
