@@ -53,7 +53,8 @@ pub fn Model.put(edit self, table: Int, key: Id, value: Content) {
   }
 }
 
-// Whether an allocation of this many words runs a full collection, or none if it runs no collection.
+// Whether an allocation of this many words runs a full collection, or none if it runs no
+// collection.
 pub fn Model.is_full_due(self, words: Int, young_words: Int, max_words: Int) -> Bool? {
   young_nodes = @nodes.values().filter(node => not node.is_old)
   needed = @words() + words
