@@ -1,4 +1,4 @@
-// When to collect, and the two phases of a collection: reserve, and then move.
+// When to collect, and the three phases of a collection: mark, reserve, and then move.
 
 part of moving_heap
 
@@ -53,8 +53,8 @@ fn Heap.make_room(edit self, words: Int) {
 }
 
 fn Heap.collect(edit self, scope: Scope) -> Report {
-  mover = @reserve(scope)
-  report = @evacuate(mover)
+  @mark(scope)
+  report = @evacuate(@reserve(scope))
   if scope is :full { @last_live_words = report.moved_words }
   @update_young_limit()
   @collections += 1
@@ -62,56 +62,74 @@ fn Heap.collect(edit self, scope: Scope) -> Report {
   report
 }
 
-// Takes all the memory that a collection could need, as if every object were going to survive.
+// Finds the survivors.
+fn Heap.mark(edit self, scope: Scope) {
+  match scope {
+    :young => {
+      @marker.reset(@young_area.top)
+      for at in @remembered_fields.places { @marker.keep(edit @memory, @memory[at]) }
+      for at in @remembered_roots.places { @marker.keep(edit @memory, @roots[at]) }
+    }
+    :full => {
+      @marker.reset(@old_area.top)
+      for root in @roots { @marker.keep(edit @memory, root) }
+    }
+  }
+
+  for field in @new_fields { @marker.keep(edit @memory, field) }
+  @tables.mark(scope, edit @marker, edit @memory)
+}
+
+// Takes all the memory that moving could need, as if every object were going to survive.
 fn Heap.reserve(edit self, scope: Scope) -> Evacuation {
-  var mover = match scope {
+  mover = match scope {
     :young => Evacuation.of_young(@young_area, @old_area)
     :full => Evacuation.of_both(@young_area, @old_area, @young_end)
   }
 
   @memory.grow_to(mover.limit, word.nil)
-  @tables.reserve(edit mover)
+  @tables.reserve(scope)
   mover
 }
 
 // Moves the survivors into the room that was reserved.
-fn Heap.evacuate(edit self, take mover: Evacuation) -> Report {
+fn Heap.evacuate(edit self, mover: Evacuation) -> Report {
   // So memory can't run out while the heap is half moved.
   claim never allocates
 
-  var entries = table_set.Counts {}
-  @keep_roots(edit mover)
-  @tables.keep_entries(edit mover, edit @memory, edit entries)
-  mover.keep_reachable(edit @memory)
-  @tables.finish(edit mover, edit @memory, edit entries)
+  // The remembered fields are about to move, and their places would then be wrong.
+  if mover.scope is :full {
+    @remembered_fields.clear(edit @memory)
+    @remembered_roots.clear(edit @roots)
+  }
+
+  moved_words = mover.move_survivors(edit @memory, edit @marker.live)
+  @relocate_roots(mover.scope)
+  entries = @tables.repair(mover.scope, @marker.live)
 
   @young_area.restart_at(@young_area.start)
   if mover.scope is :full { @old_area.restart_at(mover.start) }
-  @old_area.extend(mover.moved_words())
+  @old_area.extend(moved_words)
   Report {
     scope: mover.scope,
     reserved_words: mover.reserved_words(),
-    moved_words: mover.moved_words(),
-    grown_objects: mover.grown_objects,
+    moved_words,
+    grown_objects: @marker.live.growing.size,
     visited_entries: entries.visited,
     repaired_entries: entries.repaired,
     dropped_entries: entries.dropped,
   }
 }
 
-fn Heap.keep_roots(edit self, edit mover: Evacuation) {
-  if mover.scope is :young {
-    for at in @remembered_fields.places { @memory[at] = mover.keep(edit @memory, @memory[at]) }
-    for at in @remembered_roots.places { @roots[at] = mover.keep(edit @memory, @roots[at]) }
+simd fn Heap.relocate_roots(edit self, scope: Scope) {
+  live = @marker.live
+  match scope {
+    :young => {
+      @remembered_fields.drain(edit @memory, value => live.relocated(value))
+      @remembered_roots.drain(edit @roots, value => live.relocated(value))
+    }
+    :full => for edit root in @roots { root = live.relocated(root) }
   }
 
-  // This comes before any old object is copied, or the copy's fields would keep their flags.
-  @remembered_fields.clear(edit @memory)
-  @remembered_roots.clear(edit @roots)
-
-  if mover.scope is :full {
-    for edit root in @roots { root = mover.keep(edit @memory, root) }
-  }
-
-  for edit field in @new_fields { field = mover.keep(edit @memory, field) }
+  for edit field in @new_fields { field = live.relocated(field) }
 }

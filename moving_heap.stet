@@ -10,6 +10,7 @@ import ./core/area { Area }
 import ./core/evacuation { Evacuation }
 import ./core/header
 import ./core/identity
+import ./core/marker { Marker }
 import ./core/remembered { RememberedSet }
 import ./core/table_set { TableSet }
 import ./core/word { Word }
@@ -63,6 +64,7 @@ pub unique type Heap {
   remembered_roots: RememberedSet = RememberedSet(),
   vacant_roots: List<Size> = [],
   tables: TableSet = TableSet(),
+  marker: Marker,
   // The fields of the object that's being made, which are roots while room is made for it.
   new_fields: List<Word> = [],
   // The words that survived the last full collection.
@@ -100,6 +102,7 @@ pub fn Heap.new(options: Options = Options {}) -> Heap {
     young_limit: min(young_end, word.first_address + options.max_words),
     old_area: Area(young_end),
     max_words: options.max_words,
+    marker: Marker(young_end),
   }
 }
 
@@ -159,7 +162,7 @@ pub fn Heap.identity_hash(edit self, object: Object) -> u64 {
 
   head = @header_of(object)
   if header.has_hidden_word(head) {
-    return @memory[object.address + header.object_words(head) - 1]
+    return identity.hash(@memory[object.address + header.object_words(head) - 1])
   }
 
   if header.is_unhashed(head) {
@@ -167,7 +170,7 @@ pub fn Heap.identity_hash(edit self, object: Object) -> u64 {
     if @is_young(object) { @young_area.note_hashed() } else { @old_area.note_hashed() }
   }
 
-  identity.hash_at(@young_area, @old_area, object.address)
+  identity.hash(identity.at(@young_area, @old_area, object.address))
 }
 
 // The hash that an object has been given, if it's been asked for one.
@@ -175,10 +178,10 @@ spec fn Heap.hash_given(self, object: Object) -> u64? {
   head = try @memory.get(object.address)
   if header.is_unhashed(head) { return none }
   if header.has_hidden_word(head) {
-    return try @memory.get(object.address + 1 + header.field_count(head))
+    return identity.hash(try @memory.get(object.address + 1 + header.field_count(head)))
   }
 
-  identity.hash_at(@young_area, @old_area, object.address)
+  identity.hash(identity.at(@young_area, @old_area, object.address))
 }
 
 // Returns a new root for an object. It never collects.

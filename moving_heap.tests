@@ -62,3 +62,19 @@ test "a steady turnover of roots and tables leaves nothing behind" {
   heap.collect_young()
   expect heap.remembered_roots.places.is_empty()
 }
+
+test "full collections slide the old area in place, except to get room below it" {
+  var heap = Heap(Options { young_words: 64 }), in_place = 0
+  root = heap.hold(heap.allocate([]))
+  for _ in 0..10_000 {
+    heap.set_root(root, heap.allocate([:object(heap.resolve(root))]))
+  }
+
+  for _ in 0..30 {
+    start = heap.old_area.start
+    heap.collect_all()
+    in_place += Int(heap.old_area.start < start)
+  }
+
+  expect in_place >= 29
+}

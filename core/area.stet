@@ -36,12 +36,14 @@ pub fn Area.restart_at(edit self, start: Address) {
   self = Area { start, top: start, past_words: @serial(@top) }
 }
 
-// Returns where a run of words can start, at or above floor, without touching this area. It prefers
-// the gap below, so that the area doesn't climb through memory as it's copied again and again.
-pub fn Area.room_beside(self, floor: Address, words: Size) -> Address {
+// Returns where to move this area's objects to, at or above floor. That's below its start if they
+// can all slide down, however many grow, and otherwise at its top.
+pub fn Area.next_start(self, floor: Address) -> Address {
   require floor <= @start
-  claim floor <= result <= floor + words + @used_words()
-  claim result + words <= @start or result >= @top
+  claim floor <= result
+  claim result + @pending_growth < @start or result == @top
 
-  if floor + words <= @start { floor } else { @top }
+  // Some room is left below, for later collections to slide into.
+  highest = @start - @pending_growth - 1
+  if highest < floor { @top } else { min(highest, floor + @used_words() / 64) }
 }

@@ -3,12 +3,12 @@
 //
 //   bits 63..19   the number of fields
 //   bits 18..3    the kind, which is the runtime's to choose
-//   bits 2..0     a tag, which says where the object's hash is
+//   bits 2..1     a tag, which says where the object's hash is
+//   bit 0         set, as in an integer, so that no header is mistaken for a reference
 //
-// A collection overwrites the header of an object that it has copied with the copy's address.
-// Until then, it may overwrite a weak key's header with a position in its waitlist.
+// While a collection marks, it may overwrite a weak key's header with a position in its waitlist.
 
-import ./word { Address, Word }
+import ./word { Word }
 
 pub const max_fields = (1 << 45) - 1
 
@@ -16,17 +16,16 @@ pub type FieldCount = Int where 0 <= it <= max_fields
 
 const tag_mask: Word = 7
 
-// A new object's tag is 0, which means that nobody has asked for its hash.
-const hashed_tag: Word = 1  // Its hash comes from its address.
-const grown_tag: Word = 2   // It was hashed and then moved, so its hash is in its hidden word.
-const awaited_tag: Word = 3
-const forwarded_tag: Word = 4
+const unhashed_tag: Word = 1  // Nobody has asked for its hash.
+const hashed_tag: Word = 3  // Its hash comes from its address.
+const grown_tag: Word = 5  // It was hashed and then moved, so its hash comes from its hidden word.
+const awaited_tag: Word = 7
 
 pub fn new(object_kind: u16, fields: FieldCount) -> Word {
   claim kind(result) == object_kind and field_count(result) == fields
-  claim object_words(result) == 1 + fields and not is_forwarded(result) and is_unhashed(result)
+  claim object_words(result) == 1 + fields and word.is_int(result) and is_unhashed(result)
 
-  (u64(fields) << 19) | (u64(object_kind) << 3)
+  (u64(fields) << 19) | (u64(object_kind) << 3) | unhashed_tag
 }
 
 pub fn kind(header: Word) -> u16 { u16.wrap(header >> 3) }
@@ -36,7 +35,7 @@ pub fn field_count(header: Word) -> FieldCount { Int(header >> 19) }
 // The size of the whole object.
 pub fn object_words(header: Word) -> Size { 1 + field_count(header) + Int(has_hidden_word(header)) }
 
-pub fn is_unhashed(header: Word) -> Bool { (header & tag_mask) == 0 }
+pub fn is_unhashed(header: Word) -> Bool { (header & tag_mask) == unhashed_tag }
 
 pub fn is_hashed_in_place(header: Word) -> Bool { (header & tag_mask) == hashed_tag }
 
@@ -69,16 +68,6 @@ pub fn after_move(header: Word) -> Word {
 spec fn has_same_shape(a: Word, b: Word) -> Bool {
   kind(a) == kind(b) and field_count(a) == field_count(b)
 }
-
-pub fn forwarded_to(address: Address) -> Word {
-  claim is_forwarded(result) and forwarding_address(result) == address
-
-  (u64(address) << 3) | forwarded_tag
-}
-
-pub fn is_forwarded(header: Word) -> Bool { (header & tag_mask) == forwarded_tag }
-
-pub fn forwarding_address(header: Word) -> Address { Int(header >> 3) }
 
 pub fn awaited_by(position: Size) -> Word {
   claim is_awaited(result) and waiter(result) == position

@@ -15,7 +15,10 @@ pub fn RememberedSet.store(edit self, edit words: [Word], at: Size, value: Word,
   words[at] = word.with_remembered(value, is_young or was_listed)
 }
 
-pub fn RememberedSet.clear(edit self, edit words: [Word]) {
-  for at in @places { words[at] = word.with_remembered(words[at], false) }
+// Empties the set, and replaces the value in each of its places.
+pub inline fn RememberedSet.drain(edit self, edit words: [Word], update: fn(Word) -> Word) {
+  for at in @places { words[at] = update(word.with_remembered(words[at], false)) }
   @places.clear()
 }
+
+pub fn RememberedSet.clear(edit self, edit words: [Word]) { @drain(edit words, value => value) }

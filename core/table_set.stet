@@ -1,7 +1,9 @@
 // All of a heap's address tables, and their share of a collection.
 
-import ./address_table { AddressTable, Move }
-import ./evacuation { Evacuation, Scope }
+import ./address_table { AddressTable, Entry, Move }
+import ./evacuation { Scope }
+import ./live_map { LiveMap }
+import ./marker { Marker }
 import ./word { Address, Word }
 
 pub type KeyStrength = strong | weak
@@ -51,73 +53,71 @@ pub fn TableSet.remove(edit self, slot: Size, key: Address) -> Word? {
   @slots[slot].table.remove(key)
 }
 
-// Takes all the memory that the tables could need during a collection.
-pub fn TableSet.reserve(edit self, edit mover: Evacuation) {
-  if mover.scope is :full {
+// Marks whatever the tables keep alive, and all that can be reached from that or from the roots.
+pub fn TableSet.mark(edit self, scope: Scope, edit marker: Marker, edit memory: [Word]) {
+  if scope is :full {
     for slot in 0..@slots.size { @mark_due(slot) }
   }
 
-  var weak_entries = 0
-  for slot in @due {
-    count = @slots[slot].table.count_in(mover.scope)
-    @moves.grow_to(count, Move { entry: 0, to: 0 })
-    if @slots[slot].keys is :weak { weak_entries += count }
+  @each_due_entry(scope, :strong, entry => {
+    marker.keep(edit memory, word.of_address(entry.key))
+    marker.keep(edit memory, entry.value)
+  })
+
+  // A round or two usually settles the weak entries, without touching a dead key.
+  marker.keep_reachable(edit memory)
+  for _ in 0..2 {
+    var is_settled = true
+    @each_due_entry(scope, :weak, entry => {
+      if marker.live.survives(entry.key) & marker.is_in_doubt(entry.value) {
+        marker.keep(edit memory, entry.value)
+        is_settled = false
+      }
+    })
+
+    if is_settled { return }
+    marker.keep_reachable(edit memory)
   }
 
-  mover.reserve_weak_entries(weak_entries)
+  @each_due_entry(scope, :weak, entry => {
+    marker.keep_if_key_survives(edit memory, entry.key, entry.value)
+  })
+
+  marker.keep_reachable(edit memory)
 }
 
-// The first half of a collection, which keeps whatever the tables keep alive. A strong table's keys
-// all survive, so it's repaired at once.
-pub fn TableSet.keep_entries(
-  edit self,
-  edit mover: Evacuation,
-  edit memory: [Word],
-  edit counts: Counts,
-) {
+// Takes all the memory that repairing the tables could need.
+pub fn TableSet.reserve(edit self, scope: Scope) {
   for slot in @due {
-    edit table = @slots[slot].table
-    match @slots[slot].keys {
-      :strong => keep_and_repair(edit table, edit @moves, edit mover, edit memory, edit counts)
-      :weak => table.each_in(mover.scope, entry => {
-        mover.keep_if_key_survives(edit memory, entry.key, entry.value)
-      })
-    }
+    @moves.grow_to(@slots[slot].table.count_in(scope), Move { entry: 0, to: 0 })
   }
 }
 
-// The second half, which repairs the weak tables once every survivor has been moved.
-pub fn TableSet.finish(
-  edit self,
-  edit mover: Evacuation,
-  edit memory: [Word],
-  edit counts: Counts,
-) {
+// Drops the entries whose weak keys died, and gives each table the list of its entries that moved.
+pub simd fn TableSet.repair(edit self, scope: Scope, live: LiveMap) -> Counts {
+  var counts = Counts {}
   for slot in @due {
     @slots[slot].is_due = false
-    if @slots[slot].keys is :strong { continue }
+    is_weak = @slots[slot].keys is :weak
     edit table = @slots[slot].table
-    dropped = table.drop_dead(mover.scope, key => mover.survives(memory, key))
-    counts.visited += dropped
-    counts.dropped += dropped
-    keep_and_repair(edit table, edit @moves, edit mover, edit memory, edit counts)
+    counts.visited += table.count_in(scope)
+    if is_weak {
+      counts.dropped += table.drop_dead(scope, key => live.survives(key))
+    }
+
+    moved = table.list_moves(scope, edit @moves, value => live.relocated(value))
+    table.repair(@moves[..moved])
+    counts.repaired += moved
   }
 
   @due.clear()
+  counts
 }
 
-// Keeps a table's keys and values alive, and gives it the list of its entries that moved.
-fn keep_and_repair(
-  edit table: AddressTable,
-  edit moves: [Move],
-  edit mover: Evacuation,
-  edit memory: [Word],
-  edit counts: Counts,
-) {
-  counts.visited += table.count_in(mover.scope)
-  moved = table.list_moves(mover.scope, edit moves, value => mover.keep(edit memory, value))
-  table.repair(moves[..moved])
-  counts.repaired += moved
+inline fn TableSet.each_due_entry(self, scope: Scope, keys: KeyStrength, visit: fn(Entry)) {
+  for slot in @due {
+    if @slots[slot].keys == keys { @slots[slot].table.each_in(scope, visit) }
+  }
 }
 
 fn TableSet.mark_due(edit self, slot: Size) {

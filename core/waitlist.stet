@@ -1,7 +1,7 @@
 // The values of weak entries whose keys a collection hasn't reached yet.
 //
 // A waiting value displaces its key's header, so the collector finds it at no extra cost if it ever
-// moves the key. Going over the tables until nothing changes would take quadratic time on a chain
+// marks the key. Going over the tables until nothing changes would take quadratic time on a chain
 // of entries in which each value leads to another key.
 
 import ./header
@@ -10,43 +10,23 @@ import ./word { Word }
 // `displaced` is the key's header, or a link to the value that began to wait before this one.
 type Waiter { value: Word, displaced: Word }
 
-// The lists have their full sizes from the start, since a collection mustn't allocate as it moves.
-pub type Waitlist {
-  waiters: List<Waiter>,
-  waiter_count: Size = 0,
-  woken: List<Word>,
-  woken_count: Size = 0,
-}
+pub type Waitlist { waiters: List<Waiter> }
 
-pub fn Waitlist.new(capacity: Size) -> Waitlist {
-  Waitlist {
-    waiters: List.filled(capacity, Waiter { value: word.nil, displaced: 0 }),
-    woken: List.filled(capacity, word.nil),
-  }
-}
+pub fn Waitlist.new() -> Waitlist { Waitlist { waiters: [] } }
+
+pub fn Waitlist.clear(edit self) { @waiters.clear() }
 
 // Makes a value wait for the key whose first word this is.
 pub fn Waitlist.add(edit self, edit key_head: Word, value: Word) {
-  @waiters[@waiter_count] = Waiter { value, displaced: key_head }
-  key_head = header.awaited_by(@waiter_count)
-  @waiter_count += 1
+  @waiters.push(Waiter { value, displaced: key_head })
+  key_head = header.awaited_by(@waiters.size - 1)
 }
 
-// Wakes all the values that wait for a key, and returns the key's real header.
-pub fn Waitlist.wake(edit self, key_head: Word) -> Word {
-  var head = key_head
-  while header.is_awaited(head) {
-    waiter = @waiters[header.waiter(head)]
-    @woken[@woken_count] = waiter.value
-    @woken_count += 1
-    head = waiter.displaced
+// Passes on all the values that wait for a key, and gives the key its real header back.
+pub fn Waitlist.wake(self, edit key_head: Word, keep: fn(Word)) {
+  while header.is_awaited(key_head) {
+    waiter = @waiters[header.waiter(key_head)]
+    keep(waiter.value)
+    key_head = waiter.displaced
   }
-
-  head
-}
-
-pub fn Waitlist.next_woken(edit self) -> Word? {
-  if @woken_count == 0 { return none }
-  @woken_count -= 1
-  @woken[@woken_count]
 }

@@ -58,3 +58,22 @@ test "objects that are born at one address spread over a table's buckets" {
   expect low_buckets.all(count => 60 <= count <= 140)
   expect high_buckets.all(count => 60 <= count <= 140)
 }
+
+test "old objects that grow don't overwrite their neighbors, however little garbage is between" {
+  var heap = Heap(Options { young_words: 16 }), hashes = Map<Int, u64>()
+  roots = List.filled_by(500, number => heap.hold(heap.allocate([:int(number)])))
+  batch = each(1, 7, 15, 100)
+  for round in 0..5 {
+    for number in round * batch..(round + 1) * batch {
+      hashes[number] = heap.identity_hash(heap.resolve(roots[number]))
+    }
+
+    addresses = roots.map(root => heap.resolve(root).address)
+    expect heap.collect_all().grown_objects == batch
+    for number, root in roots {
+      object = heap.resolve(root)
+      expect object.address != addresses[number] and heap.field(object, 0) == :int(number)
+      if hashes.get(number) is some(hash) { expect heap.identity_hash(object) == hash }
+    }
+  }
+}

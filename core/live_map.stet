@@ -1,0 +1,101 @@
+// A bit for each word that survives a collection, which is enough to work out where each will go.
+//
+// Survivors keep their order, so a word's new address is a count of the bits before it. Finding it
+// never reads the object, which would usually miss the cache.
+
+import ./word { Address, Word }
+
+pub const block_words = 64
+
+// `target` is where the block's first live word goes.
+pub data Block { live: u64 = 0, target: Int = 0 }
+
+pub type LiveMap {
+  // Objects below this are moved or die.
+  pub readonly condemned_end: Address = 0,
+  // Added to each address, so that no block has words of both areas.
+  skew: Int = 0,
+  pub readonly blocks: List<Block> = [],
+  // A bit for the last word of each survivor that grows. It ends at the last block that has one.
+  growth: List<u64> = [],
+  // The addresses of those survivors.
+  pub readonly growing: List<Address> = [],
+}
+
+pub fn LiveMap.new(young_end: Address) -> LiveMap {
+  LiveMap { skew: young_end.round_up(block_words) - young_end }
+}
+
+// Starts a collection, in which nothing is live yet.
+pub fn LiveMap.reset(edit self, condemned_end: Address) {
+  @condemned_end = condemned_end
+  @blocks.clear()
+  @blocks.grow_to((condemned_end + @skew).ceil_div(block_words), Block {})
+  @growth.clear()
+  @growing.clear()
+}
+
+pub fn LiveMap.block_of(self, address: Address) -> Int { (address + @skew) >> 6 }
+
+// The address that a block's lowest bit stands for.
+pub fn LiveMap.block_start(self, block: Int) -> Int { block * block_words - @skew }
+
+pub fn LiveMap.growth_in(self, block: Int) -> u64 { @growth.get(block) else 0 }
+
+pub fn LiveMap.prefetch(self, address: Address) { @blocks.prefetch(@block_of(address)) }
+
+pub fn LiveMap.is_marked(self, address: Address) -> Bool {
+  ((@blocks[@block_of(address)].live >> @bit_of(address)) & 1) != 0
+}
+
+// Whether the object at this address is known to survive. That's final once marking has finished.
+pub fn LiveMap.survives(self, address: Address) -> Bool {
+  address >= @condemned_end or @is_marked(address)
+}
+
+pub inline fn LiveMap.mark(edit self, address: Address, words: Size) {
+  var block = @block_of(address), end = @bit_of(address) + words
+  var bits = u64.max_value() <<% @bit_of(address)
+  while end > block_words {
+    @blocks[block].live |= bits
+    (block, end, bits) = (block + 1, end - block_words, u64.max_value())
+  }
+
+  @blocks[block].live |= bits & (u64.max_value() >> (block_words - end))
+}
+
+// Leaves room for a hidden word after a marked object.
+pub fn LiveMap.mark_growing(edit self, address: Address, words: Size) {
+  last = address + words - 1
+  @growth.grow_to(@block_of(last) + 1, 0)
+  @growth[@block_of(last)] |= u64(1) << @bit_of(last)
+  @growing.push(address)
+}
+
+// Gives the survivors in these blocks their places, from `start` up, and returns where they end.
+pub simd fn LiveMap.place(edit self, first: Int, end: Int, start: Address) -> Address {
+  var target = start
+  for block in first..end {
+    @blocks[block].target = target
+    target += @blocks[block].live.count_ones() + @growth_in(block).count_ones()
+  }
+
+  target
+}
+
+// Where a condemned survivor goes, once they've all been placed.
+pub inline fn LiveMap.new_address(self, address: Address) -> Address {
+  block = @block_of(address)
+  before = ~(u64.max_value() <<% @bit_of(address))
+  words = (@blocks[block].live & before).count_ones() + (@growth_in(block) & before).count_ones()
+  @blocks[block].target + words
+}
+
+// What to store in place of a surviving value. Don't pass that to it again, since a new address
+// can look condemned too.
+pub inline fn LiveMap.relocated(self, value: Word) -> Word {
+  if not word.points_below(value, @condemned_end) { return value }
+  word.of_address(@new_address(word.to_address(value)))
+}
+
+fn LiveMap.bit_of(self, address: Address) -> Int { (address + @skew) & 63 }

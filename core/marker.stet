@@ -1,0 +1,102 @@
+// The first phase of a collection, which finds the survivors and moves nothing.
+//
+// It works through batches of objects, so that it can load the later ones of a batch from memory
+// while it looks at the earlier ones.
+
+import ./header
+import ./live_map { LiveMap }
+import ./waitlist { Waitlist }
+import ./word { Address, Word }
+
+// How many objects ahead to load memory.
+const prefetch_distance = 16
+
+// How many fields or roots to follow at a time, which keeps a batch and what it leads to cached.
+const batch_size = 512
+
+// Fields of a large object that haven't been followed yet.
+type Span { start: Int, end: Int }
+
+pub type Marker {
+  pub live: LiveMap,
+  // Objects that have been reached but not looked at. They may be marked already.
+  reached: List<Address> = [],
+  batch: List<Address> = [],
+  spans: List<Span> = [],
+  waitlist: Waitlist = Waitlist(),
+}
+
+pub fn Marker.new(young_end: Address) -> Marker { Marker { live: LiveMap(young_end) } }
+
+pub fn Marker.reset(edit self, condemned_end: Address) {
+  @live.reset(condemned_end)
+  @waitlist.clear()
+}
+
+// Keeps a value alive. It's marked by the next `keep_reachable`, if not before.
+pub inline fn Marker.keep(edit self, edit memory: [Word], value: Word) {
+  @reach(value)
+  if @reached.size >= batch_size { @keep_reachable(edit memory) }
+}
+
+// Whether a value refers to an object that isn't known to survive.
+pub fn Marker.is_in_doubt(self, value: Word) -> Bool {
+  word.points_below(value, @live.condemned_end) and not @live.is_marked(word.to_address(value))
+}
+
+// Keeps a weak entry's value alive, now or later, if anything else keeps its key alive.
+pub fn Marker.keep_if_key_survives(edit self, edit memory: [Word], key: Address, value: Word) {
+  if not @is_in_doubt(value) { return }
+  if @live.survives(key) {
+    @keep(edit memory, value)
+  } else {
+    @waitlist.add(edit memory[key], value)
+  }
+}
+
+// Marks all that can be reached from what's been kept so far.
+pub simd fn Marker.keep_reachable(edit self, edit memory: [Word]) {
+  loop {
+    while not @reached.is_empty() {
+      swap(edit @reached, edit @batch)
+      for at in 0..@batch.size {
+        if @batch.get(at + prefetch_distance) is some(later) {
+          memory.prefetch(later)
+          memory.prefetch(later + 7)
+          @live.prefetch(later)
+        }
+
+        @visit(edit memory, @batch[at])
+      }
+
+      @batch.clear()
+    }
+
+    span = @spans.pop() else return
+    @follow(memory, span.start, span.end)
+  }
+}
+
+inline fn Marker.visit(edit self, edit memory: [Word], address: Address) {
+  if @live.is_marked(address) { return }
+  if header.is_awaited(memory[address]) { @wake(edit memory[address]) }
+
+  head = memory[address]
+  words = header.object_words(head)
+  @live.mark(address, words)
+  if header.is_hashed_in_place(head) { @live.mark_growing(address, words) }
+  @follow(memory, address + 1, address + 1 + header.field_count(head))
+}
+
+inline fn Marker.follow(edit self, memory: [Word], start: Int, end: Int) {
+  if end - start > batch_size { @spans.push(Span { start: start + batch_size, end }) }
+  for value in memory[start..min(end, start + batch_size)] { @reach(value) }
+}
+
+inline fn Marker.reach(edit self, value: Word) {
+  if word.points_below(value, @live.condemned_end) { @reached.push(word.to_address(value)) }
+}
+
+fn Marker.wake(edit self, edit key_head: Word) {
+  @waitlist.wake(edit key_head, value => @reached.push(word.to_address(value)))
+}
