@@ -63,7 +63,7 @@ pub unique type Heap {
   roots: List<Word> = [],
   remembered_roots: RememberedSet = RememberedSet(),
   vacant_roots: List<Size> = [],
-  tables: TableSet = TableSet(),
+  tables: TableSet,
   marker: Marker,
   // The fields of the object that's being made, which are roots while room is made for it.
   new_fields: List<Word> = [],
@@ -102,6 +102,7 @@ pub fn Heap.new(options: Options = Options {}) -> Heap {
     young_limit: min(young_end, word.first_address + options.max_words),
     old_area: Area(young_end),
     max_words: options.max_words,
+    tables: TableSet(young_end),
     marker: Marker(young_end),
   }
 }

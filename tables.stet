@@ -22,9 +22,7 @@ pub fn Heap.get(self, table: Table, key: Object) -> Value? {
 
 // Adds an entry, or replaces the key's value if it has one.
 pub fn Heap.put(edit self, table: Table, key: Object, value: Value) {
-  stored = @encode(value)
-  is_young = @is_young(key) or word.points_below(stored, @young_end)
-  @tables.put(table.slot, @address_of(key), stored, is_young)
+  @tables.put(table.slot, @address_of(key), @encode(value))
 }
 
 // Removes a key's entry, and returns its value.

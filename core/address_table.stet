@@ -1,52 +1,64 @@
 // A hash table that's keyed by raw address, and that's repaired from a list of the entries whose
 // keys have moved. It never reads the heap, so its keys need no hash and no mark.
 //
-// Entries are numbered, and are chained from their buckets by number. So a repair only relinks an
-// entry: it doesn't move it, search for a vacant slot or leave a tombstone.
+// Young keys have a small index of their own, which stays in the cache. Every young key moves or
+// dies in the next collection, so that index is just emptied, and a repair only has to file each
+// key under its new address.
 
 import ./evacuation { Scope }
+import ./key_index { KeyIndex, Place }
 import ./word { Address, Word }
 
 // An entry's position in its table. Removing an entry gives its number to the last one.
 pub type EntryNumber = u32
 
 const no_entry: EntryNumber = 0xffff_ffff
-const unlisted: u32 = 0xffff_ffff
-const min_buckets = 8
 
-pub type Entry {
-  pub readonly key: Address,
-  pub readonly value: Word = word.nil,
-  next: EntryNumber = no_entry,
-  // Where the table's young_entries lists this entry.
-  young_position: u32 = unlisted,
-}
+// How many entries ahead to load memory.
+const prefetch_distance = 16
+
+pub data Entry { key: Address, value: Word }
 
 // Says that an entry's key is now at another address.
 pub data Move { entry: EntryNumber, to: Address }
 
+// Each index has a copy of its keys' values, so that `get` needn't wait for the entry too.
 pub type AddressTable {
-  pub readonly entries: List<Entry>,
-  buckets: List<EntryNumber>,
+  // Objects below this are young.
+  young_end: Address,
+  pub readonly entries: List<Entry> = [],
+  // Gives the entry of each old key. It has room for the young ones too.
+  old_index: KeyIndex = KeyIndex(),
   // The entries whose key or value is young, which are all that a young collection can affect.
+  // During one, those that it has dropped are no_entry.
   young_entries: List<EntryNumber> = [],
+  // Gives the place in young_entries of each of those.
+  young_index: KeyIndex = KeyIndex(),
 }
 
-pub fn AddressTable.new() -> AddressTable {
-  AddressTable { entries: [], buckets: List.filled(min_buckets, no_entry) }
+pub fn AddressTable.new(young_end: Address) -> AddressTable { AddressTable { young_end } }
+
+pub inline fn AddressTable.get(self, key: Address) -> Word? {
+  if key < @young_end { return @get_young(key) }
+  @old_index.value(try @find_old(key))
 }
 
-pub fn AddressTable.get(self, key: Address) -> Word? { @entries[try @find(key)].value }
-
-// is_young says whether the key or the value is a young object.
-pub fn AddressTable.put(edit self, key: Address, value: Word, is_young: Bool) {
-  number = @find(key) else { @add(key) }
-  @entries[number].value = value
-  if is_young { @list_as_young(number) } else { @unlist(number) }
+pub inline fn AddressTable.put(edit self, key: Address, value: Word) {
+  if key >= @young_end {
+    @put_old(key, value)
+  } else if @find_young(key) is some(place) {
+    @young_index.value(place) = value
+    @entries[@young_entries[@young_index.number(place)]].value = value
+  } else {
+    @list_as_young(@push_entry(key, value), key, value)
+  }
 }
 
 // Removes a key's entry, and returns its value.
-pub fn AddressTable.remove(edit self, key: Address) -> Word? { @remove_entry(try @find(key)).value }
+pub inline fn AddressTable.remove(edit self, key: Address) -> Word? {
+  if key < @young_end { return @remove_young(key) }
+  @remove_old(key, try @find_old(key))
+}
 
 // How many entries a collection has to visit.
 pub fn AddressTable.count_in(self, scope: Scope) -> Size {
@@ -56,146 +68,206 @@ pub fn AddressTable.count_in(self, scope: Scope) -> Size {
   }
 }
 
-pub fn AddressTable.each_in(self, scope: Scope, visit: fn(Entry)) {
-  for position in 0..@count_in(scope) { visit(@entries[@number_in(scope, position)]) }
+pub inline fn AddressTable.each_in(self, scope: Scope, visit: fn(Entry)) {
+  match scope {
+    :young => for at, number in @young_entries {
+      @prefetch_young_entry(at + prefetch_distance)
+      visit(@entries[number])
+    }
+    :full => for entry in @entries { visit(entry) }
+  }
 }
 
 // Removes the entries in a collection's scope whose keys didn't survive it, and returns how many.
-pub fn AddressTable.drop_dead(edit self, scope: Scope, survives: fn(Address) -> Bool) -> Size {
+// Nothing can be looked up until `relocate` has been called.
+pub inline fn AddressTable.drop_dead(
+  edit self,
+  scope: Scope,
+  survives: fn(Address) -> Bool,
+) -> Size {
   size_before = @entries.size
 
   // A removal fills its gap from the end, which a loop that runs backward has already seen.
-  for position in reverse 0..@count_in(scope) {
-    number = @number_in(scope, position)
-    if not survives(@entries[number].key) { @remove_entry(number) }
+  match scope {
+    :young => for at in reverse 0..@young_entries.size {
+      number = @young_entries[at]
+      if survives(@entries[number].key) { continue }
+      @close_gap(number)
+      @young_entries[at] = no_entry
+    }
+    :full => {
+      var size = @entries.size
+      for number in reverse 0..size {
+        is_dead = not survives(@entries[number].key)
+        size -= Int(is_dead)
+        @entries[number] = @entries[if is_dead { size } else { number }]
+      }
+
+      @entries.truncate(size)
+    }
   }
 
   size_before - @entries.size
 }
 
-// Passes each key and value in a collection's scope to `keep`, which returns what it has become.
-// Values are updated here. The keys that moved are written to `moves`, and their count is returned.
-pub fn AddressTable.list_moves(
+// Passes each key and value in a collection's scope to `relocated`, which says what it has become.
+// The keys that moved are listed in `moves`, and repaired each time that it fills up. This returns
+// how many there were.
+pub inline fn AddressTable.relocate(
   edit self,
   scope: Scope,
   edit moves: [Move],
-  keep: fn(Word) -> Word,
+  relocated: fn(Word) -> Word,
 ) -> Size {
+  if scope is :full { @old_index.clear(@entries.size) }
+
   var moved = 0
-  for position in 0..@count_in(scope) {
-    number = @number_in(scope, position)
-    edit entry = @entries[number]
-    to = word.to_address(keep(word.of_address(entry.key)))
-    entry.value = keep(entry.value)
-    entry.young_position = unlisted  // Every survivor is old.
-    if to != entry.key {
-      moves[moved] = Move { entry: number, to }
-      moved += 1
+  for start in 0..@count_in(scope) by max(moves.size, 1) {
+    var listed = 0
+    for at in start..min(start + moves.size, @count_in(scope)) {
+      number = if scope is :young { @young_entries[at] } else { u32(at) }
+      if number == no_entry { continue }
+      edit entry = @entries[number]
+      entry.value = relocated(entry.value)
+      if scope is :full or entry.key < @young_end {
+        to = word.to_address(relocated(word.of_address(entry.key)))
+        moves[listed] = Move { entry: number, to }
+        listed += 1
+      } else {
+        @copy_value_to_index(number)
+      }
     }
+
+    @repair(moves[..listed])
+    moved += listed
   }
 
+  // Every survivor is old.
+  @young_index.clear(@young_entries.size)
   @young_entries.clear()
   moved
 }
 
 // Files each listed entry under its key's new address, in time that depends only on the length of
-// the list. No entry may be listed twice.
-pub fn AddressTable.repair(edit self, moves: [Move]) {
-  claim never allocates
+// the list. None of them may be in old_index.
+simd fn AddressTable.repair(edit self, moves: [Move]) {
+  for move in moves.first_items(prefetch_distance) { @old_index.prefetch(move.to) }
+  for at, move in moves {
+    if moves.get(at + prefetch_distance) is some(later) { @old_index.prefetch(later.to) }
+    edit entry = @entries[move.entry]
+    entry.key = move.to
+    @old_index.add(move.to, move.entry, entry.value)
+  }
+}
 
-  if moves.size == @entries.size {
-    // Every key has moved, so it's quicker to empty the buckets than to unlink each entry.
-    @buckets.truncate(bucket_count_for(@entries.size))
-    @buckets.fill(no_entry)
+inline fn AddressTable.find_old(self, key: Address) -> Place? {
+  @old_index.find(key, number => @entries[number].key == key)
+}
+
+inline fn AddressTable.find_young(self, key: Address) -> Place? {
+  @young_index.find(key, at => @entries.get(@young_entries[at])?.key == key)
+}
+
+fn AddressTable.get_young(self, key: Address) -> Word? { @young_index.value(try @find_young(key)) }
+
+fn AddressTable.put_old(edit self, key: Address, value: Word) {
+  var number = no_entry, was_listed = false
+  if @find_old(key) is some(place) {
+    number = @old_index.number(place)
+    was_listed = @is_young(replace(edit @old_index.value(place), value))
+    @entries[number].value = value
   } else {
-    for move in moves { @unlink(move.entry) }
+    number = @push_entry(key, value)
+    @old_index.add(key, number, value)
   }
 
-  for move in moves {
-    @entries[move.entry].key = move.to
-    @link(move.entry)
-  }
+  if @is_young(value) and not was_listed { @list_as_young(number, key, value) }
+  if was_listed and not @is_young(value) { @unlist(@young_place(key)) }
 }
 
-fn AddressTable.number_in(self, scope: Scope, position: Size) -> EntryNumber {
-  match scope {
-    :young => @young_entries[position]
-    :full => u32(position)
-  }
+fn AddressTable.remove_young(edit self, key: Address) -> Word? {
+  place = try @find_young(key)
+  value = @young_index.value(place)
+  @close_gap(@unlist(place))
+  value
 }
 
-fn AddressTable.find(self, key: Address) -> EntryNumber? {
-  var number = @buckets[@bucket_of(key)]
-  while number != no_entry {
-    if @entries[number].key == key { return number }
-    number = @entries[number].next
-  }
-
-  none
+fn AddressTable.remove_old(edit self, key: Address, place: Place) -> Word {
+  value = @old_index.value(place)
+  if @is_young(value) { @unlist(@young_place(key)) }
+  @old_index.remove(place)
+  @close_gap(@old_index.number(place))
+  value
 }
 
-fn AddressTable.add(edit self, key: Address) -> EntryNumber {
+// Adds an entry that's in neither index yet.
+inline fn AddressTable.push_entry(edit self, key: Address, value: Word) -> EntryNumber {
   if @entries.size >= no_entry { panic("a table has fewer than 2^32 entries") }
-  if @entries.size >= @buckets.size { @grow_buckets() }
-  number = u32(@entries.size)
-  @entries.push(Entry { key })
-  @link(number)
-  number
+  if @entries.size >= @old_index.capacity { @rebuild_old_index() }
+  @entries.push(Entry { key, value })
+  u32(@entries.size - 1)
 }
 
-fn AddressTable.grow_buckets(edit self) {
-  @buckets = List.filled(bucket_count_for(@entries.size), no_entry)
-  for number in 0..@entries.size { @link(u32(number)) }
-}
+// Puts the last entry in place of one that's been taken out of the indexes.
+fn AddressTable.close_gap(edit self, number: EntryNumber) {
+  last = @entries[@entries.size - 1]
+  if number != @entries.size - 1 {
+    if last.key >= @young_end { @old_index.number(@old_place(last.key)) = number }
+    if last.key < @young_end or @is_young(last.value) {
+      @young_entries[@young_index.number(@young_place(last.key))] = number
+    }
 
-fn AddressTable.remove_entry(edit self, number: EntryNumber) -> ignorable Entry {
-  last = u32(@entries.size - 1)
-  @unlink(number)
-  @unlist(number)
-  if number != last {
-    @redirect(last, number)
-    position = @entries[last].young_position
-    if position != unlisted { @young_entries[position] = number }
+    @entries[number] = last
   }
 
-  @entries.swap_remove(number)
+  @entries.pop()
 }
 
-fn AddressTable.list_as_young(edit self, number: EntryNumber) {
-  if @entries[number].young_position != unlisted { return }
-  @entries[number].young_position = u32(@young_entries.size)
+inline fn AddressTable.list_as_young(edit self, number: EntryNumber, key: Address, value: Word) {
+  if @young_entries.size >= @young_index.capacity { @rebuild_young_index() }
+  @young_index.add(key, u32(@young_entries.size), value)
   @young_entries.push(number)
 }
 
-fn AddressTable.unlist(edit self, number: EntryNumber) {
-  position = replace(edit @entries[number].young_position, unlisted)
-  if position == unlisted { return }
-  @young_entries.swap_remove(position)
-  if @young_entries.get(position) is some(swapped) { @entries[swapped].young_position = position }
+// Takes an entry off young_entries, and returns its number.
+fn AddressTable.unlist(edit self, place: Place) -> ignorable EntryNumber {
+  at = @young_index.number(place)
+  last = @entries[@young_entries[@young_entries.size - 1]]
+  @young_index.number(@young_place(last.key)) = at
+  @young_index.remove(place)
+  @young_entries.swap_remove(at)
 }
 
-fn AddressTable.link(edit self, number: EntryNumber) {
-  bucket = @bucket_of(@entries[number].key)
-  @entries[number].next = replace(edit @buckets[bucket], number)
-}
-
-fn AddressTable.unlink(edit self, number: EntryNumber) { @redirect(number, @entries[number].next) }
-
-// Finds the link that leads to one entry, and makes it lead to another.
-fn AddressTable.redirect(edit self, from: EntryNumber, to: EntryNumber) {
-  bucket = @bucket_of(@entries[from].key)
-  var number = @buckets[bucket]
-  if number == from {
-    @buckets[bucket] = to
-  } else {
-    while @entries[number].next != from { number = @entries[number].next }
-    @entries[number].next = to
+simd fn AddressTable.rebuild_old_index(edit self) {
+  @old_index.reset(@entries.size)
+  for number, entry in @entries {
+    if @entries.get(number + prefetch_distance) is some(later) { @old_index.prefetch(later.key) }
+    if entry.key >= @young_end { @old_index.add(entry.key, u32(number), entry.value) }
   }
 }
 
-// Fibonacci hashing, which spreads evenly spaced addresses more evenly than a random hash would.
-fn AddressTable.bucket_of(self, key: Address) -> Int {
-  Int((u64(key) *% 0x9e37_79b9_7f4a_7c15).mul_high(u64(@buckets.size)))
+simd fn AddressTable.rebuild_young_index(edit self) {
+  @young_index.reset(2 * @young_entries.size)
+  for at, number in @young_entries {
+    @young_index.add(@entries[number].key, u32(at), @entries[number].value)
+  }
 }
 
-fn bucket_count_for(entry_count: Size) -> Int { max(2 * entry_count, min_buckets) }
+fn AddressTable.copy_value_to_index(edit self, number: EntryNumber) {
+  entry = @entries[number]
+  @old_index.value(@old_place(entry.key)) = entry.value
+}
+
+fn AddressTable.old_place(self, key: Address) -> Place {
+  @find_old(key) else panic("every old key is indexed")
+}
+
+fn AddressTable.young_place(self, key: Address) -> Place {
+  @find_young(key) else panic("every entry with a young key or value is listed")
+}
+
+fn AddressTable.prefetch_young_entry(self, at: Int) {
+  if @young_entries.get(at) is some(number) { @entries.prefetch(number) }
+}
+
+fn AddressTable.is_young(self, value: Word) -> Bool { word.points_below(value, @young_end) }

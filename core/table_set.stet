@@ -8,13 +8,13 @@ import ./word { Address, Word }
 
 pub type KeyStrength = strong | weak
 
-type Slot {
-  table: AddressTable = AddressTable(),
-  keys: KeyStrength = :strong,
-  is_due: Bool = false,
-}
+// A table gets its list of moves in pieces of this size, which stay in the cache.
+const moves_at_once = 1024
+
+type Slot { table: AddressTable, keys: KeyStrength = :strong, is_due: Bool = false }
 
 pub type TableSet {
+  young_end: Address,
   slots: List<Slot> = [],
   vacant: List<Size> = [],
   // The slots that the next collection has to visit. A young one never looks at the rest.
@@ -26,27 +26,26 @@ pub type TableSet {
 // What a collection did to the tables' entries.
 pub data Counts { visited: Int = 0, repaired: Int = 0, dropped: Int = 0 }
 
-pub fn TableSet.new() -> TableSet { TableSet {} }
+pub fn TableSet.new(young_end: Address) -> TableSet { TableSet { young_end } }
 
 // Adds an empty table, and returns its slot.
 pub fn TableSet.add(edit self, keys: KeyStrength) -> Size {
   slot = @vacant.pop() else @slots.size
-  if slot == @slots.size { @slots.push(Slot {}) }
+  if slot == @slots.size { @slots.push(Slot { table: AddressTable(@young_end) }) }
   @slots[slot].keys = keys
   slot
 }
 
 pub fn TableSet.release(edit self, slot: Size) {
-  @slots[slot].table = AddressTable()
+  @slots[slot].table = AddressTable(@young_end)
   @vacant.push(slot)
 }
 
 pub fn TableSet.table(self, slot: Size) -> read AddressTable { @slots[slot].table }
 
-// is_young says whether the key or the value is a young object.
-pub fn TableSet.put(edit self, slot: Size, key: Address, value: Word, is_young: Bool) {
-  @slots[slot].table.put(key, value, is_young)
-  if is_young { @mark_due(slot) }
+pub inline fn TableSet.put(edit self, slot: Size, key: Address, value: Word) {
+  @slots[slot].table.put(key, value)
+  if @slots[slot].table.count_in(:young) > 0 { @mark_due(slot) }
 }
 
 pub fn TableSet.remove(edit self, slot: Size, key: Address) -> Word? {
@@ -89,7 +88,7 @@ pub fn TableSet.mark(edit self, scope: Scope, edit marker: Marker, edit memory: 
 // Takes all the memory that repairing the tables could need.
 pub fn TableSet.reserve(edit self, scope: Scope) {
   for slot in @due {
-    @moves.grow_to(@slots[slot].table.count_in(scope), Move { entry: 0, to: 0 })
+    @moves.grow_to(min(@slots[slot].table.count_in(scope), moves_at_once), Move { entry: 0, to: 0 })
   }
 }
 
@@ -105,9 +104,7 @@ pub simd fn TableSet.repair(edit self, scope: Scope, live: LiveMap) -> Counts {
       counts.dropped += table.drop_dead(scope, key => live.survives(key))
     }
 
-    moved = table.list_moves(scope, edit @moves, value => live.relocated(value))
-    table.repair(@moves[..moved])
-    counts.repaired += moved
+    counts.repaired += table.relocate(scope, edit @moves, value => live.relocated(value))
   }
 
   @due.clear()

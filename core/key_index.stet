@@ -1,0 +1,126 @@
+// A hash index from addresses to a number and a value, in which a lookup reads one cache line.
+//
+// To fit four keys in a line, it keeps only a 32-bit tag of each. A tag is the whole key for any
+// address in the first 32 GB. Keys beyond that share a tag, and the caller tells them apart.
+
+import masks
+import ./word { Address, Word }
+
+const lanes = 4
+
+const vacant_tag: u32 = 0
+
+// Left by a key that was removed from a full bucket, so that searches still go on to the next.
+const removed_tag: u32 = 1
+const far_tag: u32 = 0xffff_ffff
+
+type Lane = Int where 0 <= it < lanes
+
+type Bucket {
+  tags: [u32; lanes] = [vacant_tag; lanes],
+  numbers: [u32; lanes] = [0; lanes],
+  values: [Word; lanes] = [word.nil; lanes],
+}
+
+// Where a key is filed. It's good until the index is next emptied.
+pub type Place { bucket: Int, lane: Lane }
+
+pub type KeyIndex {
+  buckets: List<Bucket>,
+  // How many keys it can hold, which leaves enough vacant lanes to keep searches short.
+  pub readonly capacity: Int,
+}
+
+pub fn KeyIndex.new() -> KeyIndex { KeyIndex { buckets: [Bucket {}], capacity: capacity_of(1) } }
+
+// `is_key` says whether a number was filed with this key, if the tags can't tell.
+pub inline fn KeyIndex.find(self, key: Address, is_key: fn(u32) -> Bool) -> Place? {
+  tag = tag_of(key)
+  var at = @home_of(key)
+  loop {
+    @buckets.prefetch(at + 1)
+    bucket = @buckets[at]
+    var matches = bucket.lanes_where(other => other == tag)
+    while matches != 0 {
+      lane = masks.first_set_bit(matches)
+      if tag != far_tag or is_key(bucket.numbers[lane]) { return Place { bucket: at, lane } }
+      matches = masks.clear_first_set_bit(matches)
+    }
+
+    if bucket.has_vacancy() { return none }
+    at = @next(at)
+  }
+}
+
+pub fn KeyIndex.number(self, place: Place) -> edit u32 {
+  @buckets[place.bucket].numbers[place.lane]
+}
+
+pub fn KeyIndex.value(self, place: Place) -> edit Word { @buckets[place.bucket].values[place.lane] }
+
+// Files a key that isn't here. The caller has to keep within `capacity`.
+pub inline fn KeyIndex.add(edit self, key: Address, number: u32, value: Word) {
+  var at = @home_of(key)
+  loop {
+    free = @buckets[at].lanes_where(tag => tag == vacant_tag)
+    if free != 0 {
+      edit bucket = @buckets[at]
+      lane = masks.first_set_bit(free)
+      (bucket.tags[lane], bucket.numbers[lane], bucket.values[lane]) = (tag_of(key), number, value)
+      return
+    }
+
+    at = @next(at)
+  }
+}
+
+pub fn KeyIndex.remove(edit self, place: Place) {
+  edit bucket = @buckets[place.bucket]
+  was_full = not bucket.has_vacancy()
+  bucket.tags[place.lane] = if was_full { removed_tag } else { vacant_tag }
+  @capacity -= Int(was_full)
+}
+
+// Starts to load the line that a key will be filed in.
+pub fn KeyIndex.prefetch(self, key: Address) { @buckets.prefetch(@home_of(key)) }
+
+// Empties the index, and gives it room for more than this many keys.
+pub fn KeyIndex.reset(edit self, key_count: Size) {
+  @buckets.clear()
+  @buckets.grow_to(buckets_for(key_count), Bucket {})
+  @capacity = capacity_of(@buckets.size)
+}
+
+// Empties the index without allocating. If it's far too large for this many keys, it shrinks, so
+// that emptying it again takes time in proportion to them.
+pub fn KeyIndex.clear(edit self, key_count: Size) {
+  if @buckets.size > 4 * buckets_for(key_count) { @buckets.truncate(buckets_for(key_count)) }
+  @buckets.fill(Bucket {})
+  @capacity = capacity_of(@buckets.size)
+}
+
+// Fibonacci hashing, which spreads evenly spaced addresses more evenly than a random hash would.
+fn KeyIndex.home_of(self, key: Address) -> Int {
+  Int((u64(key) *% 0x9e37_79b9_7f4a_7c15).mul_high(u64(@buckets.size)))
+}
+
+fn KeyIndex.next(self, at: Int) -> Int {
+  if at + 1 == @buckets.size { 0 } else { at + 1 }
+}
+
+inline fn Bucket.lanes_where(self, test: fn(u32) -> Bool) -> u64 {
+  var found: u32 = 0
+  for lane in 0..lanes {
+    found |= if test(@tags[lane]) { u32(1) << lane } else { 0 }
+  }
+
+  found
+}
+
+fn Bucket.has_vacancy(self) -> Bool { @lanes_where(tag => tag == vacant_tag) != 0 }
+
+fn tag_of(key: Address) -> u32 { u32(min(key + removed_tag + 1, far_tag)) }
+
+fn buckets_for(key_count: Size) -> Int { 1 + key_count * 2 / lanes }
+
+fn capacity_of(bucket_count: Size) -> Int { bucket_count * lanes * 3 / 4 }
