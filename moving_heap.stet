@@ -20,7 +20,7 @@ pub type SmallInt = word.SmallInt
 
 // A direct reference to an object, which is good until the next collection. Any allocation may
 // collect, so hold an object in a Root if you need it after one. Using a stale Object panics.
-pub type Object { pub readonly address: Address, collections: Int }
+pub type Object { pub readonly address: Address, kind: word.KindHint, collections: Int }
 
 pub Object is Equal
 
@@ -118,7 +118,7 @@ pub inline fn Heap.allocate(edit self, fields: [Value], kind: u16 = 0) -> Object
   address = @young_area.extend(1 + fields.size)
   @memory[address] = header.new(kind, fields.size)
   for index, value in fields { @memory[address + 1 + index] = @encode(value) }
-  @object_at(address)
+  @object_at(address, kind)
 }
 
 // Makes an object whose fields are all nil. It may collect first.
@@ -128,7 +128,7 @@ pub fn Heap.allocate_blank(edit self, field_count: Size, kind: u16 = 0) -> Objec
   claim @collections <= old @collections + 1
 
   if not @has_young_room(1 + field_count) { @make_room(1 + field_count) }
-  @object_at(@place_blank(field_count, kind))
+  @object_at(@place_blank(field_count, kind), kind)
 }
 
 // Reads a field. It panics if the object has no such field.
@@ -143,7 +143,10 @@ pub fn Heap.set_field(edit self, object: Object, index: Int, value: Value) {
 
 pub fn Heap.field_count(self, object: Object) -> Size { header.field_count(@header_of(object)) }
 
-pub fn Heap.kind(self, object: Object) -> u16 { header.kind(@header_of(object)) }
+pub fn Heap.kind(self, object: Object) -> u16 {
+  @check_fresh(object)
+  if object.kind == word.large_kind { header.kind(@header_of(object)) } else { object.kind }
+}
 
 // The words that an object takes up: its header, its fields and any hidden word.
 pub fn Heap.object_words(self, object: Object) -> Size { header.object_words(@header_of(object)) }
@@ -195,7 +198,7 @@ pub fn Heap.hold(edit self, object: Object) -> Root {
 }
 
 // Returns a root's object, wherever that is now.
-pub fn Heap.resolve(self, root: Root) -> Object { @object_at(word.to_address(@roots[root.slot])) }
+pub fn Heap.resolve(self, root: Root) -> Object { @object_of(@roots[root.slot]) }
 
 // Makes a root hold another object.
 pub fn Heap.set_root(edit self, root: Root, object: Object) {
@@ -226,7 +229,7 @@ fn Heap.allocate_after_making_room(edit self, fields: [Value], kind: u16) -> Obj
 
   address = @place_blank(fields.size, kind)
   for index, stored in @new_fields.take() { @store_field(address + 1 + index, stored) }
-  @object_at(address)
+  @object_at(address, kind)
 }
 
 // Puts an object in the young area, or in the old area if it doesn't fit there.
@@ -260,12 +263,20 @@ fn Heap.store_root(edit self, root: Root, stored: Word) {
   @remembered_roots.store(edit @roots, root.slot, stored, word.points_below(stored, @young_end))
 }
 
-fn Heap.object_at(self, address: Address) -> Object {
-  Object { address, collections: @collections }
+fn Heap.object_at(self, address: Address, kind: u16) -> Object {
+  Object { address, kind: word.hint_of(kind), collections: @collections }
+}
+
+fn Heap.object_of(self, reference: Word) -> Object {
+  @object_at(word.to_address(reference), word.to_hint(reference))
+}
+
+fn Heap.check_fresh(self, object: Object) {
+  if object.collections != @collections { panic("an Object was used after a collection") }
 }
 
 fn Heap.address_of(self, object: Object) -> Address {
-  if object.collections != @collections { panic("an Object was used after a collection") }
+  @check_fresh(object)
   object.address
 }
 
@@ -280,12 +291,11 @@ fn Heap.encode(self, value: Value) -> Word {
   match value {
     :nil => word.nil
     :int(number) => word.of_int(number)
-    :object(object) => word.of_address(@address_of(object))
+    :object(object) => word.of_object(@address_of(object), object.kind)
   }
 }
 
 fn Heap.decode(self, stored: Word) -> Value {
   if word.is_int(stored) { return :int(word.to_int(stored)) }
-  address = word.to_address(stored)
-  if address < word.first_address { :nil } else { :object(@object_at(address)) }
+  if word.to_address(stored) < word.first_address { :nil } else { :object(@object_of(stored)) }
 }

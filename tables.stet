@@ -38,5 +38,5 @@ pub fn Heap.entry_count(self, table: Table) -> Size { @tables.table(table.slot).
 // strong table may allocate. Copy a weak table's entries to a strong one before such a loop.
 pub fn Heap.entry_at(self, table: Table, position: Int) -> (Object, Value) {
   entry = @tables.table(table.slot).entries[position]
-  (@object_at(entry.key), @decode(entry.value))
+  (@object_at(entry.key, header.kind(@memory[entry.key])), @decode(entry.value))
 }

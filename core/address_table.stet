@@ -130,7 +130,7 @@ pub inline fn AddressTable.relocate(
       edit entry = @entries[number]
       entry.value = relocated(entry.value)
       if scope is :full or entry.key < @young_end {
-        to = word.to_address(relocated(word.of_address(entry.key)))
+        to = word.to_address(relocated(word.of_object(entry.key, 0)))
         moves[listed] = Move { entry: number, to }
         listed += 1
       } else {

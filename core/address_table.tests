@@ -49,7 +49,7 @@ fn Subject.collect(edit self, scope: Scope, stride: Stride) {
 
 fn relocated(value: Word, targets: Map<Address, Address>) -> Word {
   if word.is_int(value) { return value }
-  word.of_address(targets.get(word.to_address(value)) else word.to_address(value))
+  word.moved_to(value, targets.get(word.to_address(value)) else word.to_address(value))
 }
 
 fn Subject.is_value(self, key: u8) -> Bool { @model.values().has(:key(key)) }
@@ -57,7 +57,7 @@ fn Subject.is_value(self, key: u8) -> Bool { @model.values().has(:key(key)) }
 fn Subject.word_for(self, content: Content) -> Word {
   match content {
     :int(number) => word.of_int(number)
-    :key(key) => word.of_address(@addresses[key])
+    :key(key) => word.of_object(@addresses[key], key)
   }
 }
 

@@ -95,7 +95,7 @@ pub inline fn LiveMap.new_address(self, address: Address) -> Address {
 // can look condemned too.
 pub inline fn LiveMap.relocated(self, value: Word) -> Word {
   if not word.points_below(value, @condemned_end) { return value }
-  word.of_address(@new_address(word.to_address(value)))
+  word.moved_to(value, @new_address(word.to_address(value)))
 }
 
 fn LiveMap.bit_of(self, address: Address) -> Int { (address + @skew) & 63 }

@@ -59,7 +59,7 @@ pub fn TableSet.mark(edit self, scope: Scope, edit marker: Marker, edit memory: 
   }
 
   @each_due_entry(scope, :strong, entry => {
-    marker.keep(edit memory, word.of_address(entry.key))
+    marker.keep(edit memory, word.of_object(entry.key, 0))
     marker.keep(edit memory, entry.value)
   })
 

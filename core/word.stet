@@ -1,13 +1,21 @@
 // The format of a word that holds a value, in an object's field, a root or a table.
 //
-//   bits 63..2   an integer, or an address, where address 0 means nil
+//   bits 63..2   an integer, or else:
+//     bits 63..16  an object's address, where 0 means nil
+//     bits 15..2   a hint of its kind, so that a runtime can dispatch on it without a cache miss
 //   bit 1        set while this word's place is in a remembered set
 //   bit 0        set for an integer
 
 pub type Word = u64
 
-// A position in the heap's memory, counted in words.
-pub type Address = Int where 0 <= it < 1 << 61
+// A position in the heap's memory, counted in words. The largest young area, and two copies of the
+// largest old area with every object grown, fit below this.
+pub type Address = Int where 0 <= it < 1 << 48
+
+// An object's kind, or else large_kind, which means that only its header has room to say.
+pub type KindHint = u16 where it <= large_kind
+
+pub const large_kind: u16 = (1 << 14) - 1
 
 // An integer that fits in a word beside the two flags.
 pub type SmallInt = Int where -(1 << 61) <= it < 1 << 61
@@ -17,6 +25,7 @@ pub const nil: Word = 0
 // No object starts below this, so none is mistaken for nil.
 pub const first_address = 1
 
+const first_reference: Word = 1 << 16
 const int_flag: Word = 1
 const remembered_flag: Word = 2
 
@@ -26,18 +35,30 @@ pub fn of_int(number: SmallInt) -> Word {
   (u64.wrap(number) <<% 2) | int_flag
 }
 
-pub fn of_address(address: Address) -> Word {
-  claim not is_int(result) and to_address(result) == address
-  claim (result == nil) == (address < first_address)
+pub fn of_object(address: Address, kind: KindHint) -> Word {
+  claim not is_int(result) and to_address(result) == address and to_hint(result) == kind
+  claim (result < first_reference) == (address < first_address)
 
-  u64(address) << 2
+  (u64(address) << 16) | (u64(kind) << 2)
+}
+
+// A reference to the same object, once that has moved.
+pub fn moved_to(reference: Word, address: Address) -> Word {
+  claim to_address(result) == address and to_hint(result) == to_hint(reference)
+  claim is_int(result) == is_int(reference)
+
+  (u64(address) << 16) | (reference & (first_reference - 1))
 }
 
 pub fn is_int(word: Word) -> Bool { (word & int_flag) != 0 }
 
 pub fn to_int(word: Word) -> SmallInt { Int.wrap(word) >> 2 }
 
-pub fn to_address(word: Word) -> Address { Int(word >> 2) }
+pub fn to_address(word: Word) -> Address { Int(word >> 16) }
+
+pub fn to_hint(word: Word) -> KindHint { u16.wrap(word) >> 2 }
+
+pub fn hint_of(kind: u16) -> KindHint { min(kind, large_kind) }
 
 // Whether a word refers to an object whose address is below end.
 pub fn points_below(word: Word, end: Address) -> Bool {

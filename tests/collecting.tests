@@ -15,6 +15,22 @@ test "a collection moves what's held, and frees the rest" {
   expect heap.used_words() == 0
 }
 
+test "an object has its kind, by whatever way it's reached" {
+  var heap = Heap()
+  kind: u16 = each(0, 1, 16_382, 16_383, 16_384, 65_535)
+  object = heap.allocate([], kind)
+  holder = heap.hold(heap.allocate([:object(object)]))
+  root = heap.hold(object)
+  table = heap.new_table()
+  heap.put(table, object, :object(object))
+  for _ in 0..2 {
+    found = heap.resolve(root)
+    expect heap.kind(found) == kind and child(heap, heap.resolve(holder), 0) == found
+    expect heap.entry_at(table, 0) == (found, :object(found))
+    heap.collect_all()
+  }
+}
+
 test "cycles and shared objects keep their shape" {
   var heap = Heap()
   inner = heap.allocate([:nil])

@@ -11,7 +11,7 @@ fn panic_message(action: fn()) -> Text? {
   none
 }
 
-type Use = read_field | write_field | store | allocate | hold | hash | get | put | remove
+type Use = kind | read_field | write_field | store | allocate | hold | hash | get | put | remove
 
 fn use_object(use: Use, is_stale: Bool) {
   var heap = Heap(Options { young_words: 16 })
@@ -22,6 +22,7 @@ fn use_object(use: Use, is_stale: Bool) {
   fresh = heap.allocate([:nil])
   table = heap.new_table()
   match use {
+    :kind => _ = heap.kind(object)
     :read_field => _ = heap.field(object, 0)
     :write_field => heap.set_field(object, 0, :nil)
     :store => heap.set_field(fresh, 0, :object(object))
