@@ -67,7 +67,11 @@ fn Heap.mark(edit self, scope: Scope) {
   match scope {
     :young => {
       @marker.reset(@young_area.top)
-      for at in @remembered_fields.places { @marker.keep(edit @memory, @memory[at]) }
+      for position, at in @remembered_fields.places {
+        @remembered_fields.prefetch_after(@memory, position)
+        @marker.keep(edit @memory, @memory[at])
+      }
+
       for at in @remembered_roots.places { @marker.keep(edit @memory, @roots[at]) }
     }
     :full => {
@@ -103,8 +107,9 @@ fn Heap.evacuate(edit self, mover: Evacuation) -> Report {
     @remembered_roots.clear(edit @roots)
   }
 
-  moved_words = mover.move_survivors(edit @memory, edit @marker.live)
+  moved_words = mover.place_survivors(edit @marker.live)
   @relocate_roots(mover.scope)
+  mover.move_survivors(edit @memory, @marker.live)
   entries = @tables.repair(mover.scope, @marker.live)
 
   @young_area.restart_at(@young_area.start)

@@ -8,7 +8,16 @@ import ./area { Area }
 import ./header
 import ./identity
 import ./live_map { LiveMap }
-import ./word { Address, Word }
+import ./word { Address, Word, row_words }
+
+// A run of live words up to this long is copied in one piece of this length, which takes no loop.
+const short_run = 12
+
+// How many blocks to copy before their fields are updated, which keeps the copies in the cache.
+const blocks_at_once = 32
+
+// How many blocks ahead to load memory.
+const prefetch_distance = 8
 
 pub type Scope = young | full
 
@@ -53,35 +62,95 @@ spec fn Evacuation.is_clear_of(self, area: Area) -> Bool {
 
 pub fn Evacuation.reserved_words(self) -> Size { @limit - @start }
 
-// Moves the survivors and updates their fields. It returns how many words they now take.
-pub fn Evacuation.move_survivors(self, edit memory: [Word], edit live: LiveMap) -> Size {
+// Gives each survivor its new address, and returns how many words they'll take.
+pub fn Evacuation.place_survivors(self, edit live: LiveMap) -> Size {
   claim result <= @limit - @start
 
-  // In a young collection, the map has no blocks for the old area.
-  blocks = live.blocks.size
-  first_old = min(live.block_of(@old_area.start), blocks)
-  young_blocks = live.block_of(@young_area.top - 1) + 1
-  end = live.place(0, young_blocks, live.place(first_old, blocks, @start))
+  var end = @start
+  if @scope is :full { end = live.place(@old_area, end) }
+  end = live.place(@young_area, end)
   if end > @limit { panic("a collection needed more room than it reserved") }
-
-  slide(edit memory, live, first_old, blocks)
-  slide(edit memory, live, 0, young_blocks)
-  for from in live.growing { @add_hidden_word(edit memory, from, live.new_address(from)) }
   end - @start
 }
 
-// Headers and hidden words look like integers, so this needn't know where each object starts.
-simd fn slide(edit memory: [Word], live: LiveMap, first: Int, end: Int) {
-  for block in first..end {
-    var bits = live.blocks[block].live, to = live.blocks[block].target
-    (from, growth) = (live.block_start(block), live.growth_in(block))
-    while bits != 0 {
-      bit = masks.first_set_bit(bits)
-      memory[to] = live.relocated(memory[from + bit])
-      to += 1 + Int((growth >> bit) & 1)
-      bits = masks.clear_first_set_bit(bits)
+// Moves the survivors to their new addresses, and updates their fields.
+pub fn Evacuation.move_survivors(self, edit memory: [Word], live: LiveMap) {
+  if @scope is :full { slide(edit memory, live, @old_area) }
+  slide(edit memory, live, @young_area)
+  for from in live.growing { @add_hidden_word(edit memory, from, live.new_address(from)) }
+}
+
+simd fn slide(edit memory: [Word], live: LiveMap, area: Area) {
+  last = live.blocks_below(area.top)
+  for first in live.block_of(area.start)..last by blocks_at_once {
+    start = live.blocks[first].target
+    var end = start
+    for block in first..min(first + blocks_at_once, last) {
+      prefetch_block(memory, live, block + prefetch_distance)
+      end = copy_block(edit memory, live, block)
     }
+
+    update_fields(edit memory[start..end], live)
   }
+}
+
+inline fn prefetch_block(memory: [Word], live: LiveMap, block: Int) {
+  for offset in 0..live_map.block_words by row_words {
+    memory.prefetch(live.block_start(block) + offset)
+  }
+}
+
+// Copies each run of live words, and returns where the next block's go. A run ends at a hidden
+// word that's about to be added, which is nil for now.
+inline fn copy_block(edit memory: [Word], live: LiveMap, block: Int) -> Int {
+  (bits, growth) = (live.blocks[block].live, live.growth_in(block))
+  var firsts = bits & (~(bits <<% 1) | (growth <<% 1)), lasts = (bits & ~(bits >> 1)) | growth
+  var to: Int = live.blocks[block].target
+  while firsts != 0 {
+    (first, last) = (masks.first_set_bit(firsts), masks.first_set_bit(lasts))
+    copy_run(edit memory, live.block_start(block) + first, to, last + 1 - first)
+    to += last + 1 - first
+    if ((growth >> last) & 1) != 0 {
+      memory[to] = word.nil
+      to += 1
+    }
+
+    (firsts, lasts) = (masks.clear_first_set_bit(firsts), masks.clear_first_set_bit(lasts))
+  }
+
+  to
+}
+
+// This may overwrite some words after the copy, but none that has yet to move.
+inline fn copy_run(edit memory: [Word], from: Int, to: Int, words: Int) {
+  is_clear = to > from or to + short_run <= from
+  if words <= short_run and is_clear and max(from, to) + short_run <= memory.size {
+    memory.copy_items(from, to, short_run)
+  } else {
+    memory.copy_items(from, to, words)
+  }
+}
+
+// Headers and hidden words look like integers, so this needn't know where each object starts.
+inline fn update_fields(edit copies: [Word], live: LiveMap) {
+  var at = 0
+  while at + 64 <= copies.size {
+    edit words = copies[at..at + 64]
+    var lanes: u64 = 0
+    for row in 0..64 by row_words {
+      lanes |= word.lanes_pointing_below(words[row..row + row_words], live.condemned_end) <<% row
+    }
+
+    while lanes != 0 {
+      edit field = words[masks.first_set_bit(lanes)]
+      field = word.moved_to(field, live.new_address(word.to_address(field)))
+      lanes = masks.clear_first_set_bit(lanes)
+    }
+
+    at += 64
+  }
+
+  for edit field in copies[at..] { field = live.relocated(field) }
 }
 
 fn Evacuation.add_hidden_word(self, edit memory: [Word], from: Address, to: Address) {

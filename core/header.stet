@@ -41,6 +41,13 @@ pub fn is_hashed_in_place(header: Word) -> Bool { (header & tag_mask) == hashed_
 
 pub fn has_hidden_word(header: Word) -> Bool { (header & tag_mask) == grown_tag }
 
+// Whether this is a real header, whose object keeps its size when it moves.
+pub fn is_settled(header: Word) -> Bool {
+  claim if word.is_int(header) { result == (is_unhashed(header) or has_hidden_word(header)) }
+
+  (header & 2) == 0
+}
+
 // The header of an object once it's been asked for its hash.
 pub fn after_hashing(header: Word) -> Word {
   require is_unhashed(header)

@@ -3,18 +3,21 @@
 // Survivors keep their order, so a word's new address is a count of the bits before it. Finding it
 // never reads the object, which would usually miss the cache.
 
+import ./area { Area }
 import ./word { Address, Word }
 
 pub const block_words = 64
 
+type Bit = Int where 0 <= it < block_words
+
 // `target` is where the block's first live word goes.
-pub data Block { live: u64 = 0, target: Int = 0 }
+pub data Block { live: u64 = 0, target: Address = 0 }
 
 pub type LiveMap {
   // Objects below this are moved or die.
   pub readonly condemned_end: Address = 0,
   // Added to each address, so that no block has words of both areas.
-  skew: Int = 0,
+  skew: Bit = 0,
   pub readonly blocks: List<Block> = [],
   // A bit for the last word of each survivor that grows. It ends at the last block that has one.
   growth: List<u64> = [],
@@ -23,19 +26,21 @@ pub type LiveMap {
 }
 
 pub fn LiveMap.new(young_end: Address) -> LiveMap {
-  LiveMap { skew: young_end.round_up(block_words) - young_end }
+  LiveMap { skew: (-young_end).floor_mod(block_words) }
 }
 
 // Starts a collection, in which nothing is live yet.
 pub fn LiveMap.reset(edit self, condemned_end: Address) {
   @condemned_end = condemned_end
   @blocks.clear()
-  @blocks.grow_to((condemned_end + @skew).ceil_div(block_words), Block {})
+  @blocks.grow_to(@blocks_below(condemned_end) + 1, Block {})  // `mark_small` needs the spare one.
   @growth.clear()
   @growing.clear()
 }
 
 pub fn LiveMap.block_of(self, address: Address) -> Int { (address + @skew) >> 6 }
+
+pub fn LiveMap.blocks_below(self, end: Address) -> Int { (end + @skew).ceil_div(block_words) }
 
 // The address that a block's lowest bit stands for.
 pub fn LiveMap.block_start(self, block: Int) -> Int { block * block_words - @skew }
@@ -53,7 +58,15 @@ pub fn LiveMap.survives(self, address: Address) -> Bool {
   address >= @condemned_end or @is_marked(address)
 }
 
-pub inline fn LiveMap.mark(edit self, address: Address, words: Size) {
+pub inline fn LiveMap.mark_small(edit self, address: Address, words: Int) {
+  require 0 < words < block_words
+
+  (block, bit, bits) = (@block_of(address), @bit_of(address), (u64(1) << words) - 1)
+  @blocks[block + 1].live |= (bits >> 1) >> (63 - bit)
+  @blocks[block].live |= bits <<% bit
+}
+
+pub fn LiveMap.mark(edit self, address: Address, words: Size) {
   var block = @block_of(address), end = @bit_of(address) + words
   var bits = u64.max_value() <<% @bit_of(address)
   while end > block_words {
@@ -72,10 +85,10 @@ pub fn LiveMap.mark_growing(edit self, address: Address, words: Size) {
   @growing.push(address)
 }
 
-// Gives the survivors in these blocks their places, from `start` up, and returns where they end.
-pub simd fn LiveMap.place(edit self, first: Int, end: Int, start: Address) -> Address {
+// Gives the survivors in an area their places, from `start` up, and returns where they end.
+pub simd fn LiveMap.place(edit self, area: Area, start: Address) -> Address {
   var target = start
-  for block in first..end {
+  for block in @block_of(area.start)..@blocks_below(area.top) {
     @blocks[block].target = target
     target += @blocks[block].live.count_ones() + @growth_in(block).count_ones()
   }
@@ -98,4 +111,4 @@ pub inline fn LiveMap.relocated(self, value: Word) -> Word {
   word.moved_to(value, @new_address(word.to_address(value)))
 }
 
-fn LiveMap.bit_of(self, address: Address) -> Int { (address + @skew) & 63 }
+fn LiveMap.bit_of(self, address: Address) -> Bit { (address + @skew) & 63 }

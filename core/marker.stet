@@ -3,10 +3,11 @@
 // It works through batches of objects, so that it can load the later ones of a batch from memory
 // while it looks at the earlier ones.
 
+import masks
 import ./header
 import ./live_map { LiveMap }
 import ./waitlist { Waitlist }
-import ./word { Address, Word }
+import ./word { Address, Word, row_words }
 
 // How many objects ahead to load memory.
 const prefetch_distance = 16
@@ -62,7 +63,7 @@ pub simd fn Marker.keep_reachable(edit self, edit memory: [Word]) {
       for at in 0..@batch.size {
         if @batch.get(at + prefetch_distance) is some(later) {
           memory.prefetch(later)
-          memory.prefetch(later + 7)
+          memory.prefetch(later + row_words)
           @live.prefetch(later)
         }
 
@@ -79,6 +80,23 @@ pub simd fn Marker.keep_reachable(edit self, edit memory: [Word]) {
 
 inline fn Marker.visit(edit self, edit memory: [Word], address: Address) {
   if @live.is_marked(address) { return }
+  head = memory[address]
+  field_count = header.field_count(head)
+  if field_count > row_words or not header.is_settled(head) or address + row_words >= memory.size {
+    return @visit_unusual(edit memory, address)
+  }
+
+  // Looking at a whole row spares a loop whose length the processor couldn't predict.
+  @live.mark_small(address, header.object_words(head))
+  row = memory[address + 1..address + 1 + row_words]
+  var lanes = word.lanes_pointing_below(row, @live.condemned_end) & ((u64(1) << field_count) - 1)
+  while lanes != 0 {
+    @reached.push(word.to_address(row[masks.first_set_bit(lanes)]))
+    lanes = masks.clear_first_set_bit(lanes)
+  }
+}
+
+fn Marker.visit_unusual(edit self, edit memory: [Word], address: Address) {
   if header.is_awaited(memory[address]) { @wake(edit memory[address]) }
 
   head = memory[address]

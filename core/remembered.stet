@@ -3,6 +3,8 @@
 
 import ./word { Word }
 
+const prefetch_distance = 32
+
 // A flag in each listed word keeps its place from being listed twice.
 pub type RememberedSet { pub readonly places: List<Size> }
 
@@ -15,9 +17,18 @@ pub fn RememberedSet.store(edit self, edit words: [Word], at: Size, value: Word,
   words[at] = word.with_remembered(value, is_young or was_listed)
 }
 
+// Starts to load a place that a loop over them will soon come to.
+pub fn RememberedSet.prefetch_after(self, words: [Word], position: Size) {
+  if @places.get(position + prefetch_distance) is some(at) { words.prefetch(at) }
+}
+
 // Empties the set, and replaces the value in each of its places.
 pub inline fn RememberedSet.drain(edit self, edit words: [Word], update: fn(Word) -> Word) {
-  for at in @places { words[at] = update(word.with_remembered(words[at], false)) }
+  for position, at in @places {
+    @prefetch_after(words, position)
+    words[at] = update(word.with_remembered(words[at], false))
+  }
+
   @places.clear()
 }
 

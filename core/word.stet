@@ -65,6 +65,23 @@ pub fn points_below(word: Word, end: Address) -> Bool {
   not is_int(word) and first_address <= to_address(word) < end
 }
 
+// How many words are handled side by side.
+pub const row_words = 8
+
+// Has a bit for each word of a row that refers to an object whose address is below end.
+pub inline fn lanes_pointing_below(row: [Word], end: Address) -> u64 {
+  require row.size == row_words
+
+  var lanes: u64 = 0
+  for lane in 0..row_words {
+    address = Int(row[lane] >> 16)
+    is_below = ((row[lane] & int_flag) == 0) & (address >= first_address) & (address < end)
+    lanes |= if is_below { u64(1) << lane } else { 0 }
+  }
+
+  lanes
+}
+
 pub fn is_remembered(word: Word) -> Bool { (word & remembered_flag) != 0 }
 
 pub fn with_remembered(word: Word, is_set: Bool) -> Word {
