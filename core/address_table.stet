@@ -1,13 +1,13 @@
 // A hash table that's keyed by raw address, and that's repaired from a list of the entries whose
 // keys have moved. It never reads the heap, so its keys need no hash and no mark.
 //
-// Young keys have a small index of their own, which stays in the cache. Every young key moves or
-// dies in the next collection, so that index is just emptied, and a repair only has to file each
-// key under its new address.
+// Young keys stay out of the main index, which is large and seldom in the cache. Every young key
+// moves or dies in the next collection, so a repair only has to file each under its new address.
 
 import ./evacuation { Scope }
 import ./key_index { KeyIndex, Place }
 import ./word { Address, Word }
+import ./young_entries { YoungEntries }
 
 // An entry's position in its table. Removing an entry gives its number to the last one.
 pub type EntryNumber = u32
@@ -22,18 +22,15 @@ pub data Entry { key: Address, value: Word }
 // Says that an entry's key is now at another address.
 pub data Move { entry: EntryNumber, to: Address }
 
-// Each index has a copy of its keys' values, so that `get` needn't wait for the entry too.
 pub type AddressTable {
   // Objects below this are young.
   young_end: Address,
   pub readonly entries: List<Entry> = [],
-  // Gives the entry of each old key. It has room for the young ones too.
+  // Gives each old key's entry, and a copy of its value, so that `get` needn't wait for both. It
+  // has room for the young keys too.
   old_index: KeyIndex = KeyIndex(),
-  // The entries whose key or value is young, which are all that a young collection can affect.
-  // During one, those that it has dropped are no_entry.
-  young_entries: List<EntryNumber> = [],
-  // Gives the place in young_entries of each of those.
-  young_index: KeyIndex = KeyIndex(),
+  // During a collection, those that it has dropped are numbered no_entry.
+  young: YoungEntries = YoungEntries(),
 }
 
 pub fn AddressTable.new(young_end: Address) -> AddressTable { AddressTable { young_end } }
@@ -46,11 +43,11 @@ pub inline fn AddressTable.get(self, key: Address) -> Word? {
 pub inline fn AddressTable.put(edit self, key: Address, value: Word) {
   if key >= @young_end {
     @put_old(key, value)
-  } else if @find_young(key) is some(place) {
-    @young_index.value(place) = value
-    @entries[@young_entries[@young_index.number(place)]].value = value
+  } else if @young.find(key) is some(at) {
+    @entries[@young.listings[at].number].value = value
   } else {
-    @list_as_young(@push_entry(key, value), key, value)
+    number = @push_entry(key, value)
+    @young.add(key, number)
   }
 }
 
@@ -63,16 +60,16 @@ pub inline fn AddressTable.remove(edit self, key: Address) -> Word? {
 // How many entries a collection has to visit.
 pub fn AddressTable.count_in(self, scope: Scope) -> Size {
   match scope {
-    :young => @young_entries.size
+    :young => @young.listings.size
     :full => @entries.size
   }
 }
 
 pub inline fn AddressTable.each_in(self, scope: Scope, visit: fn(Entry)) {
   match scope {
-    :young => for at, number in @young_entries {
+    :young => for at, listing in @young.listings {
       @prefetch_young_entry(at + prefetch_distance)
-      visit(@entries[number])
+      visit(@entries[listing.number])
     }
     :full => for entry in @entries { visit(entry) }
   }
@@ -89,11 +86,10 @@ pub inline fn AddressTable.drop_dead(
 
   // A removal fills its gap from the end, which a loop that runs backward has already seen.
   match scope {
-    :young => for at in reverse 0..@young_entries.size {
-      number = @young_entries[at]
-      if survives(@entries[number].key) { continue }
-      @close_gap(number)
-      @young_entries[at] = no_entry
+    :young => for at in reverse 0..@young.listings.size {
+      if survives(@young.listings[at].key) { continue }
+      @close_gap(@young.listings[at].number)
+      @young.renumber(at, no_entry)
     }
     :full => {
       var size = @entries.size
@@ -125,7 +121,8 @@ pub inline fn AddressTable.relocate(
   for start in 0..@count_in(scope) by max(moves.size, 1) {
     var listed = 0
     for at in start..min(start + moves.size, @count_in(scope)) {
-      number = if scope is :young { @young_entries[at] } else { u32(at) }
+      if scope is :young { @prefetch_young_entry(at + prefetch_distance) }
+      number = if scope is :young { @young.listings[at].number } else { u32(at) }
       if number == no_entry { continue }
       edit entry = @entries[number]
       entry.value = relocated(entry.value)
@@ -143,8 +140,7 @@ pub inline fn AddressTable.relocate(
   }
 
   // Every survivor is old.
-  @young_index.clear(@young_entries.size)
-  @young_entries.clear()
+  @young.clear()
   moved
 }
 
@@ -164,11 +160,9 @@ inline fn AddressTable.find_old(self, key: Address) -> Place? {
   @old_index.find(key, number => @entries[number].key == key)
 }
 
-inline fn AddressTable.find_young(self, key: Address) -> Place? {
-  @young_index.find(key, at => @entries.get(@young_entries[at])?.key == key)
+fn AddressTable.get_young(self, key: Address) -> Word? {
+  @entries[@young.listings[try @young.find(key)].number].value
 }
-
-fn AddressTable.get_young(self, key: Address) -> Word? { @young_index.value(try @find_young(key)) }
 
 fn AddressTable.put_old(edit self, key: Address, value: Word) {
   var number = no_entry, was_listed = false
@@ -181,20 +175,20 @@ fn AddressTable.put_old(edit self, key: Address, value: Word) {
     @old_index.add(key, number, value)
   }
 
-  if @is_young(value) and not was_listed { @list_as_young(number, key, value) }
-  if was_listed and not @is_young(value) { @unlist(@young_place(key)) }
+  if @is_young(value) and not was_listed { @young.add(key, number) }
+  if was_listed and not @is_young(value) { @young.remove(@young_place(key)) }
 }
 
 fn AddressTable.remove_young(edit self, key: Address) -> Word? {
-  place = try @find_young(key)
-  value = @young_index.value(place)
-  @close_gap(@unlist(place))
+  number = @young.remove(try @young.find(key))
+  value = @entries[number].value
+  @close_gap(number)
   value
 }
 
 fn AddressTable.remove_old(edit self, key: Address, place: Place) -> Word {
   value = @old_index.value(place)
-  if @is_young(value) { @unlist(@young_place(key)) }
+  if @is_young(value) { @young.remove(@young_place(key)) }
   @old_index.remove(place)
   @close_gap(@old_index.number(place))
   value
@@ -214,7 +208,7 @@ fn AddressTable.close_gap(edit self, number: EntryNumber) {
   if number != @entries.size - 1 {
     if last.key >= @young_end { @old_index.number(@old_place(last.key)) = number }
     if last.key < @young_end or @is_young(last.value) {
-      @young_entries[@young_index.number(@young_place(last.key))] = number
+      @young.renumber(@young_place(last.key), number)
     }
 
     @entries[number] = last
@@ -223,33 +217,11 @@ fn AddressTable.close_gap(edit self, number: EntryNumber) {
   @entries.pop()
 }
 
-inline fn AddressTable.list_as_young(edit self, number: EntryNumber, key: Address, value: Word) {
-  if @young_entries.size >= @young_index.capacity { @rebuild_young_index() }
-  @young_index.add(key, u32(@young_entries.size), value)
-  @young_entries.push(number)
-}
-
-// Takes an entry off young_entries, and returns its number.
-fn AddressTable.unlist(edit self, place: Place) -> ignorable EntryNumber {
-  at = @young_index.number(place)
-  last = @entries[@young_entries[@young_entries.size - 1]]
-  @young_index.number(@young_place(last.key)) = at
-  @young_index.remove(place)
-  @young_entries.swap_remove(at)
-}
-
 simd fn AddressTable.rebuild_old_index(edit self) {
   @old_index.reset(@entries.size)
   for number, entry in @entries {
     if @entries.get(number + prefetch_distance) is some(later) { @old_index.prefetch(later.key) }
     if entry.key >= @young_end { @old_index.add(entry.key, u32(number), entry.value) }
-  }
-}
-
-simd fn AddressTable.rebuild_young_index(edit self) {
-  @young_index.reset(2 * @young_entries.size)
-  for at, number in @young_entries {
-    @young_index.add(@entries[number].key, u32(at), @entries[number].value)
   }
 }
 
@@ -262,12 +234,12 @@ fn AddressTable.old_place(self, key: Address) -> Place {
   @find_old(key) else panic("every old key is indexed")
 }
 
-fn AddressTable.young_place(self, key: Address) -> Place {
-  @find_young(key) else panic("every entry with a young key or value is listed")
+fn AddressTable.young_place(self, key: Address) -> u32 {
+  @young.find(key) else panic("every entry with a young key or value is listed")
 }
 
 fn AddressTable.prefetch_young_entry(self, at: Int) {
-  if @young_entries.get(at) is some(number) { @entries.prefetch(number) }
+  if @young.listings.get(at) is some(listing) { @entries.prefetch(listing.number) }
 }
 
 fn AddressTable.is_young(self, value: Word) -> Bool { word.points_below(value, @young_end) }

@@ -99,10 +99,7 @@ pub fn KeyIndex.clear(edit self, key_count: Size) {
   @capacity = capacity_of(@buckets.size)
 }
 
-// Fibonacci hashing, which spreads evenly spaced addresses more evenly than a random hash would.
-fn KeyIndex.home_of(self, key: Address) -> Int {
-  Int((u64(key) *% 0x9e37_79b9_7f4a_7c15).mul_high(u64(@buckets.size)))
-}
+fn KeyIndex.home_of(self, key: Address) -> Int { word.bucket_of(key, @buckets.size) }
 
 fn KeyIndex.next(self, at: Int) -> Int {
   if at + 1 == @buckets.size { 0 } else { at + 1 }

@@ -82,6 +82,11 @@ pub inline fn lanes_pointing_below(row: [Word], end: Address) -> u64 {
   lanes
 }
 
+// Fibonacci hashing, which spreads evenly spaced addresses more evenly than a random hash would.
+pub fn bucket_of(address: Address, bucket_count: Size) -> Int {
+  Int((u64(address) *% 0x9e37_79b9_7f4a_7c15).mul_high(u64(bucket_count)))
+}
+
 pub fn is_remembered(word: Word) -> Bool { (word & remembered_flag) != 0 }
 
 pub fn with_remembered(word: Word, is_set: Bool) -> Word {
