@@ -13,7 +13,10 @@ import ./core/identity
 import ./core/marker { Marker }
 import ./core/remembered { RememberedSet }
 import ./core/table_set { TableSet }
-import ./core/word { Word }
+import ./core/word { Word, row_words }
+
+// How many words ahead of the newest object to load memory.
+const prefetch_distance = 128
 
 pub type Address = word.Address
 pub type SmallInt = word.SmallInt
@@ -56,7 +59,7 @@ pub unique type Heap {
   young_area: Area,
   young_end: Address,
   // Allocation takes its slow path here, which is short of young_end if max_words is near.
-  young_limit: Int,
+  young_limit: SmallInt,
   old_area: Area,
   max_words: WordCount,
   remembered_fields: RememberedSet = RememberedSet(),
@@ -114,37 +117,60 @@ pub inline fn Heap.allocate(edit self, fields: [Value], kind: u16 = 0) -> Object
   claim if succeeds and (old self).is_young_limit_safe() { @used_words() <= @max_words }
   claim @collections <= old @collections + 1
 
-  if not @has_young_room(1 + fields.size) { return @allocate_after_making_room(fields, kind) }
+  // The fields are copied here, as passing them on would make every call store them first.
+  if not @has_young_room(1 + fields.size) {
+    @new_fields.clear()
+    for value in fields { @new_fields.push(encode(value, @collections)) }
+    return @allocate_after_making_room(kind)
+  }
+
   address = @young_area.extend(1 + fields.size)
-  @memory[address] = header.new(kind, fields.size)
-  for index, value in fields { @memory[address + 1 + index] = @encode(value) }
+  @memory.prefetch(address + prefetch_distance)
+  edit words = @memory[address..address + 1 + fields.size]
+  words[0] = header.new(kind, fields.size)
+  for index, value in fields { words[1 + index] = encode(value, @collections) }
   @object_at(address, kind)
 }
 
 // Makes an object whose fields are all nil. It may collect first.
-pub fn Heap.allocate_blank(edit self, field_count: Size, kind: u16 = 0) -> Object fails HeapFull {
+pub inline fn Heap.allocate_blank(edit self, field_count: Size, kind: u16 = 0) -> Object
+    fails HeapFull {
   claim if fails { @is_too_full_for(1 + field_count, old self) }
   claim if succeeds and (old self).is_young_limit_safe() { @used_words() <= @max_words }
   claim @collections <= old @collections + 1
 
-  if not @has_young_room(1 + field_count) { @make_room(1 + field_count) }
-  @object_at(@place_blank(field_count, kind), kind)
+  if not @has_young_room(1 + field_count) {
+    @make_room(1 + field_count)
+    return @object_at(@place_blank(field_count, kind), kind)
+  }
+
+  address = @young_area.extend(1 + field_count)
+  @memory.prefetch(address + prefetch_distance)
+  @memory[address] = header.new(kind, field_count)
+  if field_count <= row_words and address + row_words < @young_end {
+    // Clearing a whole row takes no loop. What's past the object isn't in use yet.
+    @memory[address + 1..address + 1 + row_words].fill(word.nil)
+  } else {
+    @memory[address + 1..address + 1 + field_count].fill(word.nil)
+  }
+
+  @object_at(address, kind)
 }
 
 // Reads a field. It panics if the object has no such field.
-pub fn Heap.field(self, object: Object, index: Int) -> Value {
+pub inline fn Heap.field(self, object: Object, index: Int) -> Value {
   @decode(@memory[@field_address(object, index)])
 }
 
 // Writes a field. It panics if the object has no such field.
-pub fn Heap.set_field(edit self, object: Object, index: Int, value: Value) {
-  @store_field(@field_address(object, index), @encode(value))
+pub inline fn Heap.set_field(edit self, object: Object, index: Int, value: Value) {
+  @store_field(@field_address(object, index), encode(value, @collections))
 }
 
 pub fn Heap.field_count(self, object: Object) -> Size { header.field_count(@header_of(object)) }
 
 pub fn Heap.kind(self, object: Object) -> u16 {
-  @check_fresh(object)
+  object.check_fresh(@collections)
   if object.kind == word.large_kind { header.kind(@header_of(object)) } else { object.kind }
 }
 
@@ -202,7 +228,7 @@ pub fn Heap.resolve(self, root: Root) -> Object { @object_of(@roots[root.slot]) 
 
 // Makes a root hold another object.
 pub fn Heap.set_root(edit self, root: Root, object: Object) {
-  @store_root(root, @encode(:object(object)))
+  @store_root(root, encode(:object(object), @collections))
 }
 
 // Gives up a root, and returns its object.
@@ -213,21 +239,22 @@ pub fn Heap.release(edit self, take root: Root) -> ignorable Object {
   object
 }
 
-fn Heap.has_young_room(self, words: Int) -> Bool { words <= @young_limit - @young_area.top }
+fn Heap.has_young_room(self, words: Int) -> Bool { @young_area.top + words <= @young_limit }
 
 // Call this whenever the old area's size changes.
 fn Heap.update_young_limit(edit self) {
   @young_limit = min(@young_end, @young_area.start + @max_words - @old_area.used_words())
 }
 
-fn Heap.allocate_after_making_room(edit self, fields: [Value], kind: u16) -> Object {
-  @new_fields = fields.map(value => @encode(value))
-  @make_room(1 + fields.size) catch failure {
+// Makes an object out of new_fields.
+fn Heap.allocate_after_making_room(edit self, kind: u16) -> Object {
+  field_count = @new_fields.size
+  @make_room(1 + field_count) catch failure {
     @new_fields.clear()
     fail failure
   }
 
-  address = @place_blank(fields.size, kind)
+  address = @place_blank(field_count, kind)
   for index, stored in @new_fields.take() { @store_field(address + 1 + index, stored) }
   @object_at(address, kind)
 }
@@ -271,12 +298,12 @@ fn Heap.object_of(self, reference: Word) -> Object {
   @object_at(word.to_address(reference), word.to_hint(reference))
 }
 
-fn Heap.check_fresh(self, object: Object) {
-  if object.collections != @collections { panic("an Object was used after a collection") }
+fn Object.check_fresh(self, collections: Int) {
+  if @collections != collections { panic("an Object was used after a collection") }
 }
 
 fn Heap.address_of(self, object: Object) -> Address {
-  @check_fresh(object)
+  object.check_fresh(@collections)
   object.address
 }
 
@@ -287,11 +314,14 @@ fn Heap.field_address(self, object: Object, index: Int) -> Int {
   object.address + 1 + index
 }
 
-fn Heap.encode(self, value: Value) -> Word {
+fn encode(value: Value, collections: Int) -> Word {
   match value {
     :nil => word.nil
     :int(number) => word.of_int(number)
-    :object(object) => word.of_object(@address_of(object), object.kind)
+    :object(object) => {
+      object.check_fresh(collections)
+      word.of_object(object.address, object.kind)
+    }
   }
 }
 

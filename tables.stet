@@ -16,17 +16,17 @@ pub fn Heap.new_table(edit self, keys: KeyStrength = :strong) -> Table {
 // Gives up a table and all of its entries.
 pub fn Heap.release_table(edit self, take table: Table) { @tables.release(table.slot) }
 
-pub fn Heap.get(self, table: Table, key: Object) -> Value? {
+pub inline fn Heap.get(self, table: Table, key: Object) -> Value? {
   @decode(try @tables.table(table.slot).get(@address_of(key)))
 }
 
 // Adds an entry, or replaces the key's value if it has one.
-pub fn Heap.put(edit self, table: Table, key: Object, value: Value) {
-  @tables.put(table.slot, @address_of(key), @encode(value))
+pub inline fn Heap.put(edit self, table: Table, key: Object, value: Value) {
+  @tables.put(table.slot, @address_of(key), encode(value, @collections))
 }
 
 // Removes a key's entry, and returns its value.
-pub fn Heap.remove(edit self, table: Table, key: Object) -> ignorable Value? {
+pub inline fn Heap.remove(edit self, table: Table, key: Object) -> ignorable Value? {
   stored = try @tables.remove(table.slot, @address_of(key))
   @decode(stored)
 }

@@ -48,7 +48,7 @@ pub inline fn TableSet.put(edit self, slot: Size, key: Address, value: Word) {
   if @slots[slot].table.count_in(:young) > 0 { @mark_due(slot) }
 }
 
-pub fn TableSet.remove(edit self, slot: Size, key: Address) -> Word? {
+pub inline fn TableSet.remove(edit self, slot: Size, key: Address) -> Word? {
   @slots[slot].table.remove(key)
 }
 
