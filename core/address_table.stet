@@ -15,7 +15,7 @@ pub type EntryNumber = u32
 const no_entry: EntryNumber = 0xffff_ffff
 
 // How many entries ahead to load memory.
-const prefetch_distance = 16
+const prefetch_distance = 32
 
 pub data Entry { key: Address, value: Word }
 

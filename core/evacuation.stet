@@ -95,6 +95,7 @@ simd fn slide(edit memory: [Word], live: LiveMap, area: Area) {
 }
 
 inline fn prefetch_block(memory: [Word], live: LiveMap, block: Int) {
+  if live.blocks.get(block)?.live == 0 { return }
   for offset in 0..live_map.block_words by row_words {
     memory.prefetch(live.block_start(block) + offset)
   }

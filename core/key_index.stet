@@ -1,12 +1,13 @@
-// A hash index from addresses to a number and a value, in which a lookup reads one cache line.
+// A hash index from addresses to a number and a value, in which a lookup waits for memory once.
 //
-// To fit four keys in a line, it keeps only a 32-bit tag of each. A tag is the whole key for any
-// address in the first 32 GB. Keys beyond that share a tag, and the caller tells them apart.
+// To fit eight keys in two cache lines, it keeps only a 32-bit tag of each. A tag is the whole key
+// for any address in the first 32 GB. Keys beyond that share a tag, and the caller tells them
+// apart.
 
 import masks
 import ./word { Address, Word }
 
-const lanes = 4
+const lanes = 8
 
 const vacant_tag: u32 = 0
 
@@ -38,7 +39,7 @@ pub inline fn KeyIndex.find(self, key: Address, is_key: fn(u32) -> Bool) -> Plac
   tag = tag_of(key)
   var at = @home_of(key)
   loop {
-    @buckets.prefetch(at + 1)
+    @buckets.prefetch(at)
     bucket = @buckets[at]
     var matches = bucket.lanes_where(other => other == tag)
     while matches != 0 {
@@ -81,7 +82,7 @@ pub fn KeyIndex.remove(edit self, place: Place) {
   @capacity -= Int(was_full)
 }
 
-// Starts to load the line that a key will be filed in.
+// Starts to load the bucket that a key will be filed in.
 pub fn KeyIndex.prefetch(self, key: Address) { @buckets.prefetch(@home_of(key)) }
 
 // Empties the index, and gives it room for more than this many keys.

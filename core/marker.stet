@@ -1,7 +1,7 @@
 // The first phase of a collection, which finds the survivors and moves nothing.
 //
-// It works through batches of objects, so that it can load the later ones of a batch from memory
-// while it looks at the earlier ones.
+// It works through a queue of objects, so that it can load the later ones from memory while it
+// looks at the earlier ones.
 
 import masks
 import ./header
@@ -10,9 +10,9 @@ import ./waitlist { Waitlist }
 import ./word { Address, Word, row_words }
 
 // How many objects ahead to load memory.
-const prefetch_distance = 16
+const prefetch_distance = 32
 
-// How many fields or roots to follow at a time, which keeps a batch and what it leads to cached.
+// How many fields or roots to follow at a time, which keeps them and what they lead to cached.
 const batch_size = 512
 
 // Fields of a large object that haven't been followed yet.
@@ -22,7 +22,6 @@ pub type Marker {
   pub live: LiveMap,
   // Objects that have been reached but not looked at. They may be marked already.
   reached: List<Address> = [],
-  batch: List<Address> = [],
   spans: List<Span> = [],
   waitlist: Waitlist = Waitlist(),
 }
@@ -58,21 +57,25 @@ pub fn Marker.keep_if_key_survives(edit self, edit memory: [Word], key: Address,
 // Marks all that can be reached from what's been kept so far.
 pub simd fn Marker.keep_reachable(edit self, edit memory: [Word]) {
   loop {
-    while not @reached.is_empty() {
-      swap(edit @reached, edit @batch)
-      for at in 0..@batch.size {
-        if @batch.get(at + prefetch_distance) is some(later) {
-          memory.prefetch(later)
-          memory.prefetch(later + row_words)
-          @live.prefetch(later)
-        }
-
-        @visit(edit memory, @batch[at])
+    var at = 0
+    while at < @reached.size {
+      if @reached.get(at + prefetch_distance) is some(later) {
+        memory.prefetch(later)
+        memory.prefetch(later + row_words)
+        @live.prefetch(later)
       }
 
-      @batch.clear()
+      @visit(edit memory, @reached[at])
+      at += 1
+
+      // A long list would otherwise leave the queue with a word for each of its links.
+      if at > 4 * batch_size and 2 * at > @reached.size {
+        @reached.remove_range(0, at)
+        at = 0
+      }
     }
 
+    @reached.clear()
     span = @spans.pop() else return
     @follow(memory, span.start, span.end)
   }
