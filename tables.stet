@@ -17,6 +17,8 @@ pub fn Heap.new_table(edit self, keys: KeyStrength = :strong) -> Table {
 pub fn Heap.release_table(edit self, take table: Table) { @tables.release(table.slot) }
 
 pub inline fn Heap.get(self, table: Table, key: Object) -> Value? {
+  // A caller tends to read the key next, or a value that was made just before or after it.
+  @memory.prefetch(key.address)
   @decode(try @tables.table(table.slot).get(@address_of(key)))
 }
 
