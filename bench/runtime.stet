@@ -36,6 +36,10 @@ fn main() {
     else => fail BadArguments {}
   }
 
+  run(record_count, steps)
+}
+
+fn run(record_count: Size, steps: Size) {
   var heap = Heap()
   records = heap.hold(heap.allocate_blank(record_count))
   weak = heap.new_table(:weak)

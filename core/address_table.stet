@@ -147,6 +147,8 @@ pub inline fn AddressTable.relocate(
 // Files each listed entry under its key's new address, in time that depends only on the length of
 // the list. None of them may be in old_index.
 simd fn AddressTable.repair(edit self, moves: [Move]) {
+  claim never allocates
+
   for move in moves.first_items(prefetch_distance) { @old_index.prefetch(move.to) }
   for at, move in moves {
     if moves.get(at + prefetch_distance) is some(later) { @old_index.prefetch(later.to) }

@@ -99,3 +99,14 @@ test "a table that has emptied gives up its buckets, so later repairs don't pay 
   _ = table.relocate(:full, edit moves, value => relocated(value, targets))
   expect table.old_index.capacity <= 8 and table.get(5000) == word.nil
 }
+
+test "a steady turnover of old keys needs no larger index, and loses no entry" {
+  var table = AddressTable(1)
+  for key in 1..=20_000 {
+    table.put(key * key, word.of_int(key))
+    oldest = key - 100
+    if oldest > 0 { expect table.remove(oldest * oldest) == word.of_int(oldest) }
+  }
+
+  expect table.entries.size == 100 and table.old_index.capacity <= 200
+}

@@ -40,7 +40,7 @@ pub fn Area.restart_at(edit self, start: Address) {
 // can all slide down, however many grow, and otherwise at its top.
 pub fn Area.next_start(self, floor: Address) -> Address {
   require floor <= @start
-  claim floor <= result
+  claim floor <= result <= @top
   claim result + @pending_growth < @start or result == @top
 
   // Some room is left below, for later collections to slide into.
