@@ -1,7 +1,7 @@
 # Notes
 
 ## Open questions
-None.
+- Does "keep every answer" cover where an old object lies? I took it not to. Survivors now keep their order, so `Object.address` of an old object, and the hash of one that's first hashed when it's old, differ from what the untuned package gave. Both are still the same on every run.
 
 ## Rules that must always hold
 1. An object's identity hash never changes.
@@ -19,7 +19,7 @@ None.
 - An allocation runs at most one collection. It's a full one if the heap has roughly doubled since the last full one, or could pass `max_words`. For an object that starts young, that supposes that every young object survives, and that the hashed ones grow.
 - A collection takes the memory that it needs from the system, so it's never refused. `max_words` refuses only allocations.
 - `max_words` counts objects only. Hidden words may take the heap past it, and allocations then fail until enough is released.
-- The heap keeps the memory that it has taken until it's dropped. With the room for copying, that can be about six times the most that was ever live.
+- The heap keeps the memory that it has taken until it's dropped. That's usually a little over twice the most that was ever live, besides the tables. It can be about four times, if a full collection has no room to slide the old area down, as after many old objects have been hashed.
 - A hash is never 0, and no two objects of a heap ever share one. Hashes are predictable, so they're no use as secrets.
 - A table keeps its keys alive, unless it's made with weak keys.
 - A weak entry's value lives only while something else keeps its key alive. If the key is old, its entry stays until a full collection.

@@ -1,5 +1,5 @@
 # moving_heap
-A heap with a generational copying collector, for runtimes that need objects as table keys even though their addresses keep changing. It offers two remedies:
+A heap with a generational moving collector, for runtimes that need objects as table keys even though their addresses keep changing. It offers two remedies:
 
 - **Identity hashes.** An object that's asked for its hash gains one hidden word when it next moves, and keeps its hash there. Use these in tables of your own.
 - **Address tables.** These are keyed by raw address, so their keys never grow. Each collection hands a table the list of its entries whose keys moved, and it refiles just those. Keys can be strong or weak.
@@ -41,31 +41,34 @@ fn main() {
 demo/main.stet shows both remedies. Build it with `stet build demo/main.stet -o tmp/demo`.
 
 ## How it works
-Memory is one array of words. A young collection copies its survivors to the top of the old area, and a full one copies both areas to a new old area. Each area counts the objects that were hashed in it, so a collection reserves the area's words plus that count, along with room for the tables' lists, and only then starts to move. Each table tracks its entries that have a young key or value, so a young collection looks at no others.
+Memory is one array of words. A collection first marks the live words in a bitmap, which gives each survivor's new address. Then it copies the survivors in order: a young collection to the top of the old area, and a full one down over the old area's own garbage. Every survivor gets a new address, so a full collection starts a little below the old area, or at its top if there's no room there for all that may grow. Each area counts the objects that were hashed in it, so a collection reserves the area's words plus that count, along with room for the tables' lists, and only then starts to move.
+
+Each table tracks its entries that have a young key or value, so a young collection looks at no others. Old keys are in an index that holds their values too, so a lookup usually waits for memory once. Every reference carries its object's kind, if that's below 16,383, so `kind` doesn't wait at all.
 
 An allocation runs a young collection only if that's sure to leave room within `max_words`, hidden words included, and otherwise a full one. So to keep most collections young, leave well over twice `young_words` between what's live and the limit.
 
-These are rough times from bench/main.stet, with a million live objects on a noisy virtual machine:
+bench/runtime.stet runs ten million steps of a language runtime's load on a million live records. On a noisy virtual machine that takes about 9 s and 230 MB. A quarter of the time is in collections, and most of the rest is spent waiting for records and entries that are picked at random. These are rough times from bench/main.stet, with a million live objects:
 
 | | |
 |-|-:|
 | Allocating a pair that dies young | 3 ns |
-| Moving an object | 14 ns |
-| Moving it and adding its hidden word | 20 ns |
-| Moving it and repairing its entry | 35 ns |
-| A young collection with 100 new keys, whether the table has no others or a million | 2.5 µs |
+| Moving an object | 18 ns |
+| Moving it and adding its hidden word | 55 ns |
+| Moving it and repairing its entry | 60 ns |
+| Putting an old key in a growing table | 110 ns |
+| A young collection with 100 new keys, whether the table has no others or a million | 4 µs |
 
 ## What's checked
 **Proved**
-- An allocation is refused only straight after a full collection, and only if what survived that and the new object would pass `max_words`. This relies on each copy fitting in the reserved room, which is checked on every call. That just the reachable objects survive, and that `HeapFull` has the right numbers, are only tested.
+- An allocation is refused only straight after a full collection, and only if what survived that and the new object would pass `max_words`. This relies on the survivors fitting in the reserved room, which is checked on every call. That just the reachable objects survive, and that `HeapFull` has the right numbers, are only tested.
 - An allocation that succeeds leaves `used_words` within `max_words`, and no allocation runs more than one collection.
 - Asking for a hash again, with nothing done in between, gives the same hash. Asking adds no word and never collects.
 - The header of a copy describes an object that's one word larger if it was hashed and hadn't grown yet, and is otherwise unchanged. That can happen only once.
-- The room that a collection plans is the size of the areas that it collects plus their counts of hashed objects, and overlaps neither area. That those counts are right is only tested.
-- Integers, addresses and headers read back from a word as they were written.
+- The room that a collection plans is the size of the areas that it collects plus their counts of hashed objects, and doesn't overlap the young area. It overlaps the old area only if it starts more words below it than that area has hashed objects. That those counts are right, and that no copy overwrites an object that has yet to move, are only tested.
+- Integers, references and headers read back from a word as they were written.
 
-**Checked by the compiler:** the moving phase of a collection allocates no memory.
+**Checked by the compiler:** the moving phase of a collection allocates no memory. Marking may, but it moves nothing.
 
-**Checked on every call:** each copy fits in the reserved room, no stale `Object` is used, and no field is outside its object.
+**Checked on every call:** the survivors fit in the reserved room before any moves, no stale `Object` is used, and no field is outside its object.
 
-**Only tested:** everything about a whole collection. That is, hashes survive moves, live keys find their own entries, only the right objects grow, repairs touch only moved keys, reachable objects are intact and garbage is freed. Generated runs compare all of that with a plain model after every step, with and without a limit. test/large.stet runs a million keys, and test/hashed_lists.stet builds long hashed lists under a limit. That no two objects share a hash is also only tested.
+**Only tested:** everything about a whole collection. That is, hashes survive moves, live keys find their own entries, only the right objects grow, repairs touch only moved keys, reachable objects are intact and garbage is freed. Generated runs compare all of that with a plain model after every step, with and without a limit, along with the entries' positions and which collection is due. test/recorded_runs.stet compares long runs on larger heaps with the answers of the package before it was tuned, test/large.stet runs a million keys, and test/hashed_lists.stet builds long hashed lists under a limit. That no two objects share a hash is also only tested.

@@ -1,4 +1,4 @@
-// A heap with a copying collector, whose objects can still be used as table keys.
+// A heap with a moving collector, whose objects can still be used as table keys.
 //
 // Nothing ties a reference or a handle to its heap, so use each only with the heap that made it.
 
