@@ -1,12 +1,5 @@
-import moving_heap { Heap, Report, Scope }
-import ./helpers { child }
-
-fn collect(edit heap: Heap, scope: Scope) -> ignorable Report {
-  match scope {
-    :young => heap.collect_young()
-    :full => heap.collect_all()
-  }
-}
+import moving_heap { Heap, Scope }
+import ./helpers { child, collect }
 
 test "a dead key's entry is dropped, and a live key's stays" {
   var heap = Heap()
