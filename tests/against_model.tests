@@ -6,8 +6,12 @@ import ./model { Content, Id, Model, ModelTable, Node }
 
 const table_count = 4
 
-// A Pick chooses one of the objects that can be reached, or a root, a field or a table.
+// A Pick chooses one of the objects that can be reached, or a root or a table.
 type Pick = u8
+
+// A negative one counts back from an object's last field.
+type FieldPick = i16
+type Width = Int where 0 <= it <= 1100
 type Operand = nil | int(i8) | object(Pick)
 type Operands = List<Operand> where it.size <= 12
 
@@ -16,7 +20,10 @@ type TightLimit = Int where 2 <= it <= 80
 
 type Step =
   | allocate(Operands)
-  | write(Pick, Pick, Operand)
+  | allocate_wide(Width, Operands)
+  | allocate_blank(Width)
+  | write(Pick, FieldPick, Operand)
+  | write_leaf(Pick, FieldPick)
   | set_root(Pick, Pick)
   | release(Pick)
   | hash(Pick)
@@ -59,17 +66,18 @@ fn World.ensure_root(edit self) {
 fn World.take_step(edit self, step: Step) {
   match step {
     :allocate(operands) => @allocate(operands.map(operand => @content(operand)))
+    :allocate_wide(width, last) => {
+      @allocate(List.filled(width, Content.int(-1)) + last.map(operand => @content(operand)))
+    }
+    :allocate_blank(width) => @allocate(List.filled(width, Content.nil), is_blank: true)
     :write(object, field, operand) => @write(@picked(object), field, @content(operand))
+    :write_leaf(object, field) => @write_leaf(@picked(object), field)
     :set_root(root, object) => {
       at = Int(root) % @roots.size
       @heap.set_root(@roots[at], @object(@picked(object)))
       @model.roots[at] = @picked(object)
     }
-    :release(root) => {
-      at = Int(root) % @roots.size
-      @heap.release(@roots.remove(at))
-      @model.roots.remove(at)
-    }
+    :release(root) => @release(Int(root) % @roots.size)
     :hash(object) => @hash(@picked(object))
     :put(table, key, operand) => {
       at = Int(table) % table_count
@@ -100,11 +108,11 @@ fn World.take_step(edit self, step: Step) {
   @compare()
 }
 
-fn World.allocate(edit self, fields: [Content]) {
+fn World.allocate(edit self, fields: [Content], is_blank: Bool = false) {
   collections = @heap.collections
   (requested_words, max_words) = (1 + fields.size, @options.max_words)
   is_full = @model.is_full_due(requested_words, @options.young_words, max_words)
-  object = @heap.allocate(fields.map(field => @value(field)), u16(@model.next_id)) catch failure {
+  object = @allocate_in_heap(fields, is_blank) catch failure {
     live_words = @model.live_words(fields)
     expect live_words + requested_words > max_words
     expect failure == HeapFull { requested_words, live_words, max_words }
@@ -119,6 +127,12 @@ fn World.allocate(edit self, fields: [Content]) {
   @model.roots.push(id)
 }
 
+fn World.allocate_in_heap(edit self, fields: [Content], is_blank: Bool) -> Object {
+  kind = u16(@model.next_id)
+  if is_blank { return @heap.allocate_blank(fields.size, kind) }
+  @heap.allocate(fields.map(field => @value(field)), kind)
+}
+
 fn World.follow_allocation(edit self, collections_before: Int, is_full: Bool?, fields: [Content]) {
   expect @heap.collections == collections_before + Int(is_full is not none)
   if is_full is none { return }
@@ -126,12 +140,27 @@ fn World.follow_allocation(edit self, collections_before: Int, is_full: Bool?, f
   @follow_collection(fields)
 }
 
-fn World.write(edit self, id: Id, field: Pick, content: Content) {
+fn World.write(edit self, id: Id, field: FieldPick, content: Content) {
   field_count = @node(id).fields.size
   if field_count == 0 { return }
-  index = Int(field) % field_count
+  index = Int(field).floor_mod(field_count)
   @heap.set_field(@object(id), index, @value(content))
   @node(id).fields[index] = content
+}
+
+// Makes an object that only this field refers to.
+fn World.write_leaf(edit self, id: Id, field: FieldPick) {
+  (leaf, root_count) = (@model.next_id, @roots.size)
+  @allocate([])
+  if @roots.size == root_count { return }
+  @compare()
+  if @objects.has(id) { @write(id, field, :node(leaf)) }
+  @release(root_count)
+}
+
+fn World.release(edit self, at: Int) {
+  @heap.release(@roots.remove(at))
+  @model.roots.remove(at)
 }
 
 fn World.hash(edit self, id: Id) {
@@ -248,6 +277,23 @@ test "a heap with a limit refuses only what the model's live objects leave no ro
   run(options, List.filled_by(200, _ => random_step(edit rng)))
 }
 
+test "the heap agrees with the model on wide objects, in a large young area" (seed: u32) {
+  var rng = random.new(seed)
+  run(Options { young_words: rng.below(3000) }, List.filled_by(60, _ => random_wide_step(edit rng)))
+}
+
+fn random_wide_step(edit rng: random.Rng) -> Step {
+  // The collector has a limit at each of these sizes.
+  width = [8, 12, 64, 128, 512, 1024][rng.below(6)] + rng.between(-3, 2)
+  match rng.below(12) {
+    0 => :allocate_blank(width)
+    1 => :allocate_wide(width, List.filled_by(2, _ => random_operand(edit rng)))
+    2..=4 => :write_leaf(u8(rng.below(256)), i16(rng.between(-3, 2)))
+    5 => if rng.below(2) == 0 { :collect_young } else { :collect_all }
+    else => random_step(edit rng)
+  }
+}
+
 fn random_step(edit rng: random.Rng) -> Step {
   (first, second) = (u8(rng.below(256)), u8(rng.below(256)))
   match rng.below(90) {
@@ -260,6 +306,7 @@ fn random_step(edit rng: random.Rng) -> Step {
     48..=61 => :put(first, second, random_operand(edit rng))
     62..=66 => :remove(first, second)
     67..=68 => :replace_table(first, KeyStrength.all[rng.below(2)])
+    69..=71 => :allocate_blank(rng.below(11))
     else => :allocate(List.filled_by(rng.below(5), _ => random_operand(edit rng)))
   }
 }
