@@ -41,7 +41,7 @@ fn main() {
 demo/main.stet shows both remedies. Build it with `stet build demo/main.stet -o tmp/demo`.
 
 ## How it works
-Memory is one array of words. A collection first marks the live words in a bitmap, which gives each survivor's new address. Then it copies the survivors in order: a young collection to the top of the old area, and a full one down over the old area's own garbage. Every survivor gets a new address, so a full collection starts a little below the old area, or at its top if there's no room there for all that may grow. Each area counts the objects that were hashed in it, so a collection reserves the area's words plus that count, along with room for the tables' lists, and only then starts to move.
+Memory is one array of words. A collection first marks the live words in a bitmap, which gives each survivor's new address. Then it copies the survivors in order: a young collection to the top of the old area, and a full one down over the old area's own garbage. Every survivor gets a new address, so a full collection starts a little below the old area. If there's no room there for all that grow, it makes the copies above the old area, and then lowers them over its upper part. Each area counts the objects that were hashed in it, so a collection reserves the area's words plus that count. It takes memory for the part that the survivors will fill and for the tables' lists, and only then starts to move.
 
 Each table tracks its entries that have a young key or value, so a young collection looks at no others. Old keys are in an index that holds their values too, so a lookup usually waits for memory once. Every reference carries its object's kind, if that's below 16,383, so `kind` doesn't wait at all.
 

@@ -8,9 +8,9 @@ pub type Scope = evacuation.Scope
 // What one collection did.
 pub data Report {
   scope: Scope,
-  // The room that was set aside before anything moved.
+  // The room that was set aside before anything moved, as if every object were going to survive.
   reserved_words: Int,
-  // How much of that room the survivors took.
+  // How much of that room the survivors took. The rest takes no memory from the system.
   moved_words: Int,
   // The objects that gained a hidden word.
   grown_objects: Int,
@@ -54,7 +54,8 @@ fn Heap.make_room(edit self, words: Int) {
 
 fn Heap.collect(edit self, scope: Scope) -> Report {
   @mark(scope)
-  report = @evacuate(@reserve(scope))
+  mover = @plan(scope)
+  report = @evacuate(mover, @reserve(mover))
   if scope is :full { @last_live_words = report.moved_words }
   @update_young_limit()
   @collections += 1
@@ -84,20 +85,21 @@ fn Heap.mark(edit self, scope: Scope) {
   @tables.mark(scope, edit @marker, edit @memory)
 }
 
-// Takes all the memory that moving could need, as if every object were going to survive.
-fn Heap.reserve(edit self, scope: Scope) -> Evacuation {
-  mover = match scope {
-    :young => Evacuation.of_young(@young_area, @old_area)
-    :full => Evacuation.of_both(@young_area, @old_area, @young_end)
-  }
+fn Heap.plan(self, scope: Scope) -> Evacuation {
+  if scope is :young { return Evacuation.of_young(@young_area, @old_area) }
+  Evacuation.of_both(@young_area, @old_area, @young_end, @marker.live.survivors_in(@old_area))
+}
 
-  @memory.grow_to(mover.limit, word.nil)
-  @tables.reserve(scope)
-  mover
+// Takes all the memory that moving needs, and returns how many words the survivors will take.
+fn Heap.reserve(edit self, mover: Evacuation) -> Size {
+  moved_words = mover.place_survivors(edit @marker.live)
+  @memory.grow_to(mover.start + mover.lift + moved_words, word.nil)
+  @tables.reserve(mover.scope)
+  moved_words
 }
 
 // Moves the survivors into the room that was reserved.
-fn Heap.evacuate(edit self, mover: Evacuation) -> Report {
+fn Heap.evacuate(edit self, mover: Evacuation, moved_words: Size) -> Report {
   // So memory can't run out while the heap is half moved.
   claim never allocates
 
@@ -107,9 +109,8 @@ fn Heap.evacuate(edit self, mover: Evacuation) -> Report {
     @remembered_roots.clear(edit @roots)
   }
 
-  moved_words = mover.place_survivors(edit @marker.live)
   @relocate_roots(mover.scope)
-  mover.move_survivors(edit @memory, @marker.live)
+  mover.move_survivors(edit @memory, @marker.live, moved_words)
   entries = @tables.repair(mover.scope, @marker.live)
 
   @young_area.restart_at(@young_area.start)

@@ -37,6 +37,30 @@ test "a steady turnover of objects, small or large, needs no more memory" {
   expect heap.memory.size <= 400
 }
 
+// Replaces the objects of an array in turn, and hashes each when it's old. Only one in `stride` is
+// replaced, so the rest grow where there's no garbage to slide over.
+fn check_memory(young_words: Size, count: Size, field_count: Size, stride: Size) {
+  var heap = Heap(Options { young_words })
+  array = heap.hold(heap.allocate_blank(count))
+  most_live = 1 + count + count * (1 + field_count) + count / if stride == 1 { 2 } else { 1 }
+  for step in 0..20 * count {
+    object = heap.allocate_blank(field_count)
+    if step < count or step % stride == 0 {
+      heap.set_field(heap.resolve(array), step % count, :object(object))
+    }
+
+    if heap.field(heap.resolve(array), (step + count / 2) % count) is :object(elder) {
+      _ = heap.identity_hash(elder)
+    }
+  }
+
+  expect heap.memory.size <= most_live * 7 / 2 + 8 * young_words
+}
+
+test "hashing old objects doesn't take the memory past three and a half times what's live" {
+  check_memory(each(16, 100), each(1000, 1400), each(0, 2, 9), each(1, 2))
+}
+
 test "a field is remembered once, however often it's written" {
   var heap = Heap(Options { young_words: 4 })
   large = heap.allocate_blank(4)

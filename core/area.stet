@@ -12,6 +12,9 @@ pub type Area {
   past_words: Int = 0,
 } where start <= top
 
+// The words that an area's survivors take up before they move, and how many of them will grow.
+pub data Survivors { words: Size = 0, growing: Size = 0 }
+
 pub fn Area.new(start: Address) -> Area { Area { start, top: start } }
 
 pub fn Area.used_words(self) -> Int { @top - @start }
@@ -36,14 +39,16 @@ pub fn Area.restart_at(edit self, start: Address) {
   self = Area { start, top: start, past_words: @serial(@top) }
 }
 
-// Returns where to move this area's objects to, at or above floor. That's below its start if they
-// can all slide down, however many grow, and otherwise at its top.
-pub fn Area.next_start(self, floor: Address) -> Address {
+// Returns where to move this area's survivors to, at or above floor. That's below its start if they
+// can all slide down. Otherwise it's high enough that they all go up.
+pub fn Area.next_start(self, floor: Address, survivors: Survivors) -> Address {
   require floor <= @start
   claim floor <= result <= @top
-  claim result + @pending_growth < @start or result == @top
+  claim result + survivors.growing < @start
+    or result >= @start and (result + survivors.words > @top or result == @top)
 
-  // Some room is left below, for later collections to slide into.
-  highest = @start - @pending_growth - 1
-  if highest < floor { @top } else { min(highest, floor + @used_words() / 64) }
+  // Either way, some room is left below for later collections to slide into.
+  highest = @start - survivors.growing - 1
+  if highest >= floor { return min(highest, floor + @used_words() / 64) }
+  @top - (survivors.words - 1).clamp(0, @used_words() / 2)
 }

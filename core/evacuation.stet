@@ -1,10 +1,11 @@
 // The moving phase of a collection, which copies the survivors in the order in which they lie.
 //
 // A full collection slides the old area down over its own garbage, so it needs no second area to
-// copy into. The young survivors go after the old ones.
+// copy into. The young survivors go after the old ones. If there's no room to slide, the copies are
+// made above the old area, and are then lowered together over its upper part.
 
 import masks
-import ./area { Area }
+import ./area { Area, Survivors }
 import ./header
 import ./identity
 import ./live_map { LiveMap }
@@ -29,6 +30,8 @@ pub type Evacuation {
   old_area: Area,
   pub readonly start: Address,
   pub readonly limit: Address,
+  // How far above their new addresses the copies are first made.
+  pub readonly lift: Size = 0,
 }
 
 // Plans to move the young area's objects to the top of the old area.
@@ -43,22 +46,28 @@ pub fn Evacuation.of_young(young_area: Area, old_area: Area) -> Evacuation {
 }
 
 // Plans to move the objects of both areas to a new old area, at or above floor.
-pub fn Evacuation.of_both(young_area: Area, old_area: Area, floor: Address) -> Evacuation {
+pub fn Evacuation.of_both(
+  young_area: Area,
+  old_area: Area,
+  floor: Address,
+  old_survivors: Survivors,
+) -> Evacuation {
   require young_area.top <= floor <= old_area.start
   claim result.limit - result.start == room_for(young_area) + room_for(old_area)
-  claim result.is_clear_of(young_area)
-  claim result.is_clear_of(old_area) or result.start + old_area.pending_growth < old_area.start
+  claim result.is_clear_of(young_area) and result.start >= floor
+  claim result.is_clear_of(old_area)
+    or result.lift == 0 and result.start + old_survivors.growing < old_area.start
 
-  start = old_area.next_start(floor)
+  start = old_area.next_start(floor, old_survivors)
   limit = start + young_area.words_after_move() + old_area.words_after_move()
-  Evacuation { scope: :full, young_area, old_area, start, limit }
+  lift = if start < old_area.start { 0 } else { old_area.top - start }
+  Evacuation { scope: :full, young_area, old_area, start, limit, lift }
 }
 
 spec fn room_for(area: Area) -> Int { area.top - area.start + area.pending_growth }
 
-spec fn Evacuation.is_clear_of(self, area: Area) -> Bool {
-  @limit <= area.start or area.top <= @start
-}
+// Whether the copies are made above an area.
+spec fn Evacuation.is_clear_of(self, area: Area) -> Bool { area.top <= @start + @lift }
 
 pub fn Evacuation.reserved_words(self) -> Size { @limit - @start }
 
@@ -74,20 +83,21 @@ pub fn Evacuation.place_survivors(self, edit live: LiveMap) -> Size {
 }
 
 // Moves the survivors to their new addresses, and updates their fields.
-pub fn Evacuation.move_survivors(self, edit memory: [Word], live: LiveMap) {
-  if @scope is :full { slide(edit memory, live, @old_area) }
-  slide(edit memory, live, @young_area)
+pub fn Evacuation.move_survivors(self, edit memory: [Word], live: LiveMap, moved_words: Size) {
+  if @scope is :full { slide(edit memory, live, @old_area, @lift) }
+  slide(edit memory, live, @young_area, @lift)
+  if @lift > 0 { memory.copy_items(@start + @lift, @start, moved_words) }
   for from in live.growing { @add_hidden_word(edit memory, from, live.new_address(from)) }
 }
 
-simd fn slide(edit memory: [Word], live: LiveMap, area: Area) {
+simd fn slide(edit memory: [Word], live: LiveMap, area: Area, lift: Size) {
   last = live.blocks_below(area.top)
   for first in live.block_of(area.start)..last by blocks_at_once {
-    start = live.blocks[first].target
+    start = live.blocks[first].target + lift
     var end = start
     for block in first..min(first + blocks_at_once, last) {
       prefetch_block(memory, live, block + prefetch_distance)
-      end = copy_block(edit memory, live, block)
+      end = copy_block(edit memory, live, block, lift)
     }
 
     update_fields(edit memory[start..end], live)
@@ -103,10 +113,10 @@ inline fn prefetch_block(memory: [Word], live: LiveMap, block: Int) {
 
 // Copies each run of live words, and returns where the next block's go. A run ends at a hidden
 // word that's about to be added, which is nil for now.
-inline fn copy_block(edit memory: [Word], live: LiveMap, block: Int) -> Int {
+inline fn copy_block(edit memory: [Word], live: LiveMap, block: Int, lift: Size) -> Int {
   (bits, growth) = (live.blocks[block].live, live.growth_in(block))
   var firsts = bits & (~(bits <<% 1) | (growth <<% 1)), lasts = (bits & ~(bits >> 1)) | growth
-  var to: Int = live.blocks[block].target
+  var to: Int = live.blocks[block].target + lift
   while firsts != 0 {
     (first, last) = (masks.first_set_bit(firsts), masks.first_set_bit(lasts))
     copy_run(edit memory, live.block_start(block) + first, to, last + 1 - first)

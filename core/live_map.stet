@@ -3,7 +3,7 @@
 // Survivors keep their order, so a word's new address is a count of the bits before it. Finding it
 // never reads the object, which would usually miss the cache.
 
-import ./area { Area }
+import ./area { Area, Survivors }
 import ./word { Address, Word }
 
 pub const block_words = 64
@@ -83,6 +83,16 @@ pub fn LiveMap.mark_growing(edit self, address: Address, words: Size) {
   @growth.grow_to(@block_of(last) + 1, 0)
   @growth[@block_of(last)] |= u64(1) << @bit_of(last)
   @growing.push(address)
+}
+
+pub simd fn LiveMap.survivors_in(self, area: Area) -> Survivors {
+  var survivors = Survivors {}
+  for block in @block_of(area.start)..@blocks_below(area.top) {
+    survivors.words += @blocks[block].live.count_ones()
+    survivors.growing += @growth_in(block).count_ones()
+  }
+
+  survivors
 }
 
 // Gives the survivors in an area their places, from `start` up, and returns where they end.

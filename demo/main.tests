@@ -8,7 +8,7 @@ test "the demo shows a steady hash and a repair of one entry" {
     "A hashed object grows by a word when it next moves. Others never grow.",
     "  5692161d100b05e5: 3 words at 1; unhashed: 3 words at 4",
     "  5692161d100b05e5: 4 words at 262145; unhashed: 3 words at 262149",
-    "  5692161d100b05e5: 4 words at 262152; unhashed: 3 words at 262156",
+    "  5692161d100b05e5: 4 words at 262149; unhashed: 3 words at 262153",
     "A table keyed by address is repaired only where its keys moved.",
     "  a new key: 3 words at 1",
     "  visited 1 of 100001 entries",
