@@ -65,6 +65,7 @@ spec fn unscramble(bits: u64) -> u64 {
 
 spec fn unfolded(bits: u64, shift: Int) -> u64 {
   require 0 <= shift < 32
+
   bits ^ (bits >> shift) ^ (bits >> (2 * shift))
 }
 

@@ -3,7 +3,10 @@
 // Survivors keep their order, so a word's new address is a count of the bits before it. Finding it
 // never reads the object, which would usually miss the cache.
 
+part proofs/live_map
+
 import ./area { Area, Survivors }
+import ./proofs/marks { Bitmap, Marks }
 import ./word { Address, Word }
 
 pub const block_words = 64
@@ -17,7 +20,7 @@ pub type LiveMap {
   // Objects below this are moved or die.
   pub readonly condemned_end: Address = 0,
   // Added to each address, so that no block has words of both areas.
-  skew: Bit = 0,
+  pub readonly skew: Bit = 0,
   pub readonly blocks: List<Block> = [],
   // A bit for the last word of each survivor that grows. It ends at the last block that has one.
   growth: List<u64> = [],
@@ -26,11 +29,16 @@ pub type LiveMap {
 }
 
 pub fn LiveMap.new(young_end: Address) -> LiveMap {
+  claim (young_end + result.skew) % block_words == 0
+
   LiveMap { skew: (-young_end).floor_mod(block_words) }
 }
 
 // Starts a collection, in which nothing is live yet.
 pub fn LiveMap.reset(edit self, condemned_end: Address) {
+  claim every at: Int { not @marks().live.has(at) and not @marks().growth.has(at) }
+  claim @condemned_end == condemned_end and @growing.is_empty() and @skew == old @skew
+
   @condemned_end = condemned_end
   @blocks.clear()
   @blocks.grow_to(@blocks_below(condemned_end) + 1, Block {})  // `mark_small` needs the spare one.
@@ -50,6 +58,8 @@ pub fn LiveMap.growth_in(self, block: Int) -> u64 { @growth.get(block) else 0 }
 pub fn LiveMap.prefetch(self, address: Address) { @blocks.prefetch(@block_of(address)) }
 
 pub fn LiveMap.is_marked(self, address: Address) -> Bool {
+  claim result == @marks().live.has(address)
+
   ((@blocks[@block_of(address)].live >> @bit_of(address)) & 1) != 0
 }
 
@@ -60,6 +70,7 @@ pub fn LiveMap.survives(self, address: Address) -> Bool {
 
 pub inline fn LiveMap.mark_small(edit self, address: Address, words: Int) {
   require 0 < words < block_words
+  claim @has_marked(address, words, old self)
 
   (block, bit, bits) = (@block_of(address), @bit_of(address), (u64(1) << words) - 1)
   @blocks[block + 1].live |= (bits >> 1) >> (63 - bit)
@@ -67,9 +78,16 @@ pub inline fn LiveMap.mark_small(edit self, address: Address, words: Int) {
 }
 
 pub fn LiveMap.mark(edit self, address: Address, words: Size) {
+  claim @has_marked(address, words, old self)
+
   var block = @block_of(address), end = @bit_of(address) + words
   var bits = u64.max_value() <<% @bit_of(address)
   while end > block_words {
+    invariant @block_start(block) + end == address + words and block >= @block_of(address)
+    invariant bits
+      == u64.max_value() <<% if block == @block_of(address) { @bit_of(address) } else { 0 }
+    invariant @has_marked(address, max(@block_start(block) - address, 0), old self)
+
     @blocks[block].live |= bits
     (block, end, bits) = (block + 1, end - block_words, u64.max_value())
   }
@@ -79,6 +97,12 @@ pub fn LiveMap.mark(edit self, address: Address, words: Size) {
 
 // Leaves room for a hidden word after a marked object.
 pub fn LiveMap.mark_growing(edit self, address: Address, words: Size) {
+  claim every at: Int {
+    @marks().growth.has(at) == ((old self).marks().growth.has(at) or at == address + words - 1)
+  }
+
+  claim identical(self, LiveMap { ..old self, growth: @growth, growing: old @growing + [address] })
+
   last = address + words - 1
   @growth.grow_to(@block_of(last) + 1, 0)
   @growth[@block_of(last)] |= u64(1) << @bit_of(last)
@@ -86,8 +110,15 @@ pub fn LiveMap.mark_growing(edit self, address: Address, words: Size) {
 }
 
 pub simd fn LiveMap.survivors_in(self, area: Area) -> Survivors {
+  claim result.words == @marks().live.count(@low(area), @high(area))
+  claim result.growing == @marks().growth.count(@low(area), @high(area))
+
   var survivors = Survivors {}
   for block in @block_of(area.start)..@blocks_below(area.top) {
+    invariant survivors.words == @marks().live.count(@low(area), @block_start(block))
+    invariant survivors.growing == @marks().growth.count(@low(area), @block_start(block))
+
+    proof counts_in_block(self, block, block_words)
     survivors.words += @blocks[block].live.count_ones()
     survivors.growing += @growth_in(block).count_ones()
   }
@@ -97,17 +128,40 @@ pub simd fn LiveMap.survivors_in(self, area: Area) -> Survivors {
 
 // Gives the survivors in an area their places, from `start` up, and returns where they end.
 pub simd fn LiveMap.place(edit self, area: Area, start: Address) -> Address {
+  claim result == start + @marks().room(@low(area), @high(area))
+  claim @is_placed(area, start)
+  claim @has_same_marks(old self)
+  claim every at: Int {
+    if not @low(area) <= at < @high(area) { @position(at) == (old self).position(at) }
+  }
+
   var target = start
   for block in @block_of(area.start)..@blocks_below(area.top) {
+    invariant @has_same_marks(old self)
+    invariant target == start + @marks().room(@low(area), @block_start(block))
+    invariant every other in 0..@blocks.size {
+      @blocks[other].target
+        == if @block_of(area.start) <= other < block {
+          start + @marks().room(@low(area), @block_start(other))
+        } else {
+          (old @blocks)[other].target
+        }
+    }
+
+    proof counts_in_block(self, block, block_words)
     @blocks[block].target = target
     target += @blocks[block].live.count_ones() + @growth_in(block).count_ones()
   }
 
+  proof targets_place_words(self, area, start)
   target
 }
 
 // Where a condemned survivor goes, once they've all been placed.
 pub inline fn LiveMap.new_address(self, address: Address) -> Address {
+  claim result == @position(address)
+
+  proof counts_in_block(self, @block_of(address), @bit_of(address))
   block = @block_of(address)
   before = ~(u64.max_value() <<% @bit_of(address))
   words = (@blocks[block].live & before).count_ones() + (@growth_in(block) & before).count_ones()
@@ -117,6 +171,8 @@ pub inline fn LiveMap.new_address(self, address: Address) -> Address {
 // What to store in place of a surviving value. Don't pass that to it again, since a new address
 // can look condemned too.
 pub inline fn LiveMap.relocated(self, value: Word) -> Word {
+  claim result == @forwarded(value)
+
   if not word.points_below(value, @condemned_end) { return value }
   word.moved_to(value, @new_address(word.to_address(value)))
 }

@@ -1,0 +1,76 @@
+// The terms that the live map's claims are stated in.
+
+part of live_map
+
+pub spec fn LiveMap.marks(self) -> Marks {
+  live = Bitmap { skew: @skew, words: @blocks.map(block => block.live) }
+  Marks { live, growth: Bitmap { skew: @skew, words: @growth } }
+}
+
+// Whether these words have been marked, and nothing else has changed.
+pub spec fn LiveMap.has_marked(self, address: Int, words: Int, before: LiveMap) -> Bool {
+  identical(self, LiveMap { ..before, blocks: @blocks }) and every at: Int {
+    @marks().live.has(at) == (before.marks().live.has(at) or address <= at < address + words)
+  }
+}
+
+pub spec fn LiveMap.has_same_marks(self, before: LiveMap) -> Bool {
+  identical(self, LiveMap { ..before, blocks: @blocks }) and @marks() == before.marks()
+}
+
+// An area's blocks cover the addresses from `low` up to `high`.
+pub spec fn LiveMap.low(self, area: Area) -> Int { 64 * ((area.start + @skew) / 64) - @skew }
+
+pub spec fn LiveMap.high(self, area: Area) -> Int { 64 * ((area.top + @skew + 63) / 64) - @skew }
+
+// Where a word goes, by its block's target.
+pub spec fn LiveMap.position(self, address: Int) -> Int {
+  opaque
+  block = (address + @skew).floor_div(64)
+  (@blocks.get(block)?.target else 0) + @marks().room(64 * block - @skew, address)
+}
+
+// Whether an area's survivors go end to end from `start`, with room for their new hidden words.
+pub spec fn LiveMap.is_placed(self, area: Area, start: Int) -> Bool {
+  every at in @low(area)..@high(area) { @position(at) == start + @marks().room(@low(area), at) }
+}
+
+// What a value becomes.
+pub spec fn LiveMap.forwarded(self, value: Word) -> Word {
+  opaque
+  if not word.points_below(value, @condemned_end) { return value }
+  to = @position(word.to_address(value))
+  if 0 <= to < 1 << 48 { word.moved_to(value, to) } else { value }
+}
+
+proof fn counts_in_block(live: LiveMap, block: Int, bit: Int) {
+  require 0 <= bit <= 64
+
+  first = 64 * block - live.skew
+  claim live.marks().live.count(first, first + bit)
+    == marks.ones_below(live.blocks.get(block)?.live else 0, bit)
+  claim live.marks().growth.count(first, first + bit)
+    == marks.ones_below(live.growth.get(block) else 0, bit)
+
+  marks.count_in_block(live.marks().live, block, bit)
+  marks.count_in_block(live.marks().growth, block, bit)
+}
+
+proof fn targets_place_words(live: LiveMap, area: Area, start: Int) {
+  require every block in live.block_of(area.start)..live.blocks_below(area.top) {
+    live.blocks.get(block)?.target
+      == start + live.marks().room(live.low(area), 64 * block - live.skew)
+  }
+
+  claim live.is_placed(area, start)
+
+  prove every at in live.low(area)..live.high(area) {
+    live.position(at) == start + live.marks().room(live.low(area), at)
+  } by {
+    block = (at + live.skew).floor_div(64)
+    prove live.block_of(area.start) <= block < live.blocks_below(area.top)
+    prove live.blocks.get(block)?.target
+      == start + live.marks().room(live.low(area), 64 * block - live.skew)
+    unfold live.position(at)
+  }
+}
