@@ -4,12 +4,15 @@
 // copy into. The young survivors go after the old ones. If there's no room to slide, the copies are
 // made above the old area, and are then lowered together over its upper part.
 
+part proofs/slide
+
 import masks
 import ./area { Area, Survivors }
 import ./header
 import ./identity
 import ./live_map { LiveMap }
-import ./word { Address, Word, row_words }
+import ./proofs/marks
+import ./word { Address, Word, peek, row_words }
 
 // A run of live words up to this long is copied in one piece of this length, which takes no loop.
 const short_run = 12
@@ -91,13 +94,36 @@ pub fn Evacuation.move_survivors(self, edit memory: [Word], live: LiveMap, moved
 }
 
 simd fn slide(edit memory: [Word], live: LiveMap, area: Area, lift: Size) {
+  spec low = live.low(area)
+  spec high = live.high(area)
+  spec first_copy = live.position(low) + lift
+  spec is_safe = can_slide(live, area, lift)
+
+  claim if is_safe {
+    has_copied(memory, old memory, live, low, high, lift, true)
+      and is_same_below(memory, old memory, first_copy)
+  }
+
   last = live.blocks_below(area.top)
   for first in live.block_of(area.start)..last by blocks_at_once {
+    invariant if is_safe { has_slid(memory, old memory, live, area, lift, first, first) }
+
     start = live.blocks[first].target + lift
     var end = start
     for block in first..min(first + blocks_at_once, last) {
+      invariant if is_safe { has_slid(memory, old memory, live, area, lift, first, block) }
+      invariant if is_safe {
+        end == first_copy + live.marks().room(low, 64 * block - live.skew)
+      }
+
       prefetch_block(memory, live, block + prefetch_distance)
+      proof if is_safe { copies_keep_order(live, area, block) }
       end = copy_block(edit memory, live, block, lift)
+    }
+
+    proof if is_safe {
+      copies_keep_order(live, area, first)
+      copies_keep_order(live, area, min(first + blocks_at_once, last))
     }
 
     update_fields(edit memory[start..end], live)
@@ -114,11 +140,41 @@ inline fn prefetch_block(memory: [Word], live: LiveMap, block: Int) {
 // Copies each run of live words, and returns where the next block's go. A run ends at a hidden
 // word that's about to be added, which is nil for now.
 inline fn copy_block(edit memory: [Word], live: LiveMap, block: Int, lift: Size) -> Int {
+  spec low = 64 * block - live.skew
+  spec first_copy = live.position(low) + lift
+  spec is_down = goes_down(live, low, low + 64, lift)
+  spec is_safe = grows_only_live(live) and (is_down or is_below(live, low, low + 64, first_copy))
+
+  claim if is_safe {
+    has_copied(memory, old memory, live, low, low + 64, lift, false)
+      and is_same_below(memory, old memory, first_copy)
+      and result == first_copy + live.marks().room(low, low + 64)
+  }
+
+  claim if is_safe and is_down { is_same_from(memory, old memory, low + 64) }
+
   (bits, growth) = (live.blocks[block].live, live.growth_in(block))
   var firsts = bits & (~(bits <<% 1) | (growth <<% 1)), lasts = (bits & ~(bits >> 1)) | growth
   var to: Int = live.blocks[block].target + lift
+  spec var done = 0
+  proof block_has_bits(live, block)
   while firsts != 0 {
+    invariant 0 <= done <= 64
+    invariant if is_safe { are_runs_from(done, bits, growth, firsts, lasts) }
+    invariant if is_safe { to == first_copy + live.marks().room(low, low + done) }
+    invariant if is_safe {
+      has_copied(memory, old memory, live, low, low + done, lift, false)
+    }
+
+    invariant if is_safe { is_same_below(memory, old memory, first_copy) }
+    invariant if is_safe and is_down { is_same_from(memory, old memory, low + done) }
+
     (first, last) = (masks.first_set_bit(firsts), masks.first_set_bit(lasts))
+    proof if is_safe {
+      next_run(done, bits, growth, firsts, lasts)
+      run_positions(live, block, low + done, low + first, low + last)
+    }
+
     copy_run(edit memory, live.block_start(block) + first, to, last + 1 - first)
     to += last + 1 - first
     if ((growth >> last) & 1) != 0 {
@@ -127,6 +183,12 @@ inline fn copy_block(edit memory: [Word], live: LiveMap, block: Int, lift: Size)
     }
 
     (firsts, lasts) = (masks.clear_first_set_bit(firsts), masks.clear_first_set_bit(lasts))
+    spec done = min(last + 1, 64)
+  }
+
+  proof if is_safe {
+    next_run(done, bits, growth, firsts, lasts)
+    gap_takes_no_room(live, low + done, low + 64)
   }
 
   to
@@ -134,6 +196,10 @@ inline fn copy_block(edit memory: [Word], live: LiveMap, block: Int, lift: Size)
 
 // This may overwrite some words after the copy, but none that has yet to move.
 inline fn copy_run(edit memory: [Word], from: Int, to: Int, words: Int) {
+  claim every at in to..to + words { peek(memory, at) == peek(old memory, from + at - to) }
+  claim is_same_below(memory, old memory, to)
+  claim if to <= from and words > 0 { is_same_from(memory, old memory, from + words) }
+
   is_clear = to > from or to + short_run <= from
   if words <= short_run and is_clear and max(from, to) + short_run <= memory.size {
     memory.copy_items(from, to, short_run)
@@ -144,24 +210,49 @@ inline fn copy_run(edit memory: [Word], from: Int, to: Int, words: Int) {
 
 // Headers and hidden words look like integers, so this needn't know where each object starts.
 inline fn update_fields(edit copies: [Word], live: LiveMap) {
+  claim every at in 0..copies.size { copies[at] == live.forwarded((old copies)[at]) }
+
   var at = 0
   while at + 64 <= copies.size {
-    edit words = copies[at..at + 64]
-    var lanes: u64 = 0
-    for row in 0..64 by row_words {
-      lanes |= word.lanes_pointing_below(words[row..row + row_words], live.condemned_end) <<% row
+    invariant 0 <= at <= copies.size
+    invariant every k in 0..copies.size {
+      copies[k] == if k < at { live.forwarded((old copies)[k]) } else { (old copies)[k] }
     }
 
-    while lanes != 0 {
-      edit field = words[masks.first_set_bit(lanes)]
-      field = word.moved_to(field, live.new_address(word.to_address(field)))
-      lanes = masks.clear_first_set_bit(lanes)
-    }
-
+    update_64_fields(edit copies[at..at + 64], live)
     at += 64
   }
 
   for edit field in copies[at..] { field = live.relocated(field) }
+}
+
+inline fn update_64_fields(edit words: [Word], live: LiveMap) {
+  require words.size == 64
+  claim every k in 0..64 { words[k] == live.forwarded((old words)[k]) }
+
+  var lanes: u64 = 0
+  for row in 0..64 by row_words {
+    invariant row % row_words == 0
+    invariant every k in 0..64 {
+      has_bit(lanes, k) == (k < row and word.points_below(words[k], live.condemned_end))
+    }
+
+    lanes |= word.lanes_pointing_below(words[row..row + row_words], live.condemned_end) <<% row
+  }
+
+  while lanes != 0 {
+    invariant every k in 0..64 {
+      if has_bit(lanes, k) {
+        words[k] == (old words)[k] and word.points_below(words[k], live.condemned_end)
+      } else {
+        words[k] == live.forwarded((old words)[k])
+      }
+    }
+
+    edit field = words[masks.first_set_bit(lanes)]
+    field = word.moved_to(field, live.new_address(word.to_address(field)))
+    lanes = masks.clear_first_set_bit(lanes)
+  }
 }
 
 fn Evacuation.add_hidden_word(self, edit memory: [Word], from: Address, to: Address) {

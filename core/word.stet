@@ -29,6 +29,9 @@ const first_reference: Word = 1 << 16
 const int_flag: Word = 1
 const remembered_flag: Word = 2
 
+// Lets a claim read a word without showing that it's in range.
+pub spec fn peek(words: [Word], at: Int) -> Word { words.get(at) else nil }
+
 pub fn of_int(number: SmallInt) -> Word {
   claim is_int(result) and to_int(result) == number
 
@@ -71,9 +74,16 @@ pub const row_words = 8
 // Has a bit for each word of a row that refers to an object whose address is below end.
 pub inline fn lanes_pointing_below(row: [Word], end: Address) -> u64 {
   require row.size == row_words
+  claim every lane in 0..64 {
+    has_bit(result, lane) == (lane < row_words and points_below(row[lane], end))
+  }
 
   var lanes: u64 = 0
   for lane in 0..row_words {
+    invariant every k in 0..64 {
+      has_bit(lanes, k) == (k < lane and points_below(row[k], end))
+    }
+
     address = Int(row[lane] >> 16)
     is_below = ((row[lane] & int_flag) == 0) & (address >= first_address) & (address < end)
     lanes |= if is_below { u64(1) << lane } else { 0 }

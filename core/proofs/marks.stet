@@ -92,3 +92,29 @@ proof fn ones_below_next(bits: u64, bit: Int) {
     cases bit
   }
 }
+
+pub proof fn room_of_word(marks: Marks, at: Int) {
+  claim marks.room(at, at + 1) == Int(marks.live.has(at)) + Int(marks.growth.has(at))
+
+  count_of_next(marks.live, at)
+  count_of_next(marks.growth, at)
+}
+
+// Each word's room is inside that of any range that it's in.
+pub proof fn room_rises(marks: Marks, from: Int, to: Int) {
+  require from <= to
+  claim marks.room(from, to) >= 0
+  claim every at in from..to {
+    marks.room(from, at) >= 0
+      and marks.room(at, to) >= Int(marks.live.has(at)) + Int(marks.growth.has(at))
+  } by {
+    room_of_word(marks, at)
+    count_rises(marks.live, from, at)
+    count_rises(marks.growth, from, at)
+    count_rises(marks.live, at + 1, to)
+    count_rises(marks.growth, at + 1, to)
+  }
+
+  count_rises(marks.live, from, to)
+  count_rises(marks.growth, from, to)
+}
