@@ -4,7 +4,7 @@
 // copy into. The young survivors go after the old ones. If there's no room to slide, the copies are
 // made above the old area, and are then lowered together over its upper part.
 
-part proofs/slide
+part proofs/placing, proofs/slide
 
 import masks
 import ./area { Area, Survivors }
@@ -29,13 +29,22 @@ pub type Scope = young | full
 pub type Evacuation {
   pub readonly scope: Scope,
   // The areas as they were before the collection, which is what hashes are worked out from.
-  young_area: Area,
-  old_area: Area,
+  pub readonly young_area: Area,
+  pub readonly old_area: Area,
   pub readonly start: Address,
   pub readonly limit: Address,
   // How far above their new addresses the copies are first made.
   pub readonly lift: Size = 0,
 }
+  claim @limit - @start
+    == room_for(@young_area) + if @scope is :full { room_for(@old_area) } else { 0 }
+  claim @young_area.top <= @start
+  claim if @start < @old_area.start {
+    @scope is :full and @lift == 0
+  } else {
+    @start + @lift == @old_area.top
+  }
+  claim if @scope is :young { @lift == 0 }
 
 // Plans to move the young area's objects to the top of the old area.
 pub fn Evacuation.of_young(young_area: Area, old_area: Area) -> Evacuation {
@@ -77,6 +86,8 @@ pub fn Evacuation.reserved_words(self) -> Size { @limit - @start }
 // Gives each survivor its new address, and returns how many words they'll take.
 pub fn Evacuation.place_survivors(self, edit live: LiveMap) -> Size {
   claim result <= @limit - @start
+  claim live.has_same_marks(old live) and result == @room_needed(live)
+  claim if live.high(@young_area) <= live.low(@old_area) { @has_placed(live) }
 
   var end = @start
   if @scope is :full { end = live.place(@old_area, end) }

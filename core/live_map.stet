@@ -6,6 +6,7 @@
 part proofs/live_map
 
 import ./area { Area, Survivors }
+import ./proofs/layout { Layout }
 import ./proofs/marks { Bitmap, Marks }
 import ./word { Address, Word }
 
@@ -26,6 +27,8 @@ pub type LiveMap {
   growth: List<u64> = [],
   // The addresses of those survivors.
   pub readonly growing: List<Address> = [],
+  // The objects that are being marked.
+  pub readonly layout: ProofOnly<Layout> = proof_only(Layout {}),
 }
 
 pub fn LiveMap.new(young_end: Address) -> LiveMap {

@@ -18,6 +18,34 @@ pub spec fn LiveMap.has_same_marks(self, before: LiveMap) -> Bool {
   identical(self, LiveMap { ..before, blocks: @blocks }) and @marks() == before.marks()
 }
 
+// Whether there's an object here that has been marked.
+pub spec fn LiveMap.moves(self, at: Int) -> Bool { @layout.has(at) and @marks().live.has(at) }
+
+// Whether only whole objects are marked, with growth for just those that were hashed in place.
+pub spec fn LiveMap.has_whole_objects(self) -> Bool {
+  (live, growth) = (@marks().live, @marks().growth)
+  (every at: Int {
+    if @layout.has(at) {
+      every inner in at..@layout.end(at) {
+        live.has(inner) == live.has(at)
+          and growth.has(inner)
+            == (live.has(at) and @layout.will_grow(at) and inner + 1 == @layout.end(at))
+      }
+    }
+  })
+    and (every inner: Int {
+      if live.has(inner) or growth.has(inner) {
+        any at: Int {
+          @layout.has(at) and at < @condemned_end and at <= inner < @layout.end(at)
+        }
+      }
+    })
+    and (every at in @growing { @moves(at) and @layout.will_grow(at) })
+    and every at: Int {
+      if @moves(at) and @layout.will_grow(at) { @growing.has(at) }
+    }
+}
+
 // An area's blocks cover the addresses from `low` up to `high`.
 pub spec fn LiveMap.low(self, area: Area) -> Int { 64 * ((area.start + @skew) / 64) - @skew }
 
@@ -33,6 +61,20 @@ pub spec fn LiveMap.position(self, address: Int) -> Int {
 // Whether an area's survivors go end to end from `start`, with room for their new hidden words.
 pub spec fn LiveMap.is_placed(self, area: Area, start: Int) -> Bool {
   every at in @low(area)..@high(area) { @position(at) == start + @marks().room(@low(area), at) }
+}
+
+// Where a survivor's copy ends.
+pub spec fn LiveMap.new_end(self, at: Int) -> Int {
+  @position(at) + @layout.end(at) - at + Int(@layout.will_grow(at))
+}
+
+// Whether the words of each survivor stay side by side.
+pub spec fn LiveMap.keeps_objects_whole(self) -> Bool {
+  every at: Int {
+    if @moves(at) {
+      every inner in at..@layout.end(at) { @position(inner) == @position(at) + inner - at }
+    }
+  }
 }
 
 // What a value becomes.

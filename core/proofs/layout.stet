@@ -1,0 +1,83 @@
+// Where a heap's objects are. Memory alone doesn't say, since a header looks like an integer, so
+// proofs keep this beside it.
+
+import ../area { Area }
+import ../header
+import ../word { Word, peek }
+
+// Has each object's header, by its address.
+pub spec data Layout { heads: SpecMap<Int, Word> = SpecMap() }
+
+pub spec fn Layout.has(self, at: Int) -> Bool { 0 < at < 1 << 48 and @heads.has(at) }
+
+pub spec fn Layout.head(self, at: Int) -> Word { @heads.get(at) else word.nil }
+
+pub spec fn Layout.fields_end(self, at: Int) -> Int { at + 1 + header.field_count(@head(at)) }
+
+pub spec fn Layout.end(self, at: Int) -> Int { at + header.object_words(@head(at)) }
+
+// Whether this object will gain a hidden word when it moves.
+pub spec fn Layout.will_grow(self, at: Int) -> Bool {
+  @has(at) and header.is_hashed_in_place(@head(at))
+}
+
+pub spec fn Layout.count_growing(self, from: Int, to: Int) -> Int {
+  opaque
+
+  decreases max(to - from, 0)
+
+  if to <= from { 0 } else { @count_growing(from, to - 1) + Int(@will_grow(to - 1)) }
+}
+
+// Whether a word is nil, an integer or a reference to one of these objects.
+pub spec fn Layout.is_value(self, value: Word) -> Bool {
+  word.is_int(value) or word.to_address(value) == 0 or @has(word.to_address(value))
+}
+
+// Whether every header is a real one, and no objects overlap.
+pub spec fn Layout.is_tidy(self) -> Bool {
+  (every at: Int {
+    if @has(at) { word.is_int(@head(at)) and not header.is_awaited(@head(at)) }
+  })
+    and every at: Int {
+      every later: Int {
+        if @has(at) and @has(later) and at < later { @end(at) <= later }
+      }
+    }
+}
+
+pub spec fn Layout.is_inside(self, young_area: Area, old_area: Area) -> Bool {
+  young_area.top <= old_area.start and every at: Int {
+    if @has(at) {
+      young_area.start <= at and @end(at) <= young_area.top
+        or old_area.start <= at and @end(at) <= old_area.top
+    }
+  }
+}
+
+// Whether an area's count of its hashed objects is right.
+pub spec fn Layout.is_counted_by(self, area: Area) -> Bool {
+  area.pending_growth == @count_growing(area.start, area.top)
+}
+
+// Whether memory holds these objects, and their fields refer to no others.
+pub spec fn Layout.describes(self, memory: [Word]) -> Bool {
+  @has_headers_in(memory) and @has_fields_in(memory)
+}
+
+pub spec fn Layout.has_headers_in(self, memory: [Word]) -> Bool {
+  every at: Int {
+    if @has(at) {
+      peek(memory, at) == @head(at)
+        and if header.has_hidden_word(@head(at)) { word.is_int(peek(memory, @fields_end(at))) }
+    }
+  }
+}
+
+pub spec fn Layout.has_fields_in(self, memory: [Word]) -> Bool {
+  every at: Int {
+    if @has(at) {
+      every field in at + 1..@fields_end(at) { @is_value(peek(memory, field)) }
+    }
+  }
+}
