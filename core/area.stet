@@ -9,7 +9,7 @@ pub type Area {
   // How many of the objects here were hashed here, and so will grow by a word if they move.
   pub readonly pending_growth: Size = 0,
   // All the words that this area held before its present objects.
-  past_words: Int = 0,
+  pub readonly past_words: Int = 0,
 } where start <= top
 
 // The words that an area's survivors take up before they move, and how many of them will grow.

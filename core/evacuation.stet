@@ -4,7 +4,7 @@
 // copy into. The young survivors go after the old ones. If there's no room to slide, the copies are
 // made above the old area, and are then lowered together over its upper part.
 
-part proofs/placing, proofs/slide
+part proofs/moving, proofs/placing, proofs/slide
 
 import masks
 import ./area { Area, Survivors }
@@ -98,10 +98,46 @@ pub fn Evacuation.place_survivors(self, edit live: LiveMap) -> Size {
 
 // Moves the survivors to their new addresses, and updates their fields.
 pub fn Evacuation.move_survivors(self, edit memory: [Word], live: LiveMap, moved_words: Size) {
+  claim if @is_ready(old memory, live, moved_words) {
+    (every at: Int {
+      if live.moves(at) { @has_moved(memory, old memory, live, at) }
+    }) and is_same_below(memory, old memory, @start)
+  }
+
+  spec is_ready = @is_ready(memory, live, moved_words)
+  @copy_survivors(edit memory, live, moved_words)
+  spec copies = memory
+  proof if is_ready {
+    objects_are_copied(self, memory, old memory, live, moved_words)
+  }
+
+  for done, from in live.growing {
+    invariant if is_ready { @has_grown(memory, copies, live, live.growing[..done]) }
+
+    spec before = memory
+    @add_hidden_word(edit memory, from, live.new_address(from))
+    proof if is_ready {
+      one_more_has_grown(self, memory, before, copies, live, done, moved_words)
+    }
+  }
+}
+
+fn Evacuation.copy_survivors(self, edit memory: [Word], live: LiveMap, moved_words: Size) {
+  spec is_ready = @suits(live) and @has_placed(live) and moved_words == @room_needed(live)
+
+  claim if is_ready {
+    has_copied(memory, old memory, live, 0, live.condemned_end, 0, true)
+      and is_same_below(memory, old memory, @start)
+  }
+
+  proof if is_ready { areas_can_slide(self, live) }
   if @scope is :full { slide(edit memory, live, @old_area, @lift) }
   slide(edit memory, live, @young_area, @lift)
+  prove if is_ready {
+    has_copied(memory, old memory, live, 0, live.condemned_end, @lift, true)
+  }
+
   if @lift > 0 { memory.copy_items(@start + @lift, @start, moved_words) }
-  for from in live.growing { @add_hidden_word(edit memory, from, live.new_address(from)) }
 }
 
 simd fn slide(edit memory: [Word], live: LiveMap, area: Area, lift: Size) {
@@ -114,6 +150,8 @@ simd fn slide(edit memory: [Word], live: LiveMap, area: Area, lift: Size) {
     has_copied(memory, old memory, live, low, high, lift, true)
       and is_same_below(memory, old memory, first_copy)
   }
+
+  claim if low == high { memory == old memory }
 
   last = live.blocks_below(area.top)
   for first in live.block_of(area.start)..last by blocks_at_once {

@@ -8,11 +8,19 @@ import ./word { Address, Word }
 
 // A number that no other object has. It's what a hidden word holds, so it looks like an integer.
 pub fn at(young_area: Area, old_area: Area, address: Address) -> Word {
-  claim word.is_int(result)
+  claim word.is_int(result) and result == number_at(young_area, old_area, address)
 
   is_old = address >= old_area.start
   serial = if is_old { old_area.serial(address) } else { young_area.serial(address) }
   4 * u64(serial) + 2 * u64(is_old) + 1
+}
+
+pub spec fn number_at(young_area: Area, old_area: Area, address: Int) -> Int {
+  if address >= old_area.start {
+    4 * (old_area.past_words + address - old_area.start) + 3
+  } else {
+    4 * (young_area.past_words + address - young_area.start) + 1
+  }
 }
 
 // Only 0 scrambles to 0, so adding 1 leaves that hash free for a table to mark its empty slots.

@@ -62,16 +62,15 @@ pub spec fn Layout.is_counted_by(self, area: Area) -> Bool {
 
 // Whether memory holds these objects, and their fields refer to no others.
 pub spec fn Layout.describes(self, memory: [Word]) -> Bool {
-  @has_headers_in(memory) and @has_fields_in(memory)
+  (every at: Int {
+    if @has(at) { @has_header_in(memory, at) }
+  }) and @has_fields_in(memory)
 }
 
-pub spec fn Layout.has_headers_in(self, memory: [Word]) -> Bool {
-  every at: Int {
-    if @has(at) {
-      peek(memory, at) == @head(at)
-        and if header.has_hidden_word(@head(at)) { word.is_int(peek(memory, @fields_end(at))) }
-    }
-  }
+// A hidden word has to look like an integer, or a collection would update it.
+pub spec fn Layout.has_header_in(self, memory: [Word], at: Int) -> Bool {
+  peek(memory, at) == @head(at)
+    and if header.has_hidden_word(@head(at)) { word.is_int(peek(memory, @fields_end(at))) }
 }
 
 pub spec fn Layout.has_fields_in(self, memory: [Word]) -> Bool {

@@ -21,6 +21,11 @@ pub spec fn LiveMap.has_same_marks(self, before: LiveMap) -> Bool {
 // Whether there's an object here that has been marked.
 pub spec fn LiveMap.moves(self, at: Int) -> Bool { @layout.has(at) and @marks().live.has(at) }
 
+// Whether there's an object here that has been marked, or that isn't being collected.
+pub spec fn LiveMap.keeps(self, at: Int) -> Bool {
+  @layout.has(at) and (at >= @condemned_end or @marks().live.has(at))
+}
+
 // Whether only whole objects are marked, with growth for just those that were hashed in place.
 pub spec fn LiveMap.has_whole_objects(self) -> Bool {
   (live, growth) = (@marks().live, @marks().growth)

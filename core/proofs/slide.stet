@@ -68,7 +68,7 @@ spec fn has_slid(
     }
 }
 
-spec fn is_same_below(memory: [Word], before: [Word], end: Int) -> Bool {
+pub spec fn is_same_below(memory: [Word], before: [Word], end: Int) -> Bool {
   every at in 0..end { peek(memory, at) == peek(before, at) }
 }
 
