@@ -170,7 +170,8 @@ fn AddressTable.put_old(edit self, key: Address, value: Word) {
   var number = no_entry, was_listed = false
   if @find_old(key) is some(place) {
     number = @old_index.number(place)
-    was_listed = @is_young(replace(edit @old_index.value(place), value))
+    was_listed = @is_young(@old_index.value(place))
+    @old_index.set_value(place, value)
     @entries[number].value = value
   } else {
     number = @push_entry(key, value)
@@ -191,7 +192,7 @@ fn AddressTable.remove_young(edit self, key: Address) -> Word? {
 fn AddressTable.remove_old(edit self, key: Address, place: Place) -> Word {
   value = @old_index.value(place)
   if @is_young(value) { @young.remove(@young_place(key)) }
-  @old_index.remove(place)
+  @old_index.remove(place, proof_only(key))
   @close_gap(@old_index.number(place))
   value
 }
@@ -208,7 +209,7 @@ inline fn AddressTable.push_entry(edit self, key: Address, value: Word) -> Entry
 fn AddressTable.close_gap(edit self, number: EntryNumber) {
   last = @entries[@entries.size - 1]
   if number != @entries.size - 1 {
-    if last.key >= @young_end { @old_index.number(@old_place(last.key)) = number }
+    if last.key >= @young_end { @old_index.set_number(@old_place(last.key), number) }
     if last.key < @young_end or @is_young(last.value) {
       @young.renumber(@young_place(last.key), number)
     }
@@ -229,7 +230,7 @@ simd fn AddressTable.rebuild_old_index(edit self) {
 
 fn AddressTable.copy_value_to_index(edit self, number: EntryNumber) {
   entry = @entries[number]
-  @old_index.value(@old_place(entry.key)) = entry.value
+  @old_index.set_value(@old_place(entry.key), entry.value)
 }
 
 fn AddressTable.old_place(self, key: Address) -> Place {

@@ -94,6 +94,8 @@ pub inline fn lanes_pointing_below(row: [Word], end: Address) -> u64 {
 
 // Fibonacci hashing, which spreads evenly spaced addresses more evenly than a random hash would.
 pub fn bucket_of(address: Address, bucket_count: Size) -> Int {
+  claim 0 <= result < max(bucket_count, 1)
+
   Int((u64(address) *% 0x9e37_79b9_7f4a_7c15).mul_high(u64(bucket_count)))
 }
 
