@@ -4,6 +4,8 @@
 // Young keys stay out of the main index, which is large and seldom in the cache. Every young key
 // moves or dies in the next collection, so a repair only has to file each under its new address.
 
+part proofs/address_table
+
 import ./evacuation { Scope }
 import ./key_index { KeyIndex, Place }
 import ./word { Address, Word }
@@ -24,7 +26,7 @@ pub data Move { entry: EntryNumber, to: Address }
 
 pub type AddressTable {
   // Objects below this are young.
-  young_end: Address,
+  pub readonly young_end: Address,
   pub readonly entries: List<Entry> = [],
   // Gives each old key's entry, and a copy of its value, so that `get` needn't wait for both. It
   // has room for the young keys too.
@@ -33,14 +35,22 @@ pub type AddressTable {
   young: YoungEntries = YoungEntries(),
 }
 
-pub fn AddressTable.new(young_end: Address) -> AddressTable { AddressTable { young_end } }
+pub fn AddressTable.new(young_end: Address) -> AddressTable {
+  claim result.is_valid() and result.entries.is_empty() and result.young_end == young_end
+
+  AddressTable { young_end }
+}
 
 pub inline fn AddressTable.get(self, key: Address) -> Word? {
+  claim if @is_valid() { @has_answer(key, result) }
+
   if key < @young_end { return @get_young(key) }
   @old_index.value(try @find_old(key))
 }
 
 pub inline fn AddressTable.put(edit self, key: Address, value: Word) {
+  claim if (old self).is_valid() { @is_valid() and @has_changed(key, value, old self) }
+
   if key >= @young_end {
     @put_old(key, value)
   } else if @young.find(key) is some(at) {
@@ -53,6 +63,12 @@ pub inline fn AddressTable.put(edit self, key: Address, value: Word) {
 
 // Removes a key's entry, and returns its value.
 pub inline fn AddressTable.remove(edit self, key: Address) -> Word? {
+  claim if (old self).is_valid() {
+    @is_valid() and (old self).has_answer(key, result) and @has_changed(key, none, old self)
+  }
+
+  claim @young.listings.size <= old @young.listings.size
+
   if key < @young_end { return @remove_young(key) }
   @remove_old(key, try @find_old(key))
 }
@@ -159,6 +175,8 @@ simd fn AddressTable.repair(edit self, moves: [Move]) {
 }
 
 inline fn AddressTable.find_old(self, key: Address) -> Place? {
+  claim if @has_sound_index() { result == @old_index.places.get(key) }
+
   @old_index.find(key, number => @entries[number].key == key)
 }
 
@@ -167,6 +185,10 @@ fn AddressTable.get_young(self, key: Address) -> Word? {
 }
 
 fn AddressTable.put_old(edit self, key: Address, value: Word) {
+  claim if (old self).is_valid() and key >= @young_end {
+    @is_valid() and @has_changed(key, value, old self)
+  }
+
   var number = no_entry, was_listed = false
   if @find_old(key) is some(place) {
     number = @old_index.number(place)
@@ -183,6 +205,12 @@ fn AddressTable.put_old(edit self, key: Address, value: Word) {
 }
 
 fn AddressTable.remove_young(edit self, key: Address) -> Word? {
+  claim if (old self).is_valid() and key < @young_end {
+    @is_valid() and (old self).has_answer(key, result) and @has_changed(key, none, old self)
+  }
+
+  claim @young.listings.size <= old @young.listings.size
+
   number = @young.remove(try @young.find(key))
   value = @entries[number].value
   @close_gap(number)
@@ -190,6 +218,12 @@ fn AddressTable.remove_young(edit self, key: Address) -> Word? {
 }
 
 fn AddressTable.remove_old(edit self, key: Address, place: Place) -> Word {
+  claim if (old self).is_valid() and (old @old_index).places.get(key) == place {
+    @is_valid() and (old self).has_answer(key, result) and @has_changed(key, none, old self)
+  }
+
+  claim @young.listings.size <= old @young.listings.size
+
   value = @old_index.value(place)
   if @is_young(value) { @young.remove(@young_place(key)) }
   @old_index.remove(place, proof_only(key))
@@ -199,6 +233,10 @@ fn AddressTable.remove_old(edit self, key: Address, place: Place) -> Word {
 
 // Adds an entry that's in neither index yet.
 inline fn AddressTable.push_entry(edit self, key: Address, value: Word) -> EntryNumber {
+  claim @entries == old @entries + [Entry { key, value }] and result == old @entries.size
+  claim identical(@young, old @young)
+  claim if (old self).is_valid() { @is_filed_but_for(result) }
+
   if @entries.size >= no_entry { panic("a table has fewer than 2^32 entries") }
   if @entries.size >= @old_index.capacity { @rebuild_old_index() }
   @entries.push(Entry { key, value })
@@ -207,6 +245,13 @@ inline fn AddressTable.push_entry(edit self, key: Address, value: Word) -> Entry
 
 // Puts the last entry in place of one that's been taken out of the indexes.
 fn AddressTable.close_gap(edit self, number: EntryNumber) {
+  claim @young.listings.size == old @young.listings.size
+  claim if (old self).is_filed_but_for(number) and number < old @entries.size {
+    @is_filed_but_for(no_entry)
+      and @entries == (old @entries).swap_removed(number)
+      and @has_listings_of(old self)
+  }
+
   last = @entries[@entries.size - 1]
   if number != @entries.size - 1 {
     if last.key >= @young_end { @old_index.set_number(@old_place(last.key), number) }
@@ -221,8 +266,23 @@ fn AddressTable.close_gap(edit self, number: EntryNumber) {
 }
 
 simd fn AddressTable.rebuild_old_index(edit self) {
+  claim identical(self, AddressTable { ..old self, old_index: @old_index })
+  claim if (old self).is_valid() { @is_valid() }
+
   @old_index.reset(@entries.size)
   for number, entry in @entries {
+    invariant if (old self).is_valid() { @old_index.is_valid() }
+    invariant if (old self).is_valid() {
+      every key: Int {
+        @old_index.get(key)
+          == if (old @old_index).get(key) is some((earlier, _)) and earlier < number {
+            (old @old_index).get(key)
+          } else {
+            none
+          }
+      }
+    }
+
     if @entries.get(number + prefetch_distance) is some(later) { @old_index.prefetch(later.key) }
     if entry.key >= @young_end { @old_index.add(entry.key, u32(number), entry.value) }
   }
