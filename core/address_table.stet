@@ -4,7 +4,7 @@
 // Young keys stay out of the main index, which is large and seldom in the cache. Every young key
 // moves or dies in the next collection, so a repair only has to file each under its new address.
 
-part proofs/address_table
+part proofs/address_table, proofs/repair
 
 import ./evacuation { Scope }
 import ./key_index { KeyIndex, Place }
@@ -92,24 +92,65 @@ pub inline fn AddressTable.each_in(self, scope: Scope, visit: fn(Entry)) {
 }
 
 // Removes the entries in a collection's scope whose keys didn't survive it, and returns how many.
-// Nothing can be looked up until `relocate` has been called.
+// Nothing can be looked up until `relocate` has been called. For its claims, `dead` lists those
+// keys.
 pub inline fn AddressTable.drop_dead(
   edit self,
   scope: Scope,
   survives: fn(Address) -> Bool,
+  dead: ProofOnly<List<Address>>,
 ) -> Size {
+  spec is_sound = (old self).is_valid()
+    and (scope is :full or every key in dead { key < old @young_end })
+    and every entry in old @entries {
+      if survives(entry.key) returns lives { lives != dead.has(entry.key) }
+    }
+
+  claim if is_sound {
+    @can_relocate(scope) and has_kept(@entries, old @entries, dead)
+  }
+
+  claim if is_sound {
+    every entry in @entries { not dead.has(entry.key) }
+  }
+
+  claim @count_in(scope) <= (old self).count_in(scope)
+
+  proof if is_sound { keys_are_distinct(self) }
   size_before = @entries.size
 
   // A removal fills its gap from the end, which a loop that runs backward has already seen.
   match scope {
     :young => for at in reverse 0..@young.listings.size {
-      if survives(@young.listings[at].key) { continue }
-      @close_gap(@young.listings[at].number)
+      invariant @young.listings.size == old @young.listings.size
+      invariant if is_sound {
+        @is_filed_but_for(no_entry) and has_kept(@entries, old @entries, dead)
+      }
+
+      invariant if is_sound {
+        every other, pair in @young.pairs() {
+          (pair.1 == no_entry) == (other >= at and dead.has(pair.0))
+        }
+      }
+
+      (key, number) = (@young.listings[at].key, @young.listings[at].number)
+      if survives(key) { continue }
       @young.renumber(at, no_entry)
+      @close_gap(number)
     }
     :full => {
       var size = @entries.size
       for number in reverse 0..size {
+        invariant number <= size <= @entries.size and @entries.size == size_before
+        invariant every other in 0..number { @entries[other] == (old @entries)[other] }
+        invariant if is_sound {
+          has_distinct_keys(@entries[..size]) and has_kept(@entries[..size], old @entries, dead)
+        }
+
+        invariant if is_sound {
+          every entry in @entries[number..size] { not dead.has(entry.key) }
+        }
+
         is_dead = not survives(@entries[number].key)
         size -= Int(is_dead)
         @entries[number] = @entries[if is_dead { size } else { number }]
@@ -124,19 +165,44 @@ pub inline fn AddressTable.drop_dead(
 
 // Passes each key and value in a collection's scope to `relocated`, which says what it has become.
 // The keys that moved are listed in `moves`, and repaired each time that it fills up. This returns
-// how many there were.
+// how many there were. For its claim, `outcome` says what the entries should become.
 pub inline fn AddressTable.relocate(
   edit self,
   scope: Scope,
   edit moves: [Move],
   relocated: fn(Word) -> Word,
+  outcome: ProofOnly<List<Entry>>,
 ) -> Size {
+  spec is_sound = (old self).can_become(scope, outcome)
+    and (moves.size > 0 or (old self).count_in(scope) == 0)
+    and every number, entry in old @entries {
+      (if relocated(entry.value) returns value { value == outcome[number].value })
+        and if relocated(word.of_object(entry.key, 0)) returns key {
+          word.to_address(key) == outcome[number].key
+        }
+    }
+
+  claim if is_sound { @is_valid() and @entries == outcome }
+  claim @count_in(:young) == 0
+
+  spec before = self
+  proof if is_sound { turns_match_entries(before, scope, outcome) }
   if scope is :full { @old_index.clear(@entries.size) }
 
   var moved = 0
   for start in 0..@count_in(scope) by max(moves.size, 1) {
+    invariant identical(@young, before.young) and @entries.size == before.entries.size
+    invariant if is_sound { @has_relocated(before, scope, outcome, start, start) }
+
     var listed = 0
     for at in start..min(start + moves.size, @count_in(scope)) {
+      invariant identical(@young, before.young) and @entries.size == before.entries.size
+      invariant 0 <= listed <= at - start
+      invariant if is_sound { @has_relocated(before, scope, outcome, start, at) }
+      invariant if is_sound {
+        before.has_listed(scope, outcome, moves[..listed], start, at)
+      }
+
       if scope is :young { @prefetch_young_entry(at + prefetch_distance) }
       number = if scope is :young { @young.listings[at].number } else { u32(at) }
       if number == no_entry { continue }
@@ -153,6 +219,9 @@ pub inline fn AddressTable.relocate(
 
     @repair(moves[..listed])
     moved += listed
+    prove if is_sound {
+      @has_relocated(before, scope, outcome, start + moves.size, start + moves.size)
+    }
   }
 
   // Every survivor is old.
@@ -163,10 +232,17 @@ pub inline fn AddressTable.relocate(
 // Files each listed entry under its key's new address, in time that depends only on the length of
 // the list. None of them may be in old_index.
 simd fn AddressTable.repair(edit self, moves: [Move]) {
+  spec is_sound = (old self).can_repair(moves)
+
   claim never allocates
+  claim identical(@young, old @young) and @entries.size == old @entries.size
+  claim if is_sound { @has_repaired(moves, old self) }
 
   for move in moves.first_items(prefetch_distance) { @old_index.prefetch(move.to) }
   for at, move in moves {
+    invariant @entries.size == old @entries.size
+    invariant if is_sound { @has_repaired(moves[..at], old self) }
+
     if moves.get(at + prefetch_distance) is some(later) { @old_index.prefetch(later.to) }
     edit entry = @entries[move.entry]
     entry.key = move.to

@@ -41,9 +41,10 @@ fn Subject.collect(edit self, scope: Scope, stride: Stride) {
   }
 
   var moves = [Move { entry: 0, to: 0 }; 5]
-  expect @table.drop_dead(scope, key => not dead.has(key)) == dead.size
+  expect @table.drop_dead(scope, key => not dead.has(key), proof_only([])) == dead.size
   moving = @table.entries.count(entry => targets.has(entry.key))
-  expect @table.relocate(scope, edit moves, value => relocated(value, targets)) == moving
+  expect @table.relocate(scope, edit moves, value => relocated(value, targets), proof_only([]))
+    == moving
   expect targets.keys().all(address => @table.get(address) is none)
 }
 
@@ -87,7 +88,7 @@ test "two keys can trade addresses in one collection" {
   var table = AddressTable(1), moves = [Move { entry: 0, to: 0 }; 1]
   for key in 1..=each(2, 3) { table.put(key, word.of_int(key)) }
   targets = Map.of_pairs([(Address(1), Address(2)), (2, 1), (3, 4)])
-  _ = table.relocate(:full, edit moves, value => relocated(value, targets))
+  _ = table.relocate(:full, edit moves, value => relocated(value, targets), proof_only([]))
   expect table.get(1) == word.of_int(2) and table.get(2) == word.of_int(1)
 }
 
@@ -96,7 +97,7 @@ test "a table that has emptied gives up its buckets, so later repairs don't pay 
   for key in 1..=1000 { table.put(key, word.nil) }
   for key in 2..=1000 { _ = table.remove(key) }
   targets = Map.of_pairs([(Address(1), Address(5000))])
-  _ = table.relocate(:full, edit moves, value => relocated(value, targets))
+  _ = table.relocate(:full, edit moves, value => relocated(value, targets), proof_only([]))
   expect table.old_index.capacity <= 8 and table.get(5000) == word.nil
 }
 

@@ -1,5 +1,7 @@
 // All of a heap's address tables, and their share of a collection.
 
+part proofs/table_set
+
 import ./address_table { AddressTable, Entry, Move }
 import ./evacuation { Scope }
 import ./live_map { LiveMap }
@@ -101,10 +103,19 @@ pub simd fn TableSet.repair(edit self, scope: Scope, live: LiveMap) -> Counts {
     edit table = @slots[slot].table
     counts.visited += table.count_in(scope)
     if is_weak {
-      counts.dropped += table.drop_dead(scope, key => live.survives(key))
+      counts.dropped += table.drop_dead(
+        scope,
+        key => live.survives(key),
+        proof_only(dead_keys(table.entries, live)),
+      )
     }
 
-    counts.repaired += table.relocate(scope, edit @moves, value => live.relocated(value))
+    counts.repaired += table.relocate(
+      scope,
+      edit @moves,
+      value => live.relocated(value),
+      proof_only(forwarded_entries(table.entries, live)),
+    )
   }
 
   @due.clear()
