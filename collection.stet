@@ -67,7 +67,7 @@ fn Heap.collect(edit self, scope: Scope) -> Report {
 fn Heap.mark(edit self, scope: Scope) {
   match scope {
     :young => {
-      @marker.reset(@young_area.top)
+      @marker.reset(@young_area.top, @memory, @layout)
       for position, at in @remembered_fields.places {
         @remembered_fields.prefetch_after(@memory, position)
         @marker.keep(edit @memory, @memory[at])
@@ -76,7 +76,7 @@ fn Heap.mark(edit self, scope: Scope) {
       for at in @remembered_roots.places { @marker.keep(edit @memory, @roots[at]) }
     }
     :full => {
-      @marker.reset(@old_area.top)
+      @marker.reset(@old_area.top, @memory, @layout)
       for root in @roots { @marker.keep(edit @memory, root) }
     }
   }

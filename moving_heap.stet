@@ -11,6 +11,7 @@ import ./core/evacuation { Evacuation }
 import ./core/header
 import ./core/identity
 import ./core/marker { Marker }
+import ./core/proofs/layout { Layout }
 import ./core/remembered { RememberedSet }
 import ./core/table_set { TableSet }
 import ./core/word { Word, row_words }
@@ -68,6 +69,7 @@ pub unique type Heap {
   vacant_roots: List<Size> = [],
   tables: TableSet,
   marker: Marker,
+  layout: ProofOnly<Layout> = proof_only(Layout {}),
   // The fields of the object that's being made, which are roots while room is made for it.
   new_fields: List<Word> = [],
   // The words that survived the last full collection.

@@ -38,11 +38,12 @@ pub fn LiveMap.new(young_end: Address) -> LiveMap {
 }
 
 // Starts a collection, in which nothing is live yet.
-pub fn LiveMap.reset(edit self, condemned_end: Address) {
+pub fn LiveMap.reset(edit self, condemned_end: Address, layout: ProofOnly<Layout>) {
   claim every at: Int { not @marks().live.has(at) and not @marks().growth.has(at) }
   claim @condemned_end == condemned_end and @growing.is_empty() and @skew == old @skew
+  claim identical(@layout, layout)
 
-  @condemned_end = condemned_end
+  (@condemned_end, @layout) = (condemned_end, layout)
   @blocks.clear()
   @blocks.grow_to(@blocks_below(condemned_end) + 1, Block {})  // `mark_small` needs the spare one.
   @growth.clear()

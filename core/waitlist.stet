@@ -5,28 +5,75 @@
 // of entries in which each value leads to another key.
 
 import ./header
-import ./word { Word }
+import ./proofs/layout { Layout }
+import ./word { Address, Word }
 
 // `displaced` is the key's header, or a link to the value that began to wait before this one.
-type Waiter { value: Word, displaced: Word }
+pub data Waiter { key: ProofOnly<Address>, value: Word, displaced: Word }
 
-pub type Waitlist { waiters: List<Waiter> }
+pub type Waitlist { pub readonly waiters: List<Waiter> }
 
 pub fn Waitlist.new() -> Waitlist { Waitlist { waiters: [] } }
 
 pub fn Waitlist.clear(edit self) { @waiters.clear() }
 
 // Makes a value wait for the key whose first word this is.
-pub fn Waitlist.add(edit self, edit key_head: Word, value: Word) {
-  @waiters.push(Waiter { value, displaced: key_head })
+pub fn Waitlist.add(edit self, edit key_head: Word, key: ProofOnly<Address>, value: Word) {
+  @waiters.push(Waiter { key, value, displaced: key_head })
   key_head = header.awaited_by(@waiters.size - 1)
 }
 
-// Passes on all the values that wait for a key, and gives the key its real header back.
-pub fn Waitlist.wake(self, edit key_head: Word, keep: fn(Word)) {
+// Adds all the values that wait for a key to `reached`, and gives the key its real header back.
+pub fn Waitlist.wake(
+  self,
+  edit key_head: Word,
+  edit reached: List<Address>,
+  key: ProofOnly<Address>,
+  layout: ProofOnly<Layout>,
+) {
+  spec is_sound = @is_valid(layout) and @is_link(old key_head, key, @waiters.size, layout)
+
+  claim (old reached).is_prefix_of(reached)
+  claim every at in reached {
+    (old reached).has(at) or any waiter in @waiters { word.to_address(waiter.value) == at }
+  }
+
+  claim if is_sound { key_head == layout.head(key) }
+  claim if is_sound {
+    every waiter in @waiters {
+      if waiter.key == key { reached.has(word.to_address(waiter.value)) }
+    }
+  }
+
+  spec var end = @waiters.size
   while header.is_awaited(key_head) {
+    invariant (old reached).is_prefix_of(reached) and 0 <= end <= @waiters.size
+    invariant every at in reached {
+      (old reached).has(at) or any waiter in @waiters { word.to_address(waiter.value) == at }
+    }
+
+    invariant if is_sound { @is_link(key_head, key, end, layout) }
+    invariant if is_sound {
+      every at in end..@waiters.size {
+        if @waiters[at].key == key { reached.has(word.to_address(@waiters[at].value)) }
+      }
+    }
+
     waiter = @waiters[header.waiter(key_head)]
-    keep(waiter.value)
+    spec end = header.waiter(key_head)
+    reached.push(word.to_address(waiter.value))
     key_head = waiter.displaced
   }
+}
+
+pub spec fn Waitlist.is_valid(self, layout: Layout) -> Bool {
+  every at, waiter in @waiters { @is_link(waiter.displaced, waiter.key, at, layout) }
+}
+
+// Whether a word leads to the last of a key's waiters below `end`, or is its header if it has none.
+pub spec fn Waitlist.is_link(self, link: Word, key: Int, end: Int, layout: Layout) -> Bool {
+  last = if header.is_awaited(link) { header.waiter(link) } else { -1 }
+  last < end <= @waiters.size
+    and (if last >= 0 { @waiters[last].key == key } else { link == layout.head(key) })
+    and every at in last + 1..end { @waiters[at].key != key }
 }
