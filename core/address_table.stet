@@ -75,20 +75,21 @@ pub inline fn AddressTable.remove(edit self, key: Address) -> Word? {
 
 // How many entries a collection has to visit.
 pub fn AddressTable.count_in(self, scope: Scope) -> Size {
+  claim result == @entries_in(scope).size
+
   match scope {
     :young => @young.listings.size
     :full => @entries.size
   }
 }
 
-pub inline fn AddressTable.each_in(self, scope: Scope, visit: fn(Entry)) {
-  match scope {
-    :young => for at, listing in @young.listings {
-      @prefetch_young_entry(at + prefetch_distance)
-      visit(@entries[listing.number])
-    }
-    :full => for entry in @entries { visit(entry) }
-  }
+// One of those entries, for a loop that takes them in order.
+pub inline fn AddressTable.entry_in(self, scope: Scope, at: Int) -> Entry {
+  claim result == @entries_in(scope)[at]
+
+  if scope is :full { return @entries[at] }
+  @prefetch_young_entry(at + prefetch_distance)
+  @entries[@young.listings[at].number]
 }
 
 // Removes the entries in a collection's scope whose keys didn't survive it, and returns how many.

@@ -6,9 +6,13 @@ import ./address_table { AddressTable, Entry, Move }
 import ./evacuation { Scope }
 import ./live_map { LiveMap }
 import ./marker { Marker }
+import ./proofs/layout { Layout }
 import ./word { Address, Word }
 
 pub type KeyStrength = strong | weak
+
+// What a round of marking does with each entry of the strong tables, or of the weak ones.
+type Round = keep_strong | keep_values_of_live_keys | wait_for_keys
 
 // A table gets its list of moves in pieces of this size, which stay in the cache.
 const moves_at_once = 1024
@@ -16,7 +20,7 @@ const moves_at_once = 1024
 type Slot { table: AddressTable, keys: KeyStrength = :strong, is_due: Bool = false }
 
 pub type TableSet {
-  young_end: Address,
+  pub readonly young_end: Address,
   slots: List<Slot> = [],
   vacant: List<Size> = [],
   // The slots that the next collection has to visit. A young one never looks at the rest.
@@ -28,10 +32,18 @@ pub type TableSet {
 // What a collection did to the tables' entries.
 pub data Counts { visited: Int = 0, repaired: Int = 0, dropped: Int = 0 }
 
-pub fn TableSet.new(young_end: Address) -> TableSet { TableSet { young_end } }
+pub fn TableSet.new(young_end: Address) -> TableSet {
+  claim result.is_valid() and result.young_end == young_end
+  claim every slot: Int { result.entries(slot).is_empty() }
+
+  TableSet { young_end }
+}
 
 // Adds an empty table, and returns its slot.
 pub fn TableSet.add(edit self, keys: KeyStrength) -> Size {
+  claim if (old self).is_valid() { @is_valid() }
+  claim @has_entries_of(old self)
+
   slot = @vacant.pop() else @slots.size
   if slot == @slots.size { @slots.push(Slot { table: AddressTable(@young_end) }) }
   @slots[slot].keys = keys
@@ -39,6 +51,9 @@ pub fn TableSet.add(edit self, keys: KeyStrength) -> Size {
 }
 
 pub fn TableSet.release(edit self, slot: Size) {
+  claim if (old self).is_valid() { @is_valid() }
+  claim @entries(slot).is_empty() and @agrees_but_for(slot, old self)
+
   @slots[slot].table = AddressTable(@young_end)
   @vacant.push(slot)
 }
@@ -46,45 +61,61 @@ pub fn TableSet.release(edit self, slot: Size) {
 pub fn TableSet.table(self, slot: Size) -> read AddressTable { @slots[slot].table }
 
 pub inline fn TableSet.put(edit self, slot: Size, key: Address, value: Word) {
+  claim if (old self).is_valid() {
+    @is_valid() and @table(slot).has_changed(key, value, (old self).table(slot))
+  }
+
+  claim @agrees_but_for(slot, old self)
+
   @slots[slot].table.put(key, value)
   if @slots[slot].table.count_in(:young) > 0 { @mark_due(slot) }
 }
 
 pub inline fn TableSet.remove(edit self, slot: Size, key: Address) -> Word? {
+  claim if (old self).is_valid() {
+    @is_valid() and @table(slot).has_changed(key, none, (old self).table(slot))
+  }
+
+  claim if (old self).is_valid() { (old self).table(slot).has_answer(key, result) }
+  claim @agrees_but_for(slot, old self)
+
   @slots[slot].table.remove(key)
 }
 
 // Marks whatever the tables keep alive, and all that can be reached from that or from the roots.
 pub fn TableSet.mark(edit self, scope: Scope, edit marker: Marker, edit memory: [Word]) {
-  if scope is :full {
-    for slot in 0..@slots.size { @mark_due(slot) }
+  spec is_sound = (old self).can_mark(scope, old marker, old memory)
+
+  claim marker.is_idle() and @has_tables_of(old self)
+  claim if is_sound { marker.is_sound(memory) and marker.follows_from(old marker) }
+  claim if is_sound {
+    @is_valid() and @is_due_for(scope) and @is_marked(marker.live)
   }
 
-  @each_due_entry(scope, :strong, entry => {
-    marker.keep(edit memory, word.of_object(entry.key, 0))
-    marker.keep(edit memory, entry.value)
-  })
+  if scope is :full { @mark_all_due() }
+  _ = @run_round(:keep_strong, scope, edit marker, edit memory)
 
   // A round or two usually settles the weak entries, without touching a dead key.
   marker.keep_reachable(edit memory)
   for _ in 0..2 {
-    var is_settled = true
-    @each_due_entry(scope, :weak, entry => {
-      if marker.live.survives(entry.key) & marker.is_in_doubt(entry.value) {
-        marker.keep(edit memory, entry.value)
-        is_settled = false
-      }
-    })
+    invariant marker.is_idle()
+    invariant if is_sound { marker.is_sound(memory) and marker.follows_from(old marker) }
+    invariant if is_sound { @has_had(:keep_strong, scope, marker, @due.size) }
 
-    if is_settled { return }
+    if @run_round(:keep_values_of_live_keys, scope, edit marker, edit memory) {
+      proof if is_sound {
+        rounds_mark_all(self, scope, marker, memory, :keep_values_of_live_keys)
+      }
+
+      return
+    }
+
     marker.keep_reachable(edit memory)
   }
 
-  @each_due_entry(scope, :weak, entry => {
-    marker.keep_if_key_survives(edit memory, entry.key, entry.value)
-  })
-
+  _ = @run_round(:wait_for_keys, scope, edit marker, edit memory)
   marker.keep_reachable(edit memory)
+  proof if is_sound { rounds_mark_all(self, scope, marker, memory, :wait_for_keys) }
 }
 
 // Takes all the memory that repairing the tables could need.
@@ -122,9 +153,93 @@ pub simd fn TableSet.repair(edit self, scope: Scope, live: LiveMap) -> Counts {
   counts
 }
 
-inline fn TableSet.each_due_entry(self, scope: Scope, keys: KeyStrength, visit: fn(Entry)) {
-  for slot in @due {
-    if @slots[slot].keys == keys { @slots[slot].table.each_in(scope, visit) }
+// Returns whether it's sure that there was nothing to do.
+inline fn TableSet.run_round(
+  self,
+  round: Round,
+  scope: Scope,
+  edit marker: Marker,
+  edit memory: [Word],
+) -> Bool {
+  spec is_sound = @can_mark(scope, old marker, old memory)
+
+  claim if result { identical(marker, old marker) }
+  claim if is_sound { marker.is_sound(memory) and marker.follows_from(old marker) }
+  claim if is_sound and (result or round is not :keep_values_of_live_keys) {
+    @has_had(round, scope, marker, @due.size)
+  }
+
+  var is_settled = true
+  for done, slot in @due {
+    invariant if is_settled { identical(marker, old marker) }
+    invariant if is_sound { marker.is_sound(memory) and marker.follows_from(old marker) }
+    invariant if is_sound and (is_settled or round is not :keep_values_of_live_keys) {
+      @has_had(round, scope, marker, done)
+    }
+
+    if (@slots[slot].keys is :strong) != (round is :keep_strong) { continue }
+    table = @slots[slot].table
+    proof if is_sound { address_table.visits_its_scope(table, scope) }
+    if not mark_entries(table, round, scope, edit marker, edit memory) { is_settled = false }
+  }
+
+  is_settled
+}
+
+inline fn mark_entries(
+  table: AddressTable,
+  round: Round,
+  scope: Scope,
+  edit marker: Marker,
+  edit memory: [Word],
+) -> Bool {
+  spec entries = table.entries_in(scope)
+  spec is_sound = (old marker).is_sound(old memory) and are_in(entries, (old marker).live.layout)
+
+  claim if result { identical(marker, old marker) }
+  claim if is_sound { marker.is_sound(memory) and marker.follows_from(old marker) }
+  claim if is_sound and (result or round is not :keep_values_of_live_keys) {
+    have_had(entries, round, marker)
+  }
+
+  var is_settled = true
+  for at in 0..table.count_in(scope) {
+    invariant if is_settled { identical(marker, old marker) }
+    invariant if is_sound { marker.is_sound(memory) and marker.follows_from(old marker) }
+    invariant if is_sound and (is_settled or round is not :keep_values_of_live_keys) {
+      have_had(entries[..at], round, marker)
+    }
+
+    entry = table.entry_in(scope, at)
+    match round {
+      :keep_strong => {
+        marker.keep(edit memory, word.of_object(entry.key, 0))
+        marker.keep(edit memory, entry.value)
+      }
+      :keep_values_of_live_keys => {
+        if not (marker.live.survives(entry.key) & marker.is_in_doubt(entry.value)) { continue }
+        marker.keep(edit memory, entry.value)
+      }
+      :wait_for_keys => marker.keep_if_key_survives(edit memory, entry.key, entry.value)
+    }
+
+    is_settled = false
+  }
+
+  is_settled
+}
+
+fn TableSet.mark_all_due(edit self) {
+  claim @has_tables_of(old self)
+  claim if (old self).is_valid() { @is_valid() and @is_due_for(:full) }
+
+  for slot in 0..@slots.size {
+    invariant @has_tables_of(old self)
+    invariant if (old self).is_valid() {
+      @is_valid() and every earlier in 0..slot { @slots[earlier].is_due }
+    }
+
+    @mark_due(slot)
   }
 }
 

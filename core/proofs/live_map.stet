@@ -26,6 +26,10 @@ pub spec fn LiveMap.keeps(self, at: Int) -> Bool {
   @layout.has(at) and (at >= @condemned_end or @marks().live.has(at))
 }
 
+pub spec fn LiveMap.keeps_value(self, value: Word) -> Bool {
+  word.is_int(value) or word.to_address(value) == 0 or @keeps(word.to_address(value))
+}
+
 // Whether only whole objects are marked, with growth for just those that were hashed in place.
 pub spec fn LiveMap.has_whole_objects(self) -> Bool {
   (live, growth) = (@marks().live, @marks().growth)

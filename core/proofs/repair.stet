@@ -7,6 +7,27 @@ pub spec fn AddressTable.is_in(self, scope: Scope, entry: Entry) -> Bool {
   scope is :full or @is_young_entry(entry)
 }
 
+pub spec fn AddressTable.entries_in(self, scope: Scope) -> [Entry] {
+  if scope is :full { return @entries }
+  @young.listings.map(listing => @entries.get(listing.number) else Entry { key: 0, value: 0 })
+}
+
+// A collection visits just the entries in its scope.
+pub proof fn visits_its_scope(table: AddressTable, scope: Scope) {
+  require table.is_valid()
+  claim every entry in table.entries_in(scope) {
+    table.entries.has(entry) and table.is_in(scope, entry)
+  }
+
+  claim every entry in table.entries {
+    if table.is_in(scope, entry) { table.entries_in(scope).has(entry) }
+  }
+
+  claim table.can_relocate(scope)
+
+  keys_are_distinct(table)
+}
+
 // This is all that's left of `is_valid` once the dead keys have been dropped.
 pub spec fn AddressTable.can_relocate(self, scope: Scope) -> Bool {
   has_distinct_keys(@entries)
