@@ -1,6 +1,6 @@
 // All of a heap's address tables, and their share of a collection.
 
-part proofs/table_set
+part proofs/table_marking, proofs/table_repair
 
 import ./address_table { AddressTable, Entry, Move }
 import ./evacuation { Scope }
@@ -120,37 +120,76 @@ pub fn TableSet.mark(edit self, scope: Scope, edit marker: Marker, edit memory: 
 
 // Takes all the memory that repairing the tables could need.
 pub fn TableSet.reserve(edit self, scope: Scope) {
-  for slot in @due {
+  claim identical(self, TableSet { ..old self, moves: @moves }) and @has_room_for(scope)
+
+  for done, slot in @due {
+    invariant @moves.size > 0 or every earlier in @due[..done] { @has_nothing_in(earlier, scope) }
+
     @moves.grow_to(min(@slots[slot].table.count_in(scope), moves_at_once), Move { entry: 0, to: 0 })
   }
 }
 
 // Drops the entries whose weak keys died, and gives each table the list of its entries that moved.
 pub simd fn TableSet.repair(edit self, scope: Scope, live: LiveMap) -> Counts {
+  spec is_sound = (old self).can_repair(scope, live)
+
+  claim @young_end == old @young_end
+  claim if is_sound {
+    @is_valid() and every slot: Int { are_repaired(@entries(slot), (old self).entries(slot), live) }
+  }
+
   var counts = Counts {}
-  for slot in @due {
-    @slots[slot].is_due = false
-    is_weak = @slots[slot].keys is :weak
-    edit table = @slots[slot].table
-    counts.visited += table.count_in(scope)
-    if is_weak {
-      counts.dropped += table.drop_dead(
-        scope,
-        key => live.survives(key),
-        proof_only(dead_keys(table.entries, live)),
-      )
+  for done, slot in @due {
+    invariant @moves.size == old @moves.size and @slots.size == old @slots.size
+    invariant if is_sound {
+      every at, other in @slots {
+        if @due[..done].has(at) {
+          other.is_repaired((old @slots)[at], live)
+        } else {
+          identical(other, (old @slots)[at])
+        }
+      }
     }
 
-    counts.repaired += table.relocate(
+    @slots[slot].repair(scope, live, edit @moves, edit counts)
+  }
+
+  proof if is_sound { others_need_no_repair(old self, scope, live) }
+  @due.clear()
+  counts
+}
+
+inline fn Slot.repair(
+  edit self,
+  scope: Scope,
+  live: LiveMap,
+  edit moves: [Move],
+  edit counts: Counts,
+) {
+  spec is_sound =
+    (old self).can_repair(scope, live) and (moves.size > 0 or (old @table).count_in(scope) == 0)
+
+  claim if is_sound { @is_repaired(old self, live) }
+
+  proof if is_sound { address_table.visits_its_scope(@table, scope) }
+  @is_due = false
+  counts.visited += @table.count_in(scope)
+  if @keys is :weak {
+    counts.dropped += @table.drop_dead(
       scope,
-      edit @moves,
-      value => live.relocated(value),
-      proof_only(forwarded_entries(table.entries, live)),
+      key => live.survives(key),
+      proof_only(dead_keys(@table.entries, live)),
     )
   }
 
-  @due.clear()
-  counts
+  proof if is_sound { outcome_is_allowed(@table, scope, live) }
+  spec outcome = forwarded_entries(@table.entries, live)
+  counts.repaired += @table.relocate(
+    scope,
+    edit moves,
+    value => live.relocated(value),
+    proof_only(outcome),
+  )
 }
 
 // Returns whether it's sure that there was nothing to do.

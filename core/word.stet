@@ -48,7 +48,7 @@ pub fn of_object(address: Address, kind: KindHint) -> Word {
 // A reference to the same object, once that has moved.
 pub fn moved_to(reference: Word, address: Address) -> Word {
   claim to_address(result) == address and to_hint(result) == to_hint(reference)
-  claim is_int(result) == is_int(reference)
+  claim is_int(result) == is_int(reference) and is_remembered(result) == is_remembered(reference)
 
   (u64(address) << 16) | (reference & (first_reference - 1))
 }

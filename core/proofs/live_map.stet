@@ -86,12 +86,43 @@ pub spec fn LiveMap.keeps_objects_whole(self) -> Bool {
   }
 }
 
+// Where a survivor will be, whether or not it moves.
+pub spec fn LiveMap.destination(self, at: Int) -> Int {
+  if at >= @condemned_end { at } else { @position(at) }
+}
+
+// Whether every survivor will have an address of its own, at or above floor.
+pub spec fn LiveMap.is_one_to_one(self, floor: Int) -> Bool {
+  (every at: Int {
+    if @keeps(at) { max(floor, 1) <= @destination(at) < 1 << 48 }
+  })
+    and every at: Int {
+      every other: Int {
+        if @keeps(at) and @keeps(other) and at != other { @destination(at) != @destination(other) }
+      }
+    }
+}
+
 // What a value becomes.
 pub spec fn LiveMap.forwarded(self, value: Word) -> Word {
   opaque
   if not word.points_below(value, @condemned_end) { return value }
   to = @position(word.to_address(value))
   if 0 <= to < 1 << 48 { word.moved_to(value, to) } else { value }
+}
+
+// A reference follows its object, and any other value stays as it is.
+pub proof fn forwarding_follows(live: LiveMap, floor: Int) {
+  require live.is_one_to_one(floor)
+  claim every value: Word {
+    after = live.forwarded(value)
+    (if not word.points_below(value, live.condemned_end) { after == value })
+      and word.is_int(after) == word.is_int(value)
+      and word.is_remembered(after) == word.is_remembered(value)
+      and if not word.is_int(value) and live.keeps(word.to_address(value)) {
+        word.to_address(after) == live.destination(word.to_address(value))
+      }
+  }
 }
 
 proof fn counts_in_block(live: LiveMap, block: Int, bit: Int) {
