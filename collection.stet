@@ -65,24 +65,50 @@ fn Heap.collect(edit self, scope: Scope) -> Report {
 
 // Finds the survivors.
 fn Heap.mark(edit self, scope: Scope) {
+  spec was_valid = (old self).is_valid()
+
+  claim if was_valid { @is_marked(scope) and @has_only_marked(old self) }
+
+  @marker.reset(if scope is :full { @old_area.top } else { @young_area.top }, @memory, @layout)
   match scope {
     :young => {
-      @marker.reset(@young_area.top, @memory, @layout)
       for position, at in @remembered_fields.places {
+        invariant if was_valid { (old self).is_marking(scope, @marker, @memory) }
+        invariant if was_valid {
+          every earlier in @remembered_fields.places[..position] {
+            @marker.is_kept(peek(old @memory, earlier))
+          }
+        }
+
         @remembered_fields.prefetch_after(@memory, position)
         @marker.keep(edit @memory, @memory[at])
       }
 
-      for at in @remembered_roots.places { @marker.keep(edit @memory, @roots[at]) }
+      spec with_fields = @marker
+      for position, at in @remembered_roots.places {
+        invariant if was_valid {
+          @marker.is_sound(@memory) and @marker.follows_from(with_fields)
+        }
+
+        invariant if was_valid {
+          every earlier in @remembered_roots.places[..position] {
+            @marker.is_kept(peek(@roots, earlier))
+          }
+        }
+
+        @marker.keep(edit @memory, @roots[at])
+      }
     }
-    :full => {
-      @marker.reset(@old_area.top, @memory, @layout)
-      for root in @roots { @marker.keep(edit @memory, root) }
-    }
+    :full => @marker.keep_all(edit @memory, @roots)
   }
 
-  for field in @new_fields { @marker.keep(edit @memory, field) }
+  @marker.keep_all(edit @memory, @new_fields)
+  prove if was_valid {
+    (old self).is_marking(scope, @marker, @memory) and (old self).has_kept_starts(scope, @marker)
+  }
+
   @tables.mark(scope, edit @marker, edit @memory)
+  proof if was_valid { marking_finds_all(self, old self, scope) }
 }
 
 fn Heap.plan(self, scope: Scope) -> Evacuation {

@@ -4,8 +4,9 @@
 
 pub module
 
-part collection, tables
+part collection, tables, proofs/collecting, proofs/kept, proofs/valid
 
+import ./core/address_table { Entry }
 import ./core/area { Area }
 import ./core/evacuation { Evacuation }
 import ./core/header
@@ -14,7 +15,7 @@ import ./core/marker { Marker }
 import ./core/proofs/layout { Layout }
 import ./core/remembered { RememberedSet }
 import ./core/table_set { TableSet }
-import ./core/word { Word, row_words }
+import ./core/word { Word, peek, row_words }
 
 // How many words ahead of the newest object to load memory.
 const prefetch_distance = 128
@@ -70,6 +71,8 @@ pub unique type Heap {
   tables: TableSet,
   marker: Marker,
   layout: ProofOnly<Layout> = proof_only(Layout {}),
+  // Every identity that an object has been given.
+  identities: ProofOnly<List<Word>> = proof_only([]),
   // The fields of the object that's being made, which are roots while room is made for it.
   new_fields: List<Word> = [],
   // The words that survived the last full collection.

@@ -55,6 +55,24 @@ pub inline fn Marker.keep(edit self, edit memory: [Word], value: Word) {
   if @reached.size >= batch_size { @keep_reachable(edit memory) }
 }
 
+pub inline fn Marker.keep_all(edit self, edit memory: [Word], values: [Word]) {
+  spec is_sound = (old self).is_sound(old memory)
+    and every value in values { (old @live).layout.is_value(value) }
+
+  claim if is_sound {
+    @is_sound(memory) and @follows_from(old self) and every value in values { @is_kept(value) }
+  }
+
+  for at, value in values {
+    invariant if is_sound { @is_sound(memory) and @follows_from(old self) }
+    invariant if is_sound {
+      every earlier in values[..at] { @is_kept(earlier) }
+    }
+
+    @keep(edit memory, value)
+  }
+}
+
 // Whether a value refers to an object that isn't known to survive.
 pub fn Marker.is_in_doubt(self, value: Word) -> Bool {
   word.points_below(value, @live.condemned_end) and not @live.is_marked(word.to_address(value))

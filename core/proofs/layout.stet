@@ -16,6 +16,10 @@ pub spec fn Layout.fields_end(self, at: Int) -> Int { at + 1 + header.field_coun
 
 pub spec fn Layout.end(self, at: Int) -> Int { at + header.object_words(@head(at)) }
 
+pub spec fn Layout.is_field(self, field: Int) -> Bool {
+  any at: Int { @has(at) and at < field < @fields_end(at) }
+}
+
 // Whether this object will gain a hidden word when it moves.
 pub spec fn Layout.will_grow(self, at: Int) -> Bool {
   @has(at) and header.is_hashed_in_place(@head(at))

@@ -1,0 +1,84 @@
+// What it means for a heap to have kept what it had, across a call that may collect.
+
+part of moving_heap
+
+// Whether all that the roots and the tables lead to is as it was, wherever it is now.
+pub spec fn Heap.has_kept_all(self, before: Heap) -> Bool {
+  @has_kept_objects(before) and @has_kept_roots(before) and @has_kept_entries(before)
+}
+
+// Each survivor has its kind, its fields and its hash. It has grown only if it was hashed in place
+// and has been moved.
+pub spec fn Heap.has_kept_objects(self, before: Heap) -> Bool {
+  @has_kept_hashes(before) and every at: Int {
+    if @has_survived(at, before) {
+      (to, head) = (@new_address(at, before), before.layout.head(at))
+      was_moved = @collections != before.collections and at < @marker.live.condemned_end
+      @layout.head(to) == (if was_moved { header.after_move(head) } else { head })
+        and every field in at + 1..before.layout.fields_end(at) {
+          @is_same_value(peek(@memory, to + field - at), peek(before.memory, field), before)
+        }
+    }
+  }
+}
+
+// Each survivor has the hash that it had, or still has none.
+pub spec fn Heap.has_kept_hashes(self, before: Heap) -> Bool {
+  every at: Int {
+    if @has_survived(at, before) {
+      to = @new_address(at, before)
+      @layout.has(to) and @identity_at(to) == before.identity_at(at)
+    }
+  }
+}
+
+pub spec fn Heap.has_kept_roots(self, before: Heap) -> Bool {
+  every slot: Int {
+    @is_same_value(peek(@roots, slot), peek(before.roots, slot), before)
+  }
+}
+
+// Each key that survives has its entry, as every strong key does, and no other object has one.
+pub spec fn Heap.has_kept_entries(self, before: Heap) -> Bool {
+  every slot: Int {
+    (entries, earlier) = (@tables.entries(slot), before.tables.entries(slot))
+    (every was in earlier {
+      if before.tables.is_strong(slot) or @has_survived(was.key, before) {
+        any entry in entries { @is_same_entry(entry, was, before) }
+      }
+    })
+      and every entry in entries {
+        any was in earlier { @is_same_entry(entry, was, before) }
+      }
+  }
+}
+
+spec fn Heap.is_same_entry(self, entry: Entry, was: Entry, before: Heap) -> Bool {
+  @has_survived(was.key, before)
+    and entry.key == @new_address(was.key, before)
+    and @is_same_value(entry.value, was.value, before)
+}
+
+// Whether two words are the same integer, both nil, or refer to the same object, which survived.
+spec fn Heap.is_same_value(self, value: Word, was: Word, before: Heap) -> Bool {
+  at = word.to_address(was)
+  word.is_int(value) == word.is_int(was)
+    and if word.is_int(was) {
+      word.to_int(value) == word.to_int(was)
+    } else if at == 0 {
+      word.to_address(value) == 0
+    } else {
+      @has_survived(at, before)
+        and word.to_address(value) == @new_address(at, before)
+        and word.to_hint(value) == word.to_hint(was)
+    }
+}
+
+// A call runs at most one collection, and the live map still says what that did.
+spec fn Heap.has_survived(self, at: Int, before: Heap) -> Bool {
+  before.layout.has(at) and (@collections == before.collections or @marker.live.keeps(at))
+}
+
+spec fn Heap.new_address(self, at: Int, before: Heap) -> Int {
+  if @collections == before.collections { at } else { @marker.live.destination(at) }
+}
