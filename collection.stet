@@ -53,13 +53,22 @@ fn Heap.make_room(edit self, words: Int) {
 }
 
 fn Heap.collect(edit self, scope: Scope) -> Report {
+  claim if (old self).is_valid() { @is_valid() and @has_kept_all(old self) }
+  claim @collections == old @collections + 1
+
   @mark(scope)
   mover = @plan(scope)
-  report = @evacuate(mover, @reserve(mover))
+  moved_words = @reserve(mover)
+  spec ready = self
+  report = @evacuate(mover, moved_words)
   if scope is :full { @last_live_words = report.moved_words }
   @update_young_limit()
-  @collections += 1
   @last_report = report
+  proof if (old self).is_valid() {
+    evacuation_keeps_all(self, ready, mover, moved_words)
+    marking_changes_nothing_kept(self, ready, old self)
+  }
+
   report
 }
 
@@ -112,12 +121,25 @@ fn Heap.mark(edit self, scope: Scope) {
 }
 
 fn Heap.plan(self, scope: Scope) -> Evacuation {
+  claim result.scope == scope and if @is_marked(scope) { @is_planned_by(result) }
+
   if scope is :young { return Evacuation.of_young(@young_area, @old_area) }
   Evacuation.of_both(@young_area, @old_area, @young_end, @marker.live.survivors_in(@old_area))
 }
 
 // Takes all the memory that moving needs, and returns how many words the survivors will take.
 fn Heap.reserve(edit self, mover: Evacuation) -> Size {
+  spec was_planned = (old self).is_marked(mover.scope) and (old self).is_planned_by(mover)
+
+  // So it never finds that it needs more room than was reserved.
+  claim before Evacuation.place_survivors(_, live) {
+    if was_planned { mover.room_needed(live) <= mover.limit - mover.start }
+  }
+
+  claim if was_planned { @is_ready(mover, result) }
+  claim @has_only_reserved(old self)
+
+  proof if was_planned { evacuation.room_is_enough(mover, @marker.live) }
   moved_words = mover.place_survivors(edit @marker.live)
   @memory.grow_to(mover.start + mover.lift + moved_words, word.nil)
   @tables.reserve(mover.scope)
@@ -128,20 +150,33 @@ fn Heap.reserve(edit self, mover: Evacuation) -> Size {
 fn Heap.evacuate(edit self, mover: Evacuation, moved_words: Size) -> Report {
   // So memory can't run out while the heap is half moved.
   claim never allocates
+  claim if (old self).is_ready(mover, moved_words) {
+    @is_evacuation_of(old self, mover, moved_words)
+  }
 
-  // The remembered fields are about to move, and their places would then be wrong.
-  if mover.scope is :full {
-    @remembered_fields.clear(edit @memory)
-    @remembered_roots.clear(edit @roots)
+  spec was_ready = @is_ready(mover, moved_words)
+  proof if was_ready {
+    survivors_have_places(self, mover, moved_words)
+    live_map.new_layout_has_survivors(@marker.live, @young_end, 1 << 48)
   }
 
   @relocate_roots(mover.scope)
+  spec drained = @memory
+  proof if was_ready { draining_spares_headers(old self, mover.scope, drained) }
   mover.move_survivors(edit @memory, @marker.live, moved_words)
+  prove every at: Int {
+    if was_ready and @marker.live.keeps(at) { (old self).is_moved_in(@memory, at) }
+  } by {
+    survivor_is_moved(old self, mover, moved_words, drained, @memory, at)
+  }
+
   entries = @tables.repair(mover.scope, @marker.live)
 
   @young_area.restart_at(@young_area.start)
   if mover.scope is :full { @old_area.restart_at(mover.start) }
   @old_area.extend(moved_words)
+  @layout = proof_only(@marker.live.new_layout(1 << 48))
+  @collections += 1
   Report {
     scope: mover.scope,
     reserved_words: mover.reserved_words(),
@@ -154,14 +189,24 @@ fn Heap.evacuate(edit self, mover: Evacuation, moved_words: Size) -> Report {
 }
 
 simd fn Heap.relocate_roots(edit self, scope: Scope) {
+  spec was_placed = (old self).is_marked(scope) and (old @marker).live.is_one_to_one(old @young_end)
+
+  claim if was_placed { @has_relocated_roots(scope, old self) }
+
+  proof if was_placed { live_map.forwarding_follows(@marker.live, @young_end) }
   live = @marker.live
   match scope {
     :young => {
-      @remembered_fields.drain(edit @memory, value => live.relocated(value))
-      @remembered_roots.drain(edit @roots, value => live.relocated(value))
+      @remembered_fields.drain(edit @memory, live)
+      @remembered_roots.drain(edit @roots, live)
     }
-    :full => for edit root in @roots { root = live.relocated(root) }
+    :full => {
+      // The remembered fields are about to move, and their places would then be wrong.
+      @remembered_fields.clear(edit @memory)
+      @remembered_roots.clear(edit @roots)
+      live.relocate_all(edit @roots)
+    }
   }
 
-  for edit field in @new_fields { field = live.relocated(field) }
+  live.relocate_all(edit @new_fields)
 }

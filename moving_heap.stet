@@ -4,13 +4,14 @@
 
 pub module
 
-part collection, tables, proofs/collecting, proofs/kept, proofs/valid
+part collection, tables, proofs/evacuating, proofs/kept, proofs/marking, proofs/valid
 
 import ./core/address_table { Entry }
 import ./core/area { Area }
 import ./core/evacuation { Evacuation }
 import ./core/header
 import ./core/identity
+import ./core/live_map
 import ./core/marker { Marker }
 import ./core/proofs/layout { Layout }
 import ./core/remembered { RememberedSet }

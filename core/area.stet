@@ -39,6 +39,12 @@ pub fn Area.restart_at(edit self, start: Address) {
   self = Area { start, top: start, past_words: @serial(@top) }
 }
 
+pub spec fn Area.is_restart_of(self, before: Area, start: Int) -> Bool {
+  @start == start
+    and @pending_growth == 0
+    and @past_words == before.past_words + before.top - before.start
+}
+
 // Returns where to move this area's survivors to, at or above floor. That's below its start if they
 // can all slide down. Otherwise it's high enough that they all go up.
 pub fn Area.next_start(self, floor: Address, survivors: Survivors) -> Address {

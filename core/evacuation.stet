@@ -132,6 +132,11 @@ fn Evacuation.copy_survivors(self, edit memory: [Word], live: LiveMap, moved_wor
 
   proof if is_ready { areas_can_slide(self, live) }
   if @scope is :full { slide(edit memory, live, @old_area, @lift) }
+  prove if is_ready and @scope is :full {
+    has_copied(memory, old memory, live, @old_area.start, @old_area.top, @lift, true)
+  }
+
+  prove if is_ready { is_same_below(memory, old memory, @start + @lift) }
   slide(edit memory, live, @young_area, @lift)
   prove if is_ready {
     has_copied(memory, old memory, live, 0, live.condemned_end, @lift, true)
@@ -272,7 +277,7 @@ inline fn update_fields(edit copies: [Word], live: LiveMap) {
     at += 64
   }
 
-  for edit field in copies[at..] { field = live.relocated(field) }
+  live.relocate_all(edit copies[at..])
 }
 
 inline fn update_64_fields(edit words: [Word], live: LiveMap) {

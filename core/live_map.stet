@@ -6,6 +6,7 @@
 part proofs/live_map
 
 import ./area { Area, Survivors }
+import ./header
 import ./proofs/layout { Layout }
 import ./proofs/marks { Bitmap, Marks }
 import ./word { Address, Word }
@@ -179,6 +180,12 @@ pub inline fn LiveMap.relocated(self, value: Word) -> Word {
 
   if not word.points_below(value, @condemned_end) { return value }
   word.moved_to(value, @new_address(word.to_address(value)))
+}
+
+pub inline fn LiveMap.relocate_all(self, edit values: [Word]) {
+  claim every at in 0..values.size { values[at] == @forwarded((old values)[at]) }
+
+  for edit value in values { value = @relocated(value) }
 }
 
 fn LiveMap.bit_of(self, address: Address) -> Bit { (address + @skew) & 63 }

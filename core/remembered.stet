@@ -1,7 +1,8 @@
 // A remembered set: the places outside the young area that may refer to a young object. It lets a
 // young collection skip all other places, even those in the same large object.
 
-import ./word { Word }
+import ./live_map { LiveMap }
+import ./word { Word, peek }
 
 const prefetch_distance = 32
 
@@ -22,14 +23,64 @@ pub fn RememberedSet.prefetch_after(self, words: [Word], position: Size) {
   if @places.get(position + prefetch_distance) is some(at) { words.prefetch(at) }
 }
 
-// Empties the set, and replaces the value in each of its places.
-pub inline fn RememberedSet.drain(edit self, edit words: [Word], update: fn(Word) -> Word) {
+// Empties the set, and updates the value in each of its places.
+pub inline fn RememberedSet.drain(edit self, edit words: [Word], live: LiveMap) {
+  // A place may be listed twice, which is harmless if no new address looks condemned.
+  spec is_safe = every at in old @places { live.is_final(live.forwarded(unflagged(old words, at))) }
+
+  claim @places.is_empty()
+  claim if is_safe {
+    every at: Size {
+      peek(words, at)
+        == if (old @places).has(at) {
+          live.forwarded(unflagged(old words, at))
+        } else {
+          peek(old words, at)
+        }
+    }
+  }
+
   for position, at in @places {
+    invariant if is_safe {
+      every other: Size {
+        peek(words, other)
+          == if @places[..position].has(other) {
+            live.forwarded(unflagged(old words, other))
+          } else {
+            peek(old words, other)
+          }
+      }
+    }
+
     @prefetch_after(words, position)
-    words[at] = update(word.with_remembered(words[at], false))
+    words[at] = live.relocated(word.with_remembered(words[at], false))
   }
 
   @places.clear()
 }
 
-pub fn RememberedSet.clear(edit self, edit words: [Word]) { @drain(edit words, value => value) }
+pub fn RememberedSet.clear(edit self, edit words: [Word]) {
+  claim @places.is_empty()
+  claim every at: Size {
+    peek(words, at)
+      == if (old @places).has(at) { unflagged(old words, at) } else { peek(old words, at) }
+  }
+
+  for position, at in @places {
+    invariant every other: Size {
+      peek(words, other)
+        == if @places[..position].has(other) {
+          unflagged(old words, other)
+        } else {
+          peek(old words, other)
+        }
+    }
+
+    @prefetch_after(words, position)
+    words[at] = word.with_remembered(words[at], false)
+  }
+
+  @places.clear()
+}
+
+spec fn unflagged(words: [Word], at: Int) -> Word { word.with_remembered(peek(words, at), false) }

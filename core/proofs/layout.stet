@@ -84,3 +84,25 @@ pub spec fn Layout.has_fields_in(self, memory: [Word]) -> Bool {
     }
   }
 }
+
+pub proof fn counts_agree(layout: Layout, other: Layout, from: Int, to: Int) {
+  require every at in from..to { layout.will_grow(at) == other.will_grow(at) }
+  decreases max(to - from, 0)
+  claim layout.count_growing(from, to) == other.count_growing(from, to)
+
+  unfold layout.count_growing(from, to)
+  unfold other.count_growing(from, to)
+  if from < to { counts_agree(layout, other, from, to - 1) }
+}
+
+// Nothing from `middle` on adds to the count.
+pub proof fn count_of_none(layout: Layout, from: Int, middle: Int, to: Int) {
+  require from <= middle <= to, every at in middle..to { not layout.will_grow(at) }
+  decreases to - middle
+  claim layout.count_growing(from, to) == layout.count_growing(from, middle)
+  claim layout.count_growing(from, from) == 0
+
+  unfold layout.count_growing(from, to)
+  unfold layout.count_growing(from, from)
+  if middle < to { count_of_none(layout, from, middle, to - 1) }
+}

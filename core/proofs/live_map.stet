@@ -103,12 +103,61 @@ pub spec fn LiveMap.is_one_to_one(self, floor: Int) -> Bool {
     }
 }
 
+pub spec fn LiveMap.new_head(self, at: Int) -> Word {
+  if at >= @condemned_end { @layout.head(at) } else { header.after_move(@layout.head(at)) }
+}
+
+// Whether a layout has just the survivors, at their new addresses.
+pub spec fn LiveMap.is_new_layout(self, layout: Layout) -> Bool { @is_new_below(layout, 1 << 48) }
+
+pub spec fn LiveMap.is_new_below(self, layout: Layout, end: Int) -> Bool {
+  (every at: Int {
+    if @keeps(at) and at < end {
+      layout.has(@destination(at)) and layout.head(@destination(at)) == @new_head(at)
+    }
+  })
+    and every to: Int {
+      if layout.has(to) {
+        any at: Int { @keeps(at) and at < end and @destination(at) == to }
+      }
+    }
+}
+
+// The layout that the survivors below `end` will have.
+pub spec fn LiveMap.new_layout(self, end: Int) -> Layout {
+  opaque
+
+  decreases max(end, 0)
+
+  if end <= 0 { return Layout {} }
+  (rest, at) = (@new_layout(end - 1), end - 1)
+  if @keeps(at) {
+    Layout { heads: rest.heads.with_entry(@destination(at), @new_head(at)) }
+  } else {
+    rest
+  }
+}
+
+pub proof fn new_layout_has_survivors(live: LiveMap, floor: Int, end: Int) {
+  require live.is_one_to_one(floor), end <= 1 << 48
+  decreases max(end, 0)
+  claim live.is_new_below(live.new_layout(end), end)
+
+  unfold live.new_layout(end)
+  if end > 0 { new_layout_has_survivors(live, floor, end - 1) }
+}
+
 // What a value becomes.
 pub spec fn LiveMap.forwarded(self, value: Word) -> Word {
   opaque
   if not word.points_below(value, @condemned_end) { return value }
   to = @position(word.to_address(value))
   if 0 <= to < 1 << 48 { word.moved_to(value, to) } else { value }
+}
+
+// Whether updating a value again would leave it as it is.
+pub spec fn LiveMap.is_final(self, value: Word) -> Bool {
+  not word.is_remembered(value) and not word.points_below(value, @condemned_end)
 }
 
 // A reference follows its object, and any other value stays as it is.
@@ -119,6 +168,7 @@ pub proof fn forwarding_follows(live: LiveMap, floor: Int) {
     (if not word.points_below(value, live.condemned_end) { after == value })
       and word.is_int(after) == word.is_int(value)
       and word.is_remembered(after) == word.is_remembered(value)
+      and word.to_hint(after) == word.to_hint(value)
       and if not word.is_int(value) and live.keeps(word.to_address(value)) {
         word.to_address(after) == live.destination(word.to_address(value))
       }

@@ -1,4 +1,4 @@
-// Why a collection leaves a valid heap, which has kept all that could be reached.
+// Why marking finds all that the roots and the tables lead to.
 
 part of moving_heap
 
