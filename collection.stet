@@ -31,6 +31,10 @@ pub fn Heap.collect_all(edit self) -> ignorable Report { @collect(:full) }
 
 // Runs whichever collection is due, before making an object that the young area has no room for.
 fn Heap.make_room(edit self, words: Int) {
+  claim if (old self).is_valid() { @is_valid() and @has_kept_all(old self) }
+  claim @new_fields.size == old @new_fields.size
+
+  proof if @is_valid() { keeps_itself(self) }
   young_words = @young_end - @young_area.start
   starts_young = words <= young_words
   needed_words = @used_words() + words
@@ -54,7 +58,7 @@ fn Heap.make_room(edit self, words: Int) {
 
 fn Heap.collect(edit self, scope: Scope) -> Report {
   claim if (old self).is_valid() { @is_valid() and @has_kept_all(old self) }
-  claim @collections == old @collections + 1
+  claim @collections == old @collections + 1 and @new_fields.size == old @new_fields.size
 
   @mark(scope)
   mover = @plan(scope)

@@ -4,7 +4,13 @@
 
 pub module
 
-part collection, tables, proofs/evacuating, proofs/kept, proofs/marking, proofs/valid
+part collection
+part tables
+part proofs/changing
+part proofs/evacuating
+part proofs/kept
+part proofs/marking
+part proofs/valid
 
 import ./core/address_table { Entry }
 import ./core/area { Area }
@@ -102,8 +108,14 @@ spec fn Heap.is_too_full_for(self, words: Int, before: Heap) -> Bool {
 
 pub fn Heap.new(options: Options = Options {}) -> Heap {
   claim result.max_words == options.max_words and result.is_young_limit_safe()
+  claim result.is_valid()
 
   young_end = word.first_address + options.young_words
+  proof {
+    layout.count_of_none(Layout {}, word.first_address, word.first_address, word.first_address)
+    layout.count_of_none(Layout {}, young_end, young_end, young_end)
+  }
+
   Heap {
     memory: List.filled(young_end, word.nil),
     young_area: Area(word.first_address),
@@ -119,6 +131,10 @@ pub fn Heap.new(options: Options = Options {}) -> Heap {
 // Makes an object with these fields. The heap stores its kind, and gives that no meaning.
 // It may collect first, and the objects in `fields` survive that.
 pub inline fn Heap.allocate(edit self, fields: [Value], kind: u16 = 0) -> Object fails HeapFull {
+  spec was_valid = (old self).is_valid() and every value in fields { (old self).has_value(value) }
+
+  claim if was_valid { @is_valid() and @has_kept_all(old self) }
+  claim if was_valid and succeeds { @is_new(result, 1 + fields.size, old self) }
   claim if fails { @is_too_full_for(1 + fields.size, old self) }
   claim if succeeds and (old self).is_young_limit_safe() { @used_words() <= @max_words }
   claim @collections <= old @collections + 1
@@ -126,28 +142,42 @@ pub inline fn Heap.allocate(edit self, fields: [Value], kind: u16 = 0) -> Object
   // The fields are copied here, as passing them on would make every call store them first.
   if not @has_young_room(1 + fields.size) {
     @new_fields.clear()
-    for value in fields { @new_fields.push(encode(value, @collections)) }
+    for value in fields {
+      invariant if was_valid {
+        every stored in @new_fields { @can_store(stored) }
+      }
+
+      @new_fields.push(encode(value, @collections))
+    }
+
     return @allocate_after_making_room(kind)
   }
 
   address = @young_area.extend(1 + fields.size)
   @memory.prefetch(address + prefetch_distance)
-  edit words = @memory[address..address + 1 + fields.size]
-  words[0] = header.new(kind, fields.size)
-  for index, value in fields { words[1 + index] = encode(value, @collections) }
+  write_object(edit @memory[address..address + 1 + fields.size], fields, kind, @collections)
+  @layout = proof_only(@layout.with_head(address, peek(@memory, address)))
+  proof if was_valid { placing_keeps_all(self, old self, address) }
   @object_at(address, kind)
 }
 
 // Makes an object whose fields are all nil. It may collect first.
 pub inline fn Heap.allocate_blank(edit self, field_count: Size, kind: u16 = 0) -> Object
     fails HeapFull {
+  spec was_valid = (old self).is_valid()
+
+  claim if was_valid { @is_valid() and @has_kept_all(old self) }
+  claim if was_valid and succeeds { @is_new(result, 1 + field_count, old self) }
   claim if fails { @is_too_full_for(1 + field_count, old self) }
   claim if succeeds and (old self).is_young_limit_safe() { @used_words() <= @max_words }
   claim @collections <= old @collections + 1
 
   if not @has_young_room(1 + field_count) {
     @make_room(1 + field_count)
-    return @object_at(@place_blank(field_count, kind), kind)
+    spec with_room = self
+    object = @object_at(@place_blank(field_count, kind), kind)
+    proof if was_valid { adding_keeps_all(self, with_room, old self) }
+    return object
   }
 
   address = @young_area.extend(1 + field_count)
@@ -160,16 +190,28 @@ pub inline fn Heap.allocate_blank(edit self, field_count: Size, kind: u16 = 0) -
     @memory[address + 1..address + 1 + field_count].fill(word.nil)
   }
 
+  @layout = proof_only(@layout.with_head(address, peek(@memory, address)))
+  proof if was_valid { placing_keeps_all(self, old self, address) }
   @object_at(address, kind)
 }
 
 // Reads a field. It panics if the object has no such field.
 pub inline fn Heap.field(self, object: Object, index: Int) -> Value {
+  claim if @is_valid() and @has(object) { @has_value(result) }
+
   @decode(@memory[@field_address(object, index)])
 }
 
 // Writes a field. It panics if the object has no such field.
 pub inline fn Heap.set_field(edit self, object: Object, index: Int, value: Value) {
+  claim if (old self).is_valid() and (old self).has(object) and (old self).has_value(value) {
+    @is_valid()
+      and @has_kept_hashes(old self)
+      and @has_kept_roots(old self)
+      and @has_kept_entries(old self)
+  }
+
+  proof if @is_valid() { keeps_itself(self) }
   @store_field(@field_address(object, index), encode(value, @collections))
 }
 
@@ -254,19 +296,49 @@ fn Heap.update_young_limit(edit self) {
 
 // Makes an object out of new_fields.
 fn Heap.allocate_after_making_room(edit self, kind: u16) -> Object {
+  spec was_valid = (old self).is_valid()
+
+  claim if was_valid { @is_valid() and @has_kept_all(old self) }
+  claim if was_valid and succeeds { @is_new(result, 1 + old @new_fields.size, old self) }
+
   field_count = @new_fields.size
   @make_room(1 + field_count) catch failure {
     @new_fields.clear()
     fail failure
   }
 
+  spec with_room = self
   address = @place_blank(field_count, kind)
-  for index, stored in @new_fields.take() { @store_field(address + 1 + index, stored) }
+  spec blank = self
+  for index, stored in @new_fields.take() {
+    invariant identical(self, Heap {
+      ..blank,
+      memory: @memory,
+      remembered_fields: @remembered_fields,
+      new_fields: [],
+    })
+
+    invariant if was_valid { @is_valid() and @has_only_added(with_room) }
+
+    @store_field(address + 1 + index, stored)
+  }
+
+  proof if was_valid { adding_keeps_all(self, with_room, old self) }
   @object_at(address, kind)
 }
 
 // Puts an object in the young area, or in the old area if it doesn't fit there.
 fn Heap.place_blank(edit self, field_count: Size, kind: u16) -> Address {
+  claim if (old self).is_valid() {
+    @is_valid()
+      and @has_only_added(old self)
+      and @layout.has(result)
+      and not (old @layout).has(result)
+  }
+
+  claim header.is_unhashed(@layout.head(result))
+    and header.field_count(@layout.head(result)) == field_count
+
   words = 1 + field_count
   address = if @has_young_room(words) { @young_area.extend(words) } else { @extend_old_area(words) }
   @memory[address] = header.new(kind, field_count)
@@ -274,6 +346,8 @@ fn Heap.place_blank(edit self, field_count: Size, kind: u16) -> Address {
   // This is needed even if the fields are about to be written, since the write barrier would
   // mistake bits that earlier objects left here for its own flags.
   @memory[address + 1..address + words].fill(word.nil)
+  @layout = proof_only(@layout.with_head(address, peek(@memory, address)))
+  proof if (old self).is_valid() { placing_keeps_all(self, old self, address) }
   address
 }
 
@@ -285,11 +359,20 @@ fn Heap.extend_old_area(edit self, words: Size) -> Address {
 }
 
 fn Heap.store_field(edit self, at: Size, stored: Word) {
+  spec is_sound =
+    (old self).is_valid() and (old @layout).is_field(at) and (old self).can_store(stored)
+
+  claim if is_sound {
+    @is_valid() and @has_stored(at, old self) and @has_identities_of(old self)
+  }
+
   if at < @young_end {
     @memory[at] = stored
   } else {
     @remembered_fields.store(edit @memory, at, stored, word.points_below(stored, @young_end))
   }
+
+  proof if is_sound { storing_keeps_valid(self, old self, at) }
 }
 
 fn Heap.store_root(edit self, root: Root, stored: Word) {
@@ -320,7 +403,20 @@ fn Heap.field_address(self, object: Object, index: Int) -> Int {
   object.address + 1 + index
 }
 
+inline fn write_object(edit words: [Word], fields: [Value], kind: u16, collections: Int) {
+  require words.size == 1 + fields.size
+  claim header.is_unhashed(words[0]) and header.field_count(words[0]) == fields.size
+  claim every index, value in fields {
+    is_encoding(words[1 + index], value) and not word.is_remembered(words[1 + index])
+  }
+
+  words[0] = header.new(kind, fields.size)
+  for index, value in fields { words[1 + index] = encode(value, collections) }
+}
+
 fn encode(value: Value, collections: Int) -> Word {
+  claim is_encoding(result, value) and not word.is_remembered(result)
+
   match value {
     :nil => word.nil
     :int(number) => word.of_int(number)

@@ -34,6 +34,13 @@ pub fn Area.extend(edit self, words: Size) -> ignorable Address {
   address
 }
 
+pub spec fn Area.extends(self, before: Area, from: Int, to: Int) -> Bool {
+  before.top == from
+    and @top == to
+    and (@start, @pending_growth, @past_words)
+      == (before.start, before.pending_growth, before.past_words)
+}
+
 // Forgets the area's objects, once the live ones have been moved out.
 pub fn Area.restart_at(edit self, start: Address) {
   self = Area { start, top: start, past_words: @serial(@top) }

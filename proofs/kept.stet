@@ -53,6 +53,16 @@ pub spec fn Heap.has_kept_entries(self, before: Heap) -> Bool {
   }
 }
 
+// Whether an object is none of the survivors, has no hash, and takes just this many words.
+pub spec fn Heap.is_new(self, object: Object, words: Int, before: Heap) -> Bool {
+  @has(object)
+    and @layout.end(object.address) == object.address + words
+    and header.is_unhashed(@layout.head(object.address))
+    and every at: Int {
+      if @has_survived(at, before) { @new_address(at, before) != object.address }
+    }
+}
+
 spec fn Heap.is_same_entry(self, entry: Entry, was: Entry, before: Heap) -> Bool {
   @has_survived(was.key, before)
     and entry.key == @new_address(was.key, before)

@@ -69,7 +69,19 @@ spec fn Heap.has_sound_roots(self) -> Bool {
         and not @is_held(slot)
         and every earlier in 0..at { @vacant_roots[earlier] != slot }
     })
-    and every value in @new_fields { @layout.is_value(value) and not word.is_remembered(value) }
+    and every value in @new_fields { @can_store(value) }
+}
+
+spec fn Heap.can_store(self, value: Word) -> Bool {
+  @layout.is_value(value) and not word.is_remembered(value)
+}
+
+spec fn is_encoding(stored: Word, value: Value) -> Bool {
+  match value {
+    :nil => not word.is_int(stored) and word.to_address(stored) == 0
+    :int(number) => word.is_int(stored) and word.to_int(stored) == number
+    :object(object) => not word.is_int(stored) and word.to_address(stored) == object.address
+  }
 }
 
 // Each identity that's been given out is from an area's past, or an object has it where it lies.

@@ -12,6 +12,10 @@ pub spec fn Layout.has(self, at: Int) -> Bool { 0 < at < 1 << 48 and @heads.has(
 
 pub spec fn Layout.head(self, at: Int) -> Word { @heads.get(at) else word.nil }
 
+pub spec fn Layout.with_head(self, at: Int, head: Word) -> Layout {
+  Layout { heads: @heads.with_entry(at, head) }
+}
+
 pub spec fn Layout.fields_end(self, at: Int) -> Int { at + 1 + header.field_count(@head(at)) }
 
 pub spec fn Layout.end(self, at: Int) -> Int { at + header.object_words(@head(at)) }

@@ -131,11 +131,7 @@ pub spec fn LiveMap.new_layout(self, end: Int) -> Layout {
 
   if end <= 0 { return Layout {} }
   (rest, at) = (@new_layout(end - 1), end - 1)
-  if @keeps(at) {
-    Layout { heads: rest.heads.with_entry(@destination(at), @new_head(at)) }
-  } else {
-    rest
-  }
+  if @keeps(at) { rest.with_head(@destination(at), @new_head(at)) } else { rest }
 }
 
 pub proof fn new_layout_has_survivors(live: LiveMap, floor: Int, end: Int) {
