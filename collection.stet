@@ -24,10 +24,18 @@ pub data Report {
 
 // Collects the young area, whose survivors become old. Old objects stay where they are, and what
 // they refer to survives even if they're garbage.
-pub fn Heap.collect_young(edit self) -> ignorable Report { @collect(:young) }
+pub fn Heap.collect_young(edit self) -> ignorable Report {
+  claim if (old self).is_valid() { @has_kept_all(old self) }
+
+  @collect(:young)
+}
 
 // Collects both areas. Every live object moves, and is old afterward.
-pub fn Heap.collect_all(edit self) -> ignorable Report { @collect(:full) }
+pub fn Heap.collect_all(edit self) -> ignorable Report {
+  claim if (old self).is_valid() { @has_kept_all(old self) }
+
+  @collect(:full)
+}
 
 // Runs whichever collection is due, before making an object that the young area has no room for.
 fn Heap.make_room(edit self, words: Int) {

@@ -92,6 +92,14 @@ pub unique type Heap {
   claim every pub method {
     @max_words == old @max_words and if (old self).is_young_limit_safe() { @is_young_limit_safe() }
   }
+  claim every pub method except [identity_hash] { @identities == old @identities }
+  // The others take objects or roots, so each has a claim of its own for when those are this
+  // heap's.
+  claim every pub method except [allocate, set_field, identity_hash, hold, set_root, release, put] {
+    if (old self).is_valid() {
+      @is_valid() and @has_kept_objects(old self) and @has_kept_roots(old self)
+    }
+  }
 
 // Whether filling the young area up to young_limit would keep the heap within max_words.
 spec fn Heap.is_young_limit_safe(self) -> Bool {
@@ -237,6 +245,18 @@ pub fn Heap.identity_hash(edit self, object: Object) -> u64 {
   claim @used_words() == (old self).used_words() and @collections == old @collections
   claim @hash_given(object) == result
   claim if (old self).hash_given(object) is some(earlier) { result == earlier }
+  claim result != 0
+  claim if (old self).is_valid() and (old self).has(object) {
+    @is_valid() and @has_only_hashed(object.address, old self)
+  }
+
+  // A new hash differs from all that were given before, even to objects that have died.
+  claim if (old self).is_valid()
+      and (old self).has(object)
+      and (old self).hash_given(object) is none {
+    @hashes_given() == (old self).hashes_given() + [result]
+      and not (old self).hashes_given().has(result)
+  }
 
   head = @header_of(object)
   if header.has_hidden_word(head) {
@@ -246,41 +266,62 @@ pub fn Heap.identity_hash(edit self, object: Object) -> u64 {
   if header.is_unhashed(head) {
     @memory[object.address] = header.after_hashing(head)
     if @is_young(object) { @young_area.note_hashed() } else { @old_area.note_hashed() }
+    @layout = proof_only(@layout.with_head(object.address, peek(@memory, object.address)))
+    spec given = identity.number_at(@young_area, @old_area, object.address)
+    @identities = proof_only(@identities + [u64.of(given) else 0])
+    proof if (old self).is_valid() and (old self).has(object) {
+      hashing_keeps_valid(self, old self, object.address)
+    }
   }
 
   identity.hash(identity.at(@young_area, @old_area, object.address))
 }
 
 // The hash that an object has been given, if it's been asked for one.
-spec fn Heap.hash_given(self, object: Object) -> u64? {
-  head = try @memory.get(object.address)
-  if header.is_unhashed(head) { return none }
-  if header.has_hidden_word(head) {
-    return identity.hash(try @memory.get(object.address + 1 + header.field_count(head)))
-  }
-
-  identity.hash(identity.at(@young_area, @old_area, object.address))
+pub spec fn Heap.hash_given(self, object: Object) -> u64? {
+  identity.hash(try u64.of(try @identity_at(object.address)))
 }
+
+// Every hash that this heap has given out.
+pub spec fn Heap.hashes_given(self) -> [u64] { @identities.map(given => identity.hash(given)) }
 
 // Returns a new root for an object. It never collects.
 pub fn Heap.hold(edit self, object: Object) -> Root {
+  claim if (old self).is_valid() and (old self).has(object) {
+    @is_valid()
+      and @has_set_root(result.slot, object.address, old self)
+      and not (old self).has_root(result)
+  }
+
   slot = @vacant_roots.pop() else @roots.size
   @roots.grow_to(slot + 1, word.nil)
   root = Root { slot }
-  @set_root(root, object)
+  @store_root(root, encode(:object(object), @collections))
   root
 }
 
 // Returns a root's object, wherever that is now.
-pub fn Heap.resolve(self, root: Root) -> Object { @object_of(@roots[root.slot]) }
+pub fn Heap.resolve(self, root: Root) -> Object {
+  claim if @is_valid() and @has_root(root) { @has(result) }
+
+  @object_of(@roots[root.slot])
+}
 
 // Makes a root hold another object.
 pub fn Heap.set_root(edit self, root: Root, object: Object) {
+  claim if (old self).is_valid() and (old self).has_root(root) and (old self).has(object) {
+    @is_valid() and @has_set_root(root.slot, object.address, old self)
+  }
+
   @store_root(root, encode(:object(object), @collections))
 }
 
 // Gives up a root, and returns its object.
 pub fn Heap.release(edit self, take root: Root) -> ignorable Object {
+  claim if (old self).is_valid() and (old self).has_root(root) {
+    @is_valid() and @has_set_root(root.slot, 0, old self) and @has(result)
+  }
+
   object = @resolve(root)
   @store_root(root, word.nil)
   @vacant_roots.push(root.slot)

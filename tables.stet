@@ -10,13 +10,23 @@ pub unique type Table { slot: Size }
 pub type KeyStrength = table_set.KeyStrength
 
 pub fn Heap.new_table(edit self, keys: KeyStrength = :strong) -> Table {
+  claim @tables.has_entries_of(old @tables)
+
   Table { slot: @tables.add(keys) }
 }
 
 // Gives up a table and all of its entries.
-pub fn Heap.release_table(edit self, take table: Table) { @tables.release(table.slot) }
+pub fn Heap.release_table(edit self, take table: Table) {
+  claim @has_only_changed(table, old self)
+
+  @tables.release(table.slot)
+}
 
 pub inline fn Heap.get(self, table: Table, key: Object) -> Value? {
+  claim if @is_valid() {
+    @has_answer(table, key, result) and if result is some(value) { @has_value(value) }
+  }
+
   // A caller tends to read the key next, or a value that was made just before or after it.
   @memory.prefetch(key.address)
   @decode(try @tables.table(table.slot).get(@address_of(key)))
@@ -24,11 +34,23 @@ pub inline fn Heap.get(self, table: Table, key: Object) -> Value? {
 
 // Adds an entry, or replaces the key's value if it has one.
 pub inline fn Heap.put(edit self, table: Table, key: Object, value: Value) {
+  claim if (old self).is_valid() and (old self).has(key) and (old self).has_value(value) {
+    @is_valid() and @has_answer(table, key, value) and @has_kept_other_keys(table, key, old self)
+  }
+
   @tables.put(table.slot, @address_of(key), encode(value, @collections))
 }
 
 // Removes a key's entry, and returns its value.
 pub inline fn Heap.remove(edit self, table: Table, key: Object) -> ignorable Value? {
+  claim if (old self).is_valid() {
+    (old self).has_answer(table, key, result)
+      and @has_answer(table, key, none)
+      and @has_kept_other_keys(table, key, old self)
+  }
+
+  claim if (old self).is_valid() and result is some(value) { @has_value(value) }
+
   stored = try @tables.remove(table.slot, @address_of(key))
   @decode(stored)
 }
@@ -39,6 +61,8 @@ pub fn Heap.entry_count(self, table: Table) -> Size { @tables.table(table.slot).
 // last takes the place of one that's removed. Moving keys doesn't reorder them, so a loop over a
 // strong table may allocate. Copy a weak table's entries to a strong one before such a loop.
 pub fn Heap.entry_at(self, table: Table, position: Int) -> (Object, Value) {
+  claim if @is_valid() { @has(result.0) and @has_value(result.1) }
+
   entry = @tables.table(table.slot).entries[position]
   (@object_at(entry.key, header.kind(@memory[entry.key])), @decode(entry.value))
 }

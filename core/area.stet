@@ -24,6 +24,11 @@ pub fn Area.words_after_move(self) -> Int { @used_words() + @pending_growth }
 
 pub fn Area.note_hashed(edit self) { @pending_growth += 1 }
 
+pub spec fn Area.has_counted(self, before: Area, is_hashed: Bool) -> Bool {
+  (@start, @top, @past_words) == (before.start, before.top, before.past_words)
+    and @pending_growth == before.pending_growth + Int(is_hashed)
+}
+
 // A number for the object at this address that no other object in this area has had, or will have.
 pub fn Area.serial(self, address: Address) -> Int { @past_words + (address - @start) }
 

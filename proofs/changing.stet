@@ -140,3 +140,60 @@ proof fn storing_keeps_valid(heap: Heap, before: Heap, field: Int) {
     prove before.remembers_fields_of(at)
   }
 }
+
+proof fn hashing_keeps_valid(heap: Heap, before: Heap, address: Int) {
+  (head, given) =
+    (before.layout.head(address), identity.number_at(before.young_area, before.old_area, address))
+
+  require before.is_valid(), before.layout.has(address), header.is_unhashed(head)
+  require identical(heap, Heap {
+    ..before,
+    memory: heap.memory,
+    layout: heap.layout,
+    young_area: heap.young_area,
+    old_area: heap.old_area,
+    identities: heap.identities,
+  })
+
+  require identical(heap.layout, before.layout.with_head(address, header.after_hashing(head)))
+  require every at: Int {
+    peek(heap.memory, at)
+      == if at == address { header.after_hashing(head) } else { peek(before.memory, at) }
+  }
+
+  require heap.young_area.has_counted(before.young_area, address < before.young_end)
+  require heap.old_area.has_counted(before.old_area, address >= before.young_end)
+  require heap.identities == before.identities + [u64.of(given) else 0]
+
+  claim if u64.of(given) is some(new) {
+    heap.is_valid()
+      and heap.has_only_hashed(address, before)
+      and every earlier in before.identities { identity.hash(earlier) != identity.hash(new) }
+  }
+
+  layout.count_gains_one(
+    heap.layout, before.layout, heap.young_area.start, heap.young_area.top, address,
+  )
+  layout.count_gains_one(
+    heap.layout, before.layout, heap.old_area.start, heap.old_area.top, address,
+  )
+  prove every at: Int {
+    heap.layout.has(at) == before.layout.has(at)
+      and heap.layout.fields_end(at) == before.layout.fields_end(at)
+      and heap.layout.end(at) == before.layout.end(at)
+  }
+
+  prove heap.has_sound_areas()
+  prove heap.layout.describes(heap.memory)
+  prove every at: Int {
+    if heap.layout.has(at) { heap.remembers_fields_of(at) }
+  } by {
+    prove before.remembers_fields_of(at)
+  }
+
+  if u64.of(given) is some(new) {
+    prove every earlier in before.identities { identity.hash(earlier) != identity.hash(new) } by {
+      identity.hashes_differ(earlier, new)
+    }
+  }
+}

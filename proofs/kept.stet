@@ -53,6 +53,57 @@ pub spec fn Heap.has_kept_entries(self, before: Heap) -> Bool {
   }
 }
 
+// Whether one root now holds the object at this address, and all else is as it was.
+pub spec fn Heap.has_set_root(self, slot: Int, address: Int, before: Heap) -> Bool {
+  identical(self, Heap {
+    ..before,
+    roots: @roots,
+    remembered_roots: @remembered_roots,
+    vacant_roots: @vacant_roots,
+  })
+    and word.to_address(peek(@roots, slot)) == address
+    and every other: Int {
+      other == slot or peek(@roots, other) == peek(before.roots, other)
+    }
+}
+
+// Whether nothing has changed but that this object has a hash.
+pub spec fn Heap.has_only_hashed(self, address: Int, before: Heap) -> Bool {
+  identical((@tables, @roots), (before.tables, before.roots))
+    and (every at: Int {
+      at == address or peek(@memory, at) == peek(before.memory, at)
+    })
+    and every at: Int {
+      @layout.has(at) == before.layout.has(at)
+        and if @layout.has(at) {
+          @layout.end(at) == before.layout.end(at)
+            and (at == address or @identity_at(at) == before.identity_at(at))
+        }
+    }
+}
+
+// Whether nothing has changed but one table's entries.
+pub spec fn Heap.has_only_changed(self, table: Table, before: Heap) -> Bool {
+  identical(self, Heap { ..before, tables: @tables })
+    and @tables.agrees_but_for(table.slot, before.tables)
+}
+
+// Whether this is the value of a key's one entry in a table, or none if it has no entry.
+pub spec fn Heap.has_answer(self, table: Table, key: Object, answer: Value?) -> Bool {
+  entries = @tables.entries(table.slot)
+  (every entry in entries {
+    if entry.key == key.address { answer is some(value) and is_encoding(entry.value, value) }
+  }) and (answer is none or any entry in entries { entry.key == key.address })
+}
+
+// Whether a table's other keys have the entries that they had.
+pub spec fn Heap.has_kept_other_keys(self, table: Table, key: Object, before: Heap) -> Bool {
+  (entries, earlier) = (@tables.entries(table.slot), before.tables.entries(table.slot))
+  @has_only_changed(table, before)
+    and (every entry in entries { entry.key == key.address or earlier.has(entry) })
+    and every entry in earlier { entry.key == key.address or entries.has(entry) }
+}
+
 // Whether an object is none of the survivors, has no hash, and takes just this many words.
 pub spec fn Heap.is_new(self, object: Object, words: Int, before: Heap) -> Bool {
   @has(object)

@@ -110,3 +110,14 @@ pub proof fn count_of_none(layout: Layout, from: Int, middle: Int, to: Int) {
   unfold layout.count_growing(from, from)
   if middle < to { count_of_none(layout, from, middle, to - 1) }
 }
+
+pub proof fn count_gains_one(layout: Layout, before: Layout, from: Int, to: Int, hashed: Int) {
+  require layout.will_grow(hashed), not before.will_grow(hashed)
+  require every at in from..to { at == hashed or layout.will_grow(at) == before.will_grow(at) }
+  decreases max(to - from, 0)
+  claim layout.count_growing(from, to) == before.count_growing(from, to) + Int(from <= hashed < to)
+
+  unfold layout.count_growing(from, to)
+  unfold before.count_growing(from, to)
+  if from < to { count_gains_one(layout, before, from, to - 1, hashed) }
+}
