@@ -205,7 +205,9 @@ pub inline fn Heap.allocate_blank(edit self, field_count: Size, kind: u16 = 0) -
 
 // Reads a field. It panics if the object has no such field.
 pub inline fn Heap.field(self, object: Object, index: Int) -> Value {
-  claim if @is_valid() and @has(object) { @has_value(result) }
+  claim if @is_valid() and @has(object) {
+    @has_field(object.address, index, result) and @has_value(result)
+  }
 
   @decode(@memory[@field_address(object, index)])
 }
@@ -217,6 +219,10 @@ pub inline fn Heap.set_field(edit self, object: Object, index: Int, value: Value
       and @has_kept_hashes(old self)
       and @has_kept_roots(old self)
       and @has_kept_entries(old self)
+  }
+
+  claim if (old self).is_valid() and (old self).has(object) {
+    @has_field(object.address, index, value)
   }
 
   proof if @is_valid() { keeps_itself(self) }
@@ -302,6 +308,7 @@ pub fn Heap.hold(edit self, object: Object) -> Root {
 
 // Returns a root's object, wherever that is now.
 pub fn Heap.resolve(self, root: Root) -> Object {
+  claim result.address == @address_held(root)
   claim if @is_valid() and @has_root(root) { @has(result) }
 
   @object_of(@roots[root.slot])

@@ -24,7 +24,7 @@ pub fn Heap.release_table(edit self, take table: Table) {
 
 pub inline fn Heap.get(self, table: Table, key: Object) -> Value? {
   claim if @is_valid() {
-    @has_answer(table, key, result) and if result is some(value) { @has_value(value) }
+    @has_answer(table, key.address, result) and if result is some(value) { @has_value(value) }
   }
 
   // A caller tends to read the key next, or a value that was made just before or after it.
@@ -35,7 +35,9 @@ pub inline fn Heap.get(self, table: Table, key: Object) -> Value? {
 // Adds an entry, or replaces the key's value if it has one.
 pub inline fn Heap.put(edit self, table: Table, key: Object, value: Value) {
   claim if (old self).is_valid() and (old self).has(key) and (old self).has_value(value) {
-    @is_valid() and @has_answer(table, key, value) and @has_kept_other_keys(table, key, old self)
+    @is_valid()
+      and @has_answer(table, key.address, value)
+      and @has_kept_other_keys(table, key, old self)
   }
 
   @tables.put(table.slot, @address_of(key), encode(value, @collections))
@@ -44,8 +46,8 @@ pub inline fn Heap.put(edit self, table: Table, key: Object, value: Value) {
 // Removes a key's entry, and returns its value.
 pub inline fn Heap.remove(edit self, table: Table, key: Object) -> ignorable Value? {
   claim if (old self).is_valid() {
-    (old self).has_answer(table, key, result)
-      and @has_answer(table, key, none)
+    (old self).has_answer(table, key.address, result)
+      and @has_answer(table, key.address, none)
       and @has_kept_other_keys(table, key, old self)
   }
 

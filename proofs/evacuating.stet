@@ -222,6 +222,7 @@ proof fn objects_are_sound(heap: Heap, before: Heap, mover: Evacuation, moved_wo
 
   claim heap.has_kept_objects(before)
 
+  survivors_have_places(before, mover, moved_words)
   values_follow(heap, before, mover, moved_words)
   prove every at: Int {
     if live.keeps(at) {

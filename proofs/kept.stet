@@ -10,7 +10,7 @@ pub spec fn Heap.has_kept_all(self, before: Heap) -> Bool {
 // Each survivor has its kind, its fields and its hash. It has grown only if it was hashed in place
 // and has been moved.
 pub spec fn Heap.has_kept_objects(self, before: Heap) -> Bool {
-  @has_kept_hashes(before) and every at: Int {
+  @has_kept_hashes(before) and @has_kept_apart(before) and every at: Int {
     if @has_survived(at, before) {
       (to, head) = (@new_address(at, before), before.layout.head(at))
       was_moved = @collections != before.collections and at < @marker.live.condemned_end
@@ -28,6 +28,17 @@ pub spec fn Heap.has_kept_hashes(self, before: Heap) -> Bool {
     if @has_survived(at, before) {
       to = @new_address(at, before)
       @layout.has(to) and @identity_at(to) == before.identity_at(at)
+    }
+  }
+}
+
+// No two survivors have become one.
+spec fn Heap.has_kept_apart(self, before: Heap) -> Bool {
+  every at: Int {
+    every other: Int {
+      if @has_survived(at, before) and @has_survived(other, before) and at != other {
+        @new_address(at, before) != @new_address(other, before)
+      }
     }
   }
 }
@@ -89,11 +100,16 @@ pub spec fn Heap.has_only_changed(self, table: Table, before: Heap) -> Bool {
 }
 
 // Whether this is the value of a key's one entry in a table, or none if it has no entry.
-pub spec fn Heap.has_answer(self, table: Table, key: Object, answer: Value?) -> Bool {
+pub spec fn Heap.has_answer(self, table: Table, key: Int, answer: Value?) -> Bool {
   entries = @tables.entries(table.slot)
   (every entry in entries {
-    if entry.key == key.address { answer is some(value) and is_encoding(entry.value, value) }
-  }) and (answer is none or any entry in entries { entry.key == key.address })
+    if entry.key == key { answer is some(value) and is_encoding(entry.value, value) }
+  }) and (answer is none or any entry in entries { entry.key == key })
+}
+
+pub spec fn Heap.has_field(self, address: Int, index: Int, value: Value) -> Bool {
+  address < address + 1 + index < @layout.fields_end(address)
+    and is_encoding(peek(@memory, address + 1 + index), value)
 }
 
 // Whether a table's other keys have the entries that they had.

@@ -25,6 +25,8 @@ pub spec fn Heap.has_value(self, value: Value) -> Bool {
 // Whether a Root is one of this heap's.
 pub spec fn Heap.has_root(self, root: Root) -> Bool { @is_held(root.slot) }
 
+pub spec fn Heap.address_held(self, root: Root) -> Int { word.to_address(peek(@roots, root.slot)) }
+
 spec fn Heap.is_held(self, slot: Int) -> Bool { word.to_address(peek(@roots, slot)) != 0 }
 
 // The objects lie apart in the two areas, and each area's count of its hashed objects is right.

@@ -1,0 +1,16 @@
+import ./moving_heap
+
+// The proofs only cover calls that return, so this shows that these do.
+test "the rules that are proved hold when they're run" {
+  options = Options { young_words: each(0, 4, 64), max_words: 40 }
+  event: Event = each(:collect(:young), :collect(:full), :allocate([1, 2]), :allocate_blank(50))
+  var heap = Heap(options)
+  key = heap.hold(heap.allocate([:nil]))
+  value = heap.hold(heap.allocate([]))
+  table = heap.new_table(each(:strong, :weak))
+  expect keeps_its_hash(edit heap, key, event)
+  expect finds_its_entry(edit heap, table, key, value, event)
+  expect gains_no_entry(edit heap, table, key, event)
+  expect keeps_its_field(edit heap, key, 0, 7, event)
+  expect shares_no_hash(options, event)
+}
