@@ -105,6 +105,10 @@ proof fn survivors_have_places(heap: Heap, mover: Evacuation, moved_words: Int) 
   claim evacuation.are_apart(live, mover.start, mover.start + moved_words)
   claim table_set.is_placed_for(live, mover.scope, heap.young_end)
   claim every at: Int {
+    if live.moves(at) { live.position(at) != at }
+  }
+
+  claim every at: Int {
     if live.keeps(at) { live.moves(at) == (at < live.condemned_end) }
   }
 
@@ -113,6 +117,7 @@ proof fn survivors_have_places(heap: Heap, mover: Evacuation, moved_words: Int) 
   }
 
   evacuation.survivors_are_apart(mover, live)
+  evacuation.survivors_change_address(mover, live)
 }
 
 // Only fields are remembered, so emptying the set leaves the headers and the hidden words alone.

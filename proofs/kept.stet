@@ -13,8 +13,7 @@ pub spec fn Heap.has_kept_objects(self, before: Heap) -> Bool {
   @has_kept_hashes(before) and @has_kept_apart(before) and every at: Int {
     if @has_survived(at, before) {
       (to, head) = (@new_address(at, before), before.layout.head(at))
-      was_moved = @collections != before.collections and at < @marker.live.condemned_end
-      @layout.head(to) == (if was_moved { header.after_move(head) } else { head })
+      @layout.head(to) == (if to != at { header.after_move(head) } else { head })
         and every field in at + 1..before.layout.fields_end(at) {
           @is_same_value(peek(@memory, to + field - at), peek(before.memory, field), before)
         }

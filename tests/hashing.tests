@@ -59,6 +59,18 @@ test "objects that are born at one address spread over a table's buckets" {
   expect high_buckets.all(count => 60 <= count <= 140)
 }
 
+test "old objects that grow all move, even if the garbage is all below them" {
+  var heap = Heap(Options { young_words: 64 })
+  garbage = heap.hold(heap.allocate_blank(each(0..12)))
+  roots = List.filled_by(3, _ => heap.hold(heap.allocate([])))
+  heap.collect_young()
+  heap.release(garbage)
+  for root in roots { _ = heap.identity_hash(heap.resolve(root)) }
+  addresses = roots.map(root => heap.resolve(root).address)
+  expect heap.collect_all().grown_objects == 3
+  for at, root in roots { expect heap.resolve(root).address != addresses[at] }
+}
+
 test "old objects that grow don't overwrite their neighbors, however little garbage is between" {
   var heap = Heap(Options { young_words: 16 }), hashes = Map<Int, u64>()
   roots = List.filled_by(500, number => heap.hold(heap.allocate([:int(number)])))

@@ -88,6 +88,7 @@ proof fn old_area_goes_down(mover: Evacuation, live: LiveMap) {
 
   (low, high) = (live.low(mover.old_area), live.high(mover.old_area))
   claim goes_down(live, low, high, 0)
+  claim every at in mover.old_area.start..high { live.position(at) < at }
 
   marks_are_in_areas(mover, live)
   marks.count_across(live.marks().live, low, mover.old_area.start, false)

@@ -4,13 +4,18 @@ part of evacuation
 
 // Whether this plan was made for these marks.
 pub spec fn Evacuation.suits(self, live: LiveMap) -> Bool {
-  growing = live.marks().growth.count(live.low(@old_area), live.high(@old_area))
+  (low, high) = (live.low(@old_area), live.high(@old_area))
+  (words, growing) = (live.marks().live.count(low, high), live.marks().growth.count(low, high))
   live.has_whole_objects()
     and live.layout.is_tidy()
     and live.layout.is_inside(@young_area, @old_area)
     and live.high(@young_area) <= live.low(@old_area)
     and live.condemned_end == (if @scope is :full { @old_area.top } else { @young_area.top })
-    and if @start < @old_area.start { @start + growing < @old_area.start }
+    and if @start < @old_area.start {
+      @start + growing < @old_area.start
+    } else {
+      @start == @old_area.top or @start + words > @old_area.top
+    }
 }
 
 spec fn room_in(live: LiveMap, area: Area) -> Int {
@@ -177,4 +182,26 @@ proof fn object_takes_its_room(live: LiveMap, at: Int) {
   marks.count_across(live.marks().live, at, end, true)
   marks.count_across(live.marks().growth, at, end - 1, false)
   marks.count_of_next(live.marks().growth, end - 1)
+}
+
+// No survivor stays where it is, so none grows without moving.
+pub proof fn survivors_change_address(mover: Evacuation, live: LiveMap) {
+  require mover.suits(live), mover.has_placed(live)
+
+  (area, low, high) = (mover.old_area, live.low(mover.old_area), live.high(mover.old_area))
+  claim every at: Int {
+    if live.moves(at) { live.position(at) != at }
+  }
+
+  marks_are_in_areas(mover, live)
+  survivors_are_apart(mover, live)
+  if mover.start < area.start {
+    old_area_goes_down(mover, live)
+  } else if mover.start != area.top {
+    marks.count_across(live.marks().live, area.top, high, false)
+    prove every at in area.start..area.top { live.position(at) > at } by {
+      marks.count_rises(live.marks().live, at, area.top)
+      marks.count_rises(live.marks().growth, low, at)
+    }
+  }
 }
