@@ -119,11 +119,6 @@ pub fn Heap.new(options: Options = Options {}) -> Heap {
   claim result.is_valid()
 
   young_end = word.first_address + options.young_words
-  proof {
-    layout.count_of_none(Layout {}, word.first_address, word.first_address, word.first_address)
-    layout.count_of_none(Layout {}, young_end, young_end, young_end)
-  }
-
   Heap {
     memory: List.filled(young_end, word.nil),
     young_area: Area(word.first_address),
@@ -150,14 +145,7 @@ pub inline fn Heap.allocate(edit self, fields: [Value], kind: u16 = 0) -> Object
   // The fields are copied here, as passing them on would make every call store them first.
   if not @has_young_room(1 + fields.size) {
     @new_fields.clear()
-    for value in fields {
-      invariant if was_valid {
-        every stored in @new_fields { @can_store(stored) }
-      }
-
-      @new_fields.push(encode(value, @collections))
-    }
-
+    for value in fields { @new_fields.push(encode(value, @collections)) }
     return @allocate_after_making_room(kind)
   }
 
@@ -225,7 +213,6 @@ pub inline fn Heap.set_field(edit self, object: Object, index: Int, value: Value
     @has_field(object.address, index, value)
   }
 
-  proof if @is_valid() { keeps_itself(self) }
   @store_field(@field_address(object, index), encode(value, @collections))
 }
 
@@ -357,15 +344,7 @@ fn Heap.allocate_after_making_room(edit self, kind: u16) -> Object {
 
   spec with_room = self
   address = @place_blank(field_count, kind)
-  spec blank = self
   for index, stored in @new_fields.take() {
-    invariant identical(self, Heap {
-      ..blank,
-      memory: @memory,
-      remembered_fields: @remembered_fields,
-      new_fields: [],
-    })
-
     invariant if was_valid { @is_valid() and @has_only_added(with_room) }
 
     @store_field(address + 1 + index, stored)

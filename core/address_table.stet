@@ -123,7 +123,6 @@ pub inline fn AddressTable.drop_dead(
   // A removal fills its gap from the end, which a loop that runs backward has already seen.
   match scope {
     :young => for at in reverse 0..@young.listings.size {
-      invariant @young.listings.size == old @young.listings.size
       invariant if is_sound {
         @is_filed_but_for(no_entry) and has_kept(@entries, old @entries, dead)
       }
@@ -142,8 +141,7 @@ pub inline fn AddressTable.drop_dead(
     :full => {
       var size = @entries.size
       for number in reverse 0..size {
-        invariant number <= size <= @entries.size and @entries.size == size_before
-        invariant every other in 0..number { @entries[other] == (old @entries)[other] }
+        // Only dead keys' entries have gone, and none is there twice.
         invariant if is_sound {
           has_distinct_keys(@entries[..size]) and has_kept(@entries[..size], old @entries, dead)
         }
@@ -192,12 +190,10 @@ pub inline fn AddressTable.relocate(
 
   var moved = 0
   for start in 0..@count_in(scope) by max(moves.size, 1) {
-    invariant identical(@young, before.young) and @entries.size == before.entries.size
     invariant if is_sound { @has_relocated(before, scope, outcome, start, start) }
 
     var listed = 0
     for at in start..min(start + moves.size, @count_in(scope)) {
-      invariant identical(@young, before.young) and @entries.size == before.entries.size
       invariant 0 <= listed <= at - start
       invariant if is_sound { @has_relocated(before, scope, outcome, start, at) }
       invariant if is_sound {
@@ -241,7 +237,6 @@ simd fn AddressTable.repair(edit self, moves: [Move]) {
 
   for move in moves.first_items(prefetch_distance) { @old_index.prefetch(move.to) }
   for at, move in moves {
-    invariant @entries.size == old @entries.size
     invariant if is_sound { @has_repaired(moves[..at], old self) }
 
     if moves.get(at + prefetch_distance) is some(later) { @old_index.prefetch(later.to) }

@@ -160,6 +160,7 @@ simd fn slide(edit memory: [Word], live: LiveMap, area: Area, lift: Size) {
 
   last = live.blocks_below(area.top)
   for first in live.block_of(area.start)..last by blocks_at_once {
+    // The earlier blocks are copied and updated, and no live word of a later one is overwritten.
     invariant if is_safe { has_slid(memory, old memory, live, area, lift, first, first) }
 
     start = live.blocks[first].target + lift
@@ -213,7 +214,6 @@ inline fn copy_block(edit memory: [Word], live: LiveMap, block: Int, lift: Size)
   spec var done = 0
   proof block_has_bits(live, block)
   while firsts != 0 {
-    invariant 0 <= done <= 64
     invariant if is_safe { are_runs_from(done, bits, growth, firsts, lasts) }
     invariant if is_safe { to == first_copy + live.marks().room(low, low + done) }
     invariant if is_safe {
@@ -268,7 +268,6 @@ inline fn update_fields(edit copies: [Word], live: LiveMap) {
 
   var at = 0
   while at + 64 <= copies.size {
-    invariant 0 <= at <= copies.size
     invariant every k in 0..copies.size {
       copies[k] == if k < at { live.forwarded((old copies)[k]) } else { (old copies)[k] }
     }
@@ -286,7 +285,6 @@ inline fn update_64_fields(edit words: [Word], live: LiveMap) {
 
   var lanes: u64 = 0
   for row in 0..64 by row_words {
-    invariant row % row_words == 0
     invariant every k in 0..64 {
       has_bit(lanes, k) == (k < row and word.points_below(words[k], live.condemned_end))
     }

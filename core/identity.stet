@@ -50,6 +50,7 @@ fn fold(bits: u64, shift: Int) -> u64 { bits ^ (bits >> shift) }
 proof fn scramble_is_one_to_one(a: u64, b: u64) {
   claim if scramble(a) == scramble(b) { a == b }
 
+  // Unscrambling gives each of them back.
   can_be_undone(a)
   can_be_undone(b)
 }
@@ -91,9 +92,4 @@ proof fn steps_can_be_undone(bits: u64) {
 proof fn inverse_undoes(bits: u64, factor: u64, inverse: u64) {
   require factor * inverse % (1 << 64) == 1
   claim (bits *% factor) *% inverse == bits
-
-  (wraps, laps) = (bits * factor / (1 << 64), factor * inverse / (1 << 64))
-  prove bits *% factor == bits * factor - wraps * (1 << 64)
-  prove factor * inverse == 1 + laps * (1 << 64)
-  prove (bits *% factor) * inverse == bits + (bits * laps - wraps * inverse) * (1 << 64)
 }

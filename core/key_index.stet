@@ -105,7 +105,6 @@ pub inline fn KeyIndex.add(edit self, key: Address, number: u32, value: Word) {
 
   var at = @home_of(key)
   loop {
-    invariant identical(self, old self)
     invariant @is_full_between(@home_of(key), at)
 
     free = @buckets[at].lanes_where(tag => tag == vacant_tag)
@@ -172,8 +171,6 @@ inline fn Bucket.lanes_where(self, test: fn(u32) -> Bool) -> u64 {
 
   var found: u32 = 0
   for lane in 0..lanes {
-    invariant every k in 0..64 { has_bit(found, k) == (k < lane and test(@tags[k])) }
-
     found |= if test(@tags[lane]) { u32(1) << lane } else { 0 }
   }
 

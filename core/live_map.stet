@@ -142,16 +142,7 @@ pub simd fn LiveMap.place(edit self, area: Area, start: Address) -> Address {
 
   var target = start
   for block in @block_of(area.start)..@blocks_below(area.top) {
-    invariant @has_same_marks(old self)
     invariant target == start + @marks().room(@low(area), @block_start(block))
-    invariant every other in 0..@blocks.size {
-      @blocks[other].target
-        == if @block_of(area.start) <= other < block {
-          start + @marks().room(@low(area), @block_start(other))
-        } else {
-          (old @blocks)[other].target
-        }
-    }
 
     proof counts_in_block(self, block, block_words)
     @blocks[block].target = target

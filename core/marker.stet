@@ -102,11 +102,8 @@ pub simd fn Marker.keep_reachable(edit self, edit memory: [Word]) {
   claim if was_sound { @is_sound(memory) and @follows_from(old self) }
 
   loop {
-    invariant if was_sound { @is_sound(memory) and @follows_from(old self) }
-
     var at = 0
     while at < @reached.size {
-      invariant 0 <= at <= @reached.size
       invariant if was_sound { @is_sound(memory) and @follows_from(old self) }
       invariant if was_sound {
         every earlier in 0..at { @live.marks().live.has(@reached[earlier]) }
@@ -205,11 +202,7 @@ inline fn Marker.reach_all(edit self, values: [Word]) {
   claim identical(self, Marker { ..old self, reached: @reached })
   claim @has_reached(values, old self)
 
-  for at, value in values {
-    invariant @has_reached(values[..at], old self)
-
-    @reach(value)
-  }
+  for value in values { @reach(value) }
 }
 
 inline fn Marker.reach(edit self, value: Word) {

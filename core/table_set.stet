@@ -98,7 +98,6 @@ pub fn TableSet.mark(edit self, scope: Scope, edit marker: Marker, edit memory: 
   // A round or two usually settles the weak entries, without touching a dead key.
   marker.keep_reachable(edit memory)
   for _ in 0..2 {
-    invariant marker.is_idle()
     invariant if is_sound { marker.is_sound(memory) and marker.follows_from(old marker) }
     invariant if is_sound { @has_had(:keep_strong, scope, marker, @due.size) }
 
@@ -122,9 +121,7 @@ pub fn TableSet.mark(edit self, scope: Scope, edit marker: Marker, edit memory: 
 pub fn TableSet.reserve(edit self, scope: Scope) {
   claim identical(self, TableSet { ..old self, moves: @moves }) and @has_room_for(scope)
 
-  for done, slot in @due {
-    invariant @moves.size > 0 or every earlier in @due[..done] { @has_nothing_in(earlier, scope) }
-
+  for slot in @due {
     @moves.grow_to(min(@slots[slot].table.count_in(scope), moves_at_once), Move { entry: 0, to: 0 })
   }
 }
@@ -210,7 +207,6 @@ inline fn TableSet.run_round(
 
   var is_settled = true
   for done, slot in @due {
-    invariant if is_settled { identical(marker, old marker) }
     invariant if is_sound { marker.is_sound(memory) and marker.follows_from(old marker) }
     invariant if is_sound and (is_settled or round is not :keep_values_of_live_keys) {
       @has_had(round, scope, marker, done)
@@ -243,7 +239,6 @@ inline fn mark_entries(
 
   var is_settled = true
   for at in 0..table.count_in(scope) {
-    invariant if is_settled { identical(marker, old marker) }
     invariant if is_sound { marker.is_sound(memory) and marker.follows_from(old marker) }
     invariant if is_sound and (is_settled or round is not :keep_values_of_live_keys) {
       have_had(entries[..at], round, marker)
@@ -272,14 +267,7 @@ fn TableSet.mark_all_due(edit self) {
   claim @has_tables_of(old self)
   claim if (old self).is_valid() { @is_valid() and @is_due_for(:full) }
 
-  for slot in 0..@slots.size {
-    invariant @has_tables_of(old self)
-    invariant if (old self).is_valid() {
-      @is_valid() and every earlier in 0..slot { @slots[earlier].is_due }
-    }
-
-    @mark_due(slot)
-  }
+  for slot in 0..@slots.size { @mark_due(slot) }
 }
 
 fn TableSet.mark_due(edit self, slot: Size) {

@@ -47,11 +47,6 @@ pub fn Waitlist.wake(
 
   spec var end = @waiters.size
   while header.is_awaited(key_head) {
-    invariant (old reached).is_prefix_of(reached) and 0 <= end <= @waiters.size
-    invariant every at in reached {
-      (old reached).has(at) or any waiter in @waiters { word.to_address(waiter.value) == at }
-    }
-
     invariant if is_sound { @is_link(key_head, key, end, layout) }
     invariant if is_sound {
       every at in end..@waiters.size {

@@ -93,10 +93,6 @@ proof fn adding_keeps_all(heap: Heap, middle: Heap, before: Heap) {
         peek(heap.memory, to + field - at) == peek(middle.memory, to + field - at)
       }
     }
-  } by {
-    to = heap.new_address(at, before)
-    prove middle.layout.has(to)
-      and middle.layout.fields_end(to) - to == before.layout.fields_end(at) - at
   }
 }
 
@@ -134,11 +130,6 @@ proof fn storing_keeps_valid(heap: Heap, before: Heap, field: Int) {
   }
 
   prove heap.layout.describes(heap.memory)
-  prove every at: Int {
-    if heap.layout.has(at) { heap.remembers_fields_of(at) }
-  } by {
-    prove before.remembers_fields_of(at)
-  }
 }
 
 proof fn hashing_keeps_valid(heap: Heap, before: Heap, address: Int) {

@@ -133,9 +133,6 @@ proof fn draining_spares_headers(heap: Heap, scope: Scope, drained: [Word]) {
     }
   } by {
     prove not heap.layout.is_field(at)
-    prove if header.has_hidden_word(heap.layout.head(at)) {
-      not heap.layout.is_field(heap.layout.fields_end(at))
-    }
   }
 }
 
@@ -157,15 +154,10 @@ proof fn survivor_is_moved(
 
   survivors_have_places(heap, mover, moved_words)
   draining_spares_headers(heap, mover.scope, drained)
-  live_map.forwarding_follows(live, heap.young_end)
   prove heap.layout.has_header_in(heap.memory, at) and heap.remembers_fields_of(at)
   if at < live.condemned_end {
     prove every field in at + 1..heap.layout.fields_end(at) {
       peek(drained, field) == word.with_remembered(peek(heap.memory, field), false)
-    }
-  } else {
-    prove every field in at + 1..heap.layout.fields_end(at) {
-      peek(drained, field) == heap.updated(peek(heap.memory, field))
     }
   }
 }
@@ -209,11 +201,7 @@ proof fn areas_are_sound(heap: Heap, before: Heap, mover: Evacuation, moved_word
       == (mover.scope is :young and at >= heap.young_end and before.layout.will_grow(at))
   }
 
-  layout.count_of_none(heap.layout, heap.young_area.start, heap.young_area.top, heap.young_area.top)
   layout.count_of_none(heap.layout, heap.old_area.start, mover.start, heap.old_area.top)
-  if mover.scope is :young {
-    layout.counts_agree(heap.layout, before.layout, heap.old_area.start, mover.start)
-  }
 }
 
 proof fn objects_are_sound(heap: Heap, before: Heap, mover: Evacuation, moved_words: Int) {

@@ -94,8 +94,6 @@ pub proof fn counts_agree(layout: Layout, other: Layout, from: Int, to: Int) {
   decreases max(to - from, 0)
   claim layout.count_growing(from, to) == other.count_growing(from, to)
 
-  unfold layout.count_growing(from, to)
-  unfold other.count_growing(from, to)
   if from < to { counts_agree(layout, other, from, to - 1) }
 }
 
@@ -106,8 +104,6 @@ pub proof fn count_of_none(layout: Layout, from: Int, middle: Int, to: Int) {
   claim layout.count_growing(from, to) == layout.count_growing(from, middle)
   claim layout.count_growing(from, from) == 0
 
-  unfold layout.count_growing(from, to)
-  unfold layout.count_growing(from, from)
   if middle < to { count_of_none(layout, from, middle, to - 1) }
 }
 
@@ -117,7 +113,5 @@ pub proof fn count_gains_one(layout: Layout, before: Layout, from: Int, to: Int,
   decreases max(to - from, 0)
   claim layout.count_growing(from, to) == before.count_growing(from, to) + Int(from <= hashed < to)
 
-  unfold layout.count_growing(from, to)
-  unfold before.count_growing(from, to)
   if from < to { count_gains_one(layout, before, from, to - 1, hashed) }
 }

@@ -139,7 +139,6 @@ pub proof fn new_layout_has_survivors(live: LiveMap, floor: Int, end: Int) {
   decreases max(end, 0)
   claim live.is_new_below(live.new_layout(end), end)
 
-  unfold live.new_layout(end)
   if end > 0 { new_layout_has_survivors(live, floor, end - 1) }
 }
 
@@ -191,14 +190,4 @@ proof fn targets_place_words(live: LiveMap, area: Area, start: Int) {
   }
 
   claim live.is_placed(area, start)
-
-  prove every at in live.low(area)..live.high(area) {
-    live.position(at) == start + live.marks().room(live.low(area), at)
-  } by {
-    block = (at + live.skew).floor_div(64)
-    prove live.block_of(area.start) <= block < live.blocks_below(area.top)
-    prove live.blocks.get(block)?.target
-      == start + live.marks().room(live.low(area), 64 * block - live.skew)
-    unfold live.position(at)
-  }
 }

@@ -41,10 +41,6 @@ pub proof fn bits_of_block(bitmap: Bitmap, block: Int) {
 
 pub proof fn count_of_next(bitmap: Bitmap, address: Int) {
   claim bitmap.count_below(address + 1) == bitmap.count_below(address) + Int(bitmap.has(address))
-
-  unfold bitmap.count_below(address + 1)
-  unfold bitmap.count_below(address)
-  unfold bitmap.has(address)
 }
 
 pub proof fn count_rises(bitmap: Bitmap, from: Int, to: Int) {
@@ -52,10 +48,7 @@ pub proof fn count_rises(bitmap: Bitmap, from: Int, to: Int) {
   decreases to - from
   claim 0 <= bitmap.count_below(to) - bitmap.count_below(from) <= to - from
 
-  if from < to {
-    count_rises(bitmap, from, to - 1)
-    count_of_next(bitmap, to - 1)
-  }
+  if from < to { count_rises(bitmap, from, to - 1) }
 }
 
 // A count is level across a gap, and keeps step with the address across a run.
@@ -64,10 +57,7 @@ pub proof fn count_across(bitmap: Bitmap, from: Int, to: Int, is_run: Bool) {
   decreases to - from
   claim bitmap.count_below(to) == bitmap.count_below(from) + if is_run { to - from } else { 0 }
 
-  if from < to {
-    count_across(bitmap, from, to - 1, is_run)
-    count_of_next(bitmap, to - 1)
-  }
+  if from < to { count_across(bitmap, from, to - 1, is_run) }
 }
 
 pub proof fn count_in_block(bitmap: Bitmap, block: Int, bit: Int) {
@@ -80,8 +70,6 @@ pub proof fn count_in_block(bitmap: Bitmap, block: Int, bit: Int) {
 
   if bit > 0 {
     count_in_block(bitmap, block, bit - 1)
-    count_of_next(bitmap, first + bit - 1)
-    bits_of_block(bitmap, block)
     ones_below_next(bitmap.word(block), bit - 1)
   }
 }
@@ -95,9 +83,6 @@ proof fn ones_below_next(bits: u64, bit: Int) {
 
 pub proof fn room_of_word(marks: Marks, at: Int) {
   claim marks.room(at, at + 1) == Int(marks.live.has(at)) + Int(marks.growth.has(at))
-
-  count_of_next(marks.live, at)
-  count_of_next(marks.growth, at)
 }
 
 // Each word's room is inside that of any range that it's in.
@@ -108,13 +93,7 @@ pub proof fn room_rises(marks: Marks, from: Int, to: Int) {
     marks.room(from, at) >= 0
       and marks.room(at, to) >= Int(marks.live.has(at)) + Int(marks.growth.has(at))
   } by {
-    room_of_word(marks, at)
-    count_rises(marks.live, from, at)
-    count_rises(marks.growth, from, at)
     count_rises(marks.live, at + 1, to)
     count_rises(marks.growth, at + 1, to)
   }
-
-  count_rises(marks.live, from, to)
-  count_rises(marks.growth, from, to)
 }

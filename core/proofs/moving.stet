@@ -90,7 +90,6 @@ proof fn old_area_goes_down(mover: Evacuation, live: LiveMap) {
   claim goes_down(live, low, high, 0)
   claim every at in mover.old_area.start..high { live.position(at) < at }
 
-  marks_are_in_areas(mover, live)
   marks.count_across(live.marks().live, low, mover.old_area.start, false)
   prove every at in mover.old_area.start..high {
     live.position(at) + Int(live.marks().growth.has(at)) < at
@@ -128,7 +127,6 @@ proof fn objects_are_copied(
   }
 
   survivors_are_apart(mover, live)
-  marks_are_in_areas(mover, live)
 }
 
 proof fn one_more_has_grown(

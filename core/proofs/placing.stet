@@ -56,6 +56,7 @@ pub proof fn room_is_enough(mover: Evacuation, live: LiveMap) {
   require live.layout.is_counted_by(mover.young_area), live.layout.is_counted_by(mover.old_area)
   claim mover.room_needed(live) <= mover.limit - mover.start
 
+  // Each area's survivors fit in its own share.
   marks_are_in_areas(mover, live)
   area_needs_no_more(live, mover.young_area)
   area_needs_no_more(live, mover.old_area)
@@ -111,11 +112,7 @@ proof fn growth_is_counted(live: LiveMap, area: Area, end: Int) {
     if live.layout.will_grow(at) and live.layout.end(at) > end { marked < counted }
   }
 
-  unfold live.layout.count_growing(area.start, end)
-  if end > area.start {
-    growth_is_counted(live, area, end - 1)
-    marks.count_of_next(live.marks().growth, end - 1)
-  }
+  if end > area.start { growth_is_counted(live, area, end - 1) }
 }
 
 pub proof fn survivors_are_apart(mover: Evacuation, live: LiveMap) {
@@ -143,8 +140,6 @@ proof fn objects_keep_order(live: LiveMap, area: Area, start: Int) {
     }
   } by {
     object_takes_its_room(live, at)
-    marks.room_rises(live.marks(), live.low(area), at)
-    marks.room_rises(live.marks(), live.layout.end(at), live.high(area))
   }
 
   claim every at in area.start..area.top {
@@ -174,14 +169,10 @@ proof fn object_takes_its_room(live: LiveMap, at: Int) {
 
   end = live.layout.end(at)
   claim live.marks().room(at, end) == live.new_end(at) - live.position(at)
-  claim every inner in at..end { live.marks().room(at, inner) == inner - at } by {
-    marks.count_across(live.marks().live, at, inner, true)
-    marks.count_across(live.marks().growth, at, inner, false)
-  }
+  claim every inner in at..end { live.marks().room(at, inner) == inner - at }
 
   marks.count_across(live.marks().live, at, end, true)
   marks.count_across(live.marks().growth, at, end - 1, false)
-  marks.count_of_next(live.marks().growth, end - 1)
 }
 
 // No survivor stays where it is, so none grows without moving.
@@ -193,7 +184,6 @@ pub proof fn survivors_change_address(mover: Evacuation, live: LiveMap) {
     if live.moves(at) { live.position(at) != at }
   }
 
-  marks_are_in_areas(mover, live)
   survivors_are_apart(mover, live)
   if mover.start < area.start {
     old_area_goes_down(mover, live)

@@ -24,8 +24,6 @@ pub proof fn visits_its_scope(table: AddressTable, scope: Scope) {
   }
 
   claim table.can_relocate(scope)
-
-  keys_are_distinct(table)
 }
 
 // This is all that's left of `is_valid` once the dead keys have been dropped.

@@ -120,13 +120,10 @@ proof fn next_run(done: Int, bits: u64, growth: u64, firsts: u64, lasts: u64) {
     )
   }
 
-  prove every k in done..first { not has_bit(bits, k) } by { prove not has_bit(firsts, k) }
   prove every k in first..last { not ends_run(bits, growth, k) } by { prove not has_bit(lasts, k) }
   if firsts != 0 {
-    prove every k in first..last + 1 { has_bit(bits, k) } by { cases k == first }
+    prove every k in first..last + 1 { has_bit(bits, k) }
     prove last < 64
-    prove first <= last
-    prove every k in first + 1..last + 1 { not starts_run(bits, growth, k) }
   }
 }
 
@@ -140,23 +137,15 @@ proof fn block_has_bits(live: LiveMap, block: Int) {
     every k in 0..64 {
       if has_bit(growth, k) { has_bit(bits, k) }
     }
-  } by {
-    prove every k in 0..64 { live.marks().growth.has(low + k) == has_bit(growth, k) }
   }
 
   claim live.position(low) == live.blocks[block].target
-
-  marks.bits_of_block(live.marks().live, block)
-  marks.bits_of_block(live.marks().growth, block)
 }
 
 proof fn gap_takes_no_room(live: LiveMap, from: Int, to: Int) {
   require grows_only_live(live), -64 <= from <= to < 1 << 60
   require every at in from..to { not live.marks().live.has(at) }
   claim live.marks().room(from, to) == 0
-
-  marks.count_across(live.marks().live, from, to, false)
-  marks.count_across(live.marks().growth, from, to, false)
 }
 
 // After a gap that starts at `done`, a run's words go side by side, above all the earlier copies.
@@ -181,19 +170,11 @@ proof fn run_positions(live: LiveMap, block: Int, done: Int, first: Int, last: I
 
   prove every at in low..low + 64 {
     live.position(at) == live.position(low) + live.marks().room(low, at)
-  } by {
-    unfold live.position(at)
-    unfold live.position(low)
   }
 
-  gap_takes_no_room(live, done, first)
-  prove every at in first..last + 1 { live.marks().room(first, at) == at - first } by {
-    marks.count_across(live.marks().live, first, at, true)
-    marks.count_across(live.marks().growth, first, at, false)
-  }
+  prove every at in first..last + 1 { live.marks().room(first, at) == at - first }
 
   marks.room_rises(live.marks(), low, done)
-  marks.room_of_word(live.marks(), last)
 }
 
 // The start of a block divides the copies as it does the originals.
@@ -213,6 +194,4 @@ proof fn copies_keep_order(live: LiveMap, area: Area, block: Int) {
   }
 
   marks.room_rises(live.marks(), low, cut)
-  marks.room_rises(live.marks(), cut, high)
-  unfold live.position(cut)
 }

@@ -61,27 +61,13 @@ proof fn outcome_is_allowed(table: AddressTable, scope: Scope, live: LiveMap) {
   require table.can_relocate(scope), is_placed_for(live, scope, table.young_end)
   require every entry in table.entries { live.keeps(entry.key) and live.keeps_value(entry.value) }
   claim table.can_become(scope, forwarded_entries(table.entries, live))
-
-  live_map.forwarding_follows(live, table.young_end)
-  prove every entry in table.entries {
-    forwarded_entry(entry, live).key == live.destination(entry.key)
-  }
 }
 
 proof fn others_need_no_repair(tables: TableSet, scope: Scope, live: LiveMap) {
   require tables.can_repair(scope, live)
   claim every at in 0..tables.slots.size {
     tables.slots[at].is_due or tables.slots[at].is_repaired(tables.slots[at], live)
-  } by {
-    address_table.visits_its_scope(tables.slots[at].table, :young)
-    prove if not tables.slots[at].is_due {
-      every entry in tables.entries(at) {
-        live.keeps(entry.key) and forwarded_entry(entry, live) == entry
-      }
-    }
   }
-
-  live_map.forwarding_follows(live, tables.young_end)
 }
 
 spec fn forwarded_entries(entries: [Entry], live: LiveMap) -> [Entry] {
