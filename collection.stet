@@ -149,7 +149,7 @@ fn Heap.reserve(edit self, mover: Evacuation) -> Size {
   }
 
   claim if was_planned { @is_ready(mover, result) }
-  claim @has_only_reserved(old self)
+  claim @has_only_reserved(old self) and @memory.size >= mover.start + mover.lift + result
 
   proof if was_planned { evacuation.room_is_enough(mover, @marker.live) }
   moved_words = mover.place_survivors(edit @marker.live)
