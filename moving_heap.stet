@@ -77,6 +77,7 @@ pub unique type Heap {
   vacant_roots: List<Size> = [],
   tables: TableSet,
   marker: Marker,
+  // Where the objects are.
   layout: ProofOnly<Layout> = proof_only(Layout {}),
   // Every identity that an object has been given.
   identities: ProofOnly<List<Word>> = proof_only([]),
@@ -238,7 +239,7 @@ pub fn Heap.identity_hash(edit self, object: Object) -> u64 {
   claim @used_words() == (old self).used_words() and @collections == old @collections
   claim @hash_given(object) == result
   claim if (old self).hash_given(object) is some(earlier) { result == earlier }
-  claim result != 0
+  claim result != 0 and (old @identities).is_prefix_of(@identities)
   claim if (old self).is_valid() and (old self).has(object) {
     @is_valid() and @has_only_hashed(object.address, old self)
   }
