@@ -1,7 +1,7 @@
 # Notes
 
 ## Open questions
-- Does "keep every answer" cover where an old object lies? I took it not to. Survivors now keep their order, so `Object.address` of an old object, and the hash of one that's first hashed when it's old, differ from what the untuned package gave. Both are still the same on every run.
+- Does "keep every answer" cover where an old object lies? I took it not to. Survivors keep their order, and lie as low as the limit on memory needs, so `Object.address` of an old object, and the hash of one that's first hashed when it's old, differ from what the untuned package gave. Both are still the same on every run.
 
 ## Rules that must always hold
 1. An object's identity hash never changes.
@@ -17,9 +17,9 @@
 ## Other rules
 - An object that's larger than the young area starts old. Any other becomes old at the first collection that it survives.
 - An allocation runs at most one collection. It's a full one if the heap has roughly doubled since the last full one, or could pass `max_words`. For an object that starts young, that supposes that every young object survives, and that the hashed ones grow.
-- A collection takes the memory that it needs from the system, so it's never refused. `max_words` refuses only allocations.
+- A collection takes the memory that its survivors need from the system, so it's never refused. `max_words` refuses only allocations.
 - `max_words` counts objects only. Hidden words may take the heap past it, and allocations then fail until enough is released.
-- The heap keeps the memory that it has taken until it's dropped. That's usually a little over twice the most that was ever live, besides the tables. It can be about four times, if a full collection has no room to slide the old area down, as after many old objects have been hashed.
+- The heap keeps the memory that it has taken until it's dropped. That's usually a little over twice the most that was ever live, besides the tables. It can be about four times, the collector's own marks and lists included, if a full collection has no room to slide the old area down, as after many old objects have been hashed.
 - A hash is never 0, and no two objects of a heap ever share one. Hashes are predictable, so they're no use as secrets.
 - A table keeps its keys alive, unless it's made with weak keys.
 - A weak entry's value lives only while something else keeps its key alive. If the key is old, its entry stays until a full collection.

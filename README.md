@@ -59,16 +59,33 @@ bench/runtime.stet runs ten million steps of a language runtime's load on a mill
 | A young collection with 100 new keys, whether the table has no others or a million | 4 µs |
 
 ## What's checked
-**Proved**
-- An allocation is refused only straight after a full collection, and only if what survived that and the new object would pass `max_words`. This relies on the survivors fitting in the reserved room, which is checked on every call. That just the reachable objects survive, and that `HeapFull` has the right numbers, are only tested.
+**Proved, as long as a heap is given only its own objects and roots.** A new heap is valid (proofs/valid.stet), and every call keeps it so. proved.stet states the main rules by making the real calls.
+- An object's hash is the same after any call, including a collection and an allocation that succeeds or is refused.
+- An object's first hash differs from every hash that the heap has given before, even to objects that have died.
+- `get` returns what was last `put` for that object, and none if it has no entry. `put` and `remove` leave other keys and tables alone. After a collection, each surviving key has its entry, and no other object has one.
+- Whatever the roots, the strong tables and the surviving weak keys lead to survives, with the same kind and fields. References follow their objects, and no two objects become one. So no copy overwrites an object that has yet to move.
+- A new object takes a word more than its fields. It grows only if it was hashed and its address then changes, by one word, once.
+- Each area's count of its hashed objects is right, so the reserved room is always enough. The memory for the copies is taken before any moves.
+- A young collection takes from a table just the entries whose key or value is young.
+
+**Proved, whatever a heap is given**
+- An allocation is refused only straight after a full collection, and only if what survived that and the new object would pass `max_words`. This relies on the survivors fitting in the reserved room, which is also checked on every call.
 - An allocation that succeeds leaves `used_words` within `max_words`, and no allocation runs more than one collection.
-- Asking for a hash again, with nothing done in between, gives the same hash. Asking adds no word and never collects.
-- The header of a copy describes an object that's one word larger if it was hashed and hadn't grown yet, and is otherwise unchanged. That can happen only once.
-- The room that a collection plans is the size of the areas that it collects plus their counts of hashed objects, and doesn't overlap the young area. It overlaps the old area only if it starts more words below it than that area has hashed objects. That those counts are right, and that no copy overwrites an object that has yet to move, are only tested.
+- A hash is never 0. Asking for one adds no word and never collects.
 - Integers, references and headers read back from a word as they were written.
+
+**Where the proofs stop.** They're about calls that return. That a call doesn't panic or loop forever, as a search of a full index would, is only tested. They say nothing of a heap after a panic, or of time or memory.
 
 **Checked by the compiler:** the moving phase of a collection allocates no memory. Marking may, but it moves nothing.
 
 **Checked on every call:** the survivors fit in the reserved room before any moves, no stale `Object` is used, and no field is outside its object.
 
-**Only tested:** everything about a whole collection. That is, hashes survive moves, live keys find their own entries, only the right objects grow, repairs touch only moved keys, reachable objects are intact and garbage is freed. Generated runs compare all of that with a plain model after every step, with and without a limit, along with the entries' positions and which collection is due. test/recorded_runs.stet compares long runs on larger heaps with the answers of the package before it was tuned, test/large.stet runs a million keys, and test/hashed_lists.stet builds long hashed lists under a limit. That no two objects share a hash is also only tested.
+**Only tested**
+- Garbage is freed, and a dead weak key loses its entry. So it's only tested that a heap which says it's full holds no garbage.
+- A new object has the kind and the fields that it was given, `kind` returns the right one, and `set_field` leaves other fields alone.
+- A new table is empty, and stays as strong or as weak as it was made. Its entries keep their positions.
+- The numbers in a `Report` and in `HeapFull`, and which collection is due.
+- A repair's time doesn't depend on the keys that stayed put (test/quick_repairs.stet).
+- The array of words stays within three and a half times what's live, besides a few young areas (moving_heap.tests). With the collector's marks and lists, the whole process was measured by hand at 3.2 to 4.1 times, on loads that hash most old objects.
+
+Generated runs compare the heap with a plain model after every step, with and without a limit, on objects of up to 1,100 fields and young areas of up to 3,000 words. tests/wide_objects.tests tries each size near one of the collector's limits. test/recorded_runs.stet compares long runs on larger heaps with the answers of the package before it was tuned, test/large.stet runs a million keys, and test/hashed_lists.stet builds long hashed lists under a limit.
