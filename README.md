@@ -66,7 +66,7 @@ bench/runtime.stet runs ten million steps of a language runtime's load on a mill
 - Whatever the roots, the strong tables and the surviving weak keys lead to survives, with the same kind and fields. References follow their objects, and no two objects become one. So no copy overwrites an object that has yet to move.
 - A new object takes a word more than its fields. It grows only if it was hashed and its address then changes, by one word, once.
 - Each area's count of its hashed objects is right, so the reserved room is always enough. The memory for the copies is taken before any moves.
-- A young collection takes from a table just the entries whose key or value is young.
+- The entries that a table lists for a young collection are just those whose key or value is young.
 
 **Proved, whatever a heap is given**
 - An allocation is refused only straight after a full collection, and only if what survived that and the new object would pass `max_words`. This relies on the survivors fitting in the reserved room, which is also checked on every call.

@@ -142,7 +142,17 @@ fn Evacuation.copy_survivors(self, edit memory: [Word], live: LiveMap, moved_wor
     has_copied(memory, old memory, live, 0, live.condemned_end, @lift, true)
   }
 
+  spec lifted = memory
   if @lift > 0 { memory.copy_items(@start + @lift, @start, moved_words) }
+
+  // Lowering the copies together brings each to its new address.
+  prove every at in 0..live.condemned_end {
+    if is_ready and live.marks().live.has(at) {
+      peek(memory, live.position(at)) == peek(lifted, live.position(at) + @lift)
+    }
+  } by {
+    prove @start <= live.position(at) < @start + moved_words
+  }
 }
 
 simd fn slide(edit memory: [Word], live: LiveMap, area: Area, lift: Size) {
