@@ -103,9 +103,13 @@ pub inline fn KeyIndex.add(edit self, key: Address, number: u32, value: Word) {
     @is_valid() and @get(key) == (number, value) and @agrees_but_for(key, old self)
   }
 
+  // Only the keys that are here now can push a key away from its home.
+  claim @places.get(key) is some(place)
+    and (old self).is_crowded_between(@home_of(key), place.bucket)
+
   var at = @home_of(key)
   loop {
-    invariant @is_full_between(@home_of(key), at)
+    invariant @is_crowded_between(@home_of(key), at)
 
     free = @buckets[at].lanes_where(tag => tag == vacant_tag)
     if free != 0 {

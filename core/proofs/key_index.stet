@@ -69,6 +69,14 @@ spec fn KeyIndex.is_full_between(self, from: Int, to: Int) -> Bool {
   }
 }
 
+spec fn KeyIndex.is_crowded_between(self, from: Int, to: Int) -> Bool {
+  every at in 0..@buckets.size {
+    if is_between(from, to, at) {
+      every lane in 0..lanes { @buckets[at].tags[lane] > removed_tag }
+    }
+  }
+}
+
 // A search wraps around at the last bucket.
 spec fn is_between(from: Int, to: Int, at: Int) -> Bool {
   if from <= to { from <= at < to } else { from <= at or at < to }
