@@ -13,7 +13,8 @@ const lanes = 8
 
 const vacant_tag: u32 = 0
 
-// Left by a key that was removed from a full bucket, so that searches still go on to the next.
+// Left by a key that was removed from a full bucket, so that searches still go on to the next. A
+// new key takes its lane, or else keys would pile up at the end of a run of such buckets.
 const removed_tag: u32 = 1
 const far_tag: u32 = 0xffff_ffff
 
@@ -111,10 +112,11 @@ pub inline fn KeyIndex.add(edit self, key: Address, number: u32, value: Word) {
   loop {
     invariant @is_crowded_between(@home_of(key), at)
 
-    free = @buckets[at].lanes_where(tag => tag == vacant_tag)
+    free = @buckets[at].lanes_where(tag => tag <= removed_tag)
     if free != 0 {
       edit bucket = @buckets[at]
       lane = masks.first_set_bit(free)
+      @capacity += Int(bucket.tags[lane] == removed_tag)
       (bucket.tags[lane], bucket.numbers[lane], bucket.values[lane]) = (tag_of(key), number, value)
       @places = proof_only(@places.with_entry(key, Place { bucket: at, lane }))
       return
