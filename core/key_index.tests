@@ -42,3 +42,15 @@ test "searches stay short, however many keys have come and gone" (
 
   expect index.mean_search() <= allowed_search
 }
+
+fn evenly_spaced(spacing: Size, count: Size) -> KeyIndex {
+  var index = KeyIndex()
+  index.reset(count * 2 / 3)
+  for number in 0..count { index.add(1 + number * spacing, 0, word.nil) }
+  index
+}
+
+test "the keys of a row of equal records don't crowd together" {
+  (spacing, count) = each((1008, 32_358), (10_946, 9582))
+  expect evenly_spaced(spacing, count).mean_search() <= allowed_search
+}
