@@ -54,3 +54,9 @@ test "the keys of a row of equal records don't crowd together" {
   (spacing, count) = each((1008, 32_358), (10_946, 9582))
   expect evenly_spaced(spacing, count).mean_search() <= allowed_search
 }
+
+test "searches stay short, however far apart the keys are" {
+  for spacing in 1..=3000 {
+    expect evenly_spaced(spacing, 1000).mean_search() <= allowed_search
+  }
+}
