@@ -92,11 +92,14 @@ pub inline fn lanes_pointing_below(row: [Word], end: Address) -> u64 {
   lanes
 }
 
-// Fibonacci hashing, which spreads evenly spaced addresses more evenly than a random hash would.
+// One multiplication would keep evenly spaced addresses evenly spaced, and at some spacings they'd
+// all fall in a few buckets. Folding the product and multiplying again breaks that pattern.
 pub fn bucket_of(address: Address, bucket_count: Size) -> Int {
   claim 0 <= result < max(bucket_count, 1)
 
-  Int((u64(address) *% 0x9e37_79b9_7f4a_7c15).mul_high(u64(bucket_count)))
+  product = u64(address) *% 0x9e37_79b9_7f4a_7c15
+  mixed = (product ^ (product >> 32)) *% 0xbf58_476d_1ce4_e5b9
+  Int(mixed.mul_high(u64(bucket_count)))
 }
 
 pub fn is_remembered(word: Word) -> Bool { (word & remembered_flag) != 0 }
