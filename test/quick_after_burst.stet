@@ -1,21 +1,26 @@
 // Checks that a collection's time doesn't depend on what the heap once held and has let go.
 
-import moving_heap { Heap }
+import moving_heap { Heap, Scope }
 
 // Looking at each thing that was let go would take hundreds of times as long.
 const allowed_slowdown = 20
 
 const burst_size = 300_000
 
-type Burst = roots | tables
+// Each of these fills one of the heap's lists, indexes or maps.
+type Burst = roots | tables | removed_keys | dead_keys | written_fields | hashed_objects
 
 fn main() {
   var slowed = List<Text>()
   for burst in Burst.all {
-    var heap = Heap()
-    usual = fastest_pause(edit heap)
-    come_and_go(edit heap, burst)
-    if fastest_pause(edit heap) > usual * allowed_slowdown { slowed.push("full: {burst.name}") }
+    for scope in Scope.all {
+      var heap = Heap()
+      usual = fastest_pause(edit heap, scope)
+      come_and_go(edit heap, burst)
+      if fastest_pause(edit heap, scope) > usual * allowed_slowdown {
+        slowed.push("{scope.name}: {burst.name}")
+      }
+    }
   }
 
   for line in slowed { Console.print(line) }
@@ -35,16 +40,49 @@ fn come_and_go(edit heap: Heap, burst: Burst) {
       _ = heap.new_table()
       for table in take tables { heap.release_table(table) }
     }
+    :removed_keys => {
+      table = heap.new_table()
+      for _ in 0..burst_size { heap.put(table, heap.allocate([]), :nil) }
+      for _ in 1..burst_size { heap.remove(table, heap.entry_at(table, 0).0) }
+    }
+    :dead_keys => {
+      (weak, strong) = (heap.new_table(:weak), heap.new_table())
+      for _ in 0..burst_size {
+        key = heap.allocate([])
+        heap.put(weak, key, :object(key))
+        heap.put(strong, key, :nil)
+      }
+
+      heap.release_table(strong)
+    }
+    :written_fields | :hashed_objects => {
+      array = heap.hold(heap.allocate_blank(burst_size))
+      for index in 0..burst_size {
+        object = heap.allocate([])
+        if burst is :hashed_objects { _ = heap.identity_hash(object) }
+        heap.set_field(heap.resolve(array), index, :object(object))
+      }
+
+      heap.release(array)
+    }
   }
 }
 
-// Taking the fastest of many leaves out whatever else the machine was doing.
-fn fastest_pause(edit heap: Heap) -> Duration {
+// Taking the fastest of many leaves out whatever else the machine was doing. The new keys keep a
+// young collection from being too quick to time.
+fn fastest_pause(edit heap: Heap, scope: Scope) -> Duration {
   var fastest = 1h
   for _ in 0..50 {
+    table = heap.new_table()
+    for _ in 0..50 { heap.put(table, heap.allocate([]), :nil) }
     start = Clock.monotonic()
-    heap.collect_all()
+    match scope {
+      :young => heap.collect_young()
+      :full => heap.collect_all()
+    }
+
     fastest = min(fastest, Clock.monotonic() - start)
+    heap.release_table(table)
   }
 
   fastest
