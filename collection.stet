@@ -91,36 +91,32 @@ fn Heap.mark(edit self, scope: Scope) {
   claim if was_valid { @is_marked(scope) and @has_only_marked(old self) }
 
   @marker.reset(if scope is :full { @old_area.top } else { @young_area.top }, @memory, @layout)
-  match scope {
-    :young => {
-      for position, at in @remembered_fields.places {
-        invariant if was_valid { (old self).is_marking(scope, @marker, @memory) }
-        invariant if was_valid {
-          every earlier in @remembered_fields.places[..position] {
-            @marker.is_kept(peek(old @memory, earlier))
-          }
+  if scope is :young {
+    for position, at in @remembered_fields.places {
+      invariant if was_valid { (old self).is_marking(scope, @marker, @memory) }
+      invariant if was_valid {
+        every earlier in @remembered_fields.places[..position] {
+          @marker.is_kept(peek(old @memory, earlier))
         }
-
-        @remembered_fields.prefetch_after(@memory, position)
-        @marker.keep(edit @memory, @memory[at])
       }
 
-      spec with_fields = @marker
-      for position, at in @remembered_roots.places {
-        invariant if was_valid {
-          @marker.is_sound(@memory) and @marker.follows_from(with_fields)
-        }
-
-        invariant if was_valid {
-          every earlier in @remembered_roots.places[..position] {
-            @marker.is_kept(peek(@roots, earlier))
-          }
-        }
-
-        @marker.keep(edit @memory, @roots[at])
-      }
+      @remembered_fields.prefetch_after(@memory, position)
+      @marker.keep(edit @memory, @memory[at])
     }
-    :full => @marker.keep_all(edit @memory, @roots)
+  }
+
+  spec with_fields = @marker
+  slots: [Size] = if scope is :young { @remembered_roots.places } else { @root_slots.in_use() }
+  for position, slot in slots {
+    invariant if was_valid {
+      @marker.is_sound(@memory) and @marker.follows_from(with_fields)
+    }
+
+    invariant if was_valid {
+      every earlier in slots[..position] { @marker.is_kept(peek(@roots, earlier)) }
+    }
+
+    @marker.keep(edit @memory, @roots[slot])
   }
 
   @marker.keep_all(edit @memory, @new_fields)
@@ -216,7 +212,7 @@ simd fn Heap.relocate_roots(edit self, scope: Scope) {
       // The remembered fields are about to move, and their places would then be wrong.
       @remembered_fields.clear(edit @memory)
       @remembered_roots.clear(edit @roots)
-      live.relocate_all(edit @roots)
+      live.relocate_at(edit @roots, @root_slots.in_use())
     }
   }
 

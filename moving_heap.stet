@@ -21,6 +21,7 @@ import ./core/live_map
 import ./core/marker { Marker }
 import ./core/proofs/layout { Layout }
 import ./core/remembered { RememberedSet }
+import ./core/slot_pool { SlotPool }
 import ./core/table_set { TableSet }
 import ./core/word { Word, peek, row_words }
 
@@ -74,7 +75,7 @@ pub unique type Heap {
   remembered_fields: RememberedSet = RememberedSet(),
   roots: List<Word> = [],
   remembered_roots: RememberedSet = RememberedSet(),
-  vacant_roots: List<Size> = [],
+  root_slots: SlotPool = SlotPool(),
   tables: TableSet,
   marker: Marker,
   // Where the objects are.
@@ -287,7 +288,7 @@ pub fn Heap.hold(edit self, object: Object) -> Root {
       and not (old self).has_root(result)
   }
 
-  slot = @vacant_roots.pop() else @roots.size
+  slot = @root_slots.acquire()
   @roots.grow_to(slot + 1, word.nil)
   root = Root { slot }
   @store_root(root, encode(:object(object), @collections))
@@ -319,7 +320,7 @@ pub fn Heap.release(edit self, take root: Root) -> ignorable Object {
 
   object = @resolve(root)
   @store_root(root, word.nil)
-  @vacant_roots.push(root.slot)
+  @root_slots.release(root.slot)
   object
 }
 

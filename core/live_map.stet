@@ -179,4 +179,27 @@ pub inline fn LiveMap.relocate_all(self, edit values: [Word]) {
   for edit value in values { value = @relocated(value) }
 }
 
+pub inline fn LiveMap.relocate_at(self, edit values: [Word], places: [Size]) {
+  spec are_distinct = every position, at in places {
+    every earlier in 0..position { places[earlier] != at }
+  }
+
+  claim if are_distinct {
+    every at in 0..values.size {
+      values[at] == if places.has(at) { @forwarded((old values)[at]) } else { (old values)[at] }
+    }
+  }
+
+  for position, at in places {
+    invariant if are_distinct {
+      every other in 0..values.size {
+        was = (old values)[other]
+        values[other] == if places[..position].has(other) { @forwarded(was) } else { was }
+      }
+    }
+
+    values[at] = @relocated(values[at])
+  }
+}
+
 fn LiveMap.bit_of(self, address: Address) -> Bit { (address + @skew) & 63 }

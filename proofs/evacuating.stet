@@ -74,7 +74,7 @@ spec fn Heap.is_evacuation_of(self, before: Heap, mover: Evacuation, moved_words
     and @young_limit <= @young_end
     and @collections == before.collections + 1
     and @identities == before.identities
-    and @vacant_roots == before.vacant_roots
+    and identical(@root_slots, before.root_slots)
     and @young_area.is_restart_of(before.young_area, before.young_area.start)
     and @young_area.top == @young_area.start
     and @old_area.top == mover.start + moved_words

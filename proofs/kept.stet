@@ -69,7 +69,7 @@ pub spec fn Heap.has_set_root(self, slot: Int, address: Int, before: Heap) -> Bo
     ..before,
     roots: @roots,
     remembered_roots: @remembered_roots,
-    vacant_roots: @vacant_roots,
+    root_slots: @root_slots,
   })
     and word.to_address(peek(@roots, slot)) == address
     and every other: Int {

@@ -66,10 +66,8 @@ spec fn Heap.has_sound_roots(self) -> Bool {
         @remembered_roots.places.has(slot)
       }
   })
-    and (every at, slot in @vacant_roots {
-      slot < @roots.size
-        and not @is_held(slot)
-        and every earlier in 0..at { @vacant_roots[earlier] != slot }
+    and (every slot: Size {
+      if @is_held(slot) { @root_slots.has(slot) }
     })
     and every value in @new_fields { @can_store(value) }
 }
