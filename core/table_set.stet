@@ -7,6 +7,7 @@ import ./evacuation { Scope }
 import ./live_map { LiveMap }
 import ./marker { Marker }
 import ./proofs/layout { Layout }
+import ./slot_pool { SlotPool }
 import ./word { Address, Word }
 
 pub type KeyStrength = strong | weak
@@ -22,7 +23,7 @@ type Slot { table: AddressTable, keys: KeyStrength = :strong, is_due: Bool = fal
 pub type TableSet {
   pub readonly young_end: Address,
   slots: List<Slot> = [],
-  vacant: List<Size> = [],
+  pool: SlotPool = SlotPool(),
   // The slots that the next collection has to visit. A young one never looks at the rest.
   due: List<Size> = [],
   // Room for the list that a table receives. The tables take turns with it.
@@ -44,7 +45,7 @@ pub fn TableSet.add(edit self, keys: KeyStrength) -> Size {
   claim if (old self).is_valid() { @is_valid() }
   claim @has_entries_of(old self)
 
-  slot = @vacant.pop() else @slots.size
+  slot = @pool.acquire()
   if slot == @slots.size { @slots.push(Slot { table: AddressTable(@young_end) }) }
   @slots[slot].keys = keys
   slot
@@ -55,7 +56,7 @@ pub fn TableSet.release(edit self, slot: Size) {
   claim @entries(slot).is_empty() and @agrees_but_for(slot, old self)
 
   @slots[slot].table = AddressTable(@young_end)
-  @vacant.push(slot)
+  @pool.release(slot)
 }
 
 pub fn TableSet.table(self, slot: Size) -> read AddressTable { @slots[slot].table }
@@ -67,6 +68,7 @@ pub inline fn TableSet.put(edit self, slot: Size, key: Address, value: Word) {
 
   claim @agrees_but_for(slot, old self)
 
+  if not @pool.has(slot) { panic("the table isn't one of this heap's") }
   @slots[slot].table.put(key, value)
   if @slots[slot].table.count_in(:young) > 0 { @mark_due(slot) }
 }
@@ -267,7 +269,7 @@ fn TableSet.mark_all_due(edit self) {
   claim @has_tables_of(old self)
   claim if (old self).is_valid() { @is_valid() and @is_due_for(:full) }
 
-  for slot in 0..@slots.size { @mark_due(slot) }
+  for position in 0..@pool.in_use().size { @mark_due(@pool.in_use()[position]) }
 }
 
 fn TableSet.mark_due(edit self, slot: Size) {

@@ -23,11 +23,13 @@ pub spec fn TableSet.has_tables_of(self, before: TableSet) -> Bool {
   }
 }
 
-// Whether every table is valid, and each that has a young entry is listed as due, once.
+// Whether every table is valid, each that has an entry is in use, and each that has a young entry
+// is listed as due, once.
 pub spec fn TableSet.is_valid(self) -> Bool {
   (every at, slot in @slots {
     slot.table.is_valid()
       and slot.table.young_end == @young_end
+      and (@pool.has(at) or slot.table.entries.is_empty())
       and slot.is_due == @due.has(at)
       and (slot.is_due or slot.table.count_in(:young) == 0)
   })
@@ -37,7 +39,7 @@ pub spec fn TableSet.is_valid(self) -> Bool {
 }
 
 pub spec fn TableSet.is_due_for(self, scope: Scope) -> Bool {
-  scope is :young or every slot in @slots { slot.is_due }
+  scope is :young or every slot in @slots { slot.is_due or slot.table.entries.is_empty() }
 }
 
 // Whether the keys and the values refer only to these objects.
