@@ -41,6 +41,18 @@ test "an Object from before a collection is refused" {
   expect panic_message(() => use_object(use, true)) == "an Object was used after a collection"
 }
 
+test "a stale Object isn't quietly taken for a different one" {
+  message = panic_message(() => {
+    var heap = Heap(Options { young_words: 16 })
+    object = heap.allocate([])
+    root = heap.hold(object)
+    heap.collect_young()
+    _ = object == heap.resolve(root)
+  })
+
+  expect message == "an Object was used after a collection"
+}
+
 test "a field outside the object is refused" {
   index = each(-1, 2)
   message = panic_message(() => {
