@@ -1,6 +1,6 @@
 // A caller's mistake has to panic, since carrying on would corrupt the heap.
 
-import moving_heap { Heap, Options }
+import moving_heap { Heap, Options, Value }
 import runtime
 import sim
 import tasks
@@ -11,7 +11,28 @@ fn panic_message(action: fn()) -> Text? {
   none
 }
 
-type Use = kind | read_field | write_field | store | allocate | hold | hash | get | put | remove
+// Every way to hand an Object to the package, directly or inside another value.
+type Use =
+  | kind
+  | field_count
+  | object_words
+  | is_young
+  | read_field
+  | write_field
+  | store
+  | allocate
+  | allocate_old
+  | hold
+  | set_root
+  | hash
+  | get
+  | put
+  | put_value
+  | remove
+  | compare_left
+  | compare_right
+  | compare_values
+  | search_list
 
 fn use_object(use: Use, is_stale: Bool) {
   var heap = Heap(Options { young_words: 16 })
@@ -23,15 +44,25 @@ fn use_object(use: Use, is_stale: Bool) {
   table = heap.new_table()
   match use {
     :kind => _ = heap.kind(object)
+    :field_count => _ = heap.field_count(object)
+    :object_words => _ = heap.object_words(object)
+    :is_young => _ = heap.is_young(object)
     :read_field => _ = heap.field(object, 0)
     :write_field => heap.set_field(object, 0, :nil)
     :store => heap.set_field(fresh, 0, :object(object))
     :allocate => _ = heap.allocate([:object(object)])
+    :allocate_old => _ = heap.allocate(List.filled(16, Value.object(object)))
     :hold => _ = heap.hold(object)
+    :set_root => heap.set_root(heap.hold(fresh), object)
     :hash => _ = heap.identity_hash(object)
     :get => _ = heap.get(table, object)
     :put => heap.put(table, object, :nil)
+    :put_value => heap.put(table, fresh, :object(object))
     :remove => heap.remove(table, object)
+    :compare_left => _ = object == fresh
+    :compare_right => _ = fresh != object
+    :compare_values => _ = Value.object(object) == :object(fresh)
+    :search_list => _ = [object].has(fresh)
   }
 }
 
