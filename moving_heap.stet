@@ -35,7 +35,13 @@ pub type SmallInt = word.SmallInt
 // collect, so hold an object in a Root if you need it after one. Using a stale Object panics.
 pub type Object { pub readonly address: Address, kind: word.KindHint, collections: Int }
 
-pub Object is Equal
+// If a collection came between the two, one is stale, and their addresses say nothing.
+pub Object is Equal {
+  fn equals(self, other: Self) -> Bool {
+    @check_fresh(other.collections)
+    @address == other.address and @kind == other.kind
+  }
+}
 
 // What a field holds.
 pub type Value = nil | int(SmallInt) | object(Object)
