@@ -101,6 +101,9 @@ pub unique type Heap {
     @max_words == old @max_words and if (old self).is_young_limit_safe() { @is_young_limit_safe() }
   }
   claim every pub method except [identity_hash] { @identities == old @identities }
+  claim every pub method except [new_table, release_table] {
+    identical(@tables.pool, old @tables.pool)
+  }
   // The others take objects or roots, so each has a claim of its own for when those are this
   // heap's.
   claim every pub method except [allocate, set_field, identity_hash, hold, set_root, release, put] {

@@ -11,13 +11,24 @@ pub type KeyStrength = table_set.KeyStrength
 
 pub fn Heap.new_table(edit self, keys: KeyStrength = :strong) -> Table {
   claim @tables.has_entries_of(old @tables)
+  claim if (old self).is_valid() { @tables.entries(result.slot).is_empty() }
+  claim @tables.is_strong(result.slot) == (keys is :strong)
+
+  // It's none of the tables that are in use, so nothing that's put in it can show up in those.
+  claim not (old @tables).pool.has(result.slot)
+  claim every slot: Int {
+    @tables.pool.has(slot) == (slot == result.slot or (old @tables).pool.has(slot))
+  }
 
   Table { slot: @tables.add(keys) }
 }
 
 // Gives up a table and all of its entries.
 pub fn Heap.release_table(edit self, take table: Table) {
-  claim @has_only_changed(table, old self)
+  claim @has_only_changed(table, old self) and @tables.entries(table.slot).is_empty()
+  claim every slot: Int {
+    @tables.pool.has(slot) == (slot != table.slot and (old @tables).pool.has(slot))
+  }
 
   @tables.release(table.slot)
 }

@@ -23,7 +23,7 @@ type Slot { table: AddressTable, keys: KeyStrength = :strong, is_due: Bool = fal
 pub type TableSet {
   pub readonly young_end: Address,
   slots: List<Slot> = [],
-  pool: SlotPool = SlotPool(),
+  pub readonly pool: SlotPool = SlotPool(),
   // The slots that the next collection has to visit. A young one never looks at the rest.
   due: List<Size> = [],
   // Room for the list that a table receives. The tables take turns with it.
@@ -43,7 +43,10 @@ pub fn TableSet.new(young_end: Address) -> TableSet {
 // Adds an empty table, and returns its slot.
 pub fn TableSet.add(edit self, keys: KeyStrength) -> Size {
   claim if (old self).is_valid() { @is_valid() }
-  claim @has_entries_of(old self)
+  claim @has_entries_of(old self) and @is_strong(result) == (keys is :strong)
+  claim if (old self).is_valid() { @entries(result).is_empty() }
+  claim not (old @pool).has(result)
+  claim every slot: Int { @pool.has(slot) == (slot == result or (old @pool).has(slot)) }
 
   slot = @pool.acquire()
   if slot == @slots.size { @slots.push(Slot { table: AddressTable(@young_end) }) }
@@ -54,6 +57,9 @@ pub fn TableSet.add(edit self, keys: KeyStrength) -> Size {
 pub fn TableSet.release(edit self, slot: Size) {
   claim if (old self).is_valid() { @is_valid() }
   claim @entries(slot).is_empty() and @agrees_but_for(slot, old self)
+  claim every other: Int {
+    @pool.has(other) == (other != slot and (old @pool).has(other))
+  }
 
   @slots[slot].table = AddressTable(@young_end)
   @pool.release(slot)
