@@ -2,6 +2,9 @@
 
 ## Open questions
 - Does "keep every answer" cover where an old object lies? I took it not to. Survivors keep their order, and lie as low as the limit on memory needs, so `Object.address` of an old object, and the hash of one that's first hashed when it's old, differ from what the untuned package gave. Both are still the same on every run.
+- Should a heap that's close to `max_words` run its young collections early? With less than `young_words` to spare, every collection is a full one today. With 10,000,000 words live, ten million pairs that die at once take 0.02 s under a limit of 10,300,000, and 16 s under 10,200,000. Collecting the young area once half of the spare room is used would keep one collection for each allocation, and still accept an exact fit. But it would change when collections run near the limit.
+- Should tables' entries and held roots count when a heap decides that it has doubled? Only objects count today, so a small heap with large tables runs full collections often, and each repairs every entry. With 1,000 keys in each of 100 tables and a young area of 4,096 words, a load of 0.2 s takes 8 s. With the default young area, ten times those entries made it up to twice as slow. Counting them would change when collections run, and let garbage stay longer.
+- Should a heap refuse another heap's objects, roots and tables? Today `set_field` with another heap's object silently overwrites whatever is at that address. A check needs an id for each heap, which `Heap()` would have to be given, or draw from the Random port, which importers would have to grant.
 
 ## Rules that must always hold
 1. An object's identity hash never changes.
@@ -18,6 +21,7 @@
 - An object that's larger than the young area starts old. Any other becomes old at the first collection that it survives.
 - An allocation runs at most one collection. It's a full one if the heap has roughly doubled since the last full one, or could pass `max_words`. For an object that starts young, that supposes that every young object survives, and that the hashed ones grow.
 - A collection takes the memory that its survivors need from the system, so it's never refused. `max_words` refuses only allocations.
+- An allocation or a collection that the system has no memory for ends the program. `HeapFull` comes only from `max_words`, whose default is too large to reach.
 - `max_words` counts objects only. Hidden words may take the heap past it, and allocations then fail until enough is released.
 - The heap keeps the memory that it has taken until it's dropped. That's usually a little over twice the most that was ever live, besides the tables. It can be about four times, the collector's own marks and lists included, if a full collection has no room to slide the old area down, as after many old objects have been hashed.
 - A hash is never 0, and no two objects of a heap ever share one. Hashes are predictable, so they're no use as secrets.

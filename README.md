@@ -26,7 +26,7 @@ fn main() {
 }
 ```
 
-**An `Object` is only good until the next collection, and any allocation may collect.** Hold what you need in a `Root`, and resolve it after you allocate. Using a stale `Object` panics, and a tiny `young_words` brings such mistakes out early. Use objects, roots and tables only with the heap that made them, as nothing checks that.
+**An `Object` is only good until the next collection, and any allocation may collect.** Hold what you need in a `Root`, and resolve it after you allocate. Passing a stale `Object` to the heap panics, as does comparing it with a newer one, and a tiny `young_words` brings such mistakes out early. Use objects, roots and tables only with the heap that made them. That isn't checked, and a mistake can silently overwrite another object.
 
 | To | Call |
 |-|-|
@@ -45,7 +45,7 @@ Memory is one array of words. A collection first marks the live words in a bitma
 
 Each table tracks its entries that have a young key or value, so a young collection looks at no others. Old keys are in an index that holds their values too, so a lookup usually waits for memory once. Every reference carries its object's kind, if that's below 16,383, so `kind` doesn't wait at all.
 
-An allocation runs a young collection only if that's sure to leave room within `max_words`, hidden words included, and otherwise a full one. So to keep most collections young, leave well over twice `young_words` between what's live and the limit.
+An allocation runs a young collection only if that's sure to leave room within `max_words`, hidden words included, and otherwise a full one. So to keep most collections young, leave well over twice `young_words` between what's live and the limit. With less than `young_words` to spare, every collection is a full one, which can be hundreds of times slower.
 
 bench/runtime.stet runs ten million steps of a language runtime's load on a million live records. On a noisy virtual machine that takes about 9 s and 230 MB. A quarter of the time is in collections, and most of the rest is spent waiting for records and entries that are picked at random. These are rough times from bench/main.stet, with a million live objects:
 
@@ -55,14 +55,16 @@ bench/runtime.stet runs ten million steps of a language runtime's load on a mill
 | Moving an object | 18 ns |
 | Moving it and adding its hidden word | 55 ns |
 | Moving it and repairing its entry | 60 ns |
-| Putting an old key in a growing table | 110 ns |
-| A young collection with 100 new keys, whether the table has no others or a million | 4 µs |
+| Putting an old key in a growing table | 140 ns |
+| A young collection with 100 new keys, in a table that has no others | 5 µs |
+| The same, in a table that has a million | 9 µs |
 
 ## What's checked
 **Proved, as long as a heap is given only its own objects and roots.** A new heap is valid (proofs/valid.stet), and every call keeps it so. proved.stet states the main rules by making the real calls.
 - An object's hash is the same after any call, including a collection and an allocation that succeeds or is refused.
 - An object's first hash differs from every hash that the heap has given before, even to objects that have died.
 - `get` returns what was last `put` for that object, and none if it has no entry. `put` and `remove` leave other keys and tables alone. After a collection, each surviving key has its entry, and no other object has one.
+- A new table is empty, and is none of the tables that are in use. Releasing a table empties it, and leaves the others' entries alone.
 - Whatever the roots, the strong tables and the surviving weak keys lead to survives, with the same kind and fields. References follow their objects, and no two objects become one. So no copy overwrites an object that has yet to move.
 - A new object takes a word more than its fields. It grows only if it was hashed and its address then changes, by one word, once.
 - Each area's count of its hashed objects is right, so the reserved room is always enough. The memory for the copies is taken before any moves.
@@ -78,14 +80,16 @@ bench/runtime.stet runs ten million steps of a language runtime's load on a mill
 
 **Checked by the compiler:** the moving phase of a collection allocates no memory. Marking may, but it moves nothing.
 
-**Checked on every call:** the survivors fit in the reserved room before any moves, no stale `Object` is used, and no field is outside its object.
+**Checked on every call:** the survivors fit in the reserved room before any moves, no stale `Object` is given to the heap or compared with a newer one, and no field is outside its object.
 
 **Only tested**
 - Garbage is freed, and a dead weak key loses its entry. So it's only tested that a heap which says it's full holds no garbage.
 - A new object has the kind and the fields that it was given, `kind` returns the right one, and `set_field` leaves other fields alone.
-- A new table is empty, and stays as strong or as weak as it was made. Its entries keep their positions.
-- The numbers in a `Report` and in `HeapFull`, and which collection is due.
+- A table stays as strong or as weak as it was made. `entry_count` and `entry_at` list its entries, which keep their positions.
+- The numbers in a `Report` and in `HeapFull`, the answers of `field_count`, `object_words` and `is_young`, and which collection is due.
 - A repair's time doesn't depend on the keys that stayed put (test/quick_repairs.stet).
-- The array of words stays within three and a half times what's live, besides a few young areas (moving_heap.tests). With the collector's marks and lists, the whole process was measured by hand at 3.2 to 4.1 times, on loads that hash most old objects.
+- Lookups stay quick however far apart the keys are (core/key_index.tests), and however many have come and gone (test/quick_lookups.stet).
+- A collection's time doesn't depend on roots, tables or entries that are gone (test/quick_after_burst.stet).
+- The array of words stays within three and a half times the most that was ever live, besides a few young areas (moving_heap.tests). With the collector's marks and lists, the whole process was measured by hand at 3.2 to 4.1 times, on loads that hash most old objects.
 
 Generated runs compare the heap with a plain model after every step, with and without a limit, on objects of up to 1,100 fields and young areas of up to 3,000 words. tests/wide_objects.tests tries each size near one of the collector's limits. test/recorded_runs.stet compares long runs on larger heaps with the answers of the package before it was tuned, test/large.stet runs a million keys, and test/hashed_lists.stet builds long hashed lists under a limit.
