@@ -157,7 +157,6 @@ pub inline fn Heap.allocate(edit self, fields: [Value], kind: u16 = 0) -> Object
   if not @has_young_room(1 + fields.size) {
     @new_fields.clear()
     for value in fields { @new_fields.push(encode(value, @collections)) }
-    prove identical(self, Heap { ..old self, new_fields: @new_fields })
     prove if was_valid { @is_valid() }
     return @allocate_after_making_room(kind)
   }

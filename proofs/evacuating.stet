@@ -231,7 +231,7 @@ proof fn objects_are_sound(heap: Heap, before: Heap, mover: Evacuation, moved_wo
     to = live.destination(at)
     prove before.is_moved_in(heap.memory, at) and before.layout.has_header_in(before.memory, at)
     prove heap.layout.fields_end(to) - to == before.layout.fields_end(at) - at
-    prove heap.identity_at(to) == before.identity_at(at) by { cases live.moves(at) }
+    prove heap.identity_at(to) == before.identity_at(at)
     prove every field in to + 1..heap.layout.fields_end(to) {
       was = peek(before.memory, at + field - to)
       live.keeps_value(was) and peek(heap.memory, field) == before.updated(was)
