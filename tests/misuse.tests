@@ -94,3 +94,14 @@ test "a field outside the object is refused" {
 
   expect message == "the object has no field with that index"
 }
+
+// No collection would repair an entry there.
+test "another heap's table is refused if its slot is vacant here" {
+  message = panic_message(() => {
+    var heap = Heap(Options { young_words: 16 }), other = Heap(Options { young_words: 16 })
+    heap.release_table(heap.new_table())
+    heap.put(other.new_table(), heap.allocate([]), :nil)
+  })
+
+  expect message == "the table isn't one of this heap's"
+}
