@@ -52,12 +52,17 @@ pub unique type Root { slot: Size }
 // A number of eight-byte words, up to 256 TB, which is the most that a header can describe.
 pub type WordCount = Int where 0 <= it <= header.max_fields
 
+// Tells one heap's objects, roots and tables from another's.
+pub type HeapId = Int where 0 <= it <= 65_535
+
 pub data Options {
   // The size of the young area.
   young_words: WordCount = 1 << 18,
   // An allocation fails if it would take the live objects past this. Hashing and collecting never
   // fail, so hidden words can go past it. It doesn't cover tables, roots or the room for copying.
   max_words: WordCount = header.max_fields,
+  // Give each heap its own, since heaps that share an id aren't told apart.
+  id: HeapId = 0,
 }
 
 // Even after a full collection, the live objects and a new one wouldn't fit in `max_words`.

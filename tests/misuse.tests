@@ -105,3 +105,14 @@ test "another heap's table is refused if its slot is vacant here" {
 
   expect message == "the table isn't one of this heap's"
 }
+
+test "another heap's object can't overwrite one of this heap's" {
+  message = panic_message(() => {
+    var heap = Heap(Options { young_words: 16, id: 1 })
+    var other = Heap(Options { young_words: 16, id: 2 })
+    _ = heap.allocate([:int(1)])
+    heap.set_field(other.allocate([:int(2)]), 0, :int(3))
+  })
+
+  expect message == "an Object, Root or Table of another heap was used"
+}
