@@ -33,11 +33,18 @@ pub type SmallInt = word.SmallInt
 
 // A direct reference to an object, which is good until the next collection. Any allocation may
 // collect, so hold an object in a Root if you need it after one. Using a stale Object panics.
-pub type Object { pub readonly address: Address, kind: word.KindHint, collections: Int }
+pub type Object {
+  pub readonly address: Address,
+  kind: word.KindHint,
+  heap_id: HeapId,
+  collections: Int,
+}
 
 // If a collection came between the two, one is stale, and their addresses say nothing.
 pub Object is Equal {
   fn equals(self, other: Self) -> Bool {
+    claim @heap_id == other.heap_id
+
     @check_fresh(other.collections)
     @address == other.address and @kind == other.kind
   }
@@ -47,7 +54,7 @@ pub Object is Equal {
 pub type Value = nil | int(SmallInt) | object(Object)
 
 // Keeps an object alive, and follows it as it moves, until it's released.
-pub unique type Root { slot: Size }
+pub unique type Root { slot: Size, heap_id: HeapId }
 
 // A number of eight-byte words, up to 256 TB, which is the most that a header can describe.
 pub type WordCount = Int where 0 <= it <= header.max_fields
@@ -76,6 +83,7 @@ HeapFull is Shown {
 
 // The young area is at the bottom of memory and ends at young_end. The old area is above that.
 pub unique type Heap {
+  id: HeapId,
   memory: List<Word>,
   young_area: Area,
   young_end: Address,
@@ -102,6 +110,7 @@ pub unique type Heap {
   // What the latest collection did, even if an allocation started it.
   pub readonly last_report: Report? = none,
 }
+  claim every pub method { @id == old @id }
   claim every pub method {
     @max_words == old @max_words and if (old self).is_young_limit_safe() { @is_young_limit_safe() }
   }
@@ -116,6 +125,12 @@ pub unique type Heap {
       @is_valid() and @has_kept_objects(old self) and @has_kept_roots(old self)
     }
   }
+
+// Whether any object in a value carries this heap's id. Each call claims that of the handles that
+// it's given, so it can't return if one has another id, and of those that it gives out.
+spec fn Heap.owns(self, value: Value) -> Bool {
+  if value is :object(object) { object.heap_id == @id }
+}
 
 // Whether filling the young area up to young_limit would keep the heap within max_words.
 spec fn Heap.is_young_limit_safe(self) -> Bool {
@@ -132,10 +147,11 @@ spec fn Heap.is_too_full_for(self, words: Int, before: Heap) -> Bool {
 
 pub fn Heap.new(options: Options = Options {}) -> Heap {
   claim result.max_words == options.max_words and result.is_young_limit_safe()
-  claim result.is_valid()
+  claim result.is_valid() and result.id == options.id
 
   young_end = word.first_address + options.young_words
   Heap {
+    id: options.id,
     memory: List.filled(young_end, word.nil),
     young_area: Area(word.first_address),
     young_end,
@@ -157,6 +173,8 @@ pub inline fn Heap.allocate(edit self, fields: [Value], kind: u16 = 0) -> Object
   claim if fails { @is_too_full_for(1 + fields.size, old self) }
   claim if succeeds and (old self).is_young_limit_safe() { @used_words() <= @max_words }
   claim @collections <= old @collections + 1
+  claim every value in fields { @owns(value) }
+  claim if succeeds { result.heap_id == @id }
 
   // The fields are copied here, as passing them on would make every call store them first.
   if not @has_young_room(1 + fields.size) {
@@ -184,6 +202,7 @@ pub inline fn Heap.allocate_blank(edit self, field_count: Size, kind: u16 = 0) -
   claim if fails { @is_too_full_for(1 + field_count, old self) }
   claim if succeeds and (old self).is_young_limit_safe() { @used_words() <= @max_words }
   claim @collections <= old @collections + 1
+  claim if succeeds { result.heap_id == @id }
 
   if not @has_young_room(1 + field_count) {
     @make_room(1 + field_count)
@@ -210,6 +229,7 @@ pub inline fn Heap.allocate_blank(edit self, field_count: Size, kind: u16 = 0) -
 
 // Reads a field. It panics if the object has no such field.
 pub inline fn Heap.field(self, object: Object, index: Int) -> Value {
+  claim object.heap_id == @id and @owns(result)
   claim if @is_valid() and @has(object) {
     @has_field(object.address, index, result) and @has_value(result)
   }
@@ -219,6 +239,7 @@ pub inline fn Heap.field(self, object: Object, index: Int) -> Value {
 
 // Writes a field. It panics if the object has no such field.
 pub inline fn Heap.set_field(edit self, object: Object, index: Int, value: Value) {
+  claim object.heap_id == @id and @owns(value)
   claim if (old self).is_valid() and (old self).has(object) and (old self).has_value(value) {
     @is_valid()
       and @has_kept_hashes(old self)
@@ -233,17 +254,31 @@ pub inline fn Heap.set_field(edit self, object: Object, index: Int, value: Value
   @store_field(@field_address(object, index), encode(value, @collections))
 }
 
-pub fn Heap.field_count(self, object: Object) -> Size { header.field_count(@header_of(object)) }
+pub fn Heap.field_count(self, object: Object) -> Size {
+  claim object.heap_id == @id
+
+  header.field_count(@header_of(object))
+}
 
 pub fn Heap.kind(self, object: Object) -> u16 {
+  claim object.heap_id == @id
+
   object.check_fresh(@collections)
   if object.kind == word.large_kind { header.kind(@header_of(object)) } else { object.kind }
 }
 
 // The words that an object takes up: its header, its fields and any hidden word.
-pub fn Heap.object_words(self, object: Object) -> Size { header.object_words(@header_of(object)) }
+pub fn Heap.object_words(self, object: Object) -> Size {
+  claim object.heap_id == @id
 
-pub fn Heap.is_young(self, object: Object) -> Bool { @address_of(object) < @young_end }
+  header.object_words(@header_of(object))
+}
+
+pub fn Heap.is_young(self, object: Object) -> Bool {
+  claim object.heap_id == @id
+
+  @address_of(object) < @young_end
+}
 
 // The words that all objects take up, including garbage that hasn't been collected yet.
 pub fn Heap.used_words(self) -> Int { @young_area.used_words() + @old_area.used_words() }
@@ -252,6 +287,7 @@ pub fn Heap.used_words(self) -> Int { @young_area.used_words() + @old_area.used_
 // ever has, and that isn't 0. This never collects. The object gains a word when it next moves.
 pub fn Heap.identity_hash(edit self, object: Object) -> u64 {
   claim never allocates
+  claim object.heap_id == @id
   claim @used_words() == (old self).used_words() and @collections == old @collections
   claim @hash_given(object) == result
   claim if (old self).hash_given(object) is some(earlier) { result == earlier }
@@ -297,6 +333,7 @@ pub spec fn Heap.hashes_given(self) -> [u64] { @identities.map(given => identity
 
 // Returns a new root for an object. It never collects.
 pub fn Heap.hold(edit self, object: Object) -> Root {
+  claim object.heap_id == @id and result.heap_id == @id
   claim if (old self).is_valid() and (old self).has(object) {
     @is_valid()
       and @has_set_root(result.slot, object.address, old self)
@@ -305,13 +342,14 @@ pub fn Heap.hold(edit self, object: Object) -> Root {
 
   slot = @root_slots.acquire()
   @roots.grow_to(slot + 1, word.nil)
-  root = Root { slot }
+  root = Root { slot, heap_id: @id }
   @store_root(root, encode(:object(object), @collections))
   root
 }
 
 // Returns a root's object, wherever that is now.
 pub fn Heap.resolve(self, root: Root) -> Object {
+  claim root.heap_id == @id and result.heap_id == @id
   claim result.address == @address_held(root)
   claim if @is_valid() and @has_root(root) { @has(result) }
 
@@ -320,6 +358,7 @@ pub fn Heap.resolve(self, root: Root) -> Object {
 
 // Makes a root hold another object.
 pub fn Heap.set_root(edit self, root: Root, object: Object) {
+  claim root.heap_id == @id and object.heap_id == @id
   claim if (old self).is_valid() and (old self).has_root(root) and (old self).has(object) {
     @is_valid() and @has_set_root(root.slot, object.address, old self)
   }
@@ -329,6 +368,7 @@ pub fn Heap.set_root(edit self, root: Root, object: Object) {
 
 // Gives up a root, and returns its object.
 pub fn Heap.release(edit self, take root: Root) -> ignorable Object {
+  claim root.heap_id == @id and result.heap_id == @id
   claim if (old self).is_valid() and (old self).has_root(root) {
     @is_valid() and @has_set_root(root.slot, 0, old self) and @has(result)
   }
@@ -424,7 +464,7 @@ fn Heap.store_root(edit self, root: Root, stored: Word) {
 }
 
 fn Heap.object_at(self, address: Address, kind: u16) -> Object {
-  Object { address, kind: word.hint_of(kind), collections: @collections }
+  Object { address, kind: word.hint_of(kind), heap_id: @id, collections: @collections }
 }
 
 fn Heap.object_of(self, reference: Word) -> Object {

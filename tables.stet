@@ -3,13 +3,14 @@
 part of moving_heap
 
 // A table from objects to values. It lasts until it's released. No call on a table collects.
-pub unique type Table { slot: Size }
+pub unique type Table { slot: Size, heap_id: HeapId }
 
 // A `:strong` table keeps its keys and values alive. A `:weak` one keeps a value alive only while
 // something else keeps its key alive, and the collection that frees a key removes its entry.
 pub type KeyStrength = table_set.KeyStrength
 
 pub fn Heap.new_table(edit self, keys: KeyStrength = :strong) -> Table {
+  claim result.heap_id == @id
   claim @tables.has_entries_of(old @tables)
   claim if (old self).is_valid() { @tables.entries(result.slot).is_empty() }
   claim @tables.is_strong(result.slot) == (keys is :strong)
@@ -20,11 +21,12 @@ pub fn Heap.new_table(edit self, keys: KeyStrength = :strong) -> Table {
     @tables.pool.has(slot) == (slot == result.slot or (old @tables).pool.has(slot))
   }
 
-  Table { slot: @tables.add(keys) }
+  Table { slot: @tables.add(keys), heap_id: @id }
 }
 
 // Gives up a table and all of its entries.
 pub fn Heap.release_table(edit self, take table: Table) {
+  claim table.heap_id == @id
   claim @has_only_changed(table, old self) and @tables.entries(table.slot).is_empty()
   claim every slot: Int {
     @tables.pool.has(slot) == (slot != table.slot and (old @tables).pool.has(slot))
@@ -34,6 +36,7 @@ pub fn Heap.release_table(edit self, take table: Table) {
 }
 
 pub inline fn Heap.get(self, table: Table, key: Object) -> Value? {
+  claim table.heap_id == @id and key.heap_id == @id and if result is some(value) { @owns(value) }
   claim if @is_valid() {
     @has_answer(table, key.address, result) and if result is some(value) { @has_value(value) }
   }
@@ -45,6 +48,7 @@ pub inline fn Heap.get(self, table: Table, key: Object) -> Value? {
 
 // Adds an entry, or replaces the key's value if it has one.
 pub inline fn Heap.put(edit self, table: Table, key: Object, value: Value) {
+  claim table.heap_id == @id and key.heap_id == @id and @owns(value)
   claim if (old self).is_valid() and (old self).has(key) and (old self).has_value(value) {
     @is_valid()
       and @has_answer(table, key.address, value)
@@ -56,6 +60,7 @@ pub inline fn Heap.put(edit self, table: Table, key: Object, value: Value) {
 
 // Removes a key's entry, and returns its value.
 pub inline fn Heap.remove(edit self, table: Table, key: Object) -> ignorable Value? {
+  claim table.heap_id == @id and key.heap_id == @id and if result is some(value) { @owns(value) }
   claim if (old self).is_valid() {
     (old self).has_answer(table, key.address, result)
       and @has_answer(table, key.address, none)
@@ -68,12 +73,17 @@ pub inline fn Heap.remove(edit self, table: Table, key: Object) -> ignorable Val
   @decode(stored)
 }
 
-pub fn Heap.entry_count(self, table: Table) -> Size { @tables.table(table.slot).entries.size }
+pub fn Heap.entry_count(self, table: Table) -> Size {
+  claim table.heap_id == @id
+
+  @tables.table(table.slot).entries.size
+}
 
 // Returns the key and the value at a position below `entry_count`. A new entry goes last, and the
 // last takes the place of one that's removed. Moving keys doesn't reorder them, so a loop over a
 // strong table may allocate. Copy a weak table's entries to a strong one before such a loop.
 pub fn Heap.entry_at(self, table: Table, position: Int) -> (Object, Value) {
+  claim table.heap_id == @id and result.0.heap_id == @id and @owns(result.1)
   claim if @is_valid() { @has(result.0) and @has_value(result.1) }
 
   entry = @tables.table(table.slot).entries[position]

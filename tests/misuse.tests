@@ -1,9 +1,12 @@
 // A caller's mistake has to panic, since carrying on would corrupt the heap.
 
-import moving_heap { Heap, Options, Value }
+import moving_heap { Heap, HeapId, Object, Options, Root, Table, Value }
 import runtime
 import sim
 import tasks
+
+const stale_message = "an Object was used after a collection"
+const other_heap_message = "an Object, Root or Table of another heap was used"
 
 fn panic_message(action: fn()) -> Text? {
   sim.allow_panics(1)
@@ -22,6 +25,7 @@ type Use =
   | store
   | allocate
   | allocate_old
+  | allocate_too_large
   | hold
   | set_root
   | hash
@@ -34,13 +38,12 @@ type Use =
   | compare_values
   | search_list
 
-fn use_object(use: Use, is_stale: Bool) {
-  var heap = Heap(Options { young_words: 16 })
-  object = heap.allocate([:nil])
-  if is_stale { heap.collect_all() }
+// Every way to hand it a Root, and a Table.
+type RootUse = resolve | set_root | release
+type TableUse = get | put | remove | entry_count | entry_at | release_table
 
-  // After a collection, this has the stale object's address.
-  fresh = heap.allocate([:nil])
+// `fresh` stands in for any other object that the call takes.
+fn use_object(edit heap: Heap, use: Use, object: Object, fresh: Object) {
   table = heap.new_table()
   match use {
     :kind => _ = heap.kind(object)
@@ -52,6 +55,7 @@ fn use_object(use: Use, is_stale: Bool) {
     :store => heap.set_field(fresh, 0, :object(object))
     :allocate => _ = heap.allocate([:object(object)])
     :allocate_old => _ = heap.allocate(List.filled(16, Value.object(object)))
+    :allocate_too_large => _ = heap.allocate(List.filled(100, Value.object(object))) catch _ {}
     :hold => _ = heap.hold(object)
     :set_root => heap.set_root(heap.hold(fresh), object)
     :hash => _ = heap.identity_hash(object)
@@ -66,10 +70,112 @@ fn use_object(use: Use, is_stale: Bool) {
   }
 }
 
+fn use_root(edit heap: Heap, use: RootUse, take root: Root, fresh: Object) {
+  match use {
+    :resolve => _ = heap.resolve(root)
+    :set_root => heap.set_root(root, fresh)
+    :release => heap.release(root)
+  }
+}
+
+fn use_table(edit heap: Heap, use: TableUse, take table: Table, fresh: Object) {
+  match use {
+    :get => _ = heap.get(table, fresh)
+    :put => heap.put(table, fresh, :nil)
+    :remove => heap.remove(table, fresh)
+    :entry_count => _ = heap.entry_count(table)
+    :entry_at => _ = heap.entry_at(table, 0)
+    :release_table => heap.release_table(table)
+  }
+}
+
+fn small_heap(id: HeapId) -> Heap { Heap(Options { young_words: 16, max_words: 100, id }) }
+
+fn use_own_object(id: HeapId, use: Use, is_stale: Bool) {
+  var heap = small_heap(id)
+  object = heap.allocate([:nil])
+  if is_stale { heap.collect_all() }
+
+  // After a collection, this has the stale object's address.
+  fresh = heap.allocate([:nil])
+  use_object(edit heap, use, object, fresh)
+}
+
 test "an Object from before a collection is refused" {
-  use = each(Use.all)
-  expect panic_message(() => use_object(use, false)) is none
-  expect panic_message(() => use_object(use, true)) == "an Object was used after a collection"
+  (id, use) = (each(0, 65_535), each(Use.all))
+  expect panic_message(() => use_own_object(id, use, false)) is none
+  expect panic_message(() => use_own_object(id, use, true)) == stale_message
+}
+
+type AnyUse = object(Use) | root(RootUse) | table(TableUse)
+
+// A heap has a root and a table for one object. Any that it made earlier put those at an address
+// and in slots that the other heap may not even have.
+type History { id: HeapId, earlier_objects: Few = 0, collections: Few = 0 }
+type Few = Int where 0 <= it <= 20
+
+fn every_use() -> List<AnyUse> {
+  Use.all.map(use => AnyUse.object(use))
+    + RootUse.all.map(use => AnyUse.root(use))
+    + TableUse.all.map(use => AnyUse.table(use))
+}
+
+fn heap_after(history: History) -> (Heap, Root, Table) {
+  var heap = small_heap(history.id)
+  for _ in 0..history.earlier_objects { _ = add_key(edit heap) }
+  (root, table) = add_key(edit heap)
+  for _ in 0..history.collections { heap.collect_all() }
+  (heap, root, table)
+}
+
+fn add_key(edit heap: Heap) -> (Root, Table) {
+  (key, table) = (heap.allocate([:nil]), heap.new_table())
+  heap.put(table, key, :int(1))
+  (heap.hold(key), table)
+}
+
+// Makes a call with one handle from the other heap, or from the same one if there's no other.
+fn use_handle(use: AnyUse, history: History, other: History?) {
+  (made, own_root, own_table) = heap_after(history)
+  var heap = made, root = own_root, table = own_table
+  fresh = heap.resolve(root)
+  var object = fresh
+  if other is some(other_history) {
+    (other_heap, other_root, other_table) = heap_after(other_history)
+    object = other_heap.resolve(other_root)
+    root = other_root
+    table = other_table
+  }
+
+  match use {
+    :object(how) => use_object(edit heap, how, object, fresh)
+    :root(how) => use_root(edit heap, how, root, fresh)
+    :table(how) => use_table(edit heap, how, table, fresh)
+  }
+}
+
+fn expect_refusal(use: AnyUse, history: History, other: History) {
+  expect panic_message(() => use_handle(use, history, none)) is none
+  expect panic_message(() => use_handle(use, history, other)) == other_heap_message
+}
+
+test "every call refuses a handle from a heap with another id, whichever has collected" {
+  (id, other_id) = each((1, 2), (0, 65_535), (65_535, 0))
+  history = History { id, collections: each(0, 1) }
+  expect_refusal(each(every_use()), history, History { id: other_id, collections: each(0, 1) })
+}
+
+test "a handle is refused for its id, whatever either heap has done" (
+  use: AnyUse,
+  history: History,
+  other: History,
+) {
+  if history.id != other.id { expect_refusal(use, history, other) }
+}
+
+test "heaps that share an id aren't told apart" {
+  (use, history) = (each(every_use()), History { id: 7 })
+  expect panic_message(() => use_handle(use, history, history)) is none
 }
 
 test "a stale Object isn't quietly taken for a different one" {
@@ -81,7 +187,7 @@ test "a stale Object isn't quietly taken for a different one" {
     _ = object == heap.resolve(root)
   })
 
-  expect message == "an Object was used after a collection"
+  expect message == stale_message
 }
 
 test "a field outside the object is refused" {
@@ -96,7 +202,7 @@ test "a field outside the object is refused" {
 }
 
 // No collection would repair an entry there.
-test "another heap's table is refused if its slot is vacant here" {
+test "the table of a heap with the same id is refused if its slot is vacant here" {
   message = panic_message(() => {
     var heap = Heap(Options { young_words: 16 }), other = Heap(Options { young_words: 16 })
     heap.release_table(heap.new_table())
@@ -114,5 +220,5 @@ test "another heap's object can't overwrite one of this heap's" {
     heap.set_field(other.allocate([:int(2)]), 0, :int(3))
   })
 
-  expect message == "an Object, Root or Table of another heap was used"
+  expect message == other_heap_message
 }
