@@ -3,7 +3,6 @@
 ## Open questions
 - Should a heap that's close to `max_words` run its young collections early? With less than `young_words` to spare, every collection is a full one today. With 10,000,000 words live, ten million pairs that die at once take 0.02 s under a limit of 10,300,000, and 16 s under 10,200,000. Collecting the young area once half of the spare room is used would keep one collection for each allocation, and still accept an exact fit. But it would change when collections run near the limit.
 - Should tables' entries and held roots count when a heap decides that it has doubled? Only objects count today, so a small heap with large tables runs full collections often, and each repairs every entry. With 1,000 keys in each of 100 tables and a young area of 4,096 words, a load of 0.2 s takes 8 s. With the default young area, ten times those entries made it up to twice as slow. Counting them would change when collections run, and let garbage stay longer.
-- Should a heap refuse another heap's objects, roots and tables? Today `set_field` with another heap's object silently overwrites whatever is at that address. A check needs an id for each heap, which `Heap()` would have to be given, or draw from the Random port, which importers would have to grant.
 
 ## Rules that must always hold
 1. An object's identity hash never changes.
@@ -16,6 +15,7 @@
 8. An allocation that succeeds never leaves the heap over its limit.
 9. Whether an allocation succeeds or is refused, every hash is unchanged and every live key finds its own entry.
 10. An object's address and the value of its hash are the same on every run. They aren't promised from one version of the package to the next.
+11. A heap never reads or changes anything through a handle from a heap with another id. It panics, and says that another heap is involved, even if either has collected.
 
 ## Other rules
 - An object that's larger than the young area starts old. Any other becomes old at the first collection that it survives.

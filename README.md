@@ -26,11 +26,15 @@ fn main() {
 }
 ```
 
-**An `Object` is only good until the next collection, and any allocation may collect.** Hold what you need in a `Root`, and resolve it after you allocate. Passing a stale `Object` to the heap panics, as does comparing it with a newer one, and a tiny `young_words` brings such mistakes out early. Use objects, roots and tables only with the heap that made them. That isn't checked, and a mistake can silently overwrite another object.
+**An `Object` is only good until the next collection, and any allocation may collect.** Hold what you need in a `Root`, and resolve it after you allocate. Passing a stale `Object` to the heap panics, as does comparing it with a newer one, and a tiny `young_words` brings such mistakes out early.
+
+**Give each heap its own `id`,** from 0 to 65,535. A heap panics if it's given an `Object`, `Root` or `Table` from a heap with another id, as does comparing objects from the two. Heaps that share an id aren't told apart, and the default is 0, so mixing up their handles can silently overwrite an object.
+
+Addresses and hashes are the same on every run, whatever the id. They may differ in another version of this package.
 
 | To | Call |
 |-|-|
-| Make a heap | `Heap()`, or `Heap(Options { young_words, max_words })` |
+| Make a heap | `Heap()`, or `Heap(Options { young_words, max_words, id })` |
 | Make an object | `allocate(fields, kind)` or `allocate_blank(field_count, kind)`, which fail with `HeapFull` at `max_words` |
 | Use an object | `field`, `set_field`, `field_count`, `kind`, `identity_hash`. A field holds nil, a 62-bit integer or an object |
 | Keep one alive | `hold`, `resolve`, `set_root`, `release` |
@@ -71,6 +75,7 @@ bench/runtime.stet runs ten million steps of a language runtime's load on a mill
 - The entries that a table lists for a young collection are just those whose key or value is young.
 
 **Proved, whatever a heap is given**
+- A heap keeps the id that it was made with, and each object, root and table that it gives out carries that id. No call returns if it's given one with another id, even inside a value or a list of fields, and nor does comparing objects with different ids. What the panic says is only tested.
 - An allocation is refused only straight after a full collection, and only if what survived that and the new object would pass `max_words`. This relies on the survivors fitting in the reserved room, which is also checked on every call.
 - An allocation that succeeds leaves `used_words` within `max_words`, and no allocation runs more than one collection.
 - A hash is never 0. Asking for one adds no word and never collects.

@@ -1,6 +1,6 @@
 // A heap with a moving collector, whose objects can still be used as table keys.
 //
-// Nothing ties a reference or a handle to its heap, so use each only with the heap that made it.
+// Use each Object, Root and Table only with the heap that made it. A heap with another id panics.
 
 pub module
 
@@ -40,12 +40,12 @@ pub type Object {
   collections: Int,
 }
 
-// If a collection came between the two, one is stale, and their addresses say nothing.
+// The addresses say nothing if the two are from different heaps, or a collection came between them.
 pub Object is Equal {
   fn equals(self, other: Self) -> Bool {
     claim @heap_id == other.heap_id
 
-    @check_fresh(other.collections)
+    @check_usable(other.heap_id, other.collections)
     @address == other.address and @kind == other.kind
   }
 }
@@ -179,14 +179,14 @@ pub inline fn Heap.allocate(edit self, fields: [Value], kind: u16 = 0) -> Object
   // The fields are copied here, as passing them on would make every call store them first.
   if not @has_young_room(1 + fields.size) {
     @new_fields.clear()
-    for value in fields { @new_fields.push(encode(value, @collections)) }
+    for value in fields { @new_fields.push(encode(value, @id, @collections)) }
     prove if was_valid { @is_valid() }
     return @allocate_after_making_room(kind)
   }
 
   address = @young_area.extend(1 + fields.size)
   @memory.prefetch(address + prefetch_distance)
-  write_object(edit @memory[address..address + 1 + fields.size], fields, kind, @collections)
+  write_object(edit @memory[address..address + 1 + fields.size], fields, kind, @id, @collections)
   @layout = proof_only(@layout.with_head(address, peek(@memory, address)))
   proof if was_valid { placing_keeps_all(self, old self, address) }
   @object_at(address, kind)
@@ -251,7 +251,7 @@ pub inline fn Heap.set_field(edit self, object: Object, index: Int, value: Value
     @has_field(object.address, index, value)
   }
 
-  @store_field(@field_address(object, index), encode(value, @collections))
+  @store_field(@field_address(object, index), encode(value, @id, @collections))
 }
 
 pub fn Heap.field_count(self, object: Object) -> Size {
@@ -263,7 +263,7 @@ pub fn Heap.field_count(self, object: Object) -> Size {
 pub fn Heap.kind(self, object: Object) -> u16 {
   claim object.heap_id == @id
 
-  object.check_fresh(@collections)
+  object.check_usable(@id, @collections)
   if object.kind == word.large_kind { header.kind(@header_of(object)) } else { object.kind }
 }
 
@@ -343,7 +343,7 @@ pub fn Heap.hold(edit self, object: Object) -> Root {
   slot = @root_slots.acquire()
   @roots.grow_to(slot + 1, word.nil)
   root = Root { slot, heap_id: @id }
-  @store_root(root, encode(:object(object), @collections))
+  @store_root(root, encode(:object(object), @id, @collections))
   root
 }
 
@@ -353,7 +353,7 @@ pub fn Heap.resolve(self, root: Root) -> Object {
   claim result.address == @address_held(root)
   claim if @is_valid() and @has_root(root) { @has(result) }
 
-  @object_of(@roots[root.slot])
+  @object_of(@roots[root.slot_in(@id)])
 }
 
 // Makes a root hold another object.
@@ -363,7 +363,7 @@ pub fn Heap.set_root(edit self, root: Root, object: Object) {
     @is_valid() and @has_set_root(root.slot, object.address, old self)
   }
 
-  @store_root(root, encode(:object(object), @collections))
+  @store_root(root, encode(:object(object), @id, @collections))
 }
 
 // Gives up a root, and returns its object.
@@ -460,7 +460,8 @@ fn Heap.store_field(edit self, at: Size, stored: Word) {
 }
 
 fn Heap.store_root(edit self, root: Root, stored: Word) {
-  @remembered_roots.store(edit @roots, root.slot, stored, word.points_below(stored, @young_end))
+  slot = root.slot_in(@id)
+  @remembered_roots.store(edit @roots, slot, stored, word.points_below(stored, @young_end))
 }
 
 fn Heap.object_at(self, address: Address, kind: u16) -> Object {
@@ -471,12 +472,23 @@ fn Heap.object_of(self, reference: Word) -> Object {
   @object_at(word.to_address(reference), word.to_hint(reference))
 }
 
-fn Object.check_fresh(self, collections: Int) {
+fn check_same_heap(id: HeapId, other_id: HeapId) {
+  if id != other_id { panic("an Object, Root or Table of another heap was used") }
+}
+
+fn Root.slot_in(self, heap_id: HeapId) -> Size {
+  check_same_heap(@heap_id, heap_id)
+  @slot
+}
+
+// The id comes first, as another heap's count of collections says nothing about staleness.
+fn Object.check_usable(self, heap_id: HeapId, collections: Int) {
+  check_same_heap(@heap_id, heap_id)
   if @collections != collections { panic("an Object was used after a collection") }
 }
 
 fn Heap.address_of(self, object: Object) -> Address {
-  object.check_fresh(@collections)
+  object.check_usable(@id, @collections)
   object.address
 }
 
@@ -487,7 +499,13 @@ fn Heap.field_address(self, object: Object, index: Int) -> Int {
   object.address + 1 + index
 }
 
-inline fn write_object(edit words: [Word], fields: [Value], kind: u16, collections: Int) {
+inline fn write_object(
+  edit words: [Word],
+  fields: [Value],
+  kind: u16,
+  heap_id: HeapId,
+  collections: Int,
+) {
   require words.size == 1 + fields.size
   claim header.is_unhashed(words[0]) and header.field_count(words[0]) == fields.size
   claim every index, value in fields {
@@ -495,17 +513,17 @@ inline fn write_object(edit words: [Word], fields: [Value], kind: u16, collectio
   }
 
   words[0] = header.new(kind, fields.size)
-  for index, value in fields { words[1 + index] = encode(value, collections) }
+  for index, value in fields { words[1 + index] = encode(value, heap_id, collections) }
 }
 
-fn encode(value: Value, collections: Int) -> Word {
+fn encode(value: Value, heap_id: HeapId, collections: Int) -> Word {
   claim is_encoding(result, value) and not word.is_remembered(result)
 
   match value {
     :nil => word.nil
     :int(number) => word.of_int(number)
     :object(object) => {
-      object.check_fresh(collections)
+      object.check_usable(heap_id, collections)
       word.of_object(object.address, object.kind)
     }
   }

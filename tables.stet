@@ -32,7 +32,7 @@ pub fn Heap.release_table(edit self, take table: Table) {
     @tables.pool.has(slot) == (slot != table.slot and (old @tables).pool.has(slot))
   }
 
-  @tables.release(table.slot)
+  @tables.release(table.slot_in(@id))
 }
 
 pub inline fn Heap.get(self, table: Table, key: Object) -> Value? {
@@ -41,9 +41,11 @@ pub inline fn Heap.get(self, table: Table, key: Object) -> Value? {
     @has_answer(table, key.address, result) and if result is some(value) { @has_value(value) }
   }
 
+  (slot, address) = (table.slot_in(@id), @address_of(key))
+
   // A caller tends to read the key next, or a value that was made just before or after it.
-  @memory.prefetch(key.address)
-  @decode(try @tables.table(table.slot).get(@address_of(key)))
+  @memory.prefetch(address)
+  @decode(try @tables.table(slot).get(address))
 }
 
 // Adds an entry, or replaces the key's value if it has one.
@@ -55,7 +57,7 @@ pub inline fn Heap.put(edit self, table: Table, key: Object, value: Value) {
       and @has_kept_other_keys(table, key, old self)
   }
 
-  @tables.put(table.slot, @address_of(key), encode(value, @collections))
+  @tables.put(table.slot_in(@id), @address_of(key), encode(value, @id, @collections))
 }
 
 // Removes a key's entry, and returns its value.
@@ -69,14 +71,14 @@ pub inline fn Heap.remove(edit self, table: Table, key: Object) -> ignorable Val
 
   claim if (old self).is_valid() and result is some(value) { @has_value(value) }
 
-  stored = try @tables.remove(table.slot, @address_of(key))
+  stored = try @tables.remove(table.slot_in(@id), @address_of(key))
   @decode(stored)
 }
 
 pub fn Heap.entry_count(self, table: Table) -> Size {
   claim table.heap_id == @id
 
-  @tables.table(table.slot).entries.size
+  @tables.table(table.slot_in(@id)).entries.size
 }
 
 // Returns the key and the value at a position below `entry_count`. A new entry goes last, and the
@@ -86,6 +88,11 @@ pub fn Heap.entry_at(self, table: Table, position: Int) -> (Object, Value) {
   claim table.heap_id == @id and result.0.heap_id == @id and @owns(result.1)
   claim if @is_valid() { @has(result.0) and @has_value(result.1) }
 
-  entry = @tables.table(table.slot).entries[position]
+  entry = @tables.table(table.slot_in(@id)).entries[position]
   (@object_at(entry.key, header.kind(@memory[entry.key])), @decode(entry.value))
+}
+
+fn Table.slot_in(self, heap_id: HeapId) -> Size {
+  check_same_heap(@heap_id, heap_id)
+  @slot
 }

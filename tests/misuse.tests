@@ -174,8 +174,8 @@ test "a handle is refused for its id, whatever either heap has done" (
 }
 
 test "heaps that share an id aren't told apart" {
-  (use, history) = (each(every_use()), History { id: 7 })
-  expect panic_message(() => use_handle(use, history, history)) is none
+  var heap = small_heap(7), other = small_heap(7)
+  expect heap.allocate([]) == other.allocate([])
 }
 
 test "a stale Object isn't quietly taken for a different one" {
