@@ -1,7 +1,6 @@
 # Notes
 
 ## Open questions
-- Should a heap that's close to `max_words` run its young collections early? With less than `young_words` to spare, every collection is a full one today. With 10,000,000 words live, ten million pairs that die at once take 0.02 s under a limit of 10,300,000, and 16 s under 10,200,000. Collecting the young area once half of the spare room is used would keep one collection for each allocation, and still accept an exact fit. But it would change when collections run near the limit.
 - Should tables' entries and held roots count when a heap decides that it has doubled? Only objects count today, so a small heap with large tables runs full collections often, and each repairs every entry. With 1,000 keys in each of 100 tables and a young area of 4,096 words, a load of 0.2 s takes 8 s. With the default young area, ten times those entries made it up to twice as slow. Counting them would change when collections run, and let garbage stay longer.
 
 ## Rules that must always hold
@@ -19,6 +18,7 @@
 
 ## Other rules
 - An object that's larger than the young area starts old. Any other becomes old at the first collection that it survives.
+- An early collection counts toward the README's `max_words / 128`, and so does any other young one, even from `collect_young`.
 - An allocation runs at most one collection. It's a full one if the heap has roughly doubled since the last full one, or could pass `max_words`. For an object that starts young, that supposes that every young object survives, and that the hashed ones grow.
 - A collection takes the memory that its survivors need from the system, so it's never refused. `max_words` refuses only allocations.
 - An allocation or a collection that the system has no memory for ends the program. `HeapFull` comes only from `max_words`, whose default is too large to reach.

@@ -49,7 +49,11 @@ Memory is one array of words. A collection first marks the live words in a bitma
 
 Each table tracks its entries that have a young key or value, so a young collection looks at no others. Old keys are in an index that holds their values too, so a lookup usually waits for memory once. Every reference carries its object's kind, if that's below 16,383, so `kind` doesn't wait at all.
 
-An allocation runs a young collection only if that's sure to leave room within `max_words`, hidden words included, and otherwise a full one. So to keep most collections young, leave well over twice `young_words` between what's live and the limit. With less than `young_words` to spare, every collection is a full one, which can be hundreds of times slower.
+An allocation runs a young collection only if that's sure to leave room within `max_words`, hidden words included, and otherwise a full one.
+
+**Near the limit,** a heap collects early, just before new objects take half of the room that the old area leaves. It can't tell whether the old area holds garbage, so it only does that for `max_words / 128` young collections in a row. After that it uses all of the room, and running out brings a full collection, which starts the count again. A heap with more than twice `young_words` to spare never collects early.
+
+That rule has a cost either way. Old garbage may wait for that many small collections. And a heap that really is nearly full still runs a needless full collection that often, which takes most of its time with under about 3,000 words to spare. Beside 10,000,000 live words, ten million pairs that die at once take 0.02 s with 10,000 words to spare, 1 s with 100, and 16 s with 10. An object that needs more than half of the spare room can bring a full collection each time.
 
 bench/runtime.stet runs ten million steps of a language runtime's load on a million live records. On a noisy virtual machine that takes about 9 s and 230 MB. A quarter of the time is in collections, and most of the rest is spent waiting for records and entries that are picked at random. These are rough times from bench/main.stet, with a million live objects:
 
@@ -94,6 +98,7 @@ bench/runtime.stet runs ten million steps of a language runtime's load on a mill
 - The numbers in a `Report` and in `HeapFull`, the answers of `field_count`, `object_words` and `is_young`, and which collection is due.
 - A repair's time doesn't depend on the keys that stayed put (test/quick_repairs.stet).
 - Lookups stay quick however far apart the keys are (core/key_index.tests), and however many have come and gone (test/quick_lookups.stet).
+- Near the limit, young garbage causes few full collections, and old garbage gets one (tests/collection_work.tests and test/near_limit.stet).
 - A collection's time doesn't depend on roots, tables or entries that are gone (test/quick_after_burst.stet).
 - The array of words stays within three and a half times the most that was ever live, besides a few young areas (moving_heap.tests). With the collector's marks and lists, the whole process was measured by hand at 3.2 to 4.1 times, on loads that hash most old objects.
 

@@ -2,6 +2,10 @@
 
 part of moving_heap
 
+// Between full collections, a heap may collect early once for each this many words of max_words.
+// So a full one that turns out to be needless costs about this many moves for each early one.
+const words_per_early_collection = 128
+
 // What a collection covers: `:young` for the young area, or `:full` for both.
 pub type Scope = evacuation.Scope
 
@@ -35,6 +39,18 @@ pub fn Heap.collect_all(edit self) -> ignorable Report {
   claim if (old self).is_valid() { @has_kept_all(old self) }
 
   @collect(:full)
+}
+
+// How much of the room that the old area leaves under max_words may be filled before collecting.
+//
+// Stopping short of half leaves room for a young collection, even if every word is a hashed object
+// that survives. But the room may be short because of old garbage, so after enough young
+// collections it's all used, and running out of it brings a full one.
+fn young_share(room: Int, max_words: WordCount, young_collections: Int) -> Int {
+  claim result <= room
+
+  is_early = room > 0 and young_collections < max_words / words_per_early_collection
+  if is_early { (room - 1) / 2 } else { room }
 }
 
 // Runs whichever collection is due, before making an object that the young area has no room for.
@@ -74,6 +90,7 @@ fn Heap.collect(edit self, scope: Scope) -> Report {
   spec ready = self
   report = @evacuate(mover, moved_words)
   if scope is :full { @last_live_words = report.moved_words }
+  @young_collections = if scope is :full { 0 } else { @young_collections + 1 }
   @update_young_limit()
   @last_report = report
   proof if (old self).is_valid() {

@@ -105,6 +105,8 @@ pub unique type Heap {
   new_fields: List<Word> = [],
   // The words that survived the last full collection.
   last_live_words: Int = 0,
+  // How many young collections there have been since then.
+  young_collections: Int = 0,
   // How many collections there have been.
   pub readonly collections: Int = 0,
   // What the latest collection did, even if an allocation started it.
@@ -155,7 +157,10 @@ pub fn Heap.new(options: Options = Options {}) -> Heap {
     memory: List.filled(young_end, word.nil),
     young_area: Area(word.first_address),
     young_end,
-    young_limit: min(young_end, word.first_address + options.max_words),
+    young_limit: min(
+      young_end,
+      word.first_address + young_share(options.max_words, options.max_words, 0),
+    ),
     old_area: Area(young_end),
     max_words: options.max_words,
     tables: TableSet(young_end),
@@ -381,9 +386,10 @@ pub fn Heap.release(edit self, take root: Root) -> ignorable Object {
 
 fn Heap.has_young_room(self, words: Int) -> Bool { @young_area.top + words <= @young_limit }
 
-// Call this whenever the old area's size changes.
+// Call this after a collection, and whenever else the old area's size changes.
 fn Heap.update_young_limit(edit self) {
-  @young_limit = min(@young_end, @young_area.start + @max_words - @old_area.used_words())
+  share = young_share(@max_words - @old_area.used_words(), @max_words, @young_collections)
+  @young_limit = min(@young_end, @young_area.start + share)
 }
 
 // Makes an object out of new_fields.
@@ -424,7 +430,14 @@ fn Heap.place_blank(edit self, field_count: Size, kind: u16) -> Address {
     and header.field_count(@layout.head(result)) == field_count
 
   words = 1 + field_count
-  address = if @has_young_room(words) { @young_area.extend(words) } else { @extend_old_area(words) }
+
+  // This may pass young_limit, since `make_room` has already found room within max_words.
+  address = if @young_area.top + words <= @young_end {
+    @young_area.extend(words)
+  } else {
+    @extend_old_area(words)
+  }
+
   @memory[address] = header.new(kind, field_count)
 
   // This is needed even if the fields are about to be written, since the write barrier would

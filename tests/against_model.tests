@@ -277,6 +277,14 @@ test "a heap with a limit refuses only what the model's live objects leave no ro
   run(options, List.filled_by(200, _ => random_step(edit rng)))
 }
 
+// A limit that allows some early collections, most of which a wide object takes up.
+test "the heap agrees with the model when room is short" (young_words: u8, seed: u32) {
+  var rng = random.new(seed)
+  max_words = rng.between(128, 1100)
+  wide = Step.allocate_blank(max_words - rng.between(3, 120))
+  run(Options { young_words, max_words }, [wide] + List.filled_by(150, _ => random_step(edit rng)))
+}
+
 test "the heap agrees with the model on wide objects, in a large young area" (seed: u32) {
   var rng = random.new(seed)
   run(Options { young_words: rng.below(3000) }, List.filled_by(60, _ => random_wide_step(edit rng)))

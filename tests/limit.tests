@@ -50,3 +50,24 @@ test "a refused allocation doesn't keep its fields alive" {
   expect heap.allocate([:object(large)]) fails HeapFull { live_words: 10, .. }
   expect heap.collect_all().moved_words == 0
 }
+
+test "an object that takes most of the room that's left still starts young" {
+  var heap = Heap(Options { young_words: 500, max_words: 1000 })
+  _ = heap.hold(heap.allocate_blank(899))
+  object = heap.allocate_blank(each(48, 49, 50, 99))
+  expect heap.is_young(object)
+}
+
+test "with more than twice the young area to spare, the limit changes no collection" {
+  var limited = Heap(Options { young_words: 100, max_words: 1201 })
+  var unlimited = Heap(Options { young_words: 100 })
+  _ = limited.hold(limited.allocate_blank(999))
+  _ = unlimited.hold(unlimited.allocate_blank(999))
+  field_count = each(0, 2, 99)
+  for _ in 0..3000 {
+    hash = limited.identity_hash(limited.allocate_blank(field_count))
+    expect unlimited.identity_hash(unlimited.allocate_blank(field_count)) == hash
+    expect limited.collections == unlimited.collections
+    expect limited.last_report == unlimited.last_report
+  }
+}

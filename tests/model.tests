@@ -26,6 +26,7 @@ pub data Model {
   tables: List<ModelTable> = [],
   next_id: Id = 0,
   last_live_words: Int = 0,
+  young_collections_in_a_row: Int = 0,
 }
 
 pub data Outcome {
@@ -58,9 +59,10 @@ pub fn Model.put(edit self, table: Int, key: Id, value: Content) {
 pub fn Model.is_full_due(self, words: Int, young_words: Int, max_words: Int) -> Bool? {
   young_nodes = @nodes.values().filter(node => not node.is_old)
   needed = @words() + words
-  if young_nodes.sum(node => node.words()) + words <= young_words and needed <= max_words {
-    return none
-  }
+  young_total = young_nodes.sum(node => node.words()) + words
+  room = max_words - @nodes.values().filter(node => node.is_old).sum(node => node.words())
+  is_early = @young_collections_in_a_row < max_words / 128 and 2 * young_total >= room
+  if young_total <= young_words and needed <= max_words and not is_early { return none }
 
   if needed > 2 * (@last_live_words + 2 * young_words) or needed > max_words { return true }
   if words > young_words { return none }
@@ -115,6 +117,7 @@ pub fn Model.collect(edit self, is_full: Bool, pending: [Content]) -> Outcome {
   }
 
   if is_full { @last_live_words = outcome.moved_words }
+  @young_collections_in_a_row = if is_full { 0 } else { @young_collections_in_a_row + 1 }
   @nodes.retain((id, _) => live.has(id))
   outcome
 }
