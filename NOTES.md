@@ -1,7 +1,7 @@
 # Notes
 
 ## Open questions
-- Should tables' entries and held roots count when a heap decides that it has doubled? Only objects count today, so a small heap with large tables runs full collections often, and each repairs every entry. With 1,000 keys in each of 100 tables and a young area of 4,096 words, a load of 0.2 s takes 8 s. With the default young area, ten times those entries made it up to twice as slow. Counting them would change when collections run, and let garbage stay longer.
+None.
 
 ## Rules that must always hold
 1. An object's identity hash never changes.
@@ -20,10 +20,11 @@
 - An object that's larger than the young area starts old. Any other becomes old at the first collection that it survives.
 - An early collection counts toward the README's `max_words / 128`, and so does any other young one, even from `collect_young`.
 - An allocation runs at most one collection. It's a full one if the heap has roughly doubled since the last full one, or could pass `max_words`. For an object that starts young, that supposes that every young object survives, and that the hashed ones grow.
+- Toward doubling, each table entry and each held root counts as one word, both now and at the last full collection. So adding many of them can bring a full collection. An empty table counts as nothing.
 - A collection takes the memory that its survivors need from the system, so it's never refused. `max_words` refuses only allocations.
 - An allocation or a collection that the system has no memory for ends the program. `HeapFull` comes only from `max_words`, whose default is too large to reach.
 - `max_words` counts objects only. Hidden words may take the heap past it, and allocations then fail until enough is released.
-- The heap keeps the memory that it has taken until it's dropped. That's usually a little over twice the most that was ever live, besides the tables. It can be about four times, the collector's own marks and lists included, if a full collection has no room to slide the old area down, as after many old objects have been hashed.
+- The heap keeps the memory that it has taken until it's dropped. That's usually a little over twice the most that was ever live, counting each entry and each root as a word, besides the tables. It can be about four times, the collector's own marks and lists included, if a full collection has no room to slide the old area down, as after many old objects have been hashed.
 - A hash is never 0, and no two objects of a heap ever share one. Hashes are predictable, so they're no use as secrets.
 - A table keeps its keys alive, unless it's made with weak keys.
 - A weak entry's value lives only while something else keeps its key alive. If the key is old, its entry stays until a full collection.

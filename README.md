@@ -49,7 +49,7 @@ Memory is one array of words. A collection first marks the live words in a bitma
 
 Each table tracks its entries that have a young key or value, so a young collection looks at no others. Old keys are in an index that holds their values too, so a lookup usually waits for memory once. Every reference carries its object's kind, if that's below 16,383, so `kind` doesn't wait at all.
 
-An allocation runs a young collection only if that's sure to leave room within `max_words`, hidden words included, and otherwise a full one.
+An allocation runs a young collection only if that's sure to leave room within `max_words`, hidden words included, and otherwise a full one. It also runs a full one once the heap has roughly doubled since the last. Each table entry and each held root counts as a word toward that, since a full collection goes through them all. `max_words`, `used_words` and `HeapFull` count only objects.
 
 **Near the limit,** a heap collects early, just before new objects take half of the room that the old area leaves. It can't tell whether the old area holds garbage, so it only does that for `max_words / 128` young collections in a row. After that it uses all of the room, and running out brings a full collection, which starts the count again. A heap with more than twice `young_words` to spare never collects early.
 
@@ -98,8 +98,9 @@ bench/runtime.stet runs ten million steps of a language runtime's load on a mill
 - The numbers in a `Report` and in `HeapFull`, the answers of `field_count`, `object_words` and `is_young`, and which collection is due.
 - A repair's time doesn't depend on the keys that stayed put (test/quick_repairs.stet).
 - Lookups stay quick however far apart the keys are (core/key_index.tests), and however many have come and gone (test/quick_lookups.stet).
+- Large tables and many roots cause few full collections, and stop counting once they're gone (tests/collection_work.tests and test/small_heap.stet).
 - Near the limit, young garbage causes few full collections, and old garbage gets one (tests/collection_work.tests and test/near_limit.stet).
 - A collection's time doesn't depend on roots, tables or entries that are gone (test/quick_after_burst.stet).
-- The array of words stays within three and a half times the most that was ever live, besides a few young areas (moving_heap.tests). With the collector's marks and lists, the whole process was measured by hand at 3.2 to 4.1 times, on loads that hash most old objects.
+- The array of words stays within three and a half times the most that was ever live, besides a few young areas (moving_heap.tests). That counts each entry and each root as a live word. With the collector's marks and lists, the whole process was measured by hand at 3.2 to 4.1 times, on loads that hash most old objects.
 
-Generated runs compare the heap with a plain model after every step, with and without a limit, on objects of up to 1,100 fields and young areas of up to 3,000 words. tests/wide_objects.tests tries each size near one of the collector's limits. test/recorded_runs.stet compares long runs on larger heaps with the answers of the package before it was tuned, test/large.stet runs a million keys, and test/hashed_lists.stet builds long hashed lists under a limit.
+Generated runs compare the heap with a plain model after every step, with and without a limit, on objects of up to 1,100 fields and young areas of up to 3,000 words. tests/wide_objects.tests tries each size near one of the collector's limits. test/recorded_runs.stet compares long runs on larger heaps with the answers of the package before it was tuned, given today's rule for doubling. test/large.stet runs a million keys, and test/hashed_lists.stet builds long hashed lists under a limit.

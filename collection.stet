@@ -53,6 +53,11 @@ fn young_share(room: Int, max_words: WordCount, young_collections: Int) -> Int {
   if is_early { (room - 1) / 2 } else { room }
 }
 
+// What a full collection has to go through, counting each entry and each root as a word.
+fn Heap.weight(self) -> Int {
+  @used_words() + @tables.entry_count + @root_slots.in_use().size
+}
+
 // Runs whichever collection is due, before making an object that the young area has no room for.
 fn Heap.make_room(edit self, words: Int) {
   claim if (old self).is_valid() { @is_valid() and @has_kept_all(old self) }
@@ -64,7 +69,7 @@ fn Heap.make_room(edit self, words: Int) {
   needed_words = @used_words() + words
 
   // Waiting for the heap to double keeps the cost of copying in proportion to what's allocated.
-  has_doubled = needed_words > 2 * (@last_live_words + 2 * young_words)
+  has_doubled = @weight() + words > 2 * (@last_weight + 2 * young_words)
 
   // Only a full collection can show that there's no room, and an allocation runs just one. So a
   // young one has to be sure to leave room, even if every young object survives and grows.
@@ -89,7 +94,7 @@ fn Heap.collect(edit self, scope: Scope) -> Report {
   moved_words = @reserve(mover)
   spec ready = self
   report = @evacuate(mover, moved_words)
-  if scope is :full { @last_live_words = report.moved_words }
+  if scope is :full { @last_weight = @weight() }
   @young_collections = if scope is :full { 0 } else { @young_collections + 1 }
   @update_young_limit()
   @last_report = report

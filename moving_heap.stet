@@ -103,8 +103,8 @@ pub unique type Heap {
   identities: ProofOnly<List<Word>> = proof_only([]),
   // The fields of the object that's being made, which are roots while room is made for it.
   new_fields: List<Word> = [],
-  // The words that survived the last full collection.
-  last_live_words: Int = 0,
+  // The heap's weight just after the last full collection.
+  last_weight: Int = 0,
   // How many young collections there have been since then.
   young_collections: Int = 0,
   // How many collections there have been.

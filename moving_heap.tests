@@ -38,11 +38,22 @@ test "a steady turnover of objects, small or large, needs no more memory" {
 }
 
 // Replaces the objects of an array in turn, and hashes each when it's old. Only one in `stride` is
-// replaced, so the rest grow where there's no garbage to slide over.
-fn check_memory(young_words: Size, count: Size, field_count: Size, stride: Size) {
+// replaced, so the rest grow where there's no garbage to slide over. The array has `extras` more
+// roots, and is a key in that many tables.
+fn check_memory(young_words: Size, count: Size, field_count: Size, stride: Size, extras: Size = 0) {
   var heap = Heap(Options { young_words })
   array = heap.hold(heap.allocate_blank(count))
-  most_live = 1 + count + count * (1 + field_count) + count / if stride == 1 { 2 } else { 1 }
+  for _ in 0..extras {
+    _ = heap.hold(heap.resolve(array))
+    table = heap.new_table()
+    heap.put(table, heap.resolve(array), :nil)
+  }
+
+  most_live = 1
+    + 2 * extras
+    + count
+    + count * (1 + field_count)
+    + count / if stride == 1 { 2 } else { 1 }
   for step in 0..20 * count {
     object = heap.allocate_blank(field_count)
     if step < count or step % stride == 0 {
@@ -59,6 +70,10 @@ fn check_memory(young_words: Size, count: Size, field_count: Size, stride: Size)
 
 test "hashing old objects doesn't take the memory past three and a half times what's live" {
   check_memory(each(16, 100), each(1000, 1400), each(0, 2, 9), each(1, 2))
+}
+
+test "the memory stays within that bound if entries and roots count as live" {
+  check_memory(16, 1000, each(0, 9), each(1, 2), extras: each(500, 3000))
 }
 
 test "a field is remembered once, however often it's written" {

@@ -24,6 +24,8 @@ pub type TableSet {
   pub readonly young_end: Address,
   slots: List<Slot> = [],
   pub readonly pool: SlotPool = SlotPool(),
+  // The entries of all the tables, so that counting them needn't visit each table.
+  pub readonly entry_count: Size = 0,
   // The slots that the next collection has to visit. A young one never looks at the rest.
   due: List<Size> = [],
   // Room for the list that a table receives. The tables take turns with it.
@@ -61,6 +63,7 @@ pub fn TableSet.release(edit self, slot: Size) {
     @pool.has(other) == (other != slot and (old @pool).has(other))
   }
 
+  @entry_count -= @table(slot).entries.size
   @slots[slot].table = AddressTable(@young_end)
   @pool.release(slot)
 }
@@ -75,7 +78,9 @@ pub inline fn TableSet.put(edit self, slot: Size, key: Address, value: Word) {
   claim @agrees_but_for(slot, old self)
 
   if not @pool.has(slot) { panic("the table isn't one of this heap's") }
+  size_before = @table(slot).entries.size
   @slots[slot].table.put(key, value)
+  @entry_count += @table(slot).entries.size - size_before
   if @slots[slot].table.count_in(:young) > 0 { @mark_due(slot) }
 }
 
@@ -87,7 +92,9 @@ pub inline fn TableSet.remove(edit self, slot: Size, key: Address) -> Word? {
   claim if (old self).is_valid() { (old self).table(slot).has_answer(key, result) }
   claim @agrees_but_for(slot, old self)
 
-  @slots[slot].table.remove(key)
+  value = try @slots[slot].table.remove(key)
+  @entry_count -= 1
+  value
 }
 
 // Marks whatever the tables keep alive, and all that can be reached from that or from the roots.
@@ -161,6 +168,7 @@ pub simd fn TableSet.repair(edit self, scope: Scope, live: LiveMap) -> Counts {
 
   proof if is_sound { others_need_no_repair(old self, scope, live) }
   @due.clear()
+  @entry_count -= counts.dropped
   counts
 }
 

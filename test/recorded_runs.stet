@@ -1,5 +1,6 @@
 // Runs long random mixes of every call, on heaps that are too large for the model, and compares a
-// digest of the answers with the one that the first, untuned version of this package gave.
+// digest of the answers with the one that the first, untuned version of this package gave, once it
+// too counted entries and roots toward doubling.
 //
 // The digest leaves out where old objects lie, and so the hashes that they're first given there.
 
@@ -16,10 +17,10 @@ type Run { heap: Heap, pool: Root, tables: List<Table>, rng: random.Rng, digest:
 
 fn main() {
   recorded: List<(Int, Int, u64)> = [
-    (7, 50, 0xde4b_d661_1d92_c9b2),
-    (63, 300, 0x4b63_8359_0539_0010),
-    (64, 3000, 0xe913_4f2c_2b40_1ca3),
-    (1000, 3000, 0x48fe_51fc_9bec_d17b),
+    (7, 50, 0xecac_5e27_1050_4061),
+    (63, 300, 0x9f6c_9e2c_6241_2cfc),
+    (64, 3000, 0xe47b_64f2_d96d_3829),
+    (1000, 3000, 0x3e5b_e4e6_a677_31f0),
     (5000, 40_000, 0xc1a7_6b0f_29d7_52d0),
     (1 << 18, 100_000, 0x9583_d363_38da_174b),
   ]

@@ -94,9 +94,10 @@ test "a young collection is enough if its hidden words are sure to fit" {
 }
 
 test "far from the limit, hashes don't bring a full collection any sooner" {
-  // With its last object, this heap comes to 16 words, which is the most before a full one is due.
+  // With its last object, this heap has 13 words and 3 roots, which is the most before a full one
+  // is due.
   var heap = small_heap(1000)
-  _ = heap.allocate_blank(10)
+  _ = heap.allocate_blank(7)
   _ = make_three_keys(edit heap)
   expect heap.allocate_blank(1) succeeds
   expect heap.collections == 1 and heap.last_report?.scope == :young

@@ -25,7 +25,7 @@ pub data Model {
   roots: List<Id> = [],
   tables: List<ModelTable> = [],
   next_id: Id = 0,
-  last_live_words: Int = 0,
+  last_size: Int = 0,
   young_collections_in_a_row: Int = 0,
 }
 
@@ -64,12 +64,17 @@ pub fn Model.is_full_due(self, words: Int, young_words: Int, max_words: Int) -> 
   is_early = @young_collections_in_a_row < max_words / 128 and 2 * young_total >= room
   if young_total <= young_words and needed <= max_words and not is_early { return none }
 
-  if needed > 2 * (@last_live_words + 2 * young_words) or needed > max_words { return true }
+  if @size() + words > 2 * (@last_size + 2 * young_words) or needed > max_words { return true }
   if words > young_words { return none }
   needed + young_nodes.count(node => node.hash is not none) > max_words
 }
 
 pub fn Model.words(self) -> Int { @nodes.values().sum(node => node.words()) }
+
+// What counts toward doubling.
+fn Model.size(self) -> Int {
+  @words() + @roots.size + @tables.sum(table => table.entries.size)
+}
 
 // The words that the reachable nodes would take after a full collection, hidden words included.
 pub fn Model.live_words(self, pending: [Content]) -> Int {
@@ -116,9 +121,9 @@ pub fn Model.collect(edit self, is_full: Bool, pending: [Content]) -> Outcome {
     table.young_keys.clear()
   }
 
-  if is_full { @last_live_words = outcome.moved_words }
   @young_collections_in_a_row = if is_full { 0 } else { @young_collections_in_a_row + 1 }
   @nodes.retain((id, _) => live.has(id))
+  if is_full { @last_size = @size() }
   outcome
 }
 
