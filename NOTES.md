@@ -5,11 +5,11 @@ None.
 
 ## Rules that must always hold
 1. An object's identity hash never changes.
-2. A live key always finds its own entry, and no other object finds it.
+2. A live key always finds its own entry in every live table, whether the key moved, or the table, or both. No other object finds it, and a new table object never shows a dead one's entries.
 3. Only an object that was hashed and then moved grows, by one word, once. No other object pays a word for hashes or tables.
 4. A collection has room for all that it moves, growth included, before it moves anything.
 5. A repair revisits just the entries whose keys moved, however large the table is.
-6. Whatever I can still reach comes through a collection as I left it, and a full collection frees the rest.
+6. Whatever I can still reach, through any mix of fields, tables and table objects, comes through a collection as I left it, and a full collection frees the rest. A dead table object keeps nothing alive through it, and never makes the heap say that it's full.
 7. I'm told that the heap is full only when what I can still reach leaves no room, whatever I've hashed. That counts the hidden words that live objects have after a full collection, and no garbage. An exact fit is accepted.
 8. An allocation that succeeds never leaves the heap over its limit.
 9. Whether an allocation succeeds or is refused, every hash is unchanged and every live key finds its own entry.
@@ -19,8 +19,8 @@ None.
 ## Other rules
 - An object that's larger than the young area starts old. Any other becomes old at the first collection that it survives.
 - An early collection counts toward the README's `max_words / 128`, and so does any other young one, even from `collect_young`.
-- An allocation runs at most one collection. It's a full one if the heap has roughly doubled since the last full one, or could pass `max_words`. For an object that starts young, that supposes that every young object survives, and that the hashed ones grow.
-- Toward doubling, each table entry and each held root counts as one word, both now and at the last full collection. So adding many of them can bring a full collection. An empty table counts as nothing.
+- An allocation runs at most one collection. It's a full one if the heap has roughly doubled since the last full one, or could pass `max_words`. If it would otherwise run a young one, that supposes that every young object survives, and that the hashed ones grow.
+- Toward doubling, each table entry and each held root counts as one word, both now and at the last full collection. So adding many of them can bring a full collection. That includes the entries of table objects. An empty `Table` counts as nothing.
 - A collection takes the memory that its survivors need from the system, so it's never refused. `max_words` refuses only allocations.
 - An allocation or a collection that the system has no memory for ends the program. `HeapFull` comes only from `max_words`, whose default is too large to reach.
 - `max_words` counts objects only. Hidden words may take the heap past it, and allocations then fail until enough is released.
@@ -28,5 +28,8 @@ None.
 - A hash is never 0, and no two objects of a heap ever share one. Hashes are predictable, so they're no use as secrets.
 - A table keeps its keys alive, unless it's made with weak keys.
 - A weak entry's value lives only while something else keeps its key alive. If the key is old, its entry stays until a full collection.
-- Roots and tables aren't heap objects. One that's dropped without being released keeps what it holds alive.
+- A `Root` or a `Table` isn't a heap object. One that's dropped without being released keeps what it holds alive.
+- A table object keeps its entries alive only while it's alive itself. An old one counts as alive until a full collection.
+- A freed table object's entries count as neither visited, repaired nor dropped.
+- Once more than `young_words` entries have been added to table objects since the last collection, the next allocation collects, even for an object that starts old. Replacing a value adds no entry, and removing one takes nothing off the count.
 - A table's entries keep their positions as keys move. When one is removed, or its weak key dies, the last entry takes its place.
