@@ -24,6 +24,8 @@ pub data Report {
   repaired_entries: Int,
   // The entries that were removed, because their weak keys died.
   dropped_entries: Int,
+  // The table objects that died. Their entries count as neither visited, repaired nor dropped.
+  freed_tables: Int = 0,
 }
 
 // Collects the young area, whose survivors become old. Old objects stay where they are, and what
@@ -90,10 +92,11 @@ fn Heap.collect(edit self, scope: Scope) -> Report {
   claim @collections == old @collections + 1 and @new_fields.size == old @new_fields.size
 
   @mark(scope)
+  freed_tables = @table_objects.free_dead(scope, @marker.live)
   mover = @plan(scope)
   moved_words = @reserve(mover)
   spec ready = self
-  report = @evacuate(mover, moved_words)
+  report = Report { ..@evacuate(mover, moved_words), freed_tables }
   if scope is :full { @last_weight = @weight() }
   @young_collections = if scope is :full { 0 } else { @young_collections + 1 }
   @update_young_limit()
@@ -173,6 +176,7 @@ fn Heap.reserve(edit self, mover: Evacuation) -> Size {
   moved_words = mover.place_survivors(edit @marker.live)
   @memory.grow_to(mover.start + mover.lift + moved_words, word.nil)
   @tables.reserve(mover.scope)
+  @table_objects.reserve(mover.scope)
   moved_words
 }
 
@@ -200,7 +204,8 @@ fn Heap.evacuate(edit self, mover: Evacuation, moved_words: Size) -> Report {
     survivor_is_moved(old self, mover, moved_words, drained, @memory, at)
   }
 
-  entries = @tables.repair(mover.scope, @marker.live)
+  in_tables = @tables.repair(mover.scope, @marker.live)
+  in_objects = @table_objects.repair(mover.scope, @marker.live)
 
   @young_area.restart_at(@young_area.start)
   if mover.scope is :full { @old_area.restart_at(mover.start) }
@@ -212,9 +217,9 @@ fn Heap.evacuate(edit self, mover: Evacuation, moved_words: Size) -> Report {
     reserved_words: mover.reserved_words(),
     moved_words,
     grown_objects: @marker.live.growing.size,
-    visited_entries: entries.visited,
-    repaired_entries: entries.repaired,
-    dropped_entries: entries.dropped,
+    visited_entries: in_tables.visited + in_objects.visited,
+    repaired_entries: in_tables.repaired + in_objects.repaired,
+    dropped_entries: in_tables.dropped + in_objects.dropped,
   }
 }
 

@@ -5,6 +5,7 @@
 pub module
 
 part collection
+part table_objects
 part tables
 part proofs/changing
 part proofs/evacuating
@@ -22,6 +23,7 @@ import ./core/marker { Marker }
 import ./core/proofs/layout { Layout }
 import ./core/remembered { RememberedSet }
 import ./core/slot_pool { SlotPool }
+import ./core/table_objects { TableObjects }
 import ./core/table_set { TableSet }
 import ./core/word { Word, peek, row_words }
 
@@ -96,6 +98,7 @@ pub unique type Heap {
   remembered_roots: RememberedSet = RememberedSet(),
   root_slots: SlotPool = SlotPool(),
   tables: TableSet,
+  table_objects: TableObjects,
   marker: Marker,
   // Where the objects are.
   layout: ProofOnly<Layout> = proof_only(Layout {}),
@@ -164,6 +167,7 @@ pub fn Heap.new(options: Options = Options {}) -> Heap {
     old_area: Area(young_end),
     max_words: options.max_words,
     tables: TableSet(young_end),
+    table_objects: TableObjects(young_end),
     marker: Marker(young_end),
   }
 }

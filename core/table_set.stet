@@ -1,4 +1,4 @@
-// All of a heap's address tables, and their share of a collection.
+// A set of address tables, and their share of a collection.
 
 part proofs/table_marking, proofs/table_repair
 
@@ -27,7 +27,7 @@ pub type TableSet {
   // The entries of all the tables, so that counting them needn't visit each table.
   pub readonly entry_count: Size = 0,
   // The slots that the next collection has to visit. A young one never looks at the rest.
-  due: List<Size> = [],
+  pub readonly due: List<Size> = [],
   // Room for the list that a table receives. The tables take turns with it.
   moves: List<Move> = [],
 }
@@ -69,6 +69,8 @@ pub fn TableSet.release(edit self, slot: Size) {
 }
 
 pub fn TableSet.table(self, slot: Size) -> read AddressTable { @slots[slot].table }
+
+pub fn TableSet.keys(self, slot: Size) -> KeyStrength { @slots[slot].keys }
 
 pub inline fn TableSet.put(edit self, slot: Size, key: Address, value: Word) {
   claim if (old self).is_valid() {
@@ -136,9 +138,12 @@ pub fn TableSet.mark(edit self, scope: Scope, edit marker: Marker, edit memory: 
 pub fn TableSet.reserve(edit self, scope: Scope) {
   claim identical(self, TableSet { ..old self, moves: @moves }) and @has_room_for(scope)
 
-  for slot in @due {
-    @moves.grow_to(min(@slots[slot].table.count_in(scope), moves_at_once), Move { entry: 0, to: 0 })
-  }
+  for slot in @due { reserve_moves(edit @moves, @slots[slot].table, scope) }
+}
+
+// Makes room for the list of moves that one table will receive.
+pub fn reserve_moves(edit moves: List<Move>, table: AddressTable, scope: Scope) {
+  moves.grow_to(min(table.count_in(scope), moves_at_once), Move { entry: 0, to: 0 })
 }
 
 // Drops the entries whose weak keys died, and gives each table the list of its entries that moved.
@@ -195,14 +200,18 @@ inline fn Slot.repair(
     )
   }
 
-  proof if is_sound { outcome_is_allowed(@table, scope, live) }
-  spec outcome = forwarded_entries(@table.entries, live)
-  counts.repaired += @table.relocate(
-    scope,
-    edit moves,
-    value => live.relocated(value),
-    proof_only(outcome),
-  )
+  counts.repaired += relocate(edit @table, scope, live, edit moves)
+}
+
+// Updates a table whose keys and values all survived, and returns how many keys moved.
+pub inline fn relocate(
+  edit table: AddressTable,
+  scope: Scope,
+  live: LiveMap,
+  edit moves: [Move],
+) -> Size {
+  spec outcome = forwarded_entries(table.entries, live)
+  table.relocate(scope, edit moves, value => live.relocated(value), proof_only(outcome))
 }
 
 // Returns whether it's sure that there was nothing to do.
@@ -279,13 +288,13 @@ inline fn mark_entries(
   is_settled
 }
 
-fn TableSet.mark_all_due(edit self) {
+pub fn TableSet.mark_all_due(edit self) {
   claim @has_tables_of(old self)
   claim if (old self).is_valid() { @is_valid() and @is_due_for(:full) }
 
   for position in 0..@pool.in_use().size { @mark_due(@pool.in_use()[position]) }
 }
 
-fn TableSet.mark_due(edit self, slot: Size) {
+pub fn TableSet.mark_due(edit self, slot: Size) {
   if not replace(edit @slots[slot].is_due, true) { @due.push(slot) }
 }

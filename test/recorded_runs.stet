@@ -62,7 +62,8 @@ fn Run.take_step(edit self, id: Size) {
 
   @note(@heap.used_words())
   if @heap.collections != collections and @heap.last_report is some(report) {
-    for byte in "{report}".bytes { @note(byte) }
+    // That version had no table objects, so its reports didn't say that none were freed.
+    for byte in "{report}".replace(", freed_tables: 0", "").bytes { @note(byte) }
   }
 }
 

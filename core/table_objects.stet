@@ -1,0 +1,72 @@
+// The tables that belong to heap objects, and their share of a collection.
+//
+// Nothing in an object says that it has a table. A directory that's keyed by address leads from the
+// object to its table, so no object pays a word for this, and one moves like any other.
+
+import ./address_table { AddressTable, Move }
+import ./evacuation { Scope }
+import ./live_map { LiveMap }
+import ./table_set { Counts, KeyStrength, TableSet }
+import ./word { Address, Word }
+
+pub type TableObjects {
+  // A table is due while its owner is young, so a collection comes to each one that it could free.
+  pub readonly tables: TableSet,
+  // For each slot of `tables`, a reference to the object that owns it, or nil if it's vacant.
+  owners: List<Word> = [],
+  // Gives each owner's slot, as an integer.
+  directory: AddressTable,
+  // Room for the list of moves that the directory receives.
+  moves: List<Move> = [],
+}
+
+pub fn TableObjects.new(young_end: Address) -> TableObjects {
+  TableObjects { tables: TableSet(young_end), directory: AddressTable(young_end) }
+}
+
+// Gives a new object an empty table.
+pub fn TableObjects.add(edit self, owner: Address, keys: KeyStrength) {
+  slot = @tables.add(keys)
+  @owners.grow_to(slot + 1, word.nil)
+  @owners[slot] = word.of_object(owner, 0)
+  @directory.put(owner, word.of_int(slot))
+  if owner < @tables.young_end { @tables.mark_due(slot) }
+}
+
+// Returns the slot of an object's table, or none if it's an ordinary object.
+pub inline fn TableObjects.slot_of(self, owner: Address) -> Size? {
+  word.to_int(try @directory.get(owner))
+}
+
+// Frees the tables whose owners weren't marked, and returns how many.
+pub fn TableObjects.free_dead(edit self, scope: Scope, live: LiveMap) -> Size {
+  if scope is :full { @tables.mark_all_due() }
+  var freed = 0
+  for position in 0..@tables.due.size {
+    slot = @tables.due[position]
+    if live.survives(word.to_address(@owners[slot])) { continue }
+    @free(slot)
+    freed += 1
+  }
+
+  freed
+}
+
+// Takes all the memory that repairing the tables and the directory could need.
+pub fn TableObjects.reserve(edit self, scope: Scope) {
+  @tables.reserve(scope)
+  table_set.reserve_moves(edit @moves, @directory, scope)
+}
+
+// Follows the owners that moved, and repairs their tables. The directory's entries aren't counted.
+pub simd fn TableObjects.repair(edit self, scope: Scope, live: LiveMap) -> Counts {
+  live.relocate_at(edit @owners, @tables.due)
+  _ = table_set.relocate(edit @directory, scope, live, edit @moves)
+  @tables.repair(scope, live)
+}
+
+fn TableObjects.free(edit self, slot: Size) {
+  _ = @directory.remove(word.to_address(@owners[slot]))
+  @owners[slot] = word.nil
+  @tables.release(slot)
+}
