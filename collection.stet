@@ -57,7 +57,10 @@ fn young_share(room: Int, max_words: WordCount, young_collections: Int) -> Int {
 
 // What a full collection has to go through, counting each entry and each root as a word.
 fn Heap.weight(self) -> Int {
-  @used_words() + @tables.entry_count + @root_slots.in_use().size
+  @used_words()
+    + @tables.entry_count
+    + @table_objects.tables.entry_count
+    + @root_slots.in_use().size
 }
 
 // Runs whichever collection is due, before making an object that the young area has no room for.
@@ -92,7 +95,7 @@ fn Heap.collect(edit self, scope: Scope) -> Report {
   claim @collections == old @collections + 1 and @new_fields.size == old @new_fields.size
 
   @mark(scope)
-  freed_tables = @table_objects.free_dead(scope, @marker.live)
+  freed_tables = @table_objects.free_dead(@marker.live)
   mover = @plan(scope)
   moved_words = @reserve(mover)
   spec ready = self
@@ -149,7 +152,13 @@ fn Heap.mark(edit self, scope: Scope) {
     (old self).is_marking(scope, @marker, @memory) and (old self).has_kept_starts(scope, @marker)
   }
 
-  @tables.mark(scope, edit @marker, edit @memory)
+  if @table_objects.has_any_in(scope) {
+    @tables.mark_or_wait(scope, edit @marker, edit @memory)
+    @table_objects.mark(scope, edit @marker, edit @memory)
+  } else {
+    @tables.mark(scope, edit @marker, edit @memory)
+  }
+
   proof if was_valid { marking_finds_all(self, old self, scope) }
 }
 

@@ -27,6 +27,8 @@ pub type Marker {
   reached: List<Address> = [],
   spans: List<Span> = [],
   waitlist: Waitlist = Waitlist(),
+  // The slots of the tables whose owners have been found to survive, in that order.
+  pub readonly woken: List<Size> = [],
   // Memory as it was when marking began.
   pub readonly original: ProofOnly<List<Word>> = proof_only([]),
 }
@@ -43,6 +45,7 @@ pub fn Marker.reset(edit self, condemned_end: Address, memory: [Word], layout: P
   @original = proof_only(memory)
   @live.reset(condemned_end, layout)
   @waitlist.clear()
+  @woken.clear()
 }
 
 // Keeps a value alive. It's marked by the next `keep_reachable`, if not before.
@@ -91,6 +94,15 @@ pub fn Marker.keep_if_key_survives(edit self, edit memory: [Word], key: Address,
     @keep(edit memory, value)
   } else {
     @waitlist.add(edit memory[key], proof_only(key), value)
+  }
+}
+
+// Adds a table's slot to `woken`, now or later, if its owner survives.
+pub fn Marker.wake_if_owner_survives(edit self, edit memory: [Word], owner: Address, slot: Size) {
+  if @live.survives(owner) {
+    @woken.push(slot)
+  } else {
+    @waitlist.add(edit memory[owner], proof_only(owner), word.of_int(slot))
   }
 }
 
@@ -179,7 +191,13 @@ fn Marker.visit_unusual(edit self, edit memory: [Word], address: Address) {
   }
 
   if header.is_awaited(memory[address]) {
-    @waitlist.wake(edit memory[address], edit @reached, proof_only(address), @live.layout)
+    @waitlist.wake(
+      edit memory[address],
+      edit @reached,
+      edit @woken,
+      proof_only(address),
+      @live.layout,
+    )
   }
 
   head = memory[address]

@@ -6,6 +6,7 @@
 import ./address_table { AddressTable, Move }
 import ./evacuation { Scope }
 import ./live_map { LiveMap }
+import ./marker { Marker }
 import ./table_set { Counts, KeyStrength, TableSet }
 import ./word { Address, Word }
 
@@ -38,9 +39,40 @@ pub inline fn TableObjects.slot_of(self, owner: Address) -> Size? {
   word.to_int(try @directory.get(owner))
 }
 
-// Frees the tables whose owners weren't marked, and returns how many.
-pub fn TableObjects.free_dead(edit self, scope: Scope, live: LiveMap) -> Size {
+pub inline fn TableObjects.put(edit self, slot: Size, key: Address, value: Word) {
+  @tables.put(slot, key, value)
+}
+
+pub inline fn TableObjects.remove(edit self, slot: Size, key: Address) -> Word? {
+  @tables.remove(slot, key)
+}
+
+// Whether a collection has to visit any table.
+pub fn TableObjects.has_any_in(self, scope: Scope) -> Bool {
+  if scope is :full { not @directory.entries.is_empty() } else { not @tables.due.is_empty() }
+}
+
+// Marks whatever the surviving owners' tables keep alive, and all that can be reached from that.
+// Each table waits for its owner, so it's gone through at most once, however deeply they nest.
+pub fn TableObjects.mark(edit self, scope: Scope, edit marker: Marker, edit memory: [Word]) {
   if scope is :full { @tables.mark_all_due() }
+  for slot in @tables.due {
+    marker.wake_if_owner_survives(edit memory, word.to_address(@owners[slot]), slot)
+  }
+
+  var done = 0
+  loop {
+    marker.keep_reachable(edit memory)
+    if done == marker.woken.size { return }
+    while done < marker.woken.size {
+      @tables.mark_one(marker.woken[done], scope, edit marker, edit memory)
+      done += 1
+    }
+  }
+}
+
+// Frees the tables whose owners weren't marked, and returns how many.
+pub fn TableObjects.free_dead(edit self, live: LiveMap) -> Size {
   var freed = 0
   for position in 0..@tables.due.size {
     slot = @tables.due[position]

@@ -134,6 +134,20 @@ pub fn TableSet.mark(edit self, scope: Scope, edit marker: Marker, edit memory: 
   proof if is_sound { rounds_mark_all(self, scope, marker, memory, :wait_for_keys) }
 }
 
+// Does the work of `mark` if more may be marked afterward. A weak entry's value waits for its key.
+pub fn TableSet.mark_or_wait(edit self, scope: Scope, edit marker: Marker, edit memory: [Word]) {
+  if scope is :full { @mark_all_due() }
+  _ = @run_round(:keep_strong, scope, edit marker, edit memory)
+  marker.keep_reachable(edit memory)
+  _ = @run_round(:wait_for_keys, scope, edit marker, edit memory)
+}
+
+// Keeps whatever one table keeps alive. A weak entry's value waits for its key.
+pub fn TableSet.mark_one(self, slot: Size, scope: Scope, edit marker: Marker, edit memory: [Word]) {
+  round: Round = if @keys(slot) is :strong { :keep_strong } else { :wait_for_keys }
+  _ = mark_entries(@table(slot), round, scope, edit marker, edit memory)
+}
+
 // Takes all the memory that repairing the tables could need.
 pub fn TableSet.reserve(edit self, scope: Scope) {
   claim identical(self, TableSet { ..old self, moves: @moves }) and @has_room_for(scope)

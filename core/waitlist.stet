@@ -1,4 +1,5 @@
-// The values of weak entries whose keys a collection hasn't reached yet.
+// The values of weak entries whose keys a collection hasn't reached yet, and the tables whose
+// owners it hasn't. A table waits as an integer, which is its slot.
 //
 // A waiting value displaces its key's header, so the collector finds it at no extra cost if it ever
 // marks the key. Going over the tables until nothing changes would take quadratic time on a chain
@@ -23,11 +24,13 @@ pub fn Waitlist.add(edit self, edit key_head: Word, key: ProofOnly<Address>, val
   key_head = header.awaited_by(@waiters.size - 1)
 }
 
-// Adds all the values that wait for a key to `reached`, and gives the key its real header back.
+// Adds the values that wait for a key to `reached`, and any table to `woken`. The key gets its real
+// header back.
 pub fn Waitlist.wake(
   self,
   edit key_head: Word,
   edit reached: List<Address>,
+  edit woken: List<Size>,
   key: ProofOnly<Address>,
   layout: ProofOnly<Layout>,
 ) {
@@ -56,7 +59,12 @@ pub fn Waitlist.wake(
 
     waiter = @waiters[header.waiter(key_head)]
     spec end = header.waiter(key_head)
-    reached.push(word.to_address(waiter.value))
+    if word.is_int(waiter.value) {
+      woken.push(word.to_int(waiter.value))
+    } else {
+      reached.push(word.to_address(waiter.value))
+    }
+
     key_head = waiter.displaced
   }
 }

@@ -222,3 +222,72 @@ test "another heap's object can't overwrite one of this heap's" {
 
   expect message == other_heap_message
 }
+
+// Every call that takes a table object, and every other way to hand an Object to the calls for
+// them.
+type TableCall = get | put | remove | entry_count | entry_at
+type TableObjectUse = table(TableCall) | key(TableCall) | value | is_table | key_strength
+
+fn call_table(edit heap: Heap, call: TableCall, table: Object, key: Object) {
+  match call {
+    :get => _ = heap.table_get(table, key)
+    :put => heap.table_put(table, key, :nil)
+    :remove => heap.table_remove(table, key)
+    :entry_count => _ = heap.table_entry_count(table)
+    :entry_at => _ = heap.table_entry_at(table, 0)
+  }
+}
+
+fn use_table_object(edit heap: Heap, use: TableObjectUse, object: Object, fresh: Object) {
+  match use {
+    :table(call) => call_table(edit heap, call, object, fresh)
+    :key(call) => call_table(edit heap, call, fresh, object)
+    :value => heap.table_put(fresh, fresh, :object(object))
+    :is_table => _ = heap.is_table(object)
+    :key_strength => _ = heap.key_strength(object)
+  }
+}
+
+fn table_with_entry(edit heap: Heap) -> Object {
+  table = heap.allocate_table()
+  heap.table_put(table, table, :nil)
+  table
+}
+
+// Each of these has the address of a good table object, so only the handle's check can refuse it.
+type Origin = own | stale | other_heap
+
+fn use_table_object_from(origin: Origin, use: TableObjectUse) {
+  var heap = small_heap(1), other = small_heap(2)
+  object = if origin is :other_heap {
+    table_with_entry(edit other)
+  } else {
+    table_with_entry(edit heap)
+  }
+
+  if origin is :stale { heap.collect_all() }
+  fresh = table_with_entry(edit heap)
+  use_table_object(edit heap, use, object, fresh)
+}
+
+test "a table object's calls refuse a stale object, and one from a heap with another id" {
+  use = each(
+    TableCall.all.map(call => TableObjectUse.table(call))
+      + [:key(:get), :key(:put), :key(:remove), :value, :is_table, :key_strength]
+  )
+  expect panic_message(() => use_table_object_from(:own, use)) is none
+  expect panic_message(() => use_table_object_from(:stale, use)) == stale_message
+  expect panic_message(() => use_table_object_from(:other_heap, use)) == other_heap_message
+}
+
+test "a table object's calls refuse an ordinary object as the table" {
+  (call, young_words) = (each(TableCall.all), each(0, 16))
+  message = panic_message(() => {
+    var heap = Heap(Options { young_words })
+    root = heap.hold(table_with_entry(edit heap))
+    object = heap.allocate([:int(0)])
+    call_table(edit heap, call, object, heap.resolve(root))
+  })
+
+  expect message == "the object isn't a table"
+}
