@@ -22,6 +22,7 @@ type Step =
   | allocate(Operands)
   | allocate_wide(Width, Operands)
   | allocate_blank(Width)
+  | allocate_table(KeyStrength, Width)
   | write(Pick, FieldPick, Operand)
   | write_leaf(Pick, FieldPick)
   | set_root(Pick, Pick)
@@ -29,11 +30,14 @@ type Step =
   | hash(Pick)
   | put(Pick, Pick, Operand)
   | remove(Pick, Pick)
+  | table_put(Pick, Pick, Operand)
+  | table_remove(Pick, Pick)
   | replace_table(Pick, KeyStrength)
   | collect_young
   | collect_all
 
 // `objects` says where each reachable node of the model is in the heap. An object's kind is its id.
+// The model's tables start with those in `tables`, and the rest are table objects.
 type World {
   options: Options,
   heap: Heap,
@@ -70,6 +74,7 @@ fn World.take_step(edit self, step: Step) {
       @allocate(List.filled(width, Content.int(-1)) + last.map(operand => @content(operand)))
     }
     :allocate_blank(width) => @allocate(List.filled(width, Content.nil), is_blank: true)
+    :allocate_table(keys, width) => @allocate(List.filled(width, Content.nil), keys: keys)
     :write(object, field, operand) => @write(@picked(object), field, @content(operand))
     :write_leaf(object, field) => @write_leaf(@picked(object), field)
     :set_root(root, object) => {
@@ -88,6 +93,14 @@ fn World.take_step(edit self, step: Step) {
       at = Int(table) % table_count
       removed = @model.tables[at].remove(@picked(key))
       expect @heap.remove(@tables[at], @object(@picked(key))) == removed.map(held => @value(held))
+    }
+    :table_put(table, key, operand) => if @picked_table(table) is some((at, object)) {
+      @heap.table_put(object, @object(@picked(key)), @value(@content(operand)))
+      @model.put(at, @picked(key), @content(operand))
+    }
+    :table_remove(table, key) => if @picked_table(table) is some((at, object)) {
+      removed = @model.tables[at].remove(@picked(key))
+      expect @heap.table_remove(object, @object(@picked(key))) == removed.map(held => @value(held))
     }
     :replace_table(table, keys) => {
       at = Int(table) % table_count
@@ -108,11 +121,12 @@ fn World.take_step(edit self, step: Step) {
   @compare()
 }
 
-fn World.allocate(edit self, fields: [Content], is_blank: Bool = false) {
+// With `keys`, it makes a table object.
+fn World.allocate(edit self, fields: [Content], is_blank: Bool = false, keys: KeyStrength? = none) {
   collections = @heap.collections
   (requested_words, max_words) = (1 + fields.size, @options.max_words)
   is_full = @model.is_full_due(requested_words, @options.young_words, max_words)
-  object = @allocate_in_heap(fields, is_blank) catch failure {
+  object = @allocate_in_heap(fields, is_blank, keys) catch failure {
     live_words = @model.live_words(fields)
     expect live_words + requested_words > max_words
     expect failure == HeapFull { requested_words, live_words, max_words }
@@ -125,10 +139,19 @@ fn World.allocate(edit self, fields: [Content], is_blank: Bool = false) {
   @roots.push(@heap.hold(object))
   id = @model.add(Node { fields, is_old: requested_words > @options.young_words })
   @model.roots.push(id)
+  if keys is not none {
+    @model.tables.push(ModelTable { is_weak: keys == :weak, owner: id })
+  }
 }
 
-fn World.allocate_in_heap(edit self, fields: [Content], is_blank: Bool) -> Object {
+fn World.allocate_in_heap(
+  edit self,
+  fields: [Content],
+  is_blank: Bool,
+  keys: KeyStrength?,
+) -> Object {
   kind = u16(@model.next_id)
+  if keys is some(strength) { return @heap.allocate_table(strength, fields.size, kind) }
   if is_blank { return @heap.allocate_blank(fields.size, kind) }
   @heap.allocate(fields.map(field => @value(field)), kind)
 }
@@ -176,7 +199,7 @@ fn World.hash(edit self, id: Id) {
 
 fn World.add_table(edit self, keys: KeyStrength) {
   @tables.push(@heap.new_table(keys))
-  @model.tables.push(ModelTable { is_weak: keys is :weak })
+  @model.tables.insert(@tables.size - 1, ModelTable { is_weak: keys is :weak })
 }
 
 fn World.follow_collection(edit self, pending: [Content]) {
@@ -188,6 +211,7 @@ fn World.follow_collection(edit self, pending: [Content]) {
   expect report.visited_entries == outcome.visited_entries
   expect report.repaired_entries == outcome.repaired_entries
   expect report.dropped_entries == outcome.dropped_entries
+  expect report.freed_tables == outcome.freed_tables
   expect report.moved_words <= report.reserved_words
 }
 
@@ -204,6 +228,13 @@ fn World.compare(edit self) {
   for at, table in @tables {
     for id, object in @objects {
       expect @heap.get(table, object) == @model.tables[at].entries.get(id).map(held => @value(held))
+    }
+  }
+
+  for table in @model.tables {
+    object = @objects.get(table.owner else continue) else continue
+    for id, key in @objects {
+      expect @heap.table_get(object, key) == table.entries.get(id).map(held => @value(held))
     }
   }
 }
@@ -234,6 +265,31 @@ fn World.compare_object(edit self, object: Object, id: Id) {
   expect @heap.is_young(object) == not node.is_old
   if node.hash is not none { @hash(id) }
   for index, content in node.fields { @compare_value(@heap.field(object, index), content) }
+  expect @heap.is_table(object) == @model.tables.any(table => table.owner == id)
+  if @model.tables.find_where(table => table.owner == id) is some(at) {
+    @compare_table_object(object, at)
+  }
+}
+
+fn World.compare_table_object(edit self, object: Object, at: Int) {
+  entries = @model.tables[at].entries
+  expect (@heap.key_strength(object) == :weak) == @model.tables[at].is_weak
+  expect @heap.table_entry_count(object) == entries.size
+  for position, id in entries.keys() {
+    (key, value) = @heap.table_entry_at(object, position)
+    @compare_value(:object(key), :node(id))
+    @compare_value(value, entries.get(id) else panic("the model has no such entry"))
+  }
+}
+
+// Returns a reachable table object, if there is one, and its position among the model's tables.
+fn World.picked_table(self, pick: Pick) -> (Int, Object)? {
+  var found = List<(Int, Object)>()
+  for at, table in @model.tables {
+    if table.owner is some(id) and @objects.has(id) { found.push((at, @object(id))) }
+  }
+
+  if found.is_empty() { none } else { found[Int(pick) % found.size] }
 }
 
 fn World.picked(self, pick: Pick) -> Id { @objects.keys()[Int(pick) % @objects.size] }
@@ -288,6 +344,33 @@ test "the heap agrees with the model when room is short" (young_words: u8, seed:
 test "the heap agrees with the model on wide objects, in a large young area" (seed: u32) {
   var rng = random.new(seed)
   run(Options { young_words: rng.below(3000) }, List.filled_by(60, _ => random_wide_step(edit rng)))
+}
+
+test "the heap agrees with the model on a mix of fields, tables and table objects" (seed: u32) {
+  var rng = random.new(seed)
+  options = Options { young_words: rng.below(48) }
+  run(options, List.filled_by(250, _ => random_table_object_step(edit rng)))
+}
+
+test "a heap with a limit refuses only what live table objects leave no room for" (
+  max_words: TightLimit,
+  seed: u32,
+) {
+  var rng = random.new(seed)
+  options = Options { young_words: rng.below(24), max_words }
+  run(options, List.filled_by(200, _ => random_table_object_step(edit rng)))
+}
+
+fn random_table_object_step(edit rng: random.Rng) -> Step {
+  (first, second) = (u8(rng.below(256)), u8(rng.below(256)))
+  match rng.below(20) {
+    0..=1 => :allocate_table(KeyStrength.all[rng.below(2)], rng.below(3))
+    2..=7 => :table_put(first, second, random_operand(edit rng))
+    8 => :table_remove(first, second)
+    9..=11 => :release(first)
+    12 => :allocate_blank(rng.below(2))
+    else => random_step(edit rng)
+  }
 }
 
 fn random_wide_step(edit rng: random.Rng) -> Step {

@@ -11,6 +11,8 @@ pub fn Node.words(self) -> Int { 1 + @fields.size + Int(@has_grown) }
 // `entries` is in the order of its positions. `young_keys` lists those whose key or value is young.
 pub data ModelTable {
   is_weak: Bool,
+  // The node that it is, if it's a table object.
+  owner: Id? = none,
   entries: Map<Id, Content> = Map(),
   young_keys: Set<Id> = Set(),
 }
@@ -18,6 +20,10 @@ pub data ModelTable {
 pub fn ModelTable.remove(edit self, key: Id) -> Content? {
   _ = @young_keys.swap_remove(key)
   @entries.swap_remove(key)
+}
+
+fn ModelTable.is_alive(self, live: Set<Id>) -> Bool {
+  if @owner is some(id) { live.has(id) } else { true }
 }
 
 pub data Model {
@@ -36,6 +42,7 @@ pub data Outcome {
   visited_entries: Int = 0,
   repaired_entries: Int = 0,
   dropped_entries: Int = 0,
+  freed_tables: Int = 0,
 }
 
 pub fn Model.add(edit self, take node: Node) -> Id {
@@ -90,7 +97,8 @@ pub fn Model.live_words(self, pending: [Content]) -> Int {
 // `pending` has the fields of a node that's about to be made.
 pub fn Model.collect(edit self, is_full: Bool, pending: [Content]) -> Outcome {
   live = @survivors(is_full, pending)
-  var outcome = Outcome {}
+  var outcome = Outcome { freed_tables: @tables.count(table => not table.is_alive(live)) }
+  @tables.retain(table => table.is_alive(live))
   for table in @tables {
     for key, value in table.entries {
       key_moves = is_full or @is_young(:node(key))
@@ -141,6 +149,7 @@ fn Model.survivors(self, is_full: Bool, pending: [Content]) -> Set<Id> {
     }
 
     for table in @tables {
+      if not table.is_alive(live) { continue }
       for key, value in table.entries {
         if live.has(key) or not table.is_weak { live.extend(ids_in([:node(key), value])) }
       }
