@@ -63,6 +63,12 @@ fn Heap.weight(self) -> Int {
     + @root_slots.in_use().size
 }
 
+// Entries take no words, so without this, dead table objects could fill any amount of memory before
+// they filled the young area.
+fn Heap.has_added_many_entries(self) -> Bool {
+  @table_objects.added_entries > @young_end - @young_area.start
+}
+
 // Runs whichever collection is due, before making an object that the young area has no room for.
 fn Heap.make_room(edit self, words: Int) {
   claim if (old self).is_valid() { @is_valid() and @has_kept_all(old self) }
@@ -70,7 +76,7 @@ fn Heap.make_room(edit self, words: Int) {
 
   proof if @is_valid() { keeps_itself(self) }
   young_words = @young_end - @young_area.start
-  starts_young = words <= young_words
+  must_collect = words <= young_words or @has_added_many_entries()
   needed_words = @used_words() + words
 
   // Waiting for the heap to double keeps the cost of copying in proportion to what's allocated.
@@ -78,10 +84,10 @@ fn Heap.make_room(edit self, words: Int) {
 
   // Only a full collection can show that there's no room, and an allocation runs just one. So a
   // young one has to be sure to leave room, even if every young object survives and grows.
-  growth = if starts_young { @young_area.pending_growth } else { 0 }
+  growth = if must_collect { @young_area.pending_growth } else { 0 }
   if has_doubled or needed_words + growth > @max_words {
     @collect_all()
-  } else if starts_young {
+  } else if must_collect {
     @collect_young()
   }
 

@@ -65,7 +65,8 @@ pub type WordCount = Int where 0 <= it <= header.max_fields
 pub type HeapId = Int where 0 <= it <= 65_535
 
 pub data Options {
-  // The size of the young area.
+  // The size of the young area. Once table objects have gained more entries than this since the
+  // last collection, the next allocation collects.
   young_words: WordCount = 1 << 18,
   // An allocation fails if it would take the live objects past this. Hashing and collecting never
   // fail, so hidden words can go past it. It doesn't cover tables, roots or the room for copying.
@@ -89,7 +90,8 @@ pub unique type Heap {
   memory: List<Word>,
   young_area: Area,
   young_end: Address,
-  // Allocation takes its slow path here, which is short of young_end if max_words is near.
+  // Allocation takes its slow path here, which is short of young_end if max_words is near, or
+  // if many entries have been added to table objects.
   young_limit: SmallInt,
   old_area: Area,
   max_words: WordCount,

@@ -32,6 +32,9 @@ pub inline fn Heap.table_get(self, table: Object, key: Object) -> Value? {
 // Adds an entry, or replaces the key's value if it has one.
 pub inline fn Heap.table_put(edit self, table: Object, key: Object, value: Value) {
   @table_objects.put(@slot_of(table), @address_of(key), encode(value, @id, @collections))
+
+  // This sends the next allocation down its slow path, so the quick one needs no test of its own.
+  if @has_added_many_entries() { @young_limit = min(@young_limit, @young_area.start) }
 }
 
 // Removes a key's entry, and returns its value.

@@ -19,6 +19,8 @@ pub type TableObjects {
   directory: AddressTable,
   // Room for the list of moves that the directory receives.
   moves: List<Move> = [],
+  // How many entries have been added since the last collection, even if they've been removed.
+  pub readonly added_entries: Size = 0,
 }
 
 pub fn TableObjects.new(young_end: Address) -> TableObjects {
@@ -40,7 +42,9 @@ pub inline fn TableObjects.slot_of(self, owner: Address) -> Size? {
 }
 
 pub inline fn TableObjects.put(edit self, slot: Size, key: Address, value: Word) {
+  count_before = @tables.entry_count
   @tables.put(slot, key, value)
+  @added_entries += @tables.entry_count - count_before
 }
 
 pub inline fn TableObjects.remove(edit self, slot: Size, key: Address) -> Word? {
@@ -92,6 +96,7 @@ pub fn TableObjects.reserve(edit self, scope: Scope) {
 
 // Follows the owners that moved, and repairs their tables. The directory's entries aren't counted.
 pub simd fn TableObjects.repair(edit self, scope: Scope, live: LiveMap) -> Counts {
+  @added_entries = 0
   live.relocate_at(edit @owners, @tables.due)
   _ = table_set.relocate(edit @directory, scope, live, edit @moves)
   @tables.repair(scope, live)

@@ -33,6 +33,8 @@ pub data Model {
   next_id: Id = 0,
   last_size: Int = 0,
   young_collections_in_a_row: Int = 0,
+  // To table objects, since the last collection.
+  added_entries: Int = 0,
 }
 
 pub data Outcome {
@@ -53,6 +55,7 @@ pub fn Model.add(edit self, take node: Node) -> Id {
 }
 
 pub fn Model.put(edit self, table: Int, key: Id, value: Content) {
+  @added_entries += Int(@tables[table].owner is not none and not @tables[table].entries.has(key))
   @tables[table].entries[key] = value
   if @is_young(:node(key)) or @is_young(value) {
     @tables[table].young_keys.add(key)
@@ -69,10 +72,13 @@ pub fn Model.is_full_due(self, words: Int, young_words: Int, max_words: Int) -> 
   young_total = young_nodes.sum(node => node.words()) + words
   room = max_words - @nodes.values().filter(node => node.is_old).sum(node => node.words())
   is_early = @young_collections_in_a_row < max_words / 128 and 2 * young_total >= room
-  if young_total <= young_words and needed <= max_words and not is_early { return none }
+  has_many_entries = @added_entries > young_words
+  if young_total <= young_words and needed <= max_words and not is_early and not has_many_entries {
+    return none
+  }
 
   if @size() + words > 2 * (@last_size + 2 * young_words) or needed > max_words { return true }
-  if words > young_words { return none }
+  if words > young_words and not has_many_entries { return none }
   needed + young_nodes.count(node => node.hash is not none) > max_words
 }
 
@@ -130,6 +136,7 @@ pub fn Model.collect(edit self, is_full: Bool, pending: [Content]) -> Outcome {
   }
 
   @young_collections_in_a_row = if is_full { 0 } else { @young_collections_in_a_row + 1 }
+  @added_entries = 0
   @nodes.retain((id, _) => live.has(id))
   if is_full { @last_size = @size() }
   outcome

@@ -1,0 +1,71 @@
+// Entries take no words of the heap, so they have to bring collections of their own.
+
+import moving_heap { Heap, Object, Options, Root }
+import ./helpers { child }
+
+// Returns a root for an array of old objects.
+fn hold_keys(edit heap: Heap, count: Size) -> Root {
+  keys = heap.hold(heap.allocate_blank(count))
+  for at in 0..count {
+    key = heap.allocate([])
+    heap.set_field(heap.resolve(keys), at, :object(key))
+  }
+
+  heap.collect_all()
+  keys
+}
+
+fn fill(edit heap: Heap, table: Object, keys: Root, count: Size) {
+  for at in 0..count {
+    heap.table_put(table, child(heap, heap.resolve(keys), at), :int(at))
+  }
+}
+
+test "any allocation collects once table objects have gained more than young_words entries" {
+  var heap = Heap(Options { young_words: 16 })
+  keys = hold_keys(edit heap, 20)
+  (before, added) = (heap.collections, each(16, 17))
+  (first, second) = (heap.allocate_table(), heap.allocate_table(:weak))
+  fill(edit heap, first, keys, 10)
+  fill(edit heap, second, keys, added - 10)
+  expect heap.collections == before
+  _ = match each(0..4) {
+    0 => heap.allocate([])
+    1 => heap.allocate_blank(1)
+    2 => heap.allocate_table()
+    else => heap.allocate_blank(16)  // This starts old.
+  }
+
+  expect heap.collections == before + Int(added > 16)
+  if added > 16 { expect heap.last_report?.freed_tables == 2 }
+  _ = heap.allocate([])
+  expect heap.collections == before + Int(added > 16)
+}
+
+test "replaced values, a Table's entries and those from before a collection aren't counted" {
+  var heap = Heap(Options { young_words: 16 })
+  keys = hold_keys(edit heap, 20)
+  (root, by_hand) = (heap.hold(heap.allocate_table()), heap.new_table())
+  fill(edit heap, heap.resolve(root), keys, 20)
+  heap.collect_young()
+  before = heap.collections
+  fill(edit heap, heap.resolve(root), keys, 20)
+  for at in 0..20 { heap.put(by_hand, child(heap, heap.resolve(keys), at), :nil) }
+  _ = heap.allocate([])
+  expect heap.collections == before
+}
+
+// A young collection would grow the hashed object, and leave no room beside the old garbage.
+test "the collection that entries bring is a full one if a young one might leave no room" {
+  var heap = Heap(Options { young_words: 8, max_words: 35 })
+  keys = hold_keys(edit heap, 9)
+  garbage = heap.hold(heap.allocate_blank(5))
+  heap.collect_all()
+  heap.release(garbage)
+  table = heap.hold(heap.allocate_table())
+  _ = heap.identity_hash(heap.resolve(table))
+  fill(edit heap, heap.resolve(table), keys, 9)
+  expect heap.used_words() + 9 == 35
+  _ = heap.allocate_blank(8)
+  expect heap.last_report?.scope == :full and heap.used_words() == 30
+}
