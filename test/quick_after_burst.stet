@@ -8,7 +8,14 @@ const allowed_slowdown = 20
 const burst_size = 300_000
 
 // Each of these fills one of the heap's lists, indexes or maps.
-type Burst = roots | tables | removed_keys | dead_keys | written_fields | hashed_objects
+type Burst =
+  | roots
+  | tables
+  | table_objects
+  | removed_keys
+  | dead_keys
+  | written_fields
+  | hashed_objects
 
 fn main() {
   var slowed = List<Text>()
@@ -39,6 +46,16 @@ fn come_and_go(edit heap: Heap, burst: Burst) {
       tables = List.filled_by(burst_size, _ => heap.new_table())
       _ = heap.new_table()
       for table in take tables { heap.release_table(table) }
+    }
+    :table_objects => {
+      root = heap.hold(heap.allocate_table())
+      for _ in 0..burst_size {
+        table = heap.allocate_table()
+        heap.table_put(heap.resolve(root), table, :nil)
+      }
+
+      _ = heap.hold(heap.allocate_table())
+      heap.release(root)
     }
     :removed_keys => {
       table = heap.new_table()
