@@ -30,6 +30,7 @@ None.
 - A weak entry's value lives only while something else keeps its key alive. If the key is old, its entry stays until a full collection.
 - A `Root` or a `Table` isn't a heap object. One that's dropped without being released keeps what it holds alive.
 - A table object keeps its entries alive only while it's alive itself. An old one counts as alive until a full collection.
+- A table object gives back its spare memory once most of its entries have been removed or dropped.
 - A freed table object's entries count as neither visited, repaired nor dropped.
 - Once more than `young_words` entries have been added to table objects since the last collection, the next allocation collects, even for an object that starts old. Replacing a value adds no entry, and removing one takes nothing off the count.
 - A table's entries keep their positions as keys move. When one is removed, or its weak key dies, the last entry takes its place.

@@ -106,6 +106,7 @@ fn Heap.collect(edit self, scope: Scope) -> Report {
   moved_words = @reserve(mover)
   spec ready = self
   report = Report { ..@evacuate(mover, moved_words), freed_tables }
+  @table_objects.shrink_thinned()
   if scope is :full { @last_weight = @weight() }
   @young_collections = if scope is :full { 0 } else { @young_collections + 1 }
   @update_young_limit()

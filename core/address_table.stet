@@ -73,6 +73,14 @@ pub inline fn AddressTable.remove(edit self, key: Address) -> Word? {
   @remove_old(key, try @find_old(key))
 }
 
+// Gives back the memory that its entries don't need, in time that depends on how many there are.
+pub fn AddressTable.shrink(edit self) {
+  @entries.shrink_to_fit()
+  @rebuild_old_index()
+  @old_index.shrink()
+  @young.shrink()
+}
+
 // How many entries a collection has to visit.
 pub fn AddressTable.count_in(self, scope: Scope) -> Size {
   claim result == @entries_in(scope).size

@@ -1,4 +1,4 @@
-type Step = put(u8, Content) | remove(u8) | renew(u8) | collect(Scope, Stride)
+type Step = put(u8, Content) | remove(u8) | renew(u8) | shrink | collect(Scope, Stride)
 type Content = int(u8) | key(u8)
 type Stride = Int where 1 <= it <= 4
 
@@ -26,6 +26,7 @@ fn Subject.take_step(edit self, step: Step) {
     :renew(key) => if not @model.has(key) and not @is_value(key) {
       @addresses[key] = young_address(@young_end, key)
     }
+    :shrink => @table.shrink()
     :collect(scope, stride) => @collect(scope, stride)
   }
 }

@@ -164,6 +164,9 @@ pub fn KeyIndex.clear(edit self, key_count: Size) {
   @capacity = capacity_of(@buckets.size)
 }
 
+// Gives back the memory of the buckets that it no longer has.
+pub fn KeyIndex.shrink(edit self) { @buckets.shrink_to_fit() }
+
 fn KeyIndex.home_of(self, key: Address) -> Int { word.bucket_of(key, @buckets.size) }
 
 fn KeyIndex.next(self, at: Int) -> Int {

@@ -10,11 +10,19 @@ import ./marker { Marker }
 import ./table_set { Counts, KeyStrength, TableSet }
 import ./word { Address, Word }
 
+// A table gives back its spare memory once it has had this many times the entries that it has now.
+// Only those count toward doubling, so dead tables that had been emptied would otherwise pile up.
+const shrink_factor = 4
+
 pub type TableObjects {
   // A table is due while its owner is young, so a collection comes to each one that it could free.
   pub readonly tables: TableSet,
   // For each slot of `tables`, a reference to the object that owns it, or nil if it's vacant.
   owners: List<Word> = [],
+  // For each slot, the most entries that its table has had since it was made or last shrank.
+  peaks: List<Size> = [],
+  // The weak tables that the collection under way may leave with far fewer entries.
+  thinning: List<Size> = [],
   // Gives each owner's slot, as an integer.
   directory: AddressTable,
   // Room for the list of moves that the directory receives.
@@ -32,6 +40,8 @@ pub fn TableObjects.add(edit self, owner: Address, keys: KeyStrength) {
   slot = @tables.add(keys)
   @owners.grow_to(slot + 1, word.nil)
   @owners[slot] = word.of_object(owner, 0)
+  @peaks.grow_to(slot + 1, 0)
+  @peaks[slot] = 0
   @directory.put(owner, word.of_int(slot))
   if owner < @tables.young_end { @tables.mark_due(slot) }
 }
@@ -45,10 +55,13 @@ pub inline fn TableObjects.put(edit self, slot: Size, key: Address, value: Word)
   count_before = @tables.entry_count
   @tables.put(slot, key, value)
   @added_entries += @tables.entry_count - count_before
+  @peaks[slot] = max(@peaks[slot], @tables.table(slot).entries.size)
 }
 
 pub inline fn TableObjects.remove(edit self, slot: Size, key: Address) -> Word? {
-  @tables.remove(slot, key)
+  value = try @tables.remove(slot, key)
+  @shrink_if_sparse(slot)
+  value
 }
 
 // Whether a collection has to visit any table.
@@ -88,10 +101,18 @@ pub fn TableObjects.free_dead(edit self, live: LiveMap) -> Size {
   freed
 }
 
-// Takes all the memory that repairing the tables and the directory could need.
+// Takes all the memory that repairing the tables and the directory could need, and lists the tables
+// for `shrink_thinned`.
 pub fn TableObjects.reserve(edit self, scope: Scope) {
   @tables.reserve(scope)
   table_set.reserve_moves(edit @moves, @directory, scope)
+  for slot in @tables.due {
+    // Shrinking visits every entry, so a table whose entries are mostly out of scope is left alone.
+    table = @tables.table(slot)
+    if @tables.keys(slot) is :weak and 2 * table.count_in(scope) > table.entries.size {
+      @thinning.push(slot)
+    }
+  }
 }
 
 // Follows the owners that moved, and repairs their tables. The directory's entries aren't counted.
@@ -100,6 +121,18 @@ pub simd fn TableObjects.repair(edit self, scope: Scope, live: LiveMap) -> Count
   live.relocate_at(edit @owners, @tables.due)
   _ = table_set.relocate(edit @directory, scope, live, edit @moves)
   @tables.repair(scope, live)
+}
+
+// Shrinks the tables that lost most of their keys. That may allocate, so it comes after the move.
+pub fn TableObjects.shrink_thinned(edit self) {
+  for slot in @thinning.take() { @shrink_if_sparse(slot) }
+}
+
+fn TableObjects.shrink_if_sparse(edit self, slot: Size) {
+  size = @tables.table(slot).entries.size
+  if @peaks[slot] <= shrink_factor * (size + 1) { return }
+  @tables.shrink(slot)
+  @peaks[slot] = size
 }
 
 fn TableObjects.free(edit self, slot: Size) {

@@ -99,6 +99,8 @@ pub inline fn TableSet.remove(edit self, slot: Size, key: Address) -> Word? {
   value
 }
 
+pub fn TableSet.shrink(edit self, slot: Size) { @slots[slot].table.shrink() }
+
 // Marks whatever the tables keep alive, and all that can be reached from that or from the roots.
 pub fn TableSet.mark(edit self, scope: Scope, edit marker: Marker, edit memory: [Word]) {
   spec is_sound = (old self).can_mark(scope, old marker, old memory)

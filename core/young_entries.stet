@@ -65,7 +65,7 @@ pub inline fn YoungEntries.add(edit self, key: Address, number: u32) {
   claim @pairs() == (old self).pairs() + [(key, number)]
   claim if (old self).is_valid() { @is_valid() }
 
-  if @listings.size >= @buckets.size { @grow_buckets() }
+  if @listings.size >= @buckets.size { @rebuild_buckets() }
   next = replace(edit @buckets[@bucket_of(key)], u32(@listings.size))
   @listings.push(Listing { key, number, next })
   @ranks = proof_only(@ranks + [Rank { value: max(@rank(next), -1) + 1 }])
@@ -98,7 +98,14 @@ pub fn YoungEntries.clear(edit self) {
   @highest_key = 0
 }
 
-fn YoungEntries.grow_buckets(edit self) {
+// Gives back the memory that its listings don't need. They stay in order.
+pub fn YoungEntries.shrink(edit self) {
+  @rebuild_buckets()
+  @buckets.shrink_to_fit()
+  @listings.shrink_to_fit()
+}
+
+fn YoungEntries.rebuild_buckets(edit self) {
   claim @pairs() == (old self).pairs()
   claim if (old self).is_valid() { @is_valid() }
 

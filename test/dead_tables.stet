@@ -1,29 +1,28 @@
-// Makes and drops many table objects without asking for a collection, and checks that the dead ones
-// are freed in time.
+// Makes and drops many table objects without asking for a collection, and checks that the process
+// stays small.
 
 import moving_heap { Heap, Object, Root }
+import runtime
 
 const key_count = 1000
 const ring_size = 100
+const most_bytes = 200_000_000
 
-// With its share of an index, an entry takes under 100 bytes, so this many take under 200 MB.
-const most_entries = 2_000_000
+// All but the first store each table in a ring, which keeps many for long enough to become old.
+type Load = dropped | kept | emptied | dead_keys
 
-type World { heap: Heap, keys: Root, ring: Root, unfreed_tables: Int = 0 }
+type World { heap: Heap, keys: Root, ring: Root }
 
 fn main() {
-  for uses_ring in [false, true] {
+  for load in Load.all {
     var world = World()
-    for step in 0..50_000 {
-      table = world.full_table()
-      if uses_ring {
-        world.heap.set_field(world.heap.resolve(world.ring), step % ring_size, :object(table))
-      }
-
-      if world.unfreed_tables * key_count > most_entries { panic("dead tables piled up") }
+    for step in 0..if load is :dropped | :kept { 50_000 } else { 10_000 } {
+      world.take_step(load, step)
+      bytes = runtime.read(:resident) else panic("the process's size isn't known")
+      if bytes >= most_bytes { panic("dead tables piled up") }
     }
 
-    if uses_ring { world.check_ring() }
+    if load is :kept { world.check_ring() }
   }
 }
 
@@ -40,16 +39,24 @@ fn World.new() -> World {
   World { heap, keys, ring }
 }
 
-fn World.full_table(edit self) -> Object {
-  before = @heap.collections
-  table = @heap.allocate_table()
-  @unfreed_tables += 1
-  if @heap.collections != before and @heap.last_report is some(report) {
-    @unfreed_tables -= report.freed_tables
+fn World.take_step(edit self, load: Load, step: Int) {
+  table = @heap.allocate_table(if load is :dead_keys { :weak } else { :strong })
+  if load is not :dropped {
+    @heap.set_field(@heap.resolve(@ring), step % ring_size, :object(table))
   }
 
-  for at in 0..key_count { @heap.table_put(table, @item(@keys, at), :int(at)) }
-  table
+  for at in 0..key_count {
+    if load is :dead_keys {
+      key = @heap.allocate([])
+      @heap.table_put(@item(@ring, step % ring_size), key, :int(at))
+    } else {
+      @heap.table_put(table, @item(@keys, at), :int(at))
+    }
+  }
+
+  if load is :emptied {
+    for at in 0..key_count { @heap.table_remove(table, @item(@keys, at)) }
+  }
 }
 
 fn World.check_ring(self) {

@@ -1,7 +1,8 @@
 // Entries take no words of the heap, so they have to bring collections of their own.
 
-import moving_heap { Heap, Object, Options, Root }
-import ./helpers { child }
+import moving_heap { Heap, Object, Options, Root, Scope }
+import random
+import ./helpers { child, collect }
 
 // Returns a root for an array of old objects.
 fn hold_keys(edit heap: Heap, count: Size) -> Root {
@@ -68,4 +69,37 @@ test "the collection that entries bring is a full one if a young one might leave
   expect heap.used_words() + 9 == 35
   _ = heap.allocate_blank(8)
   expect heap.last_report?.scope == :full and heap.used_words() == 30
+}
+
+// The table object shrinks as it empties, which mustn't show in any answer.
+test "a table object that loses most of its entries keeps the positions that a Table has" (
+  seed: u32,
+) {
+  var heap = Heap(), rng = random.new(seed)
+  (root, by_hand) = (heap.hold(heap.allocate_table(:weak)), heap.new_table(:weak))
+  held = heap.hold(heap.allocate_blank(20))
+  for _ in 0..4 {
+    for number in 0..rng.below(150) {
+      key = heap.allocate([])
+      heap.table_put(heap.resolve(root), key, :int(number))
+      heap.put(by_hand, key, :int(number))
+      if rng.below(4) == 0 {
+        heap.set_field(heap.resolve(held), rng.below(20), :object(key))
+      }
+    }
+
+    for _ in 0..rng.below(heap.entry_count(by_hand) + 1) {
+      key = heap.entry_at(by_hand, rng.below(heap.entry_count(by_hand))).0
+      expect heap.table_remove(heap.resolve(root), key) == heap.remove(by_hand, key)
+    }
+
+    collect(edit heap, Scope.all[rng.below(2)])
+    table = heap.resolve(root)
+    expect heap.table_entry_count(table) == heap.entry_count(by_hand)
+    for position in 0..heap.entry_count(by_hand) {
+      (key, value) = heap.entry_at(by_hand, position)
+      expect heap.table_entry_at(table, position) == (key, value)
+      expect heap.table_get(table, key) == value
+    }
+  }
 }
