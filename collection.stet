@@ -55,12 +55,10 @@ fn young_share(room: Int, max_words: WordCount, young_collections: Int) -> Int {
   if is_early { (room - 1) / 2 } else { room }
 }
 
-// What a full collection has to go through, counting each entry and each root as a word.
+// What a full collection has to go through, counting each entry and each root as a word, and each
+// table object as a few more.
 fn Heap.weight(self) -> Int {
-  @used_words()
-    + @tables.entry_count
-    + @table_objects.tables.entry_count
-    + @root_slots.in_use().size
+  @used_words() + @tables.entry_count + @table_objects.weight() + @root_slots.in_use().size
 }
 
 // Entries take no words, so without this, dead table objects could fill any amount of memory before

@@ -14,6 +14,9 @@ import ./word { Address, Word }
 // Only those count toward doubling, so dead tables that had been emptied would otherwise pile up.
 const shrink_factor = 4
 
+// Even an empty table takes about as much memory as this many entries.
+const table_weight = 8
+
 pub type TableObjects {
   // A table is due while its owner is young, so a collection comes to each one that it could free.
   pub readonly tables: TableSet,
@@ -62,6 +65,11 @@ pub inline fn TableObjects.remove(edit self, slot: Size, key: Address) -> Word? 
   value = try @tables.remove(slot, key)
   @shrink_if_sparse(slot)
   value
+}
+
+// What the tables count as toward doubling, in words.
+pub fn TableObjects.weight(self) -> Int {
+  @tables.entry_count + table_weight * @directory.entries.size
 }
 
 // Whether a collection has to visit any table.

@@ -18,11 +18,28 @@ fn main() {
     var world = World()
     for step in 0..if load is :dropped | :kept { 50_000 } else { 10_000 } {
       world.take_step(load, step)
-      bytes = runtime.read(:resident) else panic("the process's size isn't known")
-      if bytes >= most_bytes { panic("dead tables piled up") }
+      check_memory()
     }
 
     if load is :kept { world.check_ring() }
+  }
+
+  check_empty_tables()
+}
+
+fn check_memory() {
+  bytes = runtime.read(:resident) else panic("the process's size isn't known")
+  if bytes >= most_bytes { panic("dead tables piled up") }
+}
+
+// Each of these takes one word of the heap, and a fifth of them become old before they die.
+fn check_empty_tables() {
+  var heap = Heap()
+  ring = heap.hold(heap.allocate_blank(50_000))
+  for step in 0..4_000_000 {
+    table = heap.allocate_table()
+    heap.set_field(heap.resolve(ring), step % 50_000, :object(table))
+    if step % 1000 == 0 { check_memory() }
   }
 }
 

@@ -86,7 +86,10 @@ pub fn Model.words(self) -> Int { @nodes.values().sum(node => node.words()) }
 
 // What counts toward doubling.
 fn Model.size(self) -> Int {
-  @words() + @roots.size + @tables.sum(table => table.entries.size)
+  @words()
+    + @roots.size
+    + @tables.sum(table => table.entries.size)
+    + 8 * @tables.count(table => table.owner is not none)
 }
 
 // The words that the reachable nodes would take after a full collection, hidden words included.
