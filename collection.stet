@@ -98,8 +98,7 @@ fn Heap.collect(edit self, scope: Scope) -> Report {
   claim if (old self).is_valid() { @is_valid() and @has_kept_all(old self) }
   claim @collections == old @collections + 1 and @new_fields.size == old @new_fields.size
 
-  @mark(scope)
-  freed_tables = @table_objects.free_dead(@marker.live)
+  freed_tables = @mark(scope)
   mover = @plan(scope)
   moved_words = @reserve(mover)
   spec ready = self
@@ -117,8 +116,8 @@ fn Heap.collect(edit self, scope: Scope) -> Report {
   report
 }
 
-// Finds the survivors.
-fn Heap.mark(edit self, scope: Scope) {
+// Finds the survivors. It frees the tables of the table objects that died, and returns how many.
+fn Heap.mark(edit self, scope: Scope) -> Size {
   spec was_valid = (old self).is_valid()
 
   claim if was_valid { @is_marked(scope) and @has_only_marked(old self) }
@@ -157,14 +156,46 @@ fn Heap.mark(edit self, scope: Scope) {
     (old self).is_marking(scope, @marker, @memory) and (old self).has_kept_starts(scope, @marker)
   }
 
-  if @table_objects.has_any_in(scope) {
-    @tables.mark_or_wait(scope, edit @marker, edit @memory)
-    @table_objects.mark(scope, edit @marker, edit @memory)
-  } else {
-    @tables.mark(scope, edit @marker, edit @memory)
+  freed_tables = @mark_tables(scope)
+  proof if was_valid { marking_finds_all(self, old self, scope) }
+  freed_tables
+}
+
+fn Heap.mark_tables(edit self, scope: Scope) -> Size {
+  spec is_sound = (old @tables).can_mark(scope, old @marker, old @memory)
+    and (old @table_objects).can_mark(scope, old @marker, old @memory)
+
+  claim @marker.is_idle() and @tables.has_tables_of(old @tables)
+  claim if is_sound {
+    @marker.is_sound(@memory) and @marker.follows_from(old @marker)
   }
 
-  proof if was_valid { marking_finds_all(self, old self, scope) }
+  claim if is_sound {
+    @tables.is_valid() and @tables.is_due_for(scope) and @tables.is_marked(@marker.live)
+  }
+
+  claim if is_sound {
+    @table_objects.is_swept(scope, @marker.live)
+      and @table_objects.has_kept_survivors(old @table_objects, @marker.live)
+  }
+
+  if not @table_objects.has_any_in(scope) {
+    @tables.mark(scope, edit @marker, edit @memory)
+    proof if is_sound {
+      table_objects.none_need_marking(@table_objects, scope, @marker, @memory)
+    }
+
+    return 0
+  }
+
+  @tables.mark_or_wait(scope, edit @marker, edit @memory)
+  spec waiting = @marker
+  @table_objects.mark(scope, edit @marker, edit @memory)
+  proof if is_sound {
+    table_set.waiting_marks_all(@tables, scope, @marker, waiting, @memory)
+  }
+
+  @table_objects.free_dead(proof_only(scope), @marker.live)
 }
 
 fn Heap.plan(self, scope: Scope) -> Evacuation {

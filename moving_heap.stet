@@ -11,6 +11,7 @@ part proofs/changing
 part proofs/evacuating
 part proofs/kept
 part proofs/marking
+part proofs/table_objects
 part proofs/valid
 
 import ./core/address_table { Entry }
@@ -127,7 +128,16 @@ pub unique type Heap {
   }
   // The others take objects or roots, so each has a claim of its own for when those are this
   // heap's.
-  claim every pub method except [allocate, set_field, identity_hash, hold, set_root, release, put] {
+  claim every pub method except [
+    allocate,
+    set_field,
+    identity_hash,
+    hold,
+    set_root,
+    release,
+    put,
+    table_put,
+  ] {
     if (old self).is_valid() {
       @is_valid() and @has_kept_objects(old self) and @has_kept_roots(old self)
     }
@@ -181,6 +191,7 @@ pub inline fn Heap.allocate(edit self, fields: [Value], kind: u16 = 0) -> Object
 
   claim if was_valid { @is_valid() and @has_kept_all(old self) }
   claim if was_valid and succeeds { @is_new(result, 1 + fields.size, old self) }
+  claim if was_valid and succeeds { not @has_table_at(result.address) }
   claim if fails { @is_too_full_for(1 + fields.size, old self) }
   claim if succeeds and (old self).is_young_limit_safe() { @used_words() <= @max_words }
   claim @collections <= old @collections + 1
@@ -192,7 +203,14 @@ pub inline fn Heap.allocate(edit self, fields: [Value], kind: u16 = 0) -> Object
     @new_fields.clear()
     for value in fields { @new_fields.push(encode(value, @id, @collections)) }
     prove if was_valid { @is_valid() }
-    return @allocate_after_making_room(kind)
+    spec waiting = self
+    object = @allocate_after_making_room(kind) catch failure {
+      proof if was_valid { new_fields_change_nothing_kept(self, waiting, old self) }
+      fail failure
+    }
+
+    proof if was_valid { new_fields_change_nothing_kept(self, waiting, old self) }
+    return object
   }
 
   address = @young_area.extend(1 + fields.size)
@@ -210,6 +228,7 @@ pub inline fn Heap.allocate_blank(edit self, field_count: Size, kind: u16 = 0) -
 
   claim if was_valid { @is_valid() and @has_kept_all(old self) }
   claim if was_valid and succeeds { @is_new(result, 1 + field_count, old self) }
+  claim if was_valid and succeeds { not @has_table_at(result.address) }
   claim if fails { @is_too_full_for(1 + field_count, old self) }
   claim if succeeds and (old self).is_young_limit_safe() { @used_words() <= @max_words }
   claim @collections <= old @collections + 1
@@ -256,6 +275,7 @@ pub inline fn Heap.set_field(edit self, object: Object, index: Int, value: Value
       and @has_kept_hashes(old self)
       and @has_kept_roots(old self)
       and @has_kept_entries(old self)
+      and @has_kept_table_objects(old self)
   }
 
   claim if (old self).is_valid() and (old self).has(object) {
@@ -404,6 +424,11 @@ fn Heap.allocate_after_making_room(edit self, kind: u16) -> Object {
 
   claim if was_valid { @is_valid() and @has_kept_all(old self) }
   claim if was_valid and succeeds { @is_new(result, 1 + old @new_fields.size, old self) }
+  claim if was_valid and succeeds { not @has_table_at(result.address) }
+  claim if fails { @is_too_full_for(1 + old @new_fields.size, old self) }
+  claim if succeeds { @used_words() <= @max_words and result.heap_id == @id }
+  claim if (old self).is_young_limit_safe() { @is_young_limit_safe() }
+  claim @collections <= old @collections + 1
 
   field_count = @new_fields.size
   @make_room(1 + field_count) catch failure {

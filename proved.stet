@@ -1,10 +1,14 @@
 // The package's rules as a caller sees them. Each function makes the real calls, and is proved to
 // return true.
 
-import ./moving_heap { Heap, Options, Root, Scope, SmallInt, Table, Value }
+import ./moving_heap { Heap, KeyStrength, Options, Root, Scope, SmallInt, Table, Value }
 
 // The ways to start a collection. An allocation may be refused.
-pub type Event = collect(Scope) | allocate(List<SmallInt>) | allocate_blank(Size)
+pub type Event =
+  | collect(Scope)
+  | allocate(List<SmallInt>)
+  | allocate_blank(Size)
+  | allocate_table(KeyStrength, Size)
 
 fn undergo(edit heap: Heap, event: Event) {
   claim if (old heap).is_valid() { heap.is_valid() and heap.has_kept_all(old heap) }
@@ -14,6 +18,7 @@ fn undergo(edit heap: Heap, event: Event) {
     :collect(:full) => heap.collect_all()
     :allocate(numbers) => _ = heap.allocate(numbers.map(number => Value.int(number))) catch _ {}
     :allocate_blank(field_count) => _ = heap.allocate_blank(field_count) catch _ {}
+    :allocate_table(keys, field_count) => _ = heap.allocate_table(keys, field_count) catch _ {}
   }
 }
 
@@ -49,6 +54,69 @@ pub fn gains_no_entry(edit heap: Heap, table: Table, key: Root, event: Event) ->
   heap.remove(table, heap.resolve(key))
   undergo(edit heap, event)
   heap.get(table, heap.resolve(key)) is none
+}
+
+// The table object may move too, and may be its own key or value.
+pub fn finds_its_entry_in_a_table_object(
+  edit heap: Heap,
+  table: Root,
+  key: Root,
+  value: Root,
+  event: Event,
+) -> Bool {
+  claim if (old heap).is_valid()
+      and (old heap).has_root(table)
+      and (old heap).has_root(key)
+      and (old heap).has_root(value) {
+    result
+  }
+
+  heap.table_put(heap.resolve(table), heap.resolve(key), :object(heap.resolve(value)))
+  spec before = heap
+  undergo(edit heap, event)
+  proof if before.is_valid() and before.has_root(table) and before.has_root(key) {
+    moving_heap.answers_follow(heap, before, table, key)
+  }
+
+  heap.table_get(heap.resolve(table), heap.resolve(key)) is some(:object(found))
+    and found.address == heap.resolve(value).address
+}
+
+pub fn gains_no_entry_in_a_table_object(
+  edit heap: Heap,
+  table: Root,
+  key: Root,
+  event: Event,
+) -> Bool {
+  claim if (old heap).is_valid() and (old heap).has_root(table) and (old heap).has_root(key) {
+    result
+  }
+
+  heap.table_remove(heap.resolve(table), heap.resolve(key))
+  spec before = heap
+  undergo(edit heap, event)
+  proof if before.is_valid() and before.has_root(table) and before.has_root(key) {
+    moving_heap.answers_follow(heap, before, table, key)
+  }
+
+  heap.table_get(heap.resolve(table), heap.resolve(key)) is none
+}
+
+// That's so whatever table objects have died before.
+pub fn new_table_object_has_no_entry(edit heap: Heap, keys: KeyStrength, key: Root) -> Bool {
+  claim if (old heap).is_valid() and succeeds { result }
+
+  table = heap.allocate_table(keys)
+  heap.key_strength(table) == keys and heap.table_get(table, heap.resolve(key)) is none
+}
+
+// An ordinary object stays ordinary, and a table object stays as strong or as weak.
+pub fn keeps_its_sort(edit heap: Heap, root: Root, event: Event) -> Bool {
+  claim if (old heap).is_valid() and (old heap).has_root(root) { result }
+
+  before = heap.key_strength(heap.resolve(root))
+  undergo(edit heap, event)
+  heap.key_strength(heap.resolve(root)) == before
 }
 
 pub fn keeps_its_field(

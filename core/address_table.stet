@@ -75,6 +75,9 @@ pub inline fn AddressTable.remove(edit self, key: Address) -> Word? {
 
 // Gives back the memory that its entries don't need, in time that depends on how many there are.
 pub fn AddressTable.shrink(edit self) {
+  claim @entries == old @entries and @young.listings.size == old @young.listings.size
+  claim if (old self).is_valid() { @is_valid() }
+
   @entries.shrink_to_fit()
   @rebuild_old_index()
   @old_index.shrink()

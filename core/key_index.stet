@@ -165,7 +165,11 @@ pub fn KeyIndex.clear(edit self, key_count: Size) {
 }
 
 // Gives back the memory of the buckets that it no longer has.
-pub fn KeyIndex.shrink(edit self) { @buckets.shrink_to_fit() }
+pub fn KeyIndex.shrink(edit self) {
+  claim identical(self, old self)
+
+  @buckets.shrink_to_fit()
+}
 
 fn KeyIndex.home_of(self, key: Address) -> Int { word.bucket_of(key, @buckets.size) }
 

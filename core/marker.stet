@@ -99,6 +99,10 @@ pub fn Marker.keep_if_key_survives(edit self, edit memory: [Word], key: Address,
 
 // Adds a table's slot to `woken`, now or later, if its owner survives.
 pub fn Marker.wake_if_owner_survives(edit self, edit memory: [Word], owner: Address, slot: Size) {
+  claim if (old self).is_sound(old memory) and (old @live).layout.has(owner) {
+    @is_sound(memory) and @follows_from(old self) and @is_woken_with(owner, slot)
+  }
+
   if @live.survives(owner) {
     @woken.push(slot)
   } else {

@@ -48,6 +48,10 @@ pub fn TableSet.add(edit self, keys: KeyStrength) -> Size {
   claim @has_entries_of(old self) and @is_strong(result) == (keys is :strong)
   claim if (old self).is_valid() { @entries(result).is_empty() }
   claim not (old @pool).has(result)
+  claim every slot: Int {
+    slot == result or @is_strong(slot) == (old self).is_strong(slot)
+  }
+
   claim every slot: Int { @pool.has(slot) == (slot == result or (old @pool).has(slot)) }
 
   slot = @pool.acquire()
@@ -59,6 +63,8 @@ pub fn TableSet.add(edit self, keys: KeyStrength) -> Size {
 pub fn TableSet.release(edit self, slot: Size) {
   claim if (old self).is_valid() { @is_valid() }
   claim @entries(slot).is_empty() and @agrees_but_for(slot, old self)
+  claim @has_strengths_of(old self)
+  claim if (old self).is_due_for(:full) { @is_due_for(:full) }
   claim every other: Int {
     @pool.has(other) == (other != slot and (old @pool).has(other))
   }
@@ -77,7 +83,8 @@ pub inline fn TableSet.put(edit self, slot: Size, key: Address, value: Word) {
     @is_valid() and @table(slot).has_changed(key, value, (old self).table(slot))
   }
 
-  claim @agrees_but_for(slot, old self)
+  claim @agrees_but_for(slot, old self) and @has_strengths_of(old self)
+  claim @has_made_due(old self)
 
   if not @pool.has(slot) { panic("the table isn't one of this heap's") }
   size_before = @table(slot).entries.size
@@ -92,14 +99,19 @@ pub inline fn TableSet.remove(edit self, slot: Size, key: Address) -> Word? {
   }
 
   claim if (old self).is_valid() { (old self).table(slot).has_answer(key, result) }
-  claim @agrees_but_for(slot, old self)
+  claim @agrees_but_for(slot, old self) and @has_strengths_of(old self)
 
   value = try @slots[slot].table.remove(key)
   @entry_count -= 1
   value
 }
 
-pub fn TableSet.shrink(edit self, slot: Size) { @slots[slot].table.shrink() }
+pub fn TableSet.shrink(edit self, slot: Size) {
+  claim if (old self).is_valid() { @is_valid() }
+  claim @has_entries_of(old self) and @has_strengths_of(old self)
+
+  @slots[slot].table.shrink()
+}
 
 // Marks whatever the tables keep alive, and all that can be reached from that or from the roots.
 pub fn TableSet.mark(edit self, scope: Scope, edit marker: Marker, edit memory: [Word]) {
@@ -138,6 +150,14 @@ pub fn TableSet.mark(edit self, scope: Scope, edit marker: Marker, edit memory: 
 
 // Does the work of `mark` if more may be marked afterward. A weak entry's value waits for its key.
 pub fn TableSet.mark_or_wait(edit self, scope: Scope, edit marker: Marker, edit memory: [Word]) {
+  spec is_sound = (old self).can_mark(scope, old marker, old memory)
+
+  claim @has_tables_of(old self)
+  claim if is_sound { marker.is_sound(memory) and marker.follows_from(old marker) }
+  claim if is_sound {
+    @is_valid() and @is_due_for(scope) and @has_had_all(scope, marker)
+  }
+
   if scope is :full { @mark_all_due() }
   _ = @run_round(:keep_strong, scope, edit marker, edit memory)
   marker.keep_reachable(edit memory)
@@ -146,19 +166,30 @@ pub fn TableSet.mark_or_wait(edit self, scope: Scope, edit marker: Marker, edit 
 
 // Keeps whatever one table keeps alive. A weak entry's value waits for its key.
 pub fn TableSet.mark_one(self, slot: Size, scope: Scope, edit marker: Marker, edit memory: [Word]) {
+  spec is_sound = @can_mark(scope, old marker, old memory)
+
+  claim if is_sound { marker.is_sound(memory) and marker.follows_from(old marker) }
+  claim if is_sound { @has_had_one(slot, scope, marker) }
+
   round: Round = if @keys(slot) is :strong { :keep_strong } else { :wait_for_keys }
+  proof if is_sound and slot < @slots.size {
+    address_table.visits_its_scope(@slots[slot].table, scope)
+  }
+
   _ = mark_entries(@table(slot), round, scope, edit marker, edit memory)
 }
 
 // Takes all the memory that repairing the tables could need.
 pub fn TableSet.reserve(edit self, scope: Scope) {
-  claim identical(self, TableSet { ..old self, moves: @moves }) and @has_room_for(scope)
+  claim @has_only_reserved(old self) and @has_room_for(scope)
 
   for slot in @due { reserve_moves(edit @moves, @slots[slot].table, scope) }
 }
 
 // Makes room for the list of moves that one table will receive.
 pub fn reserve_moves(edit moves: List<Move>, table: AddressTable, scope: Scope) {
+  claim moves.size >= old moves.size and (moves.size > 0 or table.count_in(scope) == 0)
+
   moves.grow_to(min(table.count_in(scope), moves_at_once), Move { entry: 0, to: 0 })
 }
 
@@ -166,7 +197,8 @@ pub fn reserve_moves(edit moves: List<Move>, table: AddressTable, scope: Scope) 
 pub simd fn TableSet.repair(edit self, scope: Scope, live: LiveMap) -> Counts {
   spec is_sound = (old self).can_repair(scope, live)
 
-  claim @young_end == old @young_end
+  claim @young_end == old @young_end and @due.is_empty()
+  claim if is_sound { @has_strengths_of(old self) }
   claim if is_sound {
     @is_valid() and every slot: Int { are_repaired(@entries(slot), (old self).entries(slot), live) }
   }
@@ -226,7 +258,16 @@ pub inline fn relocate(
   live: LiveMap,
   edit moves: [Move],
 ) -> Size {
-  spec outcome = forwarded_entries(table.entries, live)
+  spec outcome = forwarded_entries((old table).entries, live)
+  spec is_sound = (old table).can_relocate(scope)
+    and is_placed_for(live, scope, old table.young_end)
+    and (moves.size > 0 or (old table).count_in(scope) == 0)
+    and every entry in old table.entries { live.keeps(entry.key) and live.keeps_value(entry.value) }
+
+  claim if is_sound { table.is_valid() and table.entries == outcome }
+  claim table.count_in(:young) == 0
+
+  proof if is_sound { outcome_is_allowed(table, scope, live) }
   table.relocate(scope, edit moves, value => live.relocated(value), proof_only(outcome))
 }
 
@@ -305,10 +346,21 @@ inline fn mark_entries(
 }
 
 pub fn TableSet.mark_all_due(edit self) {
-  claim @has_tables_of(old self)
+  claim @has_tables_of(old self) and @has_made_due(old self)
   claim if (old self).is_valid() { @is_valid() and @is_due_for(:full) }
+  claim if (old self).is_valid() {
+    every slot: Size {
+      if @pool.has(slot) { @due.has(slot) }
+    }
+  }
 
-  for position in 0..@pool.in_use().size { @mark_due(@pool.in_use()[position]) }
+  for position in 0..@pool.in_use().size {
+    invariant if (old self).is_valid() {
+      every slot in @pool.in_use()[..position] { @due.has(slot) }
+    }
+
+    @mark_due(@pool.in_use()[position])
+  }
 }
 
 pub fn TableSet.mark_due(edit self, slot: Size) {

@@ -36,15 +36,17 @@ pub fn Waitlist.wake(
 ) {
   spec is_sound = @is_valid(layout) and @is_link(old key_head, key, @waiters.size, layout)
 
-  claim (old reached).is_prefix_of(reached)
+  claim (old reached).is_prefix_of(reached) and (old woken).is_prefix_of(woken)
   claim every at in reached {
-    (old reached).has(at) or any waiter in @waiters { word.to_address(waiter.value) == at }
+    (old reached).has(at) or any waiter in @waiters {
+      not word.is_int(waiter.value) and word.to_address(waiter.value) == at
+    }
   }
 
   claim if is_sound { key_head == layout.head(key) }
   claim if is_sound {
     every waiter in @waiters {
-      if waiter.key == key { reached.has(word.to_address(waiter.value)) }
+      if waiter.key == key { is_awake(waiter.value, reached, woken) }
     }
   }
 
@@ -53,7 +55,7 @@ pub fn Waitlist.wake(
     invariant if is_sound { @is_link(key_head, key, end, layout) }
     invariant if is_sound {
       every at in end..@waiters.size {
-        if @waiters[at].key == key { reached.has(word.to_address(@waiters[at].value)) }
+        if @waiters[at].key == key { is_awake(@waiters[at].value, reached, woken) }
       }
     }
 
@@ -66,6 +68,14 @@ pub fn Waitlist.wake(
     }
 
     key_head = waiter.displaced
+  }
+}
+
+spec fn is_awake(value: Word, reached: [Address], woken: [Size]) -> Bool {
+  if word.is_int(value) {
+    any slot in woken { slot == word.to_int(value) }
+  } else {
+    reached.has(word.to_address(value))
   }
 }
 

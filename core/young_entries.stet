@@ -100,6 +100,9 @@ pub fn YoungEntries.clear(edit self) {
 
 // Gives back the memory that its listings don't need. They stay in order.
 pub fn YoungEntries.shrink(edit self) {
+  claim @pairs() == (old self).pairs()
+  claim if (old self).is_valid() { @is_valid() }
+
   @rebuild_buckets()
   @buckets.shrink_to_fit()
   @listings.shrink_to_fit()

@@ -11,9 +11,16 @@ spec fn Heap.is_planned_by(self, mover: Evacuation) -> Bool {
 
 // Whether the heap has only taken memory, and given the survivors their places.
 spec fn Heap.has_only_reserved(self, before: Heap) -> Bool {
-  identical(self, Heap { ..before, marker: @marker, tables: @tables, memory: @memory })
+  identical(self, Heap {
+    ..before,
+    marker: @marker,
+    tables: @tables,
+    table_objects: @table_objects,
+    memory: @memory,
+  })
     and @marker.live.has_same_marks(before.marker.live)
     and @tables.has_tables_of(before.tables)
+    and @table_objects.has_kept_all(before.table_objects)
     and every at: Int { peek(@memory, at) == peek(before.memory, at) }
 }
 
@@ -24,6 +31,7 @@ spec fn Heap.is_ready(self, mover: Evacuation, moved_words: Int) -> Bool {
     and moved_words == mover.room_needed(@marker.live)
     and mover.start + moved_words <= mover.limit
     and @tables.has_room_for(mover.scope)
+    and @table_objects.has_room_for(mover.scope)
 }
 
 // What a collection makes of a field or a root.
@@ -93,6 +101,7 @@ spec fn Heap.is_evacuation_of(self, before: Heap, mover: Evacuation, moved_words
     and @new_fields == before.new_fields.map(value => before.updated(value))
     and @tables.is_valid()
     and @tables.young_end == @young_end
+    and @table_objects.is_repaired(before.table_objects, live)
     and every slot: Int {
       table_set.are_repaired(@tables.entries(slot), before.tables.entries(slot), live)
     }
@@ -246,14 +255,11 @@ proof fn roots_are_sound(heap: Heap, before: Heap, mover: Evacuation, moved_word
   values_follow(heap, before, mover, moved_words)
 }
 
-proof fn tables_are_sound(heap: Heap, before: Heap, mover: Evacuation, moved_words: Int) {
+proof fn entries_follow(heap: Heap, before: Heap, mover: Evacuation, moved_words: Int) {
   require before.is_ready(mover, moved_words), heap.is_evacuation_of(before, mover, moved_words)
 
   live = before.marker.live
-  claim heap.tables.is_in(heap.layout) and heap.has_kept_entries(before)
-
-  values_follow(heap, before, mover, moved_words)
-  prove every was: Entry {
+  claim every was: Entry {
     if live.keeps(was.key) and live.keeps_value(was.value) {
       entry = table_set.forwarded_entry(was, live)
       heap.is_same_entry(entry, was, before)
@@ -261,6 +267,15 @@ proof fn tables_are_sound(heap: Heap, before: Heap, mover: Evacuation, moved_wor
         and heap.layout.is_value(entry.value)
     }
   }
+
+  values_follow(heap, before, mover, moved_words)
+}
+
+proof fn tables_are_sound(heap: Heap, before: Heap, mover: Evacuation, moved_words: Int) {
+  require before.is_ready(mover, moved_words), heap.is_evacuation_of(before, mover, moved_words)
+  claim heap.tables.is_in(heap.layout) and heap.has_kept_entries(before)
+
+  entries_follow(heap, before, mover, moved_words)
 }
 
 proof fn evacuation_keeps_all(heap: Heap, before: Heap, mover: Evacuation, moved_words: Int) {
@@ -271,6 +286,7 @@ proof fn evacuation_keeps_all(heap: Heap, before: Heap, mover: Evacuation, moved
   objects_are_sound(heap, before, mover, moved_words)
   roots_are_sound(heap, before, mover, moved_words)
   tables_are_sound(heap, before, mover, moved_words)
+  table_objects_are_sound(heap, before, mover, moved_words)
 }
 
 proof fn marking_changes_nothing_kept(heap: Heap, marked: Heap, before: Heap) {

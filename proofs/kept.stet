@@ -4,7 +4,10 @@ part of moving_heap
 
 // Whether all that the roots and the tables lead to is as it was, wherever it is now.
 pub spec fn Heap.has_kept_all(self, before: Heap) -> Bool {
-  @has_kept_objects(before) and @has_kept_roots(before) and @has_kept_entries(before)
+  @has_kept_objects(before)
+    and @has_kept_roots(before)
+    and @has_kept_entries(before)
+    and @has_kept_table_objects(before)
 }
 
 // Each survivor has its kind, its fields and its hash. It has grown only if it was hashed in place
@@ -48,19 +51,26 @@ pub spec fn Heap.has_kept_roots(self, before: Heap) -> Bool {
   }
 }
 
-// Each key that survives has its entry, as every strong key does, and no other object has one.
 pub spec fn Heap.has_kept_entries(self, before: Heap) -> Bool {
-  every slot: Int {
-    (entries, earlier) = (@tables.entries(slot), before.tables.entries(slot))
-    (every was in earlier {
-      if before.tables.is_strong(slot) or @has_survived(was.key, before) {
-        any entry in entries { @is_same_entry(entry, was, before) }
-      }
-    })
-      and every entry in entries {
-        any was in earlier { @is_same_entry(entry, was, before) }
-      }
-  }
+  every slot: Int { @has_kept_table(@tables, before.tables, slot, before) }
+}
+
+// Each key that survives has its entry, as every strong key does, and no other object has one.
+spec fn Heap.has_kept_table(
+  self,
+  tables: TableSet,
+  earlier: TableSet,
+  slot: Int,
+  before: Heap,
+) -> Bool {
+  (every was in earlier.entries(slot) {
+    if earlier.is_strong(slot) or @has_survived(was.key, before) {
+      any entry in tables.entries(slot) { @is_same_entry(entry, was, before) }
+    }
+  })
+    and every entry in tables.entries(slot) {
+      any was in earlier.entries(slot) { @is_same_entry(entry, was, before) }
+    }
 }
 
 // Whether one root now holds the object at this address, and all else is as it was.
@@ -79,7 +89,7 @@ pub spec fn Heap.has_set_root(self, slot: Int, address: Int, before: Heap) -> Bo
 
 // Whether nothing has changed but that this object has a hash.
 pub spec fn Heap.has_only_hashed(self, address: Int, before: Heap) -> Bool {
-  identical((@tables, @roots), (before.tables, before.roots))
+  identical((@tables, @table_objects, @roots), (before.tables, before.table_objects, before.roots))
     and (every at: Int {
       at == address or peek(@memory, at) == peek(before.memory, at)
     })
@@ -100,7 +110,10 @@ pub spec fn Heap.has_only_changed(self, table: Table, before: Heap) -> Bool {
 
 // Whether this is the value of a key's one entry in a table, or none if it has no entry.
 pub spec fn Heap.has_answer(self, table: Table, key: Int, answer: Value?) -> Bool {
-  entries = @tables.entries(table.slot)
+  is_answer(@tables.entries(table.slot), key, answer)
+}
+
+spec fn is_answer(entries: [Entry], key: Int, answer: Value?) -> Bool {
   (every entry in entries {
     if entry.key == key { answer is some(value) and is_encoding(entry.value, value) }
   }) and (answer is none or any entry in entries { entry.key == key })
@@ -113,10 +126,13 @@ pub spec fn Heap.has_field(self, address: Int, index: Int, value: Value) -> Bool
 
 // Whether a table's other keys have the entries that they had.
 pub spec fn Heap.has_kept_other_keys(self, table: Table, key: Object, before: Heap) -> Bool {
-  (entries, earlier) = (@tables.entries(table.slot), before.tables.entries(table.slot))
   @has_only_changed(table, before)
-    and (every entry in entries { entry.key == key.address or earlier.has(entry) })
-    and every entry in earlier { entry.key == key.address or entries.has(entry) }
+    and agree_but_for(key.address, @tables.entries(table.slot), before.tables.entries(table.slot))
+}
+
+spec fn agree_but_for(key: Int, entries: [Entry], earlier: [Entry]) -> Bool {
+  (every entry in entries { entry.key == key or earlier.has(entry) })
+    and every entry in earlier { entry.key == key or entries.has(entry) }
 }
 
 // Whether an object is none of the survivors, has no hash, and takes just this many words.

@@ -26,12 +26,21 @@ spec fn Heap.is_marked(self, scope: Scope) -> Bool {
     and @tables.is_in(@layout)
     and @tables.is_due_for(scope)
     and @tables.is_marked(live)
+    and @table_objects.is_swept(scope, live)
     and @has_spent_its_identities()
 }
 
-// Whether nothing has changed but the marks, the list of due tables and the dead objects.
+// Whether nothing has changed but the marks, the list of due tables, and the dead objects and
+// their tables.
 spec fn Heap.has_only_marked(self, before: Heap) -> Bool {
-  identical(self, Heap { ..before, marker: @marker, tables: @tables, memory: @memory })
+  identical(self, Heap {
+    ..before,
+    marker: @marker,
+    tables: @tables,
+    table_objects: @table_objects,
+    memory: @memory,
+  })
+    and @table_objects.has_kept_survivors(before.table_objects, @marker.live)
     and @tables.has_tables_of(before.tables)
     and every at: Int {
       if @marker.live.keeps(at) {
@@ -67,6 +76,7 @@ proof fn marking_finds_all(heap: Heap, before: Heap, scope: Scope) {
     ..before,
     marker: heap.marker,
     tables: heap.tables,
+    table_objects: heap.table_objects,
     memory: heap.memory,
   })
 
@@ -74,6 +84,8 @@ proof fn marking_finds_all(heap: Heap, before: Heap, scope: Scope) {
     heap.tables.is_valid(),
     heap.tables.is_due_for(scope)
   require heap.tables.is_marked(heap.marker.live), before.has_kept_starts(scope, heap.marker)
+  require heap.table_objects.is_swept(scope, heap.marker.live)
+  require heap.table_objects.has_kept_survivors(before.table_objects, heap.marker.live)
   claim heap.has_only_marked(before) and heap.is_marked(scope)
 
   prove heap.has_only_marked(before)

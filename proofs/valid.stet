@@ -12,6 +12,8 @@ pub spec fn Heap.is_valid(self) -> Bool {
     and @has_sound_roots()
     and @tables.is_valid()
     and @tables.is_in(@layout)
+    and @table_objects.is_valid()
+    and @table_objects.is_in(@layout)
     and @has_spent_its_identities()
 }
 
@@ -36,6 +38,7 @@ spec fn Heap.has_sound_areas(self) -> Bool {
     and (@young_end + @marker.live.skew) % 64 == 0
     and @young_limit <= @young_end
     and @tables.young_end == @young_end
+    and @table_objects.tables.young_end == @young_end
     and @marker.is_idle()
     and @layout.is_tidy()
     and @layout.is_inside(@young_area, @old_area)

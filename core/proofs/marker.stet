@@ -18,6 +18,17 @@ pub spec fn Marker.is_kept_with(self, key: Int, value: Word) -> Bool {
   @is_kept(value) or any waiter in @waitlist.waiters { waiter.key == key and waiter.value == value }
 }
 
+// Whether a table has been woken, or is waiting for an owner that's being collected.
+pub spec fn Marker.is_woken_with(self, owner: Int, slot: Int) -> Bool {
+  @is_woken(slot) or any waiter in @waitlist.waiters {
+    waiter.key == owner and word.is_int(waiter.value) and word.to_int(waiter.value) == slot
+  }
+}
+
+spec fn Marker.is_woken(self, slot: Int) -> Bool {
+  any woken in @woken { woken == slot }
+}
+
 // Whether this is a later point in the same collection.
 pub spec fn Marker.follows_from(self, before: Marker) -> Bool {
   identical(@live.layout, before.live.layout)
@@ -25,6 +36,7 @@ pub spec fn Marker.follows_from(self, before: Marker) -> Bool {
     and @live.condemned_end == before.live.condemned_end
     and @live.skew == before.live.skew
     and before.waitlist.waiters.is_prefix_of(@waitlist.waiters)
+    and before.woken.is_prefix_of(@woken)
     and every at: Address {
       if before.is_reached(at) { @is_reached(at) }
     }
@@ -65,8 +77,12 @@ spec fn Marker.changes_only_headers(self, memory: [Word]) -> Bool {
 spec fn Marker.has_sound_waitlist(self) -> Bool {
   @waitlist.is_valid(@live.layout) and every waiter in @waitlist.waiters {
     @is_condemned(waiter.key)
-      and @is_condemned(word.to_address(waiter.value))
-      and if @live.moves(waiter.key) { @is_kept(waiter.value) }
+      and if word.is_int(waiter.value) {
+        not @live.moves(waiter.key) or @is_woken(word.to_int(waiter.value))
+      } else {
+        @is_condemned(word.to_address(waiter.value))
+          and if @live.moves(waiter.key) { @is_kept(waiter.value) }
+      }
   }
 }
 

@@ -17,6 +17,11 @@ pub spec fn TableSet.agrees_but_for(self, slot: Int, before: TableSet) -> Bool {
     and every other: Int { other == slot or @entries(other) == before.entries(other) }
 }
 
+// Whether every table is as strong or as weak as it was.
+pub spec fn TableSet.has_strengths_of(self, before: TableSet) -> Bool {
+  every slot: Int { @is_strong(slot) == before.is_strong(slot) }
+}
+
 pub spec fn TableSet.has_tables_of(self, before: TableSet) -> Bool {
   @young_end == before.young_end and @slots.size == before.slots.size and every at, slot in @slots {
     identical(slot.table, before.slots[at].table) and slot.keys == before.slots[at].keys
@@ -36,6 +41,11 @@ pub spec fn TableSet.is_valid(self) -> Bool {
     and every at, slot in @due {
       slot < @slots.size and every earlier in 0..at { @due[earlier] != slot }
     }
+}
+
+// Whether the tables that were due still are, and any others that are due are in use.
+pub spec fn TableSet.has_made_due(self, before: TableSet) -> Bool {
+  before.due.is_prefix_of(@due) and every slot in @due { before.due.has(slot) or @pool.has(slot) }
 }
 
 pub spec fn TableSet.is_due_for(self, scope: Scope) -> Bool {
@@ -58,14 +68,30 @@ pub spec fn TableSet.can_mark(self, scope: Scope, marker: Marker, memory: [Word]
     and (scope is :full or marker.live.condemned_end <= @young_end)
 }
 
-// Whether every strong key survives, and so does the value of every key that does.
 pub spec fn TableSet.is_marked(self, live: LiveMap) -> Bool {
-  every slot: Int {
-    every entry in @entries(slot) {
-      if @is_strong(slot) or live.keeps(entry.key) {
-        live.keeps(entry.key) and live.keeps_value(entry.value)
-      }
+  every slot: Int { @is_marked_at(slot, live) }
+}
+
+// Whether every strong key of a table survives, and so does the value of every key that does.
+pub spec fn TableSet.is_marked_at(self, slot: Int, live: LiveMap) -> Bool {
+  every entry in @entries(slot) {
+    if @is_strong(slot) or live.keeps(entry.key) {
+      live.keeps(entry.key) and live.keeps_value(entry.value)
     }
+  }
+}
+
+// Whether every table will be marked once the marker is idle, whatever else it marks until then.
+pub spec fn TableSet.has_had_all(self, scope: Scope, marker: Marker) -> Bool {
+  @has_had(:keep_strong, scope, marker, @due.size)
+    and @has_had(:wait_for_keys, scope, marker, @due.size)
+}
+
+// The same, of one table.
+pub spec fn TableSet.has_had_one(self, slot: Int, scope: Scope, marker: Marker) -> Bool {
+  if 0 <= slot < @slots.size {
+    round: Round = if @is_strong(slot) { :keep_strong } else { :wait_for_keys }
+    have_had(@slots[slot].table.entries_in(scope), round, marker)
   }
 }
 
@@ -109,6 +135,39 @@ proof fn rounds_mark_all(
       }
     }
   } by {
+    address_table.visits_its_scope(tables.slots[slot].table, scope)
+  }
+}
+
+pub proof fn waiting_marks_all(
+  tables: TableSet,
+  scope: Scope,
+  marker: Marker,
+  earlier: Marker,
+  memory: [Word],
+) {
+  require tables.can_mark(scope, marker, memory), tables.is_due_for(scope), marker.is_idle()
+  require tables.has_had_all(scope, earlier), marker.follows_from(earlier)
+  claim tables.is_marked(marker.live)
+
+  rounds_mark_all(tables, scope, marker, memory, :wait_for_keys)
+}
+
+// A table that isn't due has nothing to mark.
+pub proof fn one_is_marked(
+  tables: TableSet,
+  slot: Int,
+  scope: Scope,
+  marker: Marker,
+  memory: [Word],
+) {
+  require tables.can_mark(scope, marker, memory), marker.is_idle()
+  claim if tables.has_had_one(slot, scope, marker)
+      or scope is :young and every due in tables.due { due != slot } {
+    tables.is_marked_at(slot, marker.live)
+  }
+
+  if 0 <= slot < tables.slots.size {
     address_table.visits_its_scope(tables.slots[slot].table, scope)
   }
 }

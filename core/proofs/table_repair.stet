@@ -30,6 +30,10 @@ pub spec fn is_placed_for(live: LiveMap, scope: Scope, young_end: Int) -> Bool {
   }
 }
 
+pub spec fn TableSet.has_only_reserved(self, before: TableSet) -> Bool {
+  identical(self, TableSet { ..before, moves: @moves })
+}
+
 pub spec fn TableSet.has_room_for(self, scope: Scope) -> Bool {
   @moves.size > 0 or every slot in @due { @has_nothing_in(slot, scope) }
 }
@@ -51,6 +55,7 @@ spec fn Slot.can_repair(self, scope: Scope, live: LiveMap) -> Bool {
 
 spec fn Slot.is_repaired(self, before: Slot, live: LiveMap) -> Bool {
   not @is_due
+    and @keys == before.keys
     and @table.is_valid()
     and @table.young_end == before.table.young_end
     and @table.count_in(:young) == 0
@@ -70,7 +75,7 @@ proof fn others_need_no_repair(tables: TableSet, scope: Scope, live: LiveMap) {
   }
 }
 
-spec fn forwarded_entries(entries: [Entry], live: LiveMap) -> [Entry] {
+pub spec fn forwarded_entries(entries: [Entry], live: LiveMap) -> [Entry] {
   entries.map(entry => forwarded_entry(entry, live))
 }
 
