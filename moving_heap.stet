@@ -203,6 +203,8 @@ pub inline fn Heap.allocate(edit self, fields: [Value], kind: u16 = 0) -> Object
     @new_fields.clear()
     for value in fields { @new_fields.push(encode(value, @id, @collections)) }
     prove if was_valid { @is_valid() }
+
+    // Whether or not that succeeds, it keeps all that the heap had before new_fields was filled.
     spec waiting = self
     object = @allocate_after_making_room(kind) catch failure {
       proof if was_valid { new_fields_change_nothing_kept(self, waiting, old self) }

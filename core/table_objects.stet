@@ -148,7 +148,6 @@ pub fn TableObjects.free_dead(edit self, scope: ProofOnly<Scope>, live: LiveMap)
 
   var freed = 0
   for position in 0..@tables.due.size {
-    invariant @tables.due == old @tables.due and @tables.young_end == old @tables.young_end
     invariant if is_sound { @is_consistent() and @tables.is_due_for(scope) }
     invariant if is_sound {
       every other: Int {
@@ -198,10 +197,7 @@ pub simd fn TableObjects.repair(edit self, scope: Scope, live: LiveMap) -> Count
   claim if is_sound { @is_repaired(old self, live) }
 
   @added_entries = 0
-  proof if is_sound {
-    live_map.forwarding_follows(live, @tables.young_end)
-    address_table.visits_its_scope(@directory, scope)
-  }
+  proof if is_sound { live_map.forwarding_follows(live, @tables.young_end) }
 
   live.relocate_at(edit @owners, @tables.due)
   prove if is_sound {
