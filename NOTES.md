@@ -24,13 +24,12 @@ None.
 - A collection takes the memory that its survivors need from the system, so it's never refused. `max_words` refuses only allocations.
 - An allocation or a collection that the system has no memory for ends the program. `HeapFull` comes only from `max_words`, whose default is too large to reach.
 - `max_words` counts objects only. Hidden words may take the heap past it, and allocations then fail until enough is released.
-- The heap keeps the memory that it has taken until it's dropped. That's usually a little over twice the most that was ever live, counting each entry and each root as a word, besides the tables. It can be about four times, the collector's own marks and lists included, if a full collection has no room to slide the old area down, as after many old objects have been hashed.
+- Apart from its tables' entries, the heap keeps the memory that it has taken until it's dropped. That's usually a little over twice the most that was ever live, counting entries, roots and table objects as doubling does, besides the tables. It can be about four times, the collector's own marks and lists included, if a full collection has no room to slide the old area down, as after many old objects have been hashed.
 - A hash is never 0, and no two objects of a heap ever share one. Hashes are predictable, so they're no use as secrets.
 - A table keeps its keys alive, unless it's made with weak keys.
 - A weak entry's value lives only while something else keeps its key alive. If the key is old, its entry stays until a full collection.
 - A `Root` or a `Table` isn't a heap object. One that's dropped without being released keeps what it holds alive.
 - A table object keeps its entries alive only while it's alive itself. An old one counts as alive until a full collection.
-- A table object gives back its spare memory once most of its entries have been removed or dropped.
 - A freed table object's entries count as neither visited, repaired nor dropped.
-- Once more than `young_words` entries have been added to table objects since the last collection, the next allocation collects, even for an object that starts old. Replacing a value adds no entry, and removing one takes nothing off the count.
+- The collection that added entries bring comes even if the next object starts old.
 - A table's entries keep their positions as keys move. When one is removed, or its weak key dies, the last entry takes its place.

@@ -2,7 +2,7 @@
 A heap with a generational moving collector, for runtimes that need objects as table keys even though their addresses keep changing. It offers two remedies:
 
 - **Identity hashes.** An object that's asked for its hash gains one hidden word when it next moves, and keeps its hash there. Use these in tables of your own.
-- **Address tables.** These are keyed by raw address, so their keys never grow. Each collection hands a table the list of its entries whose keys moved, and it refiles just those. Keys can be strong or weak.
+- **Address tables.** These are keyed by raw address, so their keys never grow. Each collection hands a table the list of its entries whose keys moved, and it refiles just those. Keys can be strong or weak. A table can be an object too, and then it dies like one.
 
 Any other object costs a header word and a word for each field.
 
@@ -35,21 +35,51 @@ Addresses and hashes are the same on every run, whatever the id. They may differ
 | To | Call |
 |-|-|
 | Make a heap | `Heap()`, or `Heap(Options { young_words, max_words, id })` |
-| Make an object | `allocate(fields, kind)` or `allocate_blank(field_count, kind)`, which fail with `HeapFull` at `max_words` |
+| Make an object | `allocate(fields, kind)`, `allocate_blank(field_count, kind)` or `allocate_table(keys, field_count, kind)`, which fail with `HeapFull` at `max_words` |
 | Use an object | `field`, `set_field`, `field_count`, `kind`, `identity_hash`. A field holds nil, a 62-bit integer or an object |
 | Keep one alive | `hold`, `resolve`, `set_root`, `release` |
 | Use an address table | `new_table(:strong)` or `new_table(:weak)`, `get`, `put`, `remove`, `entry_count`, `entry_at`, `release_table` |
-| Collect now | `collect_young` or `collect_all`, which report what they reserved, moved, grew and repaired |
+| Use a table object | `table_get`, `table_put`, `table_remove`, `table_entry_count`, `table_entry_at`. Ask any object `is_table` or `key_strength` |
+| Collect now | `collect_young` or `collect_all`, which report what they reserved, moved, grew and repaired, and how many table objects they freed |
 | Look inside | `used_words`, `object_words`, `is_young`, `collections`, `last_report` |
 
 demo/main.stet shows both remedies. Build it with `stet build demo/main.stet -o tmp/demo`.
+
+## Which sort of table
+**Use a table object for a script's own dictionaries and weak maps,** and whenever you can't know when a table is finished with. It's an `Object`, so it can go in a field or in any table, be held or hashed, and go stale. It keeps its entries alive only while it's alive itself, and it's never released by hand.
+
+**Use a `Table` for the runtime's own bookkeeping,** such as a table of line numbers. Its handle never goes stale, making one never collects, and its calls skip a lookup. It keeps its entries alive until you release it, so a strong one that mentions its owner keeps that alive too.
+
+```stet
+import gc/moving_heap { Heap }
+
+fn main() {
+  var heap = Heap()
+  dictionary = heap.allocate_table(:strong)
+  owner = heap.hold(heap.allocate([:object(dictionary)]))
+
+  // That allocation may have moved the dictionary, so find it again.
+  :object(table) = heap.field(heap.resolve(owner), 0) else panic("the field holds an object")
+  heap.table_put(table, heap.resolve(owner), :int(42))
+
+  heap.release(owner)
+  report = heap.collect_all()
+  Console.print("{report.freed_tables} table freed, and {heap.used_words()} words in use")
+}
+```
+
+A table object takes the same words as any object with as many fields. Its entries are outside the heap, so `max_words` and `used_words` don't count them. Even an empty one takes about 400 bytes there, which is kept for the next one when it dies. The memory of its entries is given back then, or once most of them have been removed or dropped.
+
+**Once more than `young_words` entries have been added to table objects since the last collection, the next allocation collects.** That keeps dead tables from piling up. An entry counts even if it's been removed since, and replacing a value adds none.
 
 ## How it works
 Memory is one array of words. A collection first marks the live words in a bitmap, which gives each survivor's new address. Then it copies the survivors in order: a young collection to the top of the old area, and a full one down over the old area's own garbage. Every survivor gets a new address, so a full collection starts a little below the old area. If there's no room there for all that grow, it makes the copies above the old area, and then lowers them over its upper part. Each area counts the objects that were hashed in it, so a collection reserves the area's words plus that count. It takes memory for the part that the survivors will fill and for the tables' lists, and only then starts to move.
 
 Each table tracks its entries that have a young key or value, so a young collection looks at no others. Old keys are in an index that holds their values too, so a lookup usually waits for memory once. Every reference carries its object's kind, if that's below 16,383, so `kind` doesn't wait at all.
 
-An allocation runs a young collection only if that's sure to leave room within `max_words`, hidden words included, and otherwise a full one. It also runs a full one once the heap has roughly doubled since the last. Each table entry and each held root counts as a word toward that, since a full collection goes through them all. `max_words`, `used_words` and `HeapFull` count only objects.
+Nothing in an object says that it's a table. A directory, which is an address table itself, leads from each table object to its entries, so moving one repairs just that entry of the directory. A collection goes through a table object's entries once it has marked the object, and never if it doesn't. So nesting and cycles cost nothing extra.
+
+An allocation runs a young collection only if that's sure to leave room within `max_words`, hidden words included, and otherwise a full one. It also runs a full one once the heap has roughly doubled since the last. Each table entry and each held root counts as a word toward that, since a full collection goes through them all. Each table object counts as eight more, for its memory outside the heap. `max_words`, `used_words` and `HeapFull` count only objects.
 
 **Near the limit,** a heap collects early, just before new objects take half of the room that the old area leaves. It can't tell whether the old area holds garbage, so it only does that for `max_words / 128` young collections in a row. After that it uses all of the room, and running out brings a full collection, which starts the count again. A heap with more than twice `young_words` to spare never collects early.
 
@@ -73,8 +103,10 @@ bench/runtime.stet runs ten million steps of a language runtime's load on a mill
 - An object's first hash differs from every hash that the heap has given before, even to objects that have died.
 - `get` returns what was last `put` for that object, and none if it has no entry. `put` and `remove` leave other keys and tables alone. After a collection, each surviving key has its entry, and no other object has one.
 - A new table is empty, and is none of the tables that are in use. Releasing a table empties it, and leaves the others' entries alone.
-- Whatever the roots, the strong tables and the surviving weak keys lead to survives, with the same kind and fields. References follow their objects, and no two objects become one. So no copy overwrites an object that has yet to move.
-- A new object takes a word more than its fields. It grows only if it was hashed and its address then changes, by one word, once.
+- Whatever the roots, the strong tables and the surviving weak keys lead to survives, with the same kind and fields. A table object's entries count for that only if it survives too. References follow their objects, and no two objects become one. So no copy overwrites an object that has yet to move.
+- `table_get`, `table_put` and `table_remove` keep the same rules as `get`, `put` and `remove`. A new table object is empty, whatever tables have died, and is as strong or as weak as was asked.
+- A table object that survives a collection is still one, as strong or as weak as it was, and no ordinary object becomes one. Each of its surviving keys has its entry, whether the key moved, or the table, or both, and no other object has one. Its strong keys survive, and so does the value of each key that does.
+- A new object takes a word more than its fields, even if it's a table object. It grows only if it was hashed and its address then changes, by one word, once.
 - Each area's count of its hashed objects is right, so the reserved room is always enough. The memory for the copies is taken before any moves.
 - The entries that a table lists for a young collection are just those whose key or value is young.
 
@@ -87,20 +119,22 @@ bench/runtime.stet runs ten million steps of a language runtime's load on a mill
 
 **Where the proofs stop.** They're about calls that return. That a call doesn't panic or loop forever, as a search of a full index would, is only tested. They say nothing of a heap after a panic, or of time or memory.
 
-**Checked by the compiler:** the moving phase of a collection allocates no memory. Marking may, but it moves nothing.
+**Checked by the compiler:** the moving phase of a collection allocates no memory. Marking may, but it moves nothing, and so may shrinking a table object once all has moved.
 
-**Checked on every call:** the survivors fit in the reserved room before any moves, no stale `Object` is given to the heap or compared with a newer one, and no field is outside its object.
+**Checked on every call:** the survivors fit in the reserved room before any moves, no stale `Object` is given to the heap or compared with a newer one, no field is outside its object, and no ordinary object is used as a table.
 
 **Only tested**
 - Garbage is freed, and a dead weak key loses its entry. So it's only tested that a heap which says it's full holds no garbage.
+- A dead table object is freed, and keeps nothing alive. Dead ones don't pile up, even if they're empty (tests/dead_tables.tests and test/dead_tables.stet).
 - A new object has the kind and the fields that it was given, `kind` returns the right one, and `set_field` leaves other fields alone.
-- A table stays as strong or as weak as it was made. `entry_count` and `entry_at` list its entries, which keep their positions.
+- A `Table` stays as strong or as weak as it was made. `entry_count` and `entry_at` list its entries, which keep their positions. `table_entry_count` and `table_entry_at` do the same for a table object.
 - The numbers in a `Report` and in `HeapFull`, the answers of `field_count`, `object_words` and `is_young`, and which collection is due.
-- A repair's time doesn't depend on the keys that stayed put (test/quick_repairs.stet).
+- A repair's time doesn't depend on the keys that stayed put, or on old table objects (test/quick_repairs.stet).
+- A chain of 200,000 table objects is collected quickly, and moving one of a million entries visits none of them (test/large_table_objects.stet).
 - Lookups stay quick however far apart the keys are (core/key_index.tests), and however many have come and gone (test/quick_lookups.stet).
 - Large tables and many roots cause few full collections, and stop counting once they're gone (tests/collection_work.tests and test/small_heap.stet).
 - Near the limit, young garbage causes few full collections, and old garbage gets one (tests/collection_work.tests and test/near_limit.stet).
 - A collection's time doesn't depend on roots, tables or entries that are gone (test/quick_after_burst.stet).
-- The array of words stays within three and a half times the most that was ever live, besides a few young areas (moving_heap.tests). That counts each entry and each root as a live word. With the collector's marks and lists, the whole process was measured by hand at 3.2 to 4.1 times, on loads that hash most old objects.
+- The array of words stays within three and a half times the most that was ever live, besides a few young areas (moving_heap.tests). That counts each entry and each root as a live word, and is for heaps with no table objects. With the collector's marks and lists, the whole process was measured by hand at 3.2 to 4.1 times, on loads that hash most old objects.
 
-Generated runs compare the heap with a plain model after every step, with and without a limit, on objects of up to 1,100 fields and young areas of up to 3,000 words. tests/wide_objects.tests tries each size near one of the collector's limits. test/recorded_runs.stet compares long runs on larger heaps with the answers of the package before it was tuned, given today's rule for doubling. test/large.stet runs a million keys, and test/hashed_lists.stet builds long hashed lists under a limit.
+Generated runs compare the heap with a plain model after every step, with and without a limit or table objects, on objects of up to 1,100 fields and young areas of up to 3,000 words. tests/wide_objects.tests tries each size near one of the collector's limits. test/recorded_runs.stet compares long runs on larger heaps with the answers of the package before it was tuned, given today's rule for doubling. test/large.stet runs a million keys, and test/hashed_lists.stet builds long hashed lists under a limit.
