@@ -1,7 +1,7 @@
 # Notes
 
 ## Open questions
-None.
+- **What should a paused heap do at `max_words`?** The ticket says that allocating doesn't collect during a pause, and doesn't mention the limit. But without a collection, an allocation that would pass the limit has to be refused because of garbage, against rule 7, or succeed, against rule 8. So I kept those rules: just that allocation runs a full collection, and the heap stays paused. If you'd rather have a refusal than a wait, rule 7 needs an exception.
 
 ## Rules that must always hold
 1. An object's identity hash never changes.
@@ -15,16 +15,20 @@ None.
 9. Whether an allocation succeeds or is refused, every hash is unchanged and every live key finds its own entry.
 10. An object's address and the value of its hash are the same on every run. They aren't promised from one version of the package to the next.
 11. A heap never reads or changes anything through a handle from a heap with another id. It panics, and says that another heap is involved, even if either has collected.
+12. An object that's made during a pause is like any other, so all of these rules hold for it.
 
 ## Other rules
-- An object that's larger than the young area starts old. Any other becomes old at the first collection that it survives.
+- An object that's larger than the young area starts old, and during a pause so does one that doesn't fit in what's left there. Any other becomes old at the first collection that it survives.
+- While a heap is paused, an allocation collects only if it would take `used_words` past `max_words`. That's a full collection, even if the object could never fit, and there are no early ones.
+- Pauses nest. A new heap isn't paused, and resuming one that isn't paused panics. Pausing and resuming never collect, and no collection ends a pause.
+- After a pause, the usual rules count all that was added during it. So a heap that has doubled still waits for an object that the young area has no room for, but many added entries make the very next allocation collect.
 - An early collection counts toward the README's `max_words / 128`, and so does any other young one, even from `collect_young`.
 - An allocation runs at most one collection. It's a full one if the heap has roughly doubled since the last full one, or could pass `max_words`. If it would otherwise run a young one, that supposes that every young object survives, and that the hashed ones grow.
 - Toward doubling, each table entry and each held root counts as one word, both now and at the last full collection. So adding many of them can bring a full collection. That includes the entries of table objects. An empty `Table` counts as nothing, but each table object counts as eight words more than it takes.
 - A collection takes the memory that its survivors need from the system, so it's never refused. `max_words` refuses only allocations.
 - An allocation or a collection that the system has no memory for ends the program. `HeapFull` comes only from `max_words`, whose default is too large to reach.
 - `max_words` counts objects only. Hidden words may take the heap past it, and allocations then fail until enough is released.
-- Apart from its tables' entries, the heap keeps the memory that it has taken until it's dropped. That's usually a little over twice the most that was ever live, counting entries, roots and table objects as doubling does, besides the tables. It can be about four times, the collector's own marks and lists included, if a full collection has no room to slide the old area down, as after many old objects have been hashed.
+- Apart from its tables' entries, the heap keeps the memory that it has taken until it's dropped. That's usually a little over twice the most that was ever live, counting entries, roots and table objects as doubling does, besides the tables. It can be about four times, the collector's own marks and lists included, if a full collection has no room to slide the old area down, as after many old objects have been hashed. All that's made during a pause counts as live for this.
 - A hash is never 0, and no two objects of a heap ever share one. Hashes are predictable, so they're no use as secrets.
 - A table keeps its keys alive, unless it's made with weak keys.
 - A weak entry's value lives only while something else keeps its key alive. If the key is old, its entry stays until a full collection.
