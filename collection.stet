@@ -43,6 +43,18 @@ pub fn Heap.collect_all(edit self) -> ignorable Report {
   @collect(:full)
 }
 
+// Stops allocations from collecting until `resume_collecting`, apart from one that would pass
+// `max_words`. Meanwhile, objects that the young area has no room for start old. Pauses nest.
+pub fn Heap.pause_collecting(edit self) { @pauses += 1 }
+
+// Ends one pause, without collecting. It panics if the heap isn't paused.
+pub fn Heap.resume_collecting(edit self) {
+  if not @is_paused() { panic("a heap that isn't paused was resumed") }
+  @pauses -= 1
+}
+
+pub fn Heap.is_paused(self) -> Bool { @pauses > 0 }
+
 // How much of the room that the old area leaves under max_words may be filled before collecting.
 //
 // Stopping short of half leaves room for a young collection, even if every word is a hashed object
@@ -76,6 +88,9 @@ fn Heap.make_room(edit self, words: Int) {
   young_words = @young_end - @young_area.start
   must_collect = words <= young_words or @has_added_many_entries()
   needed_words = @used_words() + words
+
+  // A pause gives way only to max_words, since garbage mustn't get an allocation refused.
+  if @is_paused() and needed_words <= @max_words { return }
 
   // Waiting for the heap to double keeps the cost of copying in proportion to what's allocated.
   has_doubled = @weight() + words > 2 * (@last_weight + 2 * young_words)

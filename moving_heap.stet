@@ -67,7 +67,7 @@ pub type HeapId = Int where 0 <= it <= 65_535
 
 pub data Options {
   // The size of the young area. Once table objects have gained more entries than this since the
-  // last collection, the next allocation collects.
+  // last collection, the next allocation collects, unless the heap is paused.
   young_words: WordCount = 1 << 18,
   // An allocation fails if it would take the live objects past this. Hashing and collecting never
   // fail, so hidden words can go past it. It doesn't cover tables, roots or the room for copying.
@@ -113,6 +113,8 @@ pub unique type Heap {
   last_weight: Int = 0,
   // How many young collections there have been since then.
   young_collections: Int = 0,
+  // How many pauses have yet to be resumed.
+  pauses: Size = 0,
   // How many collections there have been.
   pub readonly collections: Int = 0,
   // What the latest collection did, even if an allocation started it.

@@ -291,3 +291,14 @@ test "a table object's calls refuse an ordinary object as the table" {
 
   expect message == "the object isn't a table"
 }
+
+test "resuming a heap that isn't paused panics" {
+  pauses = each(0, 2)
+  message = panic_message(() => {
+    var heap = Heap(Options { young_words: 10 })
+    for _ in 0..pauses { heap.pause_collecting() }
+    for _ in 0..=pauses { heap.resume_collecting() }
+  })
+
+  expect message == "a heap that isn't paused was resumed"
+}
