@@ -420,6 +420,13 @@ fn Heap.has_young_room(self, words: Int) -> Bool { @young_area.top + words <= @y
 fn Heap.update_young_limit(edit self) {
   share = young_share(@max_words - @old_area.used_words(), @max_words, @young_collections)
   @young_limit = min(@young_end, @young_area.start + share)
+  @lower_young_limit_for_entries()
+}
+
+// Once many entries have been added, this sends allocations down their slow path, so the quick one
+// needs no test of its own. During a pause, that has to last until the next collection.
+inline fn Heap.lower_young_limit_for_entries(edit self) {
+  if @has_added_many_entries() { @young_limit = min(@young_limit, @young_area.start) }
 }
 
 // Makes an object out of new_fields.

@@ -73,9 +73,7 @@ pub inline fn Heap.table_put(edit self, table: Object, key: Object, value: Value
   }
 
   @table_objects.put(@slot_of(table), @address_of(key), encode(value, @id, @collections))
-
-  // This sends the next allocation down its slow path, so the quick one needs no test of its own.
-  if @has_added_many_entries() { @young_limit = min(@young_limit, @young_area.start) }
+  @lower_young_limit_for_entries()
 }
 
 // Removes a key's entry, and returns its value.

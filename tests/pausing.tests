@@ -76,6 +76,29 @@ test "a collection that's asked for does what it always does, and leaves the hea
   }
 }
 
+test "entries that are added during a pause bring a collection only after it" {
+  var heap = Heap(Options { young_words: 10 })
+  table = heap.hold(heap.allocate_table(:strong))
+  keys = List.filled_by(11, _ => heap.hold(heap.allocate([])))
+  heap.collect_all()
+  before = heap.collections
+  heap.pause_collecting()
+  for at, key in keys {
+    heap.table_put(heap.resolve(table), heap.resolve(key), :int(at))
+  }
+
+  // An object that starts old mustn't make the heap forget the entries.
+  (way, field_count) = (each(Way.all), each(0, 10))
+  object = make(edit heap, way, field_count)
+  expect heap.collections == before and heap.is_young(object) == (field_count == 0)
+  heap.resume_collecting()
+  make(edit heap, way, 0)
+  expect heap.collections == before + 1 and heap.last_report?.scope == :young
+  for at, key in keys {
+    expect heap.table_get(heap.resolve(table), heap.resolve(key)) == :int(at)
+  }
+}
+
 test "garbage from a pause never makes the heap say that it's full" {
   var heap = paused_heap(Options { young_words: each(0, 10, 100), max_words: 30 })
   way = each(Way.all)
