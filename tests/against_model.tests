@@ -35,6 +35,8 @@ type Step =
   | replace_table(Pick, KeyStrength)
   | collect_young
   | collect_all
+  | pause
+  | resume
 
 // `objects` says where each reachable node of the model is in the heap. An object's kind is its id.
 // The model's tables start with those in `tables`, and the rest are table objects.
@@ -116,6 +118,14 @@ fn World.take_step(edit self, step: Step) {
       expect @heap.collect_all().scope == :full
       @follow_collection([])
     }
+    :pause => {
+      @heap.pause_collecting()
+      @model.pauses += 1
+    }
+    :resume => if @model.pauses > 0 {
+      @heap.resume_collecting()
+      @model.pauses -= 1
+    }
   }
 
   @compare()
@@ -137,7 +147,8 @@ fn World.allocate(edit self, fields: [Content], is_blank: Bool = false, keys: Ke
   expect @heap.used_words() <= max_words
   @follow_allocation(collections, is_full, fields)
   @roots.push(@heap.hold(object))
-  id = @model.add(Node { fields, is_old: requested_words > @options.young_words })
+  is_old = @model.starts_old(requested_words, @options.young_words)
+  id = @model.add(Node { fields, is_old })
   @model.roots.push(id)
   if keys is not none {
     @model.tables.push(ModelTable { is_weak: keys == :weak, owner: id })
@@ -217,6 +228,7 @@ fn World.follow_collection(edit self, pending: [Content]) {
 
 fn World.compare(edit self) {
   expect @heap.used_words() == @model.words()
+  expect @heap.is_paused() == (@model.pauses > 0) and @heap.collections == @model.collections
   @objects.clear()
   for at in 0..@roots.size {
     @compare_value(:object(@heap.resolve(@roots[at])), :node(@model.roots[at]))
@@ -359,6 +371,37 @@ test "a heap with a limit refuses only what live table objects leave no room for
   var rng = random.new(seed)
   options = Options { young_words: rng.below(24), max_words }
   run(options, List.filled_by(200, _ => random_table_object_step(edit rng)))
+}
+
+test "the heap agrees with the model as pauses come and go" (seed: u32) {
+  var rng = random.new(seed)
+  run(Options { young_words: rng.below(24) }, List.filled_by(200, _ => random_pause_step(edit rng)))
+}
+
+test "a paused heap with a limit refuses only what the model's live objects leave no room for" (
+  max_words: TightLimit,
+  seed: u32,
+) {
+  var rng = random.new(seed)
+  options = Options { young_words: rng.below(24), max_words }
+  run(options, List.filled_by(200, _ => random_pause_step(edit rng)))
+}
+
+test "the heap agrees with the model on pauses when room is short" (young_words: u8, seed: u32) {
+  var rng = random.new(seed)
+  max_words = rng.between(128, 600)
+  wide = Step.allocate_blank(max_words - rng.between(3, 120))
+  steps = [wide] + List.filled_by(150, _ => random_pause_step(edit rng))
+  run(Options { young_words, max_words }, steps)
+}
+
+// The heap is paused for about half of these.
+fn random_pause_step(edit rng: random.Rng) -> Step {
+  match rng.below(40) {
+    0 => :pause
+    1..=2 => :resume
+    else => random_table_object_step(edit rng)
+  }
 }
 
 fn random_table_object_step(edit rng: random.Rng) -> Step {

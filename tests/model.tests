@@ -32,9 +32,11 @@ pub data Model {
   tables: List<ModelTable> = [],
   next_id: Id = 0,
   last_size: Int = 0,
+  collections: Int = 0,
   young_collections_in_a_row: Int = 0,
   // To table objects, since the last collection.
   added_entries: Int = 0,
+  pauses: Int = 0,
 }
 
 pub data Outcome {
@@ -69,6 +71,10 @@ pub fn Model.put(edit self, table: Int, key: Id, value: Content) {
 pub fn Model.is_full_due(self, words: Int, young_words: Int, max_words: Int) -> Bool? {
   young_nodes = @nodes.values().filter(node => not node.is_old)
   needed = @words() + words
+  if @pauses > 0 {
+    return if needed > max_words { true } else { none }
+  }
+
   young_total = young_nodes.sum(node => node.words()) + words
   room = max_words - @nodes.values().filter(node => node.is_old).sum(node => node.words())
   is_early = @young_collections_in_a_row < max_words / 128 and 2 * young_total >= room
@@ -80,6 +86,12 @@ pub fn Model.is_full_due(self, words: Int, young_words: Int, max_words: Int) -> 
   if @size() + words > 2 * (@last_size + 2 * young_words) or needed > max_words { return true }
   if words > young_words and not has_many_entries { return none }
   needed + young_nodes.count(node => node.hash is not none) > max_words
+}
+
+// Whether a new node starts old, once any collection that was due has run.
+pub fn Model.starts_old(self, words: Int, young_words: Int) -> Bool {
+  taken = @nodes.values().filter(node => not node.is_old).sum(node => node.words())
+  words > if @pauses > 0 { young_words - taken } else { young_words }
 }
 
 pub fn Model.words(self) -> Int { @nodes.values().sum(node => node.words()) }
@@ -139,6 +151,7 @@ pub fn Model.collect(edit self, is_full: Bool, pending: [Content]) -> Outcome {
   }
 
   @young_collections_in_a_row = if is_full { 0 } else { @young_collections_in_a_row + 1 }
+  @collections += 1
   @added_entries = 0
   @nodes.retain((id, _) => live.has(id))
   if is_full { @last_size = @size() }
