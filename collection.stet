@@ -45,10 +45,17 @@ pub fn Heap.collect_all(edit self) -> ignorable Report {
 
 // Stops allocations from collecting until `resume_collecting`, apart from one that would pass
 // `max_words`. Meanwhile, objects that the young area has no room for start old. Pauses nest.
-pub fn Heap.pause_collecting(edit self) { @pauses += 1 }
+pub fn Heap.pause_collecting(edit self) {
+  claim @is_paused() and identical(self, Heap { ..old self, pauses: old @pauses + 1 })
+
+  @pauses += 1
+}
 
 // Ends one pause, without collecting. It panics if the heap isn't paused.
 pub fn Heap.resume_collecting(edit self) {
+  claim (old self).is_paused() and @is_paused() == (old @pauses > 1)
+  claim identical(self, Heap { ..old self, pauses: old @pauses - 1 })
+
   if not @is_paused() { panic("a heap that isn't paused was resumed") }
   @pauses -= 1
 }
@@ -83,6 +90,7 @@ fn Heap.has_added_many_entries(self) -> Bool {
 fn Heap.make_room(edit self, words: Int) {
   claim if (old self).is_valid() { @is_valid() and @has_kept_all(old self) }
   claim @new_fields.size == old @new_fields.size
+  claim if (old self).is_paused_with_room(words) { succeeds and identical(self, old self) }
 
   proof if @is_valid() { keeps_itself(self) }
   young_words = @young_end - @young_area.start

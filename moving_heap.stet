@@ -124,6 +124,7 @@ pub unique type Heap {
   claim every pub method {
     @max_words == old @max_words and if (old self).is_young_limit_safe() { @is_young_limit_safe() }
   }
+  claim every pub method except [pause_collecting, resume_collecting] { @pauses == old @pauses }
   claim every pub method except [identity_hash] { @identities == old @identities }
   claim every pub method except [new_table, release_table] {
     identical(@tables.pool, old @tables.pool)
@@ -164,9 +165,19 @@ spec fn Heap.is_too_full_for(self, words: Int, before: Heap) -> Bool {
     and @used_words() + words > @max_words
 }
 
+// Whether the heap is paused, and this many more words would be within max_words.
+pub spec fn Heap.is_paused_with_room(self, words: Int) -> Bool {
+  @pauses > 0 and @used_words() + words <= @max_words
+}
+
+// Whether an object that's made next is young just if it fits in what's left of the young area.
+spec fn Heap.is_placed_by_fit(self, object: Object, words: Int) -> Bool {
+  (object.address < @young_end) == (words <= @young_end - @young_area.top)
+}
+
 pub fn Heap.new(options: Options = Options {}) -> Heap {
   claim result.max_words == options.max_words and result.is_young_limit_safe()
-  claim result.is_valid() and result.id == options.id
+  claim result.is_valid() and result.id == options.id and not result.is_paused()
 
   young_end = word.first_address + options.young_words
   Heap {
@@ -199,6 +210,11 @@ pub inline fn Heap.allocate(edit self, fields: [Value], kind: u16 = 0) -> Object
   claim @collections <= old @collections + 1
   claim every value in fields { @owns(value) }
   claim if succeeds { result.heap_id == @id }
+  claim if (old self).is_paused_with_room(1 + fields.size) {
+    succeeds
+      and @collections == old @collections
+      and if was_valid { (old self).is_placed_by_fit(result, 1 + fields.size) }
+  }
 
   // The fields are copied here, as passing them on would make every call store them first.
   if not @has_young_room(1 + fields.size) {
@@ -237,6 +253,11 @@ pub inline fn Heap.allocate_blank(edit self, field_count: Size, kind: u16 = 0) -
   claim if succeeds and (old self).is_young_limit_safe() { @used_words() <= @max_words }
   claim @collections <= old @collections + 1
   claim if succeeds { result.heap_id == @id }
+  claim if (old self).is_paused_with_room(1 + field_count) {
+    succeeds
+      and @collections == old @collections
+      and if was_valid { (old self).is_placed_by_fit(result, 1 + field_count) }
+  }
 
   if not @has_young_room(1 + field_count) {
     @make_room(1 + field_count)
@@ -440,6 +461,13 @@ fn Heap.allocate_after_making_room(edit self, kind: u16) -> Object {
   claim if succeeds { @used_words() <= @max_words and result.heap_id == @id }
   claim if (old self).is_young_limit_safe() { @is_young_limit_safe() }
   claim @collections <= old @collections + 1
+  claim if (old self).is_paused_with_room(1 + old @new_fields.size) {
+    succeeds
+      and @collections == old @collections
+      and if was_valid {
+        (old self).is_placed_by_fit(result, 1 + old @new_fields.size)
+      }
+  }
 
   field_count = @new_fields.size
   @make_room(1 + field_count) catch failure {

@@ -133,6 +133,21 @@ pub fn keeps_its_field(
   heap.field(heap.resolve(root), index) == :int(number)
 }
 
+// Another script's pause, inside this one, doesn't leave this one's objects free to move.
+pub fn stays_put_during_a_pause(edit heap: Heap, root: Root, field_count: Size) -> Bool {
+  claim if (old heap).is_valid()
+      and (old heap).has_root(root)
+      and (old heap).is_paused_with_room(1 + field_count) {
+    succeeds and result
+  }
+
+  before = heap.resolve(root)
+  heap.pause_collecting()
+  heap.resume_collecting()
+  _ = heap.allocate_blank(field_count)
+  heap.is_paused() and heap.resolve(root).address == before.address
+}
+
 // This starts from a new heap, so it supposes nothing. The first object may die before the second
 // is made at its address.
 pub fn shares_no_hash(options: Options, event: Event) -> Bool {

@@ -11,6 +11,7 @@ test "the rules that are proved hold when they're run" {
     :allocate_table(:weak, 4),
   )
   var heap = Heap(options)
+  if each(false, true) { heap.pause_collecting() }
   key = heap.hold(heap.allocate([:nil]))
   value = heap.hold(heap.allocate([]))
   table = heap.new_table(each(:strong, :weak))
@@ -24,4 +25,6 @@ test "the rules that are proved hold when they're run" {
   expect keeps_its_sort(edit heap, key, event) and keeps_its_sort(edit heap, table_object, event)
   expect keeps_its_field(edit heap, key, 0, 7, event)
   expect shares_no_hash(options, event)
+  heap.pause_collecting()
+  expect stays_put_during_a_pause(edit heap, key, 5)
 }

@@ -20,6 +20,11 @@ pub fn Heap.allocate_table(
   claim if succeeds and (old self).is_young_limit_safe() { @used_words() <= @max_words }
   claim @collections <= old @collections + 1
   claim if succeeds { result.heap_id == @id }
+  claim if (old self).is_paused_with_room(1 + field_count) {
+    succeeds
+      and @collections == old @collections
+      and if was_valid { (old self).is_placed_by_fit(result, 1 + field_count) }
+  }
 
   object = @allocate_blank(field_count, kind)
   spec ordinary = self
