@@ -41,6 +41,7 @@ Addresses and hashes are the same on every run, whatever the id. They may differ
 | Use an address table | `new_table(:strong)` or `new_table(:weak)`, `get`, `put`, `remove`, `entry_count`, `entry_at`, `release_table` |
 | Use a table object | `table_get`, `table_put`, `table_remove`, `table_entry_count`, `table_entry_at`. Ask any object `is_table` or `key_strength` |
 | Collect now | `collect_young` or `collect_all`, which report what they reserved, moved, grew and repaired, and how many table objects they freed |
+| Put off collections | `pause_collecting`, `resume_collecting`, `is_paused` |
 | Look inside | `used_words`, `object_words`, `is_young`, `collections`, `last_report` |
 
 demo/main.stet shows both remedies. Build it with `stet build demo/main.stet -o tmp/demo`.
@@ -70,7 +71,42 @@ fn main() {
 
 A table object takes the same words as any object with as many fields. Its entries are outside the heap, so `max_words` and `used_words` don't count them. Even an empty one takes about 400 bytes there, which is kept for the next one when it dies. The memory of its entries is given back then, or once most of them have been removed or dropped.
 
-**Once more than `young_words` entries have been added to table objects since the last collection, the next allocation collects.** That keeps dead tables from piling up. An entry counts even if it's been removed since, and replacing a value adds none.
+**Once more than `young_words` entries have been added to table objects since the last collection, the next allocation collects,** unless the heap is paused. That keeps dead tables from piling up. An entry counts even if it's been removed since, and replacing a value adds none.
+
+## Putting off collections
+Pause the heap for a short stretch, such as drawing a frame, in which you'd rather use more memory than wait.
+
+```stet
+import gc/moving_heap { Heap }
+
+fn main() {
+  var heap = Heap()
+  for frame in 0..3 {
+    heap.pause_collecting()
+    for number in 0..10_000 { _ = heap.allocate([:int(frame), :int(number)]) }
+    heap.resume_collecting()
+
+    // This gives the next frame the whole young area.
+    heap.collect_young()
+  }
+
+  Console.print("{heap.collections} collections, all between frames")
+}
+```
+
+During a pause, allocations don't collect. A new object goes in the young area if it fits in what's left there, and otherwise starts old. `collect_young` and `collect_all` work as ever, and leave the heap paused.
+
+Pauses nest, so resume each one, even if an allocation in it has failed. Resuming a heap that isn't paused panics. Neither call collects. After the last pause, allocations collect by the usual rules, which count the objects and entries that were added during it.
+
+**`max_words` outranks a pause.** An allocation that would pass it still runs a full collection, and fails only if that leaves no room. So if you set a limit, keep holding what you need in roots, and check before a frame that `used_words` leaves room for all that it will make.
+
+**What it costs**
+- **Memory.** Nothing is freed until a collection, so the heap grows by all that you make, garbage and dead table objects included. It keeps that memory afterward, apart from the entries'.
+- **A longer collection later.** Only a full collection frees an object that started old. If frames outgrow the young area, raise `young_words`, or call `collect_all` now and then. `collect_young` never turns into a full one, so a heap that only allocates while it's paused won't run one by itself until it reaches `max_words`.
+- **Slower allocations,** once the young area is full or more than `young_words` entries have been added. A pair then takes roughly 20 to 35 ns, including taking memory from the system.
+- **More full collections near the limit,** since a paused heap doesn't collect early. It runs one each time that it uses up the spare room.
+
+A pause doesn't put off other work. Tables still grow, and so does the directory of table objects, which took 10 to 20 ms at two or three million of them.
 
 ## How it works
 Memory is one array of words. A collection first marks the live words in a bitmap, which gives each survivor's new address. Then it copies the survivors in order: a young collection to the top of the old area, and a full one down over the old area's own garbage. Every survivor gets a new address, so a full collection starts a little below the old area. If there's no room there for all that grow, it makes the copies above the old area, and then lowers them over its upper part. Each area counts the objects that were hashed in it, so a collection reserves the area's words plus that count. It takes memory for the part that the survivors will fill and for the tables' lists, and only then starts to move.
@@ -79,7 +115,7 @@ Each table tracks its entries that have a young key or value, so a young collect
 
 Nothing in an object says that it's a table. A directory, which is an address table itself, leads from each table object to its entries, so moving one repairs just that entry of the directory. A collection goes through a table object's entries once it has marked the object, and never if it doesn't. So nesting and cycles cost nothing extra.
 
-An allocation runs a young collection only if that's sure to leave room within `max_words`, hidden words included, and otherwise a full one. It also runs a full one once the heap has roughly doubled since the last. Each table entry and each held root counts as a word toward that, since a full collection goes through them all. Each table object counts as eight more, for its memory outside the heap. `max_words`, `used_words` and `HeapFull` count only objects.
+Outside a pause, an allocation runs a young collection only if that's sure to leave room within `max_words`, hidden words included, and otherwise a full one. It also runs a full one once the heap has roughly doubled since the last. Each table entry and each held root counts as a word toward that, since a full collection goes through them all. Each table object counts as eight more, for its memory outside the heap. `max_words`, `used_words` and `HeapFull` count only objects.
 
 **Near the limit,** a heap collects early, just before new objects take half of the room that the old area leaves. It can't tell whether the old area holds garbage, so it only does that for `max_words / 128` young collections in a row. After that it uses all of the room, and running out brings a full collection, which starts the count again. A heap with more than twice `young_words` to spare never collects early.
 
@@ -108,12 +144,15 @@ bench/runtime.stet runs ten million steps of a language runtime's load on a mill
 - A table object that survives a collection is still one, as strong or as weak as it was, and no ordinary object becomes one. Each of its surviving keys has its entry, whether the key moved, or the table, or both, and no other object has one. Its strong keys survive, and so does the value of each key that does.
 - A new object takes a word more than its fields, even if it's a table object. It grows only if it was hashed and its address then changes, by one word, once.
 - Each area's count of its hashed objects is right, so the reserved room is always enough. The memory for the copies is taken before any moves.
+- During a pause, a new object that keeps the heap within `max_words` is young just if it fits in what's left of the young area. The rules above hold for it as for any other.
 - The entries that a table lists for a young collection are just those whose key or value is young.
 
 **Proved, whatever a heap is given**
 - A heap keeps the id that it was made with, and each object, root and table that it gives out carries that id. No call returns if it's given one with another id, even inside a value or a list of fields, and nor does comparing objects with different ids. What the panic says is only tested.
 - An allocation is refused only straight after a full collection, and only if what survived that and the new object would pass `max_words`. This relies on the survivors fitting in the reserved room, which is also checked on every call.
 - An allocation that succeeds leaves `used_words` within `max_words`, and no allocation runs more than one collection.
+- While a heap is paused, an allocation that would keep `used_words` within `max_words` isn't refused, and runs no collection.
+- A new heap isn't paused. Pausing and resuming change nothing but the count of pauses, which no other call changes, and resuming a heap that isn't paused never returns.
 - A hash is never 0. Asking for one adds no word and never collects.
 - Integers, references and headers read back from a word as they were written.
 
@@ -128,13 +167,14 @@ bench/runtime.stet runs ten million steps of a language runtime's load on a mill
 - A dead table object is freed, and keeps nothing alive. Dead ones don't pile up, even if they're empty (tests/dead_tables.tests and test/dead_tables.stet).
 - A new object has the kind and the fields that it was given, `kind` returns the right one, and `set_field` leaves other fields alone.
 - A `Table` stays as strong or as weak as it was made. `entry_count` and `entry_at` list its entries, which keep their positions. `table_entry_count` and `table_entry_at` do the same for a table object.
-- The numbers in a `Report` and in `HeapFull`, the answers of `field_count`, `object_words` and `is_young`, and which collection is due.
+- The numbers in a `Report` and in `HeapFull`, the answers of `field_count`, `object_words` and `is_young`, and which collection is due, including after a pause.
 - A repair's time doesn't depend on the keys that stayed put, or on old table objects (test/quick_repairs.stet).
 - A chain of 200,000 table objects is collected quickly, and moving one of a million entries visits none of them (test/large_table_objects.stet).
+- Five million objects are made in one pause in under two seconds (test/long_pause.stet).
 - Lookups stay quick however far apart the keys are (core/key_index.tests), and however many have come and gone (test/quick_lookups.stet).
 - Large tables and many roots cause few full collections, and stop counting once they're gone (tests/collection_work.tests and test/small_heap.stet).
 - Near the limit, young garbage causes few full collections, and old garbage gets one (tests/collection_work.tests and test/near_limit.stet).
 - A collection's time doesn't depend on roots, tables or entries that are gone (test/quick_after_burst.stet).
-- The array of words stays within three and a half times the most that was ever live, besides a few young areas (moving_heap.tests). That counts each entry and each root as a live word, and is for heaps with no table objects. With the collector's marks and lists, the whole process was measured by hand at 3.2 to 4.1 times, on loads that hash most old objects.
+- The array of words stays within three and a half times the most that was ever live, besides a few young areas (moving_heap.tests). That counts each entry and each root as a live word, and is for heaps with no table objects or pauses. With the collector's marks and lists, the whole process was measured by hand at 3.2 to 4.1 times, on loads that hash most old objects.
 
-Generated runs compare the heap with a plain model after every step, with and without a limit or table objects, on objects of up to 1,100 fields and young areas of up to 3,000 words. tests/wide_objects.tests tries each size near one of the collector's limits. test/recorded_runs.stet compares long runs on larger heaps with the answers of the package before it was tuned, given today's rule for doubling. test/large.stet runs a million keys, and test/hashed_lists.stet builds long hashed lists under a limit.
+Generated runs compare the heap with a plain model after every step, with and without a limit, table objects or pauses, on objects of up to 1,100 fields and young areas of up to 3,000 words. tests/wide_objects.tests tries each size near one of the collector's limits. test/recorded_runs.stet compares long runs on larger heaps with the answers of the package before it was tuned, given today's rule for doubling. test/large.stet runs a million keys, and test/hashed_lists.stet builds long hashed lists under a limit.
