@@ -1,0 +1,54 @@
+# Reviews
+
+## 2027-01-09, at 59c9823
+One bug, which is about memory. I found no wrong hash, entry, field or refusal.
+
+### Bug: a heap whose owner calls `collect_young` each frame grows without bound
+**Input.** The options are the defaults, and the heap is never paused. Each frame replaces 1,000 pairs, so about 4,000 words are ever live.
+
+```stet
+import gc/moving_heap { Heap }
+
+fn main() {
+  var heap = Heap()
+  scene = heap.hold(heap.allocate_blank(1000))
+  for frame in 0..36_000 {
+    for at in 0..1000 {
+      pair = heap.allocate([:int(frame), :int(at)])
+      heap.set_field(heap.resolve(scene), at, :object(pair))
+    }
+
+    heap.collect_young()
+  }
+
+  Console.print("{heap.used_words()} in use, {heap.collect_all().moved_words} live")
+}
+```
+
+**The right answer** is a million words or so in use. README.md says that, outside a pause, an allocation runs a full collection "once the heap has roughly doubled since the last". It also says that the array of words "stays within three and a half times the most that was ever live, besides a few young areas", for heaps with no table objects or pauses. Without the `collect_young` line, this program keeps to that: it peaks at 1,046,537 words and 13 MB.
+
+**What it did.** It printed `108001001 in use, 4001 live`, and took 852 MB. None of its 36 million allocations ran a full collection. That's ten minutes at 60 frames a second, and twice the frames took 1,699 MB.
+
+- With a table object in place of each pair, 3,600 frames took 1,314 MB, against 116 MB without `collect_young`.
+- The loop that README.md recommends (pause, draw, resume, `collect_young`) grows in the same way if objects outlive their frame: 854 MB. README.md warns only of frames that outgrow the young area, and of a heap that "only allocates while it's paused". These frames fit, and each also made an object after resuming.
+
+### For the owner to decide
+README.md or NOTES.md allows each of these, but they could hurt a user.
+1. **A paused heap near its limit all but stops.** Beside 10,000,000 live words, with 10,000 to spare, a million pairs that die at once took 21 s in one pause, and 2 ms unpaused. A pause is meant to avoid waits, and this one had 300 of about 70 ms. It bears on the open question in NOTES.md.
+2. **So does an unpaused one, for objects over half of the spare room.** In that heap, 100 dead objects of 6,000 fields took 6.8 s. With 4,000 fields they took 0.3 ms.
+3. **Dead table objects take several times the memory of a large live heap.** Make 50,000 tables of 1,000 entries, and keep the last 100 in a ring. Alone, that took 65 MB. Beside a list that takes 86 MB, it took 607 MB. Ten million empty tables, in a ring of 100,000, took 643 MB there.
+4. **`max_words` doesn't bound a script's memory.** Under a limit of 20,000 words (160 KB), 5,000 table objects that each have all 5,000 as keys took 1,872 MB, and nothing was refused.
+5. **With the default limit, one oversized array ends the program.** `allocate_blank(1_000_000_000_000)` stops with "ran out of memory", and not with `HeapFull`.
+6. **Empty `Table`s slow a heap that has a small young area.** With 4,096 young words, ten million pairs through a ring of 1,000 took 0.1 s, and 2.9 s beside 100,000 empty tables. The default young area showed no difference.
+
+Two default heaps still overwrite each other's objects if their handles are mixed up, which the owner has already accepted.
+
+### What I tried
+I called the library from a separate project, added by `stet add`. All of this was right:
+- README.md's three examples.
+- 1,200 random runs of up to 150,000 steps, against a model of my own. They mixed both sorts of table, hashes, nested pauses and limits, with young areas of 0 to 262,144 words, objects of up to 3,000 fields, and kinds on both sides of 16,383. They checked each refusal, and the words left by the full collections that they asked for.
+- Chains of two million hashed weak keys, in both orders and across both sorts of table, and ten million replacements in tables of a thousand and a million keys.
+- Limits and young areas of 0 to 2 words, a young area of 2^29 words, and the largest and smallest integers.
+- Misuse: a stale `Object` inside a list, an `Object` as a `Map` key, releasing a root twice and copying a heap. Each panics or doesn't compile.
+
+I couldn't try a heap with addresses past 2^32 words, which needs 32 GB.
