@@ -134,38 +134,43 @@ bench/runtime.stet runs ten million steps of a language runtime's load on a mill
 | The same, in a table that has a million | 9 µs |
 
 ## What's checked
-**Proved, as long as a heap is given only its own objects and roots.** A new heap is valid (proofs/valid.stet), and every call keeps it so. proved.stet states the main rules by making the real calls.
+**Proved, as long as a heap is given only its own objects, roots and tables.** These hold for a new heap, and after any series of calls. proved.stet states the main ones by making the real calls.
 - An object's hash is the same after any call, including a collection and an allocation that succeeds or is refused.
 - An object's first hash differs from every hash that the heap has given before, even to objects that have died.
-- `get` returns what was last `put` for that object, and none if it has no entry. `put` and `remove` leave other keys and tables alone. After a collection, each surviving key has its entry, and no other object has one.
-- A new table is empty, and is none of the tables that are in use. Releasing a table empties it, and leaves the others' entries alone.
-- Whatever the roots, the strong tables and the surviving weak keys lead to survives, with the same kind and fields. A table object's entries count for that only if it survives too. References follow their objects, and no two objects become one. So no copy overwrites an object that has yet to move.
-- `table_get`, `table_put` and `table_remove` keep the same rules as `get`, `put` and `remove`. A new table object is empty, whatever tables have died, and is as strong or as weak as was asked.
-- A table object that survives a collection is still one, as strong or as weak as it was, and no ordinary object becomes one. Each of its surviving keys has its entry, whether the key moved, or the table, or both, and no other object has one. Its strong keys survive, and so does the value of each key that does.
-- A new object takes a word more than its fields, even if it's a table object. It grows only if it was hashed and its address then changes, by one word, once.
-- Each area's count of its hashed objects is right, so the reserved room is always enough. The memory for the copies is taken before any moves.
-- During a pause, a new object that keeps the heap within `max_words` is young just if it fits in what's left of the young area. The rules above hold for it as for any other.
-- The entries that a table lists for a young collection are just those whose key or value is young.
+- Whatever you can still reach survives a collection, with the same kind and fields. That's all that the roots, the strong tables and the entries of surviving weak keys lead to. A table object's entries count only if it survives too.
+- References follow their objects as they move, and no two objects become one.
+- `get` returns what was last `put` for that object, and none if it has no entry. `put` and `remove` leave other keys and tables alone. The same goes for `table_get`, `table_put` and `table_remove`.
+- After a collection, each surviving key has its entry, and no other object has one. In a table object, that's so whether the key moved, or the table, or both.
+- A new `Table` is empty, and is none of those that are in use. Releasing one empties it, and leaves the others' entries alone.
+- A new table object is empty, whatever tables have died, and is as strong or as weak as was asked. It stays that sort of table through collections, and no ordinary object becomes one.
+- A new object takes one word more than its fields, even if it's a table object. It grows only if it was hashed and then moves, by one word, once.
+- A collection always reserves enough room, hidden words included, and takes the memory for its copies before anything moves.
+- Each table's list of entries for a young collection to visit has just those whose key or value is young.
+- During a pause, a new object that keeps the heap within `max_words` starts young if it fits in what's left of the young area, and otherwise old. The rules above hold for it as for any other.
 
 **Proved, whatever a heap is given**
-- A heap keeps the id that it was made with, and each object, root and table that it gives out carries that id. No call returns if it's given one with another id, even inside a value or a list of fields, and nor does comparing objects with different ids. What the panic says is only tested.
-- An allocation is refused only straight after a full collection, and only if what survived that and the new object would pass `max_words`. This relies on the survivors fitting in the reserved room, which is also checked on every call.
+- A heap keeps the id that it was made with, and each object, root and table that it gives out carries that id. No call returns if it's given one with another id, even inside a value or a list of fields. Nor does comparing objects with different ids. What the panic says is only tested.
+- An allocation is refused only straight after a full collection, and only if the words still in use and the new object would pass `max_words`. That none of those words is garbage is only tested.
 - An allocation that succeeds leaves `used_words` within `max_words`, and no allocation runs more than one collection.
 - While a heap is paused, an allocation that would keep `used_words` within `max_words` isn't refused, and runs no collection.
-- A new heap isn't paused. Pausing and resuming change nothing but the count of pauses, which no other call changes, and resuming a heap that isn't paused never returns.
+- A new heap isn't paused. Pausing and resuming change nothing but the count of pauses, and no other call changes that. Resuming a heap that isn't paused never returns.
 - A hash is never 0. Asking for one adds no word and never collects.
-- Integers, references and headers read back from a word as they were written.
+- Packing an integer, a reference or a header into a word loses nothing.
 
-**Where the proofs stop.** They're about calls that return. That a call doesn't panic or loop forever, as a search of a full index would, is only tested. They say nothing of a heap after a panic, or of time or memory.
+**Where the proofs stop**
+- They know an object by its address. So it's only tested that `==` tells objects apart, and that an object that you read back from a field, a root or a table compares equal and gives the right `kind`.
+- They're about calls that return. That a call doesn't panic or loop forever is only tested.
+- They say nothing of a heap after a panic, or of time or memory.
 
 **Checked by the compiler:** the moving phase of a collection allocates no memory. Marking may, but it moves nothing, and so may shrinking a table object once all has moved.
 
 **Checked on every call:** the survivors fit in the reserved room before any moves, no stale `Object` is given to the heap or compared with a newer one, no field is outside its object, and no ordinary object is used as a table.
 
 **Only tested**
-- Garbage is freed, and a dead weak key loses its entry. So it's only tested that a heap which says it's full holds no garbage.
+- Garbage is freed, and a dead weak key loses its entry.
 - A dead table object is freed, and keeps nothing alive. Dead ones don't pile up, even if they're empty (tests/dead_tables.tests and test/dead_tables.stet).
-- A new object has the kind and the fields that it was given, `kind` returns the right one, and `set_field` leaves other fields alone.
+- A new object has the kind and the fields that it was given, and `set_field` leaves other fields alone.
+- The young area has the size that `young_words` asks for.
 - A `Table` stays as strong or as weak as it was made. `entry_count` and `entry_at` list its entries, which keep their positions. `table_entry_count` and `table_entry_at` do the same for a table object.
 - The numbers in a `Report` and in `HeapFull`, the answers of `field_count`, `object_words` and `is_young`, and which collection is due, including after a pause.
 - A repair's time doesn't depend on the keys that stayed put, or on old table objects (test/quick_repairs.stet).
