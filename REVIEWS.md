@@ -52,3 +52,57 @@ I called the library from a separate project, added by `stet add`. All of this w
 - Misuse: a stale `Object` inside a list, an `Object` as a `Map` key, releasing a root twice and copying a heap. Each panics or doesn't compile.
 
 I couldn't try a heap with addresses past 2^32 words, which needs 32 GB.
+
+## 2027-01-09, a second review, at c84882b
+One small bug, which is also about memory. I found no wrong hash, entry or field. The code hasn't changed since the review above, so its bug is still open.
+
+### Bug (small): hashed lists take the array of words past README.md's bound
+**Input.** The options are the defaults. There are no tables, pauses or calls of `collect_young`. It needs 4 GB.
+
+```stet
+import gc/moving_heap { Heap, Root }
+
+// Replaces the root's list with a new one, and hashes its cells.
+fn rebuild(edit heap: Heap, root: Root, cells: Int) {
+  heap.set_root(root, heap.allocate([:nil]))
+  for _ in 1..cells { heap.set_root(root, heap.allocate([:object(heap.resolve(root))])) }
+  var cell = heap.resolve(root)
+  loop {
+    _ = heap.identity_hash(cell)
+    :object(next) = heap.field(cell, 0) else break
+    cell = next
+  }
+}
+
+fn main() {
+  var heap = Heap(), highest = 0
+  root = heap.hold(heap.allocate([]))
+  rebuild(edit heap, root, 40_000_000)
+  heap.collect_all()
+  rebuild(edit heap, root, 40_600_000)
+  for _ in 0..1000 { highest = max(highest, heap.allocate_blank(300_000).address) }
+  Console.print("address {highest}, {heap.collect_all().moved_words} live")
+}
+```
+
+**The right answer** is no address above about 430 million. README.md says that the array "stays within three and a half times the most that was ever live, besides a few young areas". The most that's live here is 122.1 million words, counting hidden words and one blank object.
+
+**What it did.** It printed `address 444084696, 121800000 live`. That's 3.64 times, or 64 young areas past the bound. It's only 4% over, and the whole process took 4.1 times, as README.md says that it may.
+
+### For the owner to decide
+README.md or NOTES.md allows each of these, and the review above doesn't list them.
+1. **A script that hits `max_words` can leave the heap full for good.** A function holds a list in a `Root`, grows it and releases it. When `HeapFull` passes up through it, the root is dropped unreleased, and the compiler doesn't warn. Under a limit of 100,000 words, even `allocate([])` was then refused after `collect_all`, and no call can free that root. Only NOTES.md mentions dropped roots.
+2. **Large objects that are made in pauses pile up, even if the heap allocates between pauses.** Each frame makes one dead object of 300,000 fields while paused, and ten pairs after resuming. 1,000 frames ran no collection and took 2,404 MB, against 18 MB with no pauses. It never calls `collect_young`, so a fix for the first review's bug may miss it.
+3. **Empty table objects that die at once take 50 times the young area, and keep it.** Twenty million of them, with none held, took 111 MB by default. With `young_words` at 4,194,304 (32 MB), they took 1,664 MB, even after `collect_all`. Ordinary objects took 35 MB there. README.md says that dead ones "don't pile up, even if they're empty", and advises raising `young_words` for large frames.
+4. **An emptied `Table` keeps its memory until it's released,** unlike a table object. Twenty that each gained and lost the same million keys, in turn, took the process from 27 MB to 912 MB, with a full collection after each.
+5. **A paused allocation can still take a frame or two.** Beside a list of ten million pairs, the one that took the heap past 256 MB took 17 to 32 ms, in each of five runs. It depends on the program, as other builds of that load never passed 3 ms. README.md's list of work that a pause doesn't put off has only tables and their directory.
+
+### What I tried
+I called the library from a separate project. All of this was right:
+- **Other builds.** Three million random steps, checked against my own records, gave the same addresses and hashes in plain, `--dev`, `--min`, `--no-avx512`, Wasm and JavaScript builds. They mixed both sorts of table, hashes and nested pauses. The project's tests also pass as Wasm and as JavaScript, apart from the few that can't run there.
+- **Shipping.** `stet release` passes, and `stet prove deps` proves all 408 claims in a user's project, which doesn't get the saved proofs.
+- **Several callers.** Eight tasks that shared one heap kept all 16,000 of their hashes and entries.
+- **Misuse.** Copying, forging or changing a handle doesn't compile, nor does changing a heap inside `tasks.isolated`. Reading a hidden word as a field, reading a removed entry's position and storing an integer that's too large each panic.
+- **Time and memory.** Both benchmarks beat README.md's times. 3,000 paused frames beside a million records took at most 0.4 ms each. Random graphs with 4 to 4,000 fields an object took 2.3 to 3.1 times what was live, and ten million roots 4.2 times. A heap of 337 MB ran under `STET_MEMORY=400M`.
+
+I didn't try another processor, or addresses past 2^32 words.
