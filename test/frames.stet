@@ -1,0 +1,58 @@
+// Runs long frame loops that keep little alive, and checks that garbage doesn't pile up.
+
+import moving_heap { Heap, Report, Root }
+import runtime
+
+const scene_size = 1000
+const frame_count = 36_000
+
+// A heap that holds one array, whose objects are all replaced in each frame.
+type Game { heap: Heap, scene: Root }
+
+fn main() {
+  // This comes first, as it measures the whole process.
+  check_table_objects()
+  check_young_collections()
+}
+
+fn check_table_objects() {
+  var game = Game()
+  for _ in 0..frame_count / 10 {
+    for at in 0..scene_size {
+      table = game.heap.allocate_table(:strong, 2)
+      game.heap.set_field(game.heap.resolve(game.scene), at, :object(table))
+    }
+
+    expect_young(game.heap.collect_young())
+    bytes = runtime.read(:resident) else panic("the process's size isn't known")
+    if bytes >= 150_000_000 { panic("dead table objects piled up") }
+  }
+}
+
+fn check_young_collections() {
+  var game = Game()
+  for frame in 0..frame_count {
+    game.replace_pairs(frame)
+    expect_young(game.heap.collect_young())
+  }
+
+  if game.heap.collect_all().moved_words != 4001 { panic("the wrong words were live") }
+}
+
+fn expect_young(report: Report) {
+  if report.scope is not :young { panic("asking for a young collection ran a full one") }
+}
+
+fn Game.new() -> Game {
+  var heap = Heap()
+  scene = heap.hold(heap.allocate_blank(scene_size))
+  Game { heap, scene }
+}
+
+fn Game.replace_pairs(edit self, frame: Size) {
+  for at in 0..scene_size {
+    pair = @heap.allocate([:int(frame), :int(at)])
+    @heap.set_field(@heap.resolve(@scene), at, :object(pair))
+    if @heap.used_words() > 1_200_000 { panic("dead pairs piled up") }
+  }
+}
