@@ -1,0 +1,60 @@
+// Garbage mustn't pile up from frame to frame, whatever the frames do, and whatever rule decides
+// when collections are due.
+
+import moving_heap { Heap, Options, Root, Table }
+
+const frame_count = 400
+
+type YoungWords = Int where 0 <= it <= 100
+type FieldCount = Int where 0 <= it <= 150
+
+// Each object that's made lives until the same step of the next frame.
+type Step = object(FieldCount) | hashed_object | table_object | weak_key | collect_young
+type Frame = List<Step> where it.size <= 8
+
+type Game { heap: Heap, scene: Root, weak: Table }
+
+fn Game.take_step(edit self, at: Int, step: Step) {
+  object = match step {
+    :object(field_count) => @heap.allocate_blank(field_count)
+    :hashed_object | :weak_key => @heap.allocate([])
+    :table_object => @heap.allocate_table()
+    :collect_young => {
+      @heap.collect_young()
+      return
+    }
+  }
+
+  if step is :hashed_object { _ = @heap.identity_hash(object) }
+  if step is :weak_key { @heap.put(@weak, object, :nil) }
+  @heap.set_field(@heap.resolve(@scene), at, :object(object))
+}
+
+// The most that a step adds to the heap, counting as README.md does for doubling.
+fn weight_of(step: Step) -> Int {
+  match step {
+    :object(field_count) => 1 + field_count
+    :hashed_object | :weak_key => 2
+    :table_object => 9
+    :collect_young => 0
+  }
+}
+
+// Repeats a frame, and checks that the heap stays within a few times what two frames keep alive.
+fn play(young_words: YoungWords, frame: [Step]) {
+  var heap = Heap(Options { young_words })
+  scene = heap.hold(heap.allocate_blank(frame.size))
+  weak = heap.new_table(:weak)
+  var game = Game { heap, scene, weak }
+  most_live = 2 + frame.size + 2 * frame.sum(step => weight_of(step))
+  for _ in 0..frame_count {
+    for at, step in frame {
+      game.take_step(at, step)
+      expect game.heap.used_words() <= 3 * most_live + 6 * young_words
+    }
+  }
+}
+
+test "garbage doesn't pile up in frames that allocate" (young_words: YoungWords, frame: Frame) {
+  play(young_words, frame)
+}
