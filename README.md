@@ -103,7 +103,7 @@ Pauses nest, so resume each one, even if an allocation in it has failed. Resumin
 **What it costs**
 - **Memory.** Nothing is freed until a collection, so the heap grows by all that you make, garbage and dead table objects included. It keeps that memory afterward, apart from the entries'.
 - **A longer collection later.** Only a full collection frees an object that started old. If frames outgrow the young area, raise `young_words`, or call `collect_all` now and then. `collect_young` never turns into a full one, so a heap that only allocates while it's paused won't run one by itself until it reaches `max_words`.
-- **Slower allocations,** once the young area is full or more than `young_words` entries have been added. A pair then takes roughly 20 to 35 ns, including taking memory from the system.
+- **Slower allocations,** once the young area is full. A pair then takes roughly 20 to 35 ns, including taking memory from the system.
 - **More full collections near the limit,** since a paused heap doesn't collect early. It runs one each time that it uses up the spare room.
 
 A pause doesn't put off other work. Tables still grow, and so does the directory of table objects, which took 10 to 20 ms at two or three million of them.
@@ -115,7 +115,9 @@ Each table tracks its entries that have a young key or value, so a young collect
 
 Nothing in an object says that it's a table. A directory, which is an address table itself, leads from each table object to its entries, so moving one repairs just that entry of the directory. A collection goes through a table object's entries once it has marked the object, and never if it doesn't. So nesting and cycles cost nothing extra.
 
-Outside a pause, an allocation runs a young collection only if that's sure to leave room within `max_words`, hidden words included, and otherwise a full one. It also runs a full one once the heap has roughly doubled since the last. Each table entry and each held root counts as a word toward that, since a full collection goes through them all. Each table object counts as eight more, for its memory outside the heap. `max_words`, `used_words` and `HeapFull` count only objects.
+Outside a pause, an allocation runs a young collection only if that's sure to leave room within `max_words`, hidden words included, and otherwise a full one. It also runs a full one if the heap has doubled.
+
+**A heap has doubled** once it's more than twice what the last full collection left, plus four young areas. Each table entry and each held root counts as a word toward that, since a full collection goes through them all. Each table object counts as eight more, for its memory outside the heap. `max_words`, `used_words` and `HeapFull` count only objects. An allocation looks at this when the young area has no room for it. And if the heap has doubled when `collect_young` ends, the next allocation outside a pause runs a full collection, whatever room there is.
 
 **Near the limit,** a heap collects early, just before new objects take half of the room that the old area leaves. It can't tell whether the old area holds garbage, so it only does that for `max_words / 128` young collections in a row. After that it uses all of the room, and running out brings a full collection, which starts the count again. A heap with more than twice `young_words` to spare never collects early.
 
@@ -182,4 +184,4 @@ bench/runtime.stet runs ten million steps of a language runtime's load on a mill
 - A collection's time doesn't depend on roots, tables or entries that are gone (test/quick_after_burst.stet).
 - The array of words stays within three and a half times the most that was ever live, besides a few young areas (moving_heap.tests). That counts each entry and each root as a live word, and is for heaps with no table objects or pauses. With the collector's marks and lists, the whole process was measured by hand at 3.2 to 4.1 times, on loads that hash most old objects.
 
-Generated runs compare the heap with a plain model after every step, with and without a limit, table objects or pauses, on objects of up to 1,100 fields and young areas of up to 3,000 words. tests/wide_objects.tests tries each size near one of the collector's limits. test/recorded_runs.stet compares long runs on larger heaps with the answers of the package before it was tuned, given today's rule for doubling. test/large.stet runs a million keys, and test/hashed_lists.stet builds long hashed lists under a limit.
+Generated runs compare the heap with a plain model after every step, with and without a limit, table objects or pauses, on objects of up to 1,100 fields and young areas of up to 3,000 words. tests/wide_objects.tests tries each size near one of the collector's limits. test/recorded_runs.stet compares long runs on larger heaps with the answers of the package before it was tuned, given today's rules for doubling. test/large.stet runs a million keys, and test/hashed_lists.stet builds long hashed lists under a limit.

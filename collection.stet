@@ -29,11 +29,14 @@ pub data Report {
 }
 
 // Collects the young area, whose survivors become old. Old objects stay where they are, and what
-// they refer to survives even if they're garbage.
+// they refer to survives even if they're garbage. If that leaves the heap doubled, the next
+// allocation outside a pause runs a full collection.
 pub fn Heap.collect_young(edit self) -> ignorable Report {
   claim if (old self).is_valid() { @has_kept_all(old self) }
 
-  @collect(:young)
+  report = @collect(:young)
+  @note_if_doubled()
+  report
 }
 
 // Collects both areas. Every live object moves, and is old afterward.
@@ -46,18 +49,20 @@ pub fn Heap.collect_all(edit self) -> ignorable Report {
 // Stops allocations from collecting until `resume_collecting`, apart from one that would pass
 // `max_words`. Meanwhile, objects that the young area has no room for start old. Pauses nest.
 pub fn Heap.pause_collecting(edit self) {
-  claim @is_paused() and identical(self, Heap { ..old self, pauses: old @pauses + 1 })
+  claim @is_paused() and @pauses == old @pauses + 1 and @has_only_rescheduled(old self)
 
   @pauses += 1
+  @update_young_limit()
 }
 
 // Ends one pause, without collecting. It panics if the heap isn't paused.
 pub fn Heap.resume_collecting(edit self) {
   claim (old self).is_paused() and @is_paused() == (old @pauses > 1)
-  claim identical(self, Heap { ..old self, pauses: old @pauses - 1 })
+  claim @pauses == old @pauses - 1 and @has_only_rescheduled(old self)
 
   if not @is_paused() { panic("a heap that isn't paused was resumed") }
   @pauses -= 1
+  @update_young_limit()
 }
 
 pub fn Heap.is_paused(self) -> Bool { @pauses > 0 }
@@ -80,6 +85,23 @@ fn Heap.weight(self) -> Int {
   @used_words() + @tables.entry_count + @table_objects.weight() + @root_slots.in_use().size
 }
 
+// Waiting for the heap to double keeps the cost of copying in proportion to what's allocated.
+fn Heap.has_doubled(self, new_words: Int = 0) -> Bool {
+  @weight() + new_words > 2 * (@last_weight + 2 * (@young_end - @young_area.start))
+}
+
+// An allocation asks whether the heap has doubled only if the young area has no room for it, which
+// may never happen. So call this wherever else the old area may have grown.
+fn Heap.note_if_doubled(edit self) {
+  if @has_doubled() { @owes_full_collection = true }
+  @update_young_limit()
+}
+
+// Whether the next allocation has to collect, even if the young area has room for it.
+fn Heap.is_collection_due(self) -> Bool {
+  (@owes_full_collection or @has_added_many_entries()) and not @is_paused()
+}
+
 // Entries take no words, so without this, dead table objects could fill any amount of memory before
 // they filled the young area.
 fn Heap.has_added_many_entries(self) -> Bool {
@@ -100,16 +122,13 @@ fn Heap.make_room(edit self, words: Int) {
   // A pause gives way only to max_words, since garbage mustn't get an allocation refused.
   if @is_paused() and needed_words <= @max_words { return }
 
-  // Waiting for the heap to double keeps the cost of copying in proportion to what's allocated.
-  has_doubled = @weight() + words > 2 * (@last_weight + 2 * young_words)
-
   // Only a full collection can show that there's no room, and an allocation runs just one. So a
   // young one has to be sure to leave room, even if every young object survives and grows.
   growth = if must_collect { @young_area.pending_growth } else { 0 }
-  if has_doubled or needed_words + growth > @max_words {
-    @collect_all()
+  if @owes_full_collection or @has_doubled(words) or needed_words + growth > @max_words {
+    _ = @collect(:full)
   } else if must_collect {
-    @collect_young()
+    _ = @collect(:young)
   }
 
   if @used_words() + words > @max_words {
@@ -127,7 +146,7 @@ fn Heap.collect(edit self, scope: Scope) -> Report {
   spec ready = self
   report = Report { ..@evacuate(mover, moved_words), freed_tables }
   @table_objects.shrink_thinned()
-  if scope is :full { @last_weight = @weight() }
+  if scope is :full { (@last_weight, @owes_full_collection) = (@weight(), false) }
   @young_collections = if scope is :full { 0 } else { @young_collections + 1 }
   @update_young_limit()
   @last_report = report

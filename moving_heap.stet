@@ -92,7 +92,7 @@ pub unique type Heap {
   young_area: Area,
   young_end: Address,
   // Allocation takes its slow path here, which is short of young_end if max_words is near, or
-  // if many entries have been added to table objects.
+  // if a collection is due already.
   young_limit: SmallInt,
   old_area: Area,
   max_words: WordCount,
@@ -113,6 +113,8 @@ pub unique type Heap {
   last_weight: Int = 0,
   // How many young collections there have been since then.
   young_collections: Int = 0,
+  // Whether the heap has been found to have doubled since then, other than by an allocation.
+  owes_full_collection: Bool = false,
   // How many pauses have yet to be resumed.
   pauses: Size = 0,
   // How many collections there have been.
@@ -437,17 +439,16 @@ pub fn Heap.release(edit self, take root: Root) -> ignorable Object {
 
 fn Heap.has_young_room(self, words: Int) -> Bool { @young_area.top + words <= @young_limit }
 
-// Call this after a collection, and whenever else the old area's size changes.
+// Call this after a collection, and whenever else the old area's size or the pauses change.
 fn Heap.update_young_limit(edit self) {
   share = young_share(@max_words - @old_area.used_words(), @max_words, @young_collections)
   @young_limit = min(@young_end, @young_area.start + share)
-  @lower_young_limit_for_entries()
+  @lower_young_limit_if_due()
 }
 
-// Once many entries have been added, this sends allocations down their slow path, so the quick one
-// needs no test of its own. During a pause, that has to last until the next collection.
-inline fn Heap.lower_young_limit_for_entries(edit self) {
-  if @has_added_many_entries() { @young_limit = min(@young_limit, @young_area.start) }
+// This sends the next allocation down its slow path, so the quick one needs no test of its own.
+inline fn Heap.lower_young_limit_if_due(edit self) {
+  if @is_collection_due() { @young_limit = min(@young_limit, @young_area.start) }
 }
 
 // Makes an object out of new_fields.

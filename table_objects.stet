@@ -78,7 +78,7 @@ pub inline fn Heap.table_put(edit self, table: Object, key: Object, value: Value
   }
 
   @table_objects.put(@slot_of(table), @address_of(key), encode(value, @id, @collections))
-  @lower_young_limit_for_entries()
+  @lower_young_limit_if_due()
 }
 
 // Removes a key's entry, and returns its value.

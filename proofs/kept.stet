@@ -87,6 +87,11 @@ pub spec fn Heap.has_set_root(self, slot: Int, address: Int, before: Heap) -> Bo
     }
 }
 
+// Whether nothing has changed but when the next collection comes.
+pub spec fn Heap.has_only_rescheduled(self, before: Heap) -> Bool {
+  identical(self, Heap { ..before, pauses: @pauses, young_limit: @young_limit })
+}
+
 // Whether nothing has changed but that this object has a hash.
 pub spec fn Heap.has_only_hashed(self, address: Int, before: Heap) -> Bool {
   identical((@tables, @table_objects, @roots), (before.tables, before.table_objects, before.roots))

@@ -1,6 +1,6 @@
 // Runs long random mixes of every call, on heaps that are too large for the model, and compares a
 // digest of the answers with the one that the first, untuned version of this package gave, once it
-// too counted entries and roots toward doubling.
+// too had today's rules for doubling.
 //
 // The digest leaves out where old objects lie, and so the hashes that they're first given there.
 
@@ -13,28 +13,37 @@ const table_count = 4
 // An object's first field is its id. Its second is the low bits of its hash, once it has one.
 const first_free_field = 2
 
-type Run { heap: Heap, pool: Root, tables: List<Table>, rng: random.Rng, digest: u64 = 0 }
+type Run {
+  heap: Heap,
+  pool: Root,
+  tables: List<Table>,
+  rng: random.Rng,
+  asks_for_young: Bool,
+  digest: u64 = 0,
+}
 
 fn main() {
-  recorded: List<(Int, Int, u64)> = [
-    (7, 50, 0xecac_5e27_1050_4061),
-    (63, 300, 0x9f6c_9e2c_6241_2cfc),
-    (64, 3000, 0xe47b_64f2_d96d_3829),
-    (1000, 3000, 0x3e5b_e4e6_a677_31f0),
-    (5000, 40_000, 0xc1a7_6b0f_29d7_52d0),
-    (1 << 18, 100_000, 0x9583_d363_38da_174b),
+  // Each has a digest for a run that asks for young collections, and one for a run that doesn't.
+  recorded: List<(Int, Int, u64, u64)> = [
+    (7, 50, 0xecac_5e27_1050_4061, 0xf8be_8dc4_05d1_07cf),
+    (63, 300, 0xbb4c_40cb_a5e2_1696, 0x12ed_12c1_f36e_42e4),
+    (64, 3000, 0xe47b_64f2_d96d_3829, 0xb574_4123_99ab_25f5),
+    (1000, 3000, 0x3e5b_e4e6_a677_31f0, 0x8b02_d328_1c56_2873),
+    (5000, 40_000, 0xc1a7_6b0f_29d7_52d0, 0x4c2a_1c25_0282_3f44),
+    (1 << 18, 100_000, 0xe042_00ad_78d9_4e6c, 0x2e7a_5eb8_9344_d58d),
   ]
-  for (young_words, pool_size, expected) in recorded {
-    digest = digest_of(Options { young_words }, pool_size)
-    if digest != expected { panic("a run gave other answers") }
+  for (young_words, pool_size, asking, not_asking) in recorded {
+    options = Options { young_words }
+    digests = (digest_of(options, pool_size, true), digest_of(options, pool_size, false))
+    if digests != (asking, not_asking) { panic("a run gave other answers") }
   }
 }
 
-fn digest_of(options: Options, pool_size: Size) -> u64 {
+fn digest_of(options: Options, pool_size: Size, asks_for_young: Bool) -> u64 {
   var heap = Heap(options)
   pool = heap.hold(heap.allocate_blank(pool_size))
   tables = List.filled_by(table_count, at => heap.new_table(KeyStrength.all[at % 2]))
-  var run = Run { heap, pool, tables, rng: random.new(pool_size) }
+  var run = Run { heap, pool, tables, rng: random.new(pool_size), asks_for_young }
   for slot in 0..pool_size { run.replace_object(slot, id: slot) }
   for step in 0..steps { run.take_step(id: pool_size + step) }
   for at in 0..table_count {
@@ -110,7 +119,7 @@ fn Run.do_something_rare(edit self, at: Int) {
       @tables.push(@heap.new_table(KeyStrength.all[@rng.below(2)]))
     }
     1..=3 => @heap.collect_all()
-    4..=9 => @heap.collect_young()
+    4..=9 if @asks_for_young => @heap.collect_young()
     else => {}
   }
 }

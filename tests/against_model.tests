@@ -113,6 +113,7 @@ fn World.take_step(edit self, step: Step) {
     :collect_young => {
       expect @heap.collect_young().scope == :young
       @follow_collection([])
+      @expect_full_if_doubled()
     }
     :collect_all => {
       expect @heap.collect_all().scope == :full
@@ -172,6 +173,10 @@ fn World.follow_allocation(edit self, collections_before: Int, is_full: Bool?, f
   if is_full is none { return }
   expect (@heap.last_report?.scope == :full) == is_full
   @follow_collection(fields)
+}
+
+fn World.expect_full_if_doubled(edit self) {
+  if @model.has_doubled(@options.young_words) { @model.must_run_full = true }
 }
 
 fn World.write(edit self, id: Id, field: FieldPick, content: Content) {

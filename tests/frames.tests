@@ -58,3 +58,23 @@ fn play(young_words: YoungWords, frame: [Step]) {
 test "garbage doesn't pile up in frames that allocate" (young_words: YoungWords, frame: Frame) {
   play(young_words, frame)
 }
+
+// With a young area of 10 words, a new heap has doubled once it counts as more than 40.
+test "if a young collection that's asked for leaves the heap doubled, an allocation runs a full one" {
+  var heap = Heap(Options { young_words: 10 })
+  object = heap.allocate([])
+  root_count = each(39, 40)
+  roots = List.filled_by(root_count, _ => heap.hold(object))
+  expect heap.collect_young().scope == :young
+  if each(false, true) {
+    for root in take roots { heap.release(root) }
+  }
+
+  expect heap.collect_young().scope == :young
+  is_settled = each(false, true)
+  if is_settled { heap.collect_all() }
+  before = heap.collections
+  for _ in 0..2 { _ = heap.allocate([]) }
+  expect heap.collections == before + Int(root_count == 40 and not is_settled)
+  expect (heap.last_report?.scope == :full) == (root_count == 40 or is_settled)
+}

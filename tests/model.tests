@@ -37,6 +37,7 @@ pub data Model {
   // To table objects, since the last collection.
   added_entries: Int = 0,
   pauses: Int = 0,
+  must_run_full: Bool = false,
 }
 
 pub data Outcome {
@@ -75,6 +76,7 @@ pub fn Model.is_full_due(self, words: Int, young_words: Int, max_words: Int) -> 
     return if needed > max_words { true } else { none }
   }
 
+  if @must_run_full { return true }
   young_total = young_nodes.sum(node => node.words()) + words
   room = max_words - @nodes.values().filter(node => node.is_old).sum(node => node.words())
   is_early = @young_collections_in_a_row < max_words / 128 and 2 * young_total >= room
@@ -83,9 +85,13 @@ pub fn Model.is_full_due(self, words: Int, young_words: Int, max_words: Int) -> 
     return none
   }
 
-  if @size() + words > 2 * (@last_size + 2 * young_words) or needed > max_words { return true }
+  if @has_doubled(young_words, words) or needed > max_words { return true }
   if words > young_words and not has_many_entries { return none }
   needed + young_nodes.count(node => node.hash is not none) > max_words
+}
+
+pub fn Model.has_doubled(self, young_words: Int, new_words: Int = 0) -> Bool {
+  @size() + new_words > 2 * (@last_size + 2 * young_words)
 }
 
 // Whether a new node starts old, once any collection that was due has run.
@@ -154,7 +160,7 @@ pub fn Model.collect(edit self, is_full: Bool, pending: [Content]) -> Outcome {
   @collections += 1
   @added_entries = 0
   @nodes.retain((id, _) => live.has(id))
-  if is_full { @last_size = @size() }
+  if is_full { (@last_size, @must_run_full) = (@size(), false) }
   outcome
 }
 
