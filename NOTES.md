@@ -25,6 +25,7 @@
 - An early collection counts toward the README's `max_words / 128`, and so does any other young one, even from `collect_young`.
 - An allocation runs at most one collection. It's a full one if the heap has roughly doubled since the last full one, or could pass `max_words`. If it would otherwise run a young one, that supposes that every young object survives, and that the hashed ones grow.
 - A full collection that's owed to the next allocation stays owed even if the heap shrinks meanwhile, as when roots are released. Any full collection settles it.
+- `collect_young_or_all` goes by the heap's size when it's called, young garbage included, and not by what's owed. If it runs a young collection, that's just like `collect_young`.
 - Toward doubling, each table entry and each held root counts as one word, both now and at the last full collection. So adding many of them can bring a full collection. That includes the entries of table objects. An empty `Table` counts as nothing, but each table object counts as eight words more than it takes.
 - A collection takes the memory that its survivors need from the system, so it's never refused. `max_words` refuses only allocations.
 - An allocation or a collection that the system has no memory for ends the program. `HeapFull` comes only from `max_words`, whose default is too large to reach.

@@ -40,7 +40,7 @@ Addresses and hashes are the same on every run, whatever the id. They may differ
 | Keep one alive | `hold`, `resolve`, `set_root`, `release` |
 | Use an address table | `new_table(:strong)` or `new_table(:weak)`, `get`, `put`, `remove`, `entry_count`, `entry_at`, `release_table` |
 | Use a table object | `table_get`, `table_put`, `table_remove`, `table_entry_count`, `table_entry_at`. Ask any object `is_table` or `key_strength` |
-| Collect now | `collect_young` or `collect_all`, which report what they reserved, moved, grew and repaired, and how many table objects they freed |
+| Collect now | `collect_young`, `collect_all` or `collect_young_or_all`, which report what they reserved, moved, grew and repaired, and how many table objects they freed |
 | Put off collections | `pause_collecting`, `resume_collecting`, `is_paused` |
 | Look inside | `used_words`, `object_words`, `is_young`, `collections`, `last_report` |
 
@@ -86,15 +86,17 @@ fn main() {
     for number in 0..10_000 { _ = heap.allocate([:int(frame), :int(number)]) }
     heap.resume_collecting()
 
-    // This gives the next frame the whole young area.
-    heap.collect_young()
+    // This gives the next frame the whole young area, and keeps old garbage from piling up.
+    heap.collect_young_or_all()
   }
 
   Console.print("{heap.collections} collections, all between frames")
 }
 ```
 
-During a pause, allocations don't collect. A new object goes in the young area if it fits in what's left there, and otherwise starts old. `collect_young` and `collect_all` work as ever, and leave the heap paused.
+During a pause, allocations don't collect. A new object goes in the young area if it fits in what's left there, and otherwise starts old. Collections that you ask for work as ever, and leave the heap paused.
+
+**Call `collect_young_or_all` between frames.** It runs a full collection if the heap has doubled, and otherwise a young one. `collect_young` never turns into a full one, so with that alone, a heap that only allocates while it's paused grows until it reaches `max_words`.
 
 Pauses nest, so resume each one, even if an allocation in it has failed. Resuming a heap that isn't paused panics. Neither call collects. After the last pause, allocations collect by the usual rules, which count the objects and entries that were added during it.
 
@@ -102,7 +104,7 @@ Pauses nest, so resume each one, even if an allocation in it has failed. Resumin
 
 **What it costs**
 - **Memory.** Nothing is freed until a collection, so the heap grows by all that you make, garbage and dead table objects included. It keeps that memory afterward, apart from the entries'.
-- **A longer collection later.** Only a full collection frees an object that started old. If frames outgrow the young area, raise `young_words`, or call `collect_all` now and then. `collect_young` never turns into a full one, so a heap that only allocates while it's paused won't run one by itself until it reaches `max_words`.
+- **A longer collection later.** Only a full collection frees an object that started old. If frames outgrow the young area, raise `young_words`.
 - **Slower allocations,** once the young area is full. A pair then takes roughly 20 to 35 ns, including taking memory from the system.
 - **More full collections near the limit,** since a paused heap doesn't collect early. It runs one each time that it uses up the spare room.
 

@@ -46,6 +46,14 @@ pub fn Heap.collect_all(edit self) -> ignorable Report {
   @collect(:full)
 }
 
+// Runs a full collection if the heap has doubled, and otherwise a young one. Call it between frames
+// to keep garbage from piling up, even in a heap that only allocates while it's paused.
+pub fn Heap.collect_young_or_all(edit self) -> ignorable Report {
+  claim if (old self).is_valid() { @has_kept_all(old self) }
+
+  if @has_doubled() { @collect_all() } else { @collect_young() }
+}
+
 // Stops allocations from collecting until `resume_collecting`, apart from one that would pass
 // `max_words`. Meanwhile, objects that the young area has no room for start old. Pauses nest.
 pub fn Heap.pause_collecting(edit self) {

@@ -6,6 +6,7 @@ import ./moving_heap { Heap, KeyStrength, Options, Root, Scope, SmallInt, Table,
 // The ways to start a collection. An allocation may be refused.
 pub type Event =
   | collect(Scope)
+  | collect_young_or_all
   | allocate(List<SmallInt>)
   | allocate_blank(Size)
   | allocate_table(KeyStrength, Size)
@@ -16,6 +17,7 @@ fn undergo(edit heap: Heap, event: Event) {
   match event {
     :collect(:young) => heap.collect_young()
     :collect(:full) => heap.collect_all()
+    :collect_young_or_all => heap.collect_young_or_all()
     :allocate(numbers) => _ = heap.allocate(numbers.map(number => Value.int(number))) catch _ {}
     :allocate_blank(field_count) => _ = heap.allocate_blank(field_count) catch _ {}
     :allocate_table(keys, field_count) => _ = heap.allocate_table(keys, field_count) catch _ {}

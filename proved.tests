@@ -6,6 +6,7 @@ test "the rules that are proved hold when they're run" {
   event: Event = each(
     :collect(:young),
     :collect(:full),
+    :collect_young_or_all,
     :allocate([1, 2]),
     :allocate_blank(50),
     :allocate_table(:weak, 4),

@@ -13,6 +13,7 @@ fn main() {
   // This comes first, as it measures the whole process.
   check_table_objects()
   check_young_collections()
+  check_paused_frames()
 }
 
 fn check_table_objects() {
@@ -37,6 +38,25 @@ fn check_young_collections() {
   }
 
   if game.heap.collect_all().moved_words != 4001 { panic("the wrong words were live") }
+}
+
+fn check_paused_frames() {
+  var game = Game()
+  for frame in 0..frame_count {
+    game.heap.pause_collecting()
+    game.replace_pairs(frame)
+    game.heap.resume_collecting()
+    if game.heap.collections != frame { panic("a collection came inside a frame") }
+    game.heap.collect_young_or_all()
+  }
+
+  heap = game.heap
+  for at in 0..scene_size {
+    :object(pair) = heap.field(heap.resolve(game.scene), at) else panic("a pair was lost")
+    if (heap.field(pair, 0), heap.field(pair, 1)) != (:int(frame_count - 1), :int(at)) {
+      panic("a pair isn't the last frame's")
+    }
+  }
 }
 
 fn expect_young(report: Report) {

@@ -35,6 +35,7 @@ type Step =
   | replace_table(Pick, KeyStrength)
   | collect_young
   | collect_all
+  | collect_young_or_all
   | pause
   | resume
 
@@ -118,6 +119,12 @@ fn World.take_step(edit self, step: Step) {
     :collect_all => {
       expect @heap.collect_all().scope == :full
       @follow_collection([])
+    }
+    :collect_young_or_all => {
+      is_full = @model.has_doubled(@options.young_words)
+      expect (@heap.collect_young_or_all().scope == :full) == is_full
+      @follow_collection([])
+      @expect_full_if_doubled()
     }
     :pause => {
       @heap.pause_collecting()
@@ -405,6 +412,7 @@ fn random_pause_step(edit rng: random.Rng) -> Step {
   match rng.below(40) {
     0 => :pause
     1..=2 => :resume
+    3 => :collect_young_or_all
     else => random_table_object_step(edit rng)
   }
 }
