@@ -14,6 +14,7 @@ fn main() {
   check_table_objects()
   check_young_collections()
   check_paused_frames()
+  for makes_pairs in [true, false] { check_large_objects(makes_pairs) }
 }
 
 fn check_table_objects() {
@@ -55,6 +56,24 @@ fn check_paused_frames() {
     :object(pair) = heap.field(heap.resolve(game.scene), at) else panic("a pair was lost")
     if (heap.field(pair, 0), heap.field(pair, 1)) != (:int(frame_count - 1), :int(at)) {
       panic("a pair isn't the last frame's")
+    }
+  }
+}
+
+// The pairs are made outside the pause, and a thousand frames of them don't fill the young area.
+fn check_large_objects(makes_pairs: Bool) {
+  var heap = Heap()
+  for _ in 0..1000 {
+    before = heap.collections
+    heap.pause_collecting()
+    _ = heap.allocate_blank(300_000)
+    heap.resume_collecting()
+    if heap.collections != before { panic("a collection came inside a pause") }
+    if heap.used_words() > 1_500_000 { panic("large objects piled up") }
+    if makes_pairs {
+      for number in 0..10 { _ = heap.allocate([:int(number), :int(number)]) }
+    } else {
+      heap.collect_young_or_all()
     }
   }
 }

@@ -132,3 +132,21 @@ test "a paused heap doesn't collect early, or leave room for hidden words" {
   for _ in 0..512 { _ = heap.identity_hash(make(edit heap, way, 1)) }
   expect heap.collections == 0 and heap.used_words() == 1024
 }
+
+// With a young area of 10 words, a new heap has doubled once it has more than 40.
+test "if the heap has doubled when a pause ends, the next allocation outside one runs a full one" {
+  var heap = paused_heap(Options { young_words: 10 })
+  (way, field_count) = (each(Way.given, Way.blank), each(20, 38, 39, 100))
+  make(edit heap, way, field_count)
+  heap.resume_collecting()
+  heap.pause_collecting()
+  object = make(edit heap, way, 0)
+  heap.resume_collecting()
+  expect heap.collections == 0 and heap.is_young(object)
+  make(edit heap, way, 0)
+  if field_count >= 39 {
+    expect heap.collections == 1 and heap.last_report?.scope == :full and heap.used_words() == 1
+  } else {
+    expect heap.collections == 0 and heap.used_words() == field_count + 3
+  }
+}
