@@ -66,8 +66,17 @@ fn play(young_words: YoungWords, frame: [Step]) {
   }
 }
 
-test "garbage doesn't pile up in frames that allocate" (young_words: YoungWords, frame: Frame) {
+test "garbage doesn't pile up in frames that never pause" (young_words: YoungWords, frame: Frame) {
   play(young_words, frame.filter(step => step is not :pause))
+}
+
+test "garbage doesn't pile up in frames that make even one word outside a pause" (
+  young_words: YoungWords,
+  start: Frame,
+  end: Frame,
+) {
+  resumes = List.filled(1 + start.size + end.size, Step.resume)
+  play(young_words, [Step.pause] + start + resumes + [Step.object(0)] + end)
 }
 
 test "garbage doesn't pile up in frames that call collect_young_or_all, however they pause" (
