@@ -1,7 +1,7 @@
 # Notes
 
 ## Open questions
-- **What should a paused heap do at `max_words`?** The ticket says that allocating doesn't collect during a pause, and doesn't mention the limit. But without a collection, an allocation that would pass the limit has to be refused because of garbage, against rule 7, or succeed, against rule 8. So I kept those rules: just that allocation runs a full collection, and the heap stays paused. If you'd rather have a refusal than a wait, rule 7 needs an exception.
+None.
 
 ## Rules that must always hold
 1. An object's identity hash never changes.
@@ -16,12 +16,12 @@
 10. An object's address and the value of its hash are the same on every run. They aren't promised from one version of the package to the next.
 11. A heap never reads or changes anything through a handle from a heap with another id. It panics, and says that another heap is involved, even if either has collected.
 12. An object that's made during a pause is like any other, so all of these rules hold for it.
+13. Garbage never piles up from frame to frame, so long as I allocate outside a pause or call `collect_young_or_all` in each.
 
 ## Other rules
 - An object that's larger than the young area starts old, and during a pause so does one that doesn't fit in what's left there. Any other becomes old at the first collection that it survives.
 - While a heap is paused, an allocation collects only if it would take `used_words` past `max_words`. That's a full collection, even if the object could never fit, and there are no early ones.
 - Pauses nest. A new heap isn't paused, and resuming one that isn't paused panics. Pausing and resuming never collect, and no collection ends a pause.
-- After a pause, the usual rules count all that was added during it. So a heap that has doubled still waits for an object that the young area has no room for, but many added entries make the very next allocation collect.
 - An early collection counts toward the README's `max_words / 128`, and so does any other young one, even from `collect_young`.
 - An allocation runs at most one collection. It's a full one if the heap has roughly doubled since the last full one, or could pass `max_words`. If it would otherwise run a young one, that supposes that every young object survives, and that the hashed ones grow.
 - A full collection that's owed to the next allocation stays owed even if the heap shrinks meanwhile, as when roots are released. Any full collection settles it.

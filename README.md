@@ -98,7 +98,7 @@ During a pause, allocations don't collect. A new object goes in the young area i
 
 **Call `collect_young_or_all` between frames.** It runs a full collection if the heap has doubled, and otherwise a young one. `collect_young` never turns into a full one, so with that alone, a heap that only allocates while it's paused grows until it reaches `max_words`.
 
-Pauses nest, so resume each one, even if an allocation in it has failed. Resuming a heap that isn't paused panics. Neither call collects. After the last pause, allocations collect by the usual rules, which count the objects and entries that were added during it.
+Pauses nest, so resume each one, even if an allocation in it has failed. Resuming a heap that isn't paused panics. Neither call collects. If the heap has doubled when the last pause ends, the next allocation outside a pause runs a full collection. Otherwise allocations collect by the usual rules, which count all that was added during the pause.
 
 **`max_words` outranks a pause.** An allocation that would pass it still runs a full collection, and fails only if that leaves no room. So if you set a limit, keep holding what you need in roots, and check before a frame that `used_words` leaves room for all that it will make.
 
@@ -119,7 +119,7 @@ Nothing in an object says that it's a table. A directory, which is an address ta
 
 Outside a pause, an allocation runs a young collection only if that's sure to leave room within `max_words`, hidden words included, and otherwise a full one. It also runs a full one if the heap has doubled.
 
-**A heap has doubled** once it's more than twice what the last full collection left, plus four young areas. Each table entry and each held root counts as a word toward that, since a full collection goes through them all. Each table object counts as eight more, for its memory outside the heap. `max_words`, `used_words` and `HeapFull` count only objects. An allocation looks at this when the young area has no room for it. And if the heap has doubled when `collect_young` ends, the next allocation outside a pause runs a full collection, whatever room there is.
+**A heap has doubled** once it's more than twice what the last full collection left, plus four young areas. Each table entry and each held root counts as a word toward that, since a full collection goes through them all. Each table object counts as eight more, for its memory outside the heap. `max_words`, `used_words` and `HeapFull` count only objects. An allocation looks at this when the young area has no room for it. And if the heap has doubled when `collect_young` or the last pause ends, the next allocation outside a pause runs a full collection, whatever room there is.
 
 **Near the limit,** a heap collects early, just before new objects take half of the room that the old area leaves. It can't tell whether the old area holds garbage, so it only does that for `max_words / 128` young collections in a row. After that it uses all of the room, and running out brings a full collection, which starts the count again. A heap with more than twice `young_words` to spare never collects early.
 

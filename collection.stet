@@ -63,14 +63,15 @@ pub fn Heap.pause_collecting(edit self) {
   @update_young_limit()
 }
 
-// Ends one pause, without collecting. It panics if the heap isn't paused.
+// Ends one pause, without collecting. It panics if the heap isn't paused. If the heap has doubled
+// when the last pause ends, the next allocation outside a pause runs a full collection.
 pub fn Heap.resume_collecting(edit self) {
   claim (old self).is_paused() and @is_paused() == (old @pauses > 1)
   claim @pauses == old @pauses - 1 and @has_only_rescheduled(old self)
 
   if not @is_paused() { panic("a heap that isn't paused was resumed") }
   @pauses -= 1
-  @update_young_limit()
+  if not @is_paused() { @note_if_doubled() }
 }
 
 pub fn Heap.is_paused(self) -> Bool { @pauses > 0 }

@@ -89,7 +89,12 @@ pub spec fn Heap.has_set_root(self, slot: Int, address: Int, before: Heap) -> Bo
 
 // Whether nothing has changed but when the next collection comes.
 pub spec fn Heap.has_only_rescheduled(self, before: Heap) -> Bool {
-  identical(self, Heap { ..before, pauses: @pauses, young_limit: @young_limit })
+  identical(self, Heap {
+    ..before,
+    pauses: @pauses,
+    owes_full_collection: @owes_full_collection,
+    young_limit: @young_limit,
+  })
 }
 
 // Whether nothing has changed but that this object has a hash.

@@ -133,6 +133,7 @@ fn World.take_step(edit self, step: Step) {
     :resume => if @model.pauses > 0 {
       @heap.resume_collecting()
       @model.pauses -= 1
+      if @model.pauses == 0 { @expect_full_if_doubled() }
     }
   }
 
