@@ -58,3 +58,68 @@ test "a script leaves nothing alive, whether it's refused or returns" {
   expect heap.used_words() == 4 and heap.identity_hash(heap.resolve(pair)) == hash
   expect heap.allocate_blank(99_995) succeeds
 }
+
+// A piece holds one object, and runs the pieces that follow it inside itself before it ends.
+type Piece { holder: Holder, field_count: u8, ending: Ending, catches_inner_failure: Bool }
+type Holder = root | strong_table | weak_table
+type Ending = returns | is_refused | gives_up
+type Pieces = List<Piece> where it.size <= 6
+type GaveUp {}
+
+const max_words = 2000
+
+// Returns how many pieces there are. `held_words` is what the pieces around these keep alive.
+fn run_pieces(edit heap: Heap, pieces: [Piece], held_words: Int) -> Size fails HeapFull | GaveUp {
+  piece = pieces.first() else return 0
+  object = heap.allocate_blank(piece.field_count)
+  now_held = held_words + heap.object_words(object)
+  if piece.holder is :root {
+    return with_root(edit heap, object, (inner, _) => finish_piece(edit inner, pieces, now_held))
+  }
+
+  is_weak = piece.holder is :weak_table
+  with_table(edit heap, if is_weak { :weak } else { :strong }, (inner, table) => {
+    inner.put(table, object, :nil)
+    finish_piece(edit inner, pieces, if is_weak { held_words } else { now_held })
+  })
+}
+
+fn finish_piece(edit heap: Heap, pieces: [Piece], held_words: Int) -> Size fails HeapFull | GaveUp {
+  inner_count = run_pieces(edit heap, pieces[1..], held_words) catch failure {
+    expect heap.collect_all().moved_words == held_words
+    if not pieces[0].catches_inner_failure { fail failure }
+    pieces.size - 1
+  }
+
+  expect heap.collect_all().moved_words == held_words
+  match pieces[0].ending {
+    :returns => {}
+    :is_refused => _ = heap.allocate_blank(max_words)
+    :gives_up => fail GaveUp {}
+  }
+
+  1 + inner_count
+}
+
+// How the outermost piece ends. A failure that isn't caught ends each piece around it.
+fn ending_of(pieces: [Piece]) -> Ending {
+  piece = pieces.first() else return :returns
+  inner = ending_of(pieces[1..])
+  if inner is :returns or piece.catches_inner_failure { piece.ending } else { inner }
+}
+
+test "just the pieces that are under way keep anything alive, however the others ended" (
+  young_words: u8,
+  is_paused: Bool,
+  pieces: Pieces,
+) {
+  var heap = Heap(Options { young_words, max_words })
+  if is_paused { heap.pause_collecting() }
+  match ending_of(pieces) {
+    :returns => expect run_pieces(edit heap, pieces, 0) == pieces.size
+    :is_refused => expect run_pieces(edit heap, pieces, 0) fails HeapFull { max_words: 2000, .. }
+    :gives_up => expect run_pieces(edit heap, pieces, 0) fails GaveUp {}
+  }
+
+  expect heap.collect_all().moved_words == 0
+}
