@@ -17,6 +17,7 @@ None.
 11. A heap never reads or changes anything through a handle from a heap with another id. It panics, and says that another heap is involved, even if either has collected.
 12. An object that's made during a pause is like any other, so all of these rules hold for it.
 13. Garbage never piles up from frame to frame, so long as I allocate outside a pause or call `collect_young_or_all` in each.
+14. A root or a table for a piece of work keeps nothing alive once that has returned or failed.
 
 ## Other rules
 - An object that's larger than the young area starts old, and during a pause so does one that doesn't fit in what's left there. Any other becomes old at the first collection that it survives.
@@ -34,7 +35,8 @@ None.
 - A hash is never 0, and no two objects of a heap ever share one. Hashes are predictable, so they're no use as secrets.
 - A table keeps its keys alive, unless it's made with weak keys.
 - A weak entry's value lives only while something else keeps its key alive. If the key is old, its entry stays until a full collection.
-- A `Root` or a `Table` isn't a heap object. One that's dropped without being released keeps what it holds alive.
+- A `Root` or a `Table` isn't a heap object.
+- A piece of work releases only its own root or table. Any others that it made, and any pause that it began, outlast it.
 - A table object keeps its entries alive only while it's alive itself. An old one counts as alive until a full collection.
 - A freed table object's entries count as neither visited, repaired nor dropped.
 - The collection that added entries bring comes even if the next object starts old.

@@ -37,14 +37,47 @@ Addresses and hashes are the same on every run, whatever the id. They may differ
 | Make a heap | `Heap()`, or `Heap(Options { young_words, max_words, id })` |
 | Make an object | `allocate(fields, kind)`, `allocate_blank(field_count, kind)` or `allocate_table(keys, field_count, kind)`, which fail with `HeapFull` at `max_words` |
 | Use an object | `field`, `set_field`, `field_count`, `kind`, `identity_hash`. A field holds nil, a 62-bit integer or an object |
-| Keep one alive | `hold`, `resolve`, `set_root`, `release` |
-| Use an address table | `new_table(:strong)` or `new_table(:weak)`, `get`, `put`, `remove`, `entry_count`, `entry_at`, `release_table` |
+| Keep one alive | `hold`, `resolve`, `set_root`, `release`, or `with_root` for one piece of work |
+| Use an address table | `new_table(:strong)` or `new_table(:weak)`, `get`, `put`, `remove`, `entry_count`, `entry_at`, `release_table`, or `with_table` for one piece of work |
 | Use a table object | `table_get`, `table_put`, `table_remove`, `table_entry_count`, `table_entry_at`. Ask any object `is_table` or `key_strength` |
 | Collect now | `collect_young`, `collect_all` or `collect_young_or_all`, which report what they reserved, moved, grew and repaired, and how many table objects they freed |
 | Put off collections | `pause_collecting`, `resume_collecting`, `is_paused` |
 | Look inside | `used_words`, `object_words`, `is_young`, `collections`, `last_report` |
 
 demo/main.stet shows both remedies. Build it with `stet build demo/main.stet -o tmp/demo`.
+
+## Limiting a heap
+An allocation fails with `HeapFull` if the live objects leave no room for it within `max_words`.
+
+**A `Root` or a `Table` that's dropped without being released keeps its objects alive for good,** and the compiler doesn't warn of it. That's what happens when a failure passes up through a function that holds one, and it can leave the heap full. So wherever work may fail, use `with_root` and `with_table`, which release theirs whether the work returns or fails.
+
+```stet
+import gc/moving_heap { Heap, Options }
+
+// Builds a list, and numbers its links in a table.
+fn run_script(edit heap: Heap, length: Size) -> Size {
+  heap.with_table(:strong, (outer, numbers) => {
+    outer.with_root(outer.allocate([:nil]), (inner, list) => {
+      for number in 0..length {
+        link = inner.allocate([:object(inner.resolve(list))])
+        inner.set_root(list, link)
+        inner.put(numbers, link, :int(number))
+      }
+
+      inner.entry_count(numbers)
+    })
+  })
+}
+
+fn main() {
+  var heap = Heap(Options { max_words: 100_000 })
+  _ = run_script(edit heap, 1_000_000) catch failure { Console.print("abandoned: {failure}") }
+  heap.collect_all()
+  Console.print("{heap.used_words()} words in use")
+}
+```
+
+The work is handed the same heap under a new name, as its closure can't use the outer one. It only borrows the root or the table, so it can't release or keep it. Its result or its failure goes to the caller. Neither call collects, so an `Object` that the work returns is good until the next collection.
 
 ## Which sort of table
 **Use a table object for a script's own dictionaries and weak maps,** and whenever you can't know when a table is finished with. It's an `Object`, so it can go in a field or in any table, be held or hashed, and go stale. It keeps its entries alive only while it's alive itself, and it's never released by hand.

@@ -56,7 +56,8 @@ pub Object is Equal {
 // What a field holds.
 pub type Value = nil | int(SmallInt) | object(Object)
 
-// Keeps an object alive, and follows it as it moves, until it's released.
+// Keeps an object alive, and follows it as it moves, until it's released. Dropping it doesn't
+// release it, so use `with_root` where a failure could pass.
 pub unique type Root { slot: Size, heap_id: HeapId }
 
 // A number of eight-byte words, up to 256 TB, which is the most that a header can describe.
@@ -123,12 +124,17 @@ pub unique type Heap {
   pub readonly last_report: Report? = none,
 }
   claim every pub method { @id == old @id }
-  claim every pub method {
+  // The work that `with_root` and `with_table` run can make any calls, each with its own claims.
+  claim every pub method except [with_root, with_table] {
     @max_words == old @max_words and if (old self).is_young_limit_safe() { @is_young_limit_safe() }
   }
-  claim every pub method except [pause_collecting, resume_collecting] { @pauses == old @pauses }
-  claim every pub method except [identity_hash] { @identities == old @identities }
-  claim every pub method except [new_table, release_table] {
+  claim every pub method except [pause_collecting, resume_collecting, with_root, with_table] {
+    @pauses == old @pauses
+  }
+  claim every pub method except [identity_hash, with_root, with_table] {
+    @identities == old @identities
+  }
+  claim every pub method except [new_table, release_table, with_root, with_table] {
     identical(@tables.pool, old @tables.pool)
   }
   // The others take objects or roots, so each has a claim of its own for when those are this
@@ -142,6 +148,8 @@ pub unique type Heap {
     release,
     put,
     table_put,
+    with_root,
+    with_table,
   ] {
     if (old self).is_valid() {
       @is_valid() and @has_kept_objects(old self) and @has_kept_roots(old self)
@@ -435,6 +443,27 @@ pub fn Heap.release(edit self, take root: Root) -> ignorable Object {
   @store_root(root, word.nil)
   @root_slots.release(root.slot)
   object
+}
+
+// Holds an object for one piece of work, which is given this heap and the root. The root is
+// released whether the work returns or fails. Neither holding nor releasing collects.
+pub fn Heap.with_root<T: Owned, E>(
+  edit self,
+  object: Object,
+  work: fn(edit Heap, Root) -> T fails E,
+) -> T fails E {
+  claim object.heap_id == old @id
+  claim Heap.hold(object: object) called except [work]
+  claim after Heap.hold returned held { Heap.release(root: held) returned _ } except [work]
+
+  root = @hold(object)
+  outcome = work(edit self, root) catch failure {
+    @release(root)
+    fail failure
+  }
+
+  @release(root)
+  outcome
 }
 
 fn Heap.has_young_room(self, words: Int) -> Bool { @young_area.top + words <= @young_limit }

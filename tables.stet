@@ -2,7 +2,8 @@
 
 part of moving_heap
 
-// A table from objects to values. It lasts until it's released. No call on a table collects.
+// A table from objects to values. It lasts until it's released, even if it's dropped, so use
+// `with_table` where a failure could pass. No call on a table collects.
 pub unique type Table { slot: Size, heap_id: HeapId }
 
 // A `:strong` table keeps its keys and values alive. A `:weak` one keeps a value alive only while
@@ -33,6 +34,28 @@ pub fn Heap.release_table(edit self, take table: Table) {
   }
 
   @tables.release(table.slot_in(@id))
+}
+
+// Makes a table for one piece of work, which is given this heap and the table. The table is
+// released whether the work returns or fails.
+pub fn Heap.with_table<T: Owned, E>(
+  edit self,
+  keys: KeyStrength,
+  work: fn(edit Heap, Table) -> T fails E,
+) -> T fails E {
+  claim Heap.new_table(keys: keys) called except [work]
+  claim after Heap.new_table returned made { Heap.release_table(table: made) returned _ } except [
+    work,
+  ]
+
+  table = @new_table(keys)
+  outcome = work(edit self, table) catch failure {
+    @release_table(table)
+    fail failure
+  }
+
+  @release_table(table)
+  outcome
 }
 
 pub inline fn Heap.get(self, table: Table, key: Object) -> Value? {

@@ -27,6 +27,7 @@ type Use =
   | allocate_old
   | allocate_too_large
   | hold
+  | with_root
   | set_root
   | hash
   | get
@@ -57,6 +58,7 @@ fn use_object(edit heap: Heap, use: Use, object: Object, fresh: Object) {
     :allocate_old => _ = heap.allocate(List.filled(16, Value.object(object)))
     :allocate_too_large => _ = heap.allocate(List.filled(100, Value.object(object))) catch _ {}
     :hold => _ = heap.hold(object)
+    :with_root => heap.with_root(object, (_, _) => {})
     :set_root => heap.set_root(heap.hold(fresh), object)
     :hash => _ = heap.identity_hash(object)
     :get => _ = heap.get(table, object)

@@ -1,34 +1,11 @@
 // A root or a table for a piece of work keeps nothing alive once that has ended.
 
-import moving_heap { Heap, HeapFull, KeyStrength, Object, Options, Root, Table }
-
-// These two are all that a caller can write without catching the failure.
-fn with_root<T: Owned, E>(
-  edit heap: Heap,
-  object: Object,
-  work: fn(edit Heap, Root) -> T fails E,
-) -> T fails E {
-  root = heap.hold(object)
-  outcome = work(edit heap, root)
-  heap.release(root)
-  outcome
-}
-
-fn with_table<T: Owned, E>(
-  edit heap: Heap,
-  keys: KeyStrength,
-  work: fn(edit Heap, Table) -> T fails E,
-) -> T fails E {
-  table = heap.new_table(keys)
-  outcome = work(edit heap, table)
-  heap.release_table(table)
-  outcome
-}
+import moving_heap { Heap, HeapFull, Options }
 
 // Adds objects to a list and to a table, and returns how many entries that has.
 fn run_script(edit heap: Heap, count: Size) -> Size {
-  with_table(edit heap, :strong, (outer, table) => {
-    with_root(edit outer, outer.allocate([:nil]), (inner, list) => {
+  heap.with_table(:strong, (outer, table) => {
+    outer.with_root(outer.allocate([:nil]), (inner, list) => {
       for _ in 0..count {
         link = inner.allocate([:object(inner.resolve(list))])
         inner.set_root(list, link)
@@ -74,11 +51,11 @@ fn run_pieces(edit heap: Heap, pieces: [Piece], held_words: Int) -> Size fails H
   object = heap.allocate_blank(piece.field_count)
   now_held = held_words + heap.object_words(object)
   if piece.holder is :root {
-    return with_root(edit heap, object, (inner, _) => finish_piece(edit inner, pieces, now_held))
+    return heap.with_root(object, (inner, _) => finish_piece(edit inner, pieces, now_held))
   }
 
   is_weak = piece.holder is :weak_table
-  with_table(edit heap, if is_weak { :weak } else { :strong }, (inner, table) => {
+  heap.with_table(if is_weak { :weak } else { :strong }, (inner, table) => {
     inner.put(table, object, :nil)
     finish_piece(edit inner, pieces, if is_weak { held_words } else { now_held })
   })
