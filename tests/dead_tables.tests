@@ -1,6 +1,6 @@
 // Entries take no words of the heap, so they have to bring collections of their own.
 
-import moving_heap { Heap, Object, Options, Root, Scope }
+import moving_heap { Heap, KeyStrength, Object, Options, Root, Scope }
 import random
 import ./helpers { child, collect }
 
@@ -101,5 +101,27 @@ test "a table object that loses most of its entries keeps the positions that a T
       expect heap.table_entry_at(table, position) == (key, value)
       expect heap.table_get(table, key) == value
     }
+  }
+}
+
+type YoungWords = Int where 0 <= it <= 1000
+type Shape { keys: KeyStrength, field_count: Few, entry_count: Few }
+type Shapes = List<Shape> where 1 <= it.size <= 4
+type Few = Int where 0 <= it <= 5
+
+// A table object takes about as much memory outside the heap as eight entries do.
+test "whatever their size, dead young table objects outweigh the young area by at most one table" (
+  young_words: YoungWords,
+  shapes: Shapes,
+) {
+  var heap = Heap(Options { young_words }), dead_weight = 0
+  keys = hold_keys(edit heap, 5)
+  for number in 0..600 {
+    (shape, before) = (shapes[number % shapes.size], heap.collections)
+    table = heap.allocate_table(shape.keys, shape.field_count)
+    if heap.collections > before { dead_weight = 0 }
+    expect dead_weight <= young_words
+    fill(edit heap, table, keys, shape.entry_count)
+    dead_weight += 8 + shape.entry_count
   }
 }
