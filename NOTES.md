@@ -39,5 +39,5 @@ None.
 - A piece of work releases only its own root or table. Any others that it made, and any pause that it began, outlast it.
 - A table object keeps its entries alive only while it's alive itself. An old one counts as alive until a full collection.
 - A freed table object's entries count as neither visited, repaired nor dropped.
-- The collection that added entries bring comes even if the next object starts old.
+- The collection that new table objects and their entries bring comes even if the next object starts old.
 - A table's entries keep their positions as keys move. When one is removed, or its weak key dies, the last entry takes its place.

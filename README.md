@@ -104,7 +104,7 @@ fn main() {
 
 A table object takes the same words as any object with as many fields. Its entries are outside the heap, so `max_words` and `used_words` don't count them. Even an empty one takes about 400 bytes there, which is kept for the next one when it dies. The memory of its entries is given back then, or once most of them have been removed or dropped.
 
-**Once more than `young_words` entries have been added to table objects since the last collection, the next allocation collects,** unless the heap is paused. That keeps dead tables from piling up. An entry counts even if it's been removed since, and replacing a value adds none.
+**Once more than `young_words` entries have been added to table objects since the last collection, the next allocation collects,** unless the heap is paused. Each new table object counts as eight entries. That keeps dead tables from piling up, even empty ones. An entry counts even if it's been removed since, and replacing a value adds none.
 
 ## Putting off collections
 Pause the heap for a short stretch, such as drawing a frame, in which you'd rather use more memory than wait.

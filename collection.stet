@@ -108,13 +108,13 @@ fn Heap.note_if_doubled(edit self) {
 
 // Whether the next allocation has to collect, even if the young area has room for it.
 fn Heap.is_collection_due(self) -> Bool {
-  (@owes_full_collection or @has_added_many_entries()) and not @is_paused()
+  (@owes_full_collection or @has_added_much_to_tables()) and not @is_paused()
 }
 
-// Entries take no words, so without this, dead table objects could fill any amount of memory before
-// they filled the young area.
-fn Heap.has_added_many_entries(self) -> Bool {
-  @table_objects.added_entries > @young_end - @young_area.start
+// Tables and their entries are outside the heap, so without this, dead table objects could fill any
+// amount of memory before they filled the young area.
+fn Heap.has_added_much_to_tables(self) -> Bool {
+  @table_objects.added_weight > @young_end - @young_area.start
 }
 
 // Runs whichever collection is due, before making an object that the young area has no room for.
@@ -125,7 +125,7 @@ fn Heap.make_room(edit self, words: Int) {
 
   proof if @is_valid() { keeps_itself(self) }
   young_words = @young_end - @young_area.start
-  must_collect = words <= young_words or @has_added_many_entries()
+  must_collect = words <= young_words or @has_added_much_to_tables()
   needed_words = @used_words() + words
 
   // A pause gives way only to max_words, since garbage mustn't get an allocation refused.

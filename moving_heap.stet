@@ -68,7 +68,8 @@ pub type HeapId = Int where 0 <= it <= 65_535
 
 pub data Options {
   // The size of the young area. Once table objects have gained more entries than this since the
-  // last collection, the next allocation collects, unless the heap is paused.
+  // last collection, the next allocation collects, unless the heap is paused. Each new table object
+  // counts as eight entries.
   young_words: WordCount = 1 << 18,
   // An allocation fails if it would take the live objects past this. Hashing and collecting never
   // fail, so hidden words can go past it. It doesn't cover tables, roots or the room for copying.

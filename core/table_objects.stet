@@ -33,8 +33,8 @@ pub type TableObjects {
   directory: AddressTable,
   // Room for the list of moves that the directory receives.
   moves: List<Move> = [],
-  // How many entries have been added since the last collection, even if they've been removed.
-  pub readonly added_entries: Size = 0,
+  // What tables and entries have added to `weight` since the last collection, even if they've gone.
+  pub readonly added_weight: Size = 0,
 }
 
 pub fn TableObjects.new(young_end: Address) -> TableObjects {
@@ -58,6 +58,7 @@ pub fn TableObjects.add(edit self, owner: Address, keys: KeyStrength) {
   @peaks.grow_to(slot + 1, 0)
   @peaks[slot] = 0
   @directory.put(owner, word.of_int(slot))
+  @added_weight += table_weight
   if owner < @tables.young_end { @tables.mark_due(slot) }
 }
 
@@ -76,7 +77,7 @@ pub inline fn TableObjects.put(edit self, slot: Size, key: Address, value: Word)
 
   count_before = @tables.entry_count
   @tables.put(slot, key, value)
-  @added_entries += @tables.entry_count - count_before
+  @added_weight += @tables.entry_count - count_before
   @peaks[slot] = max(@peaks[slot], @tables.table(slot).entries.size)
 }
 
@@ -196,7 +197,7 @@ pub simd fn TableObjects.repair(edit self, scope: Scope, live: LiveMap) -> Count
 
   claim if is_sound { @is_repaired(old self, live) }
 
-  @added_entries = 0
+  @added_weight = 0
   proof if is_sound { live_map.forwarding_follows(live, @tables.young_end) }
 
   live.relocate_at(edit @owners, @tables.due)

@@ -108,8 +108,13 @@ proof fn adding_table_keeps_all(
   words: Int,
 ) {
   require middle.is_valid(), middle.has_kept_all(before), middle.is_new(object, words, before)
-  require identical(heap, Heap { ..middle, table_objects: heap.table_objects })
-  require heap.table_objects.is_valid()
+  require identical(heap, Heap {
+    ..middle,
+    table_objects: heap.table_objects,
+    young_limit: heap.young_limit,
+  })
+
+  require heap.young_limit <= middle.young_limit, heap.table_objects.is_valid()
   require heap.table_objects.has_added(object.address, keys, middle.table_objects)
   claim heap.is_valid() and heap.has_kept_all(before) and heap.is_new(object, words, before)
 

@@ -32,7 +32,7 @@ fn check_memory() {
   if bytes >= most_bytes { panic("dead tables piled up") }
 }
 
-// Each of these takes one word of the heap, and a fifth of them become old before they die.
+// Each of these takes one word of the heap, and becomes old before it dies.
 fn check_empty_tables() {
   var heap = Heap()
   ring = heap.hold(heap.allocate_blank(50_000))

@@ -1,6 +1,6 @@
 // Runs table objects that are large, deeply nested, or very many.
 
-import moving_heap { Heap, KeyStrength, Object, Root, Scope }
+import moving_heap { Heap, KeyStrength, Object, Options, Root, Scope }
 
 const old_key_count = 1_000_000
 const chain_length = 200_000
@@ -49,7 +49,7 @@ fn check_large_table() {
 
 // Each table maps one key to the next table. The whole chain is young if the collection is.
 fn check_chain(is_forward: Bool, scope: Scope) {
-  var heap = Heap()
+  var heap = Heap(Options { young_words: 9 * chain_length })
   key = heap.hold(heap.allocate([]))
   first = heap.hold(heap.allocate_table())
   last = heap.hold(heap.resolve(first))
@@ -65,6 +65,7 @@ fn check_chain(is_forward: Bool, scope: Scope) {
   }
 
   heap.release(last)
+  if heap.collections != 0 { panic("the chain isn't young") }
   start = Clock.monotonic()
   report = if scope is :full { heap.collect_all() } else { heap.collect_young() }
   if Clock.monotonic() - start >= 2s { panic("a chain of tables took too long to collect") }

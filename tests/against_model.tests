@@ -161,6 +161,7 @@ fn World.allocate(edit self, fields: [Content], is_blank: Bool = false, keys: Ke
   @model.roots.push(id)
   if keys is not none {
     @model.tables.push(ModelTable { is_weak: keys == :weak, owner: id })
+    @model.added_entries += 8
   }
 }
 
@@ -373,7 +374,7 @@ test "the heap agrees with the model on wide objects, in a large young area" (se
 
 test "the heap agrees with the model on a mix of fields, tables and table objects" (seed: u32) {
   var rng = random.new(seed)
-  options = Options { young_words: rng.below(48) }
+  options = Options { young_words: rng.below([48, 200][rng.below(2)]) }
   run(options, List.filled_by(250, _ => random_table_object_step(edit rng)))
 }
 

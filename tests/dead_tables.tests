@@ -1,4 +1,4 @@
-// Entries take no words of the heap, so they have to bring collections of their own.
+// Tables and their entries are outside the heap, so they have to bring collections of their own.
 
 import moving_heap { Heap, KeyStrength, Object, Options, Root, Scope }
 import random
@@ -22,25 +22,27 @@ fn fill(edit heap: Heap, table: Object, keys: Root, count: Size) {
   }
 }
 
+// The two tables count as 16 entries.
 test "any allocation collects once table objects have gained more than young_words entries" {
-  var heap = Heap(Options { young_words: 16 })
+  var heap = Heap(Options { young_words: 32 })
   keys = hold_keys(edit heap, 20)
   (before, added) = (heap.collections, each(16, 17))
   (first, second) = (heap.allocate_table(), heap.allocate_table(:weak))
   fill(edit heap, first, keys, 10)
   fill(edit heap, second, keys, added - 10)
   expect heap.collections == before
-  _ = match each(0..4) {
+  way = each(0..4)
+  _ = match way {
     0 => heap.allocate([])
     1 => heap.allocate_blank(1)
     2 => heap.allocate_table()
-    else => heap.allocate_blank(16)  // This starts old.
+    else => heap.allocate_blank(32)  // This starts old.
   }
 
   expect heap.collections == before + Int(added > 16)
   if added > 16 { expect heap.last_report?.freed_tables == 2 }
   _ = heap.allocate([])
-  expect heap.collections == before + Int(added > 16)
+  expect heap.collections == before + Int(added > 16 or way == 2)
 }
 
 test "replaced values, a Table's entries and those from before a collection aren't counted" {

@@ -34,7 +34,7 @@ pub data Model {
   last_size: Int = 0,
   collections: Int = 0,
   young_collections_in_a_row: Int = 0,
-  // To table objects, since the last collection.
+  // To table objects, since the last collection. Each new table object counts as eight.
   added_entries: Int = 0,
   pauses: Int = 0,
   must_run_full: Bool = false,

@@ -150,3 +150,14 @@ test "if the heap has doubled when a pause ends, the next allocation outside one
     expect heap.collections == 0 and heap.used_words() == field_count + 3
   }
 }
+
+test "table objects that are made during a pause bring a collection only after it" {
+  var heap = paused_heap(Options { young_words: 80 })
+  count = each(10, 11, 20)
+  for _ in 0..count { make(edit heap, :table, 0) }
+  heap.resume_collecting()
+  expect heap.collections == 0
+  make(edit heap, each(Way.all), 0)
+  expect heap.collections == Int(count > 10)
+  if count > 10 { expect heap.last_report?.freed_tables == count }
+}
