@@ -31,7 +31,7 @@ None.
 - A collection takes the memory that its survivors need from the system, so it's never refused. `max_words` refuses only allocations.
 - An allocation or a collection that the system has no memory for ends the program. `HeapFull` comes only from `max_words`, whose default is too large to reach.
 - `max_words` counts objects only. Hidden words may take the heap past it, and allocations then fail until enough is released.
-- Apart from its tables' entries, the heap keeps the memory that it has taken until it's dropped. That's usually a little over twice the most that was ever live, counting entries, roots and table objects as doubling does, besides the tables. It can be about four times, the collector's own marks and lists included, if a full collection has no room to slide the old area down, as after many old objects have been hashed. All that's made during a pause counts as live for this.
+- Apart from its tables' entries, the heap keeps the memory that it has taken until it's dropped. That's usually a little over twice the most that was ever live, counting entries, roots and table objects as doubling does, besides the tables. It can reach README.md's bound if a full collection has no room to slide the old area down, as after old objects have been hashed. All that's made during a pause counts as live for this.
 - A hash is never 0, and no two objects of a heap ever share one. Hashes are predictable, so they're no use as secrets.
 - A table keeps its keys alive, unless it's made with weak keys.
 - A weak entry's value lives only while something else keeps its key alive. If the key is old, its entry stays until a full collection.

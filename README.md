@@ -154,6 +154,8 @@ Outside a pause, an allocation runs a young collection only if that's sure to le
 
 **A heap has doubled** once it's more than twice what the last full collection left, plus four young areas. Each table entry and each held root counts as a word toward that, since a full collection goes through them all. Each table object counts as eight more, for its memory outside the heap. `max_words`, `used_words` and `HeapFull` count only objects. An allocation looks at this when the young area has no room for it. And if the heap has doubled when `collect_young` or the last pause ends, the next allocation outside a pause runs a full collection, whatever room there is.
 
+**The array of words stays within four times the most that was ever live,** plus 15 young areas and two words. That counts each entry and each root as a live word, and is for heaps with no table objects or pauses. The old area grows to twice what's live. If it then has no room to slide, it starts again near its top, and can grow as large from there. A steady load takes less, and a long hashed list that's rebuilt takes about 3.7 times. The collector's marks and lists, the roots and the tables are on top of that.
+
 **Near the limit,** a heap collects early, just before new objects take half of the room that the old area leaves. It can't tell whether the old area holds garbage, so it only does that for `max_words / 128` young collections in a row. After that it uses all of the room, and running out brings a full collection, which starts the count again. A heap with more than twice `young_words` to spare never collects early.
 
 That rule has a cost either way. Old garbage may wait for that many small collections. And a heap that really is nearly full still runs a needless full collection that often, which takes most of its time with under about 3,000 words to spare. Beside 10,000,000 live words, ten million pairs that die at once take 0.02 s with 10,000 words to spare, 1 s with 100, and 16 s with 10. An object that needs more than half of the spare room can bring a full collection each time.
@@ -217,6 +219,6 @@ bench/runtime.stet runs ten million steps of a language runtime's load on a mill
 - Large tables and many roots cause few full collections, and stop counting once they're gone (tests/collection_work.tests and test/small_heap.stet).
 - Near the limit, young garbage causes few full collections, and old garbage gets one (tests/collection_work.tests and test/near_limit.stet).
 - A collection's time doesn't depend on roots, tables or entries that are gone (test/quick_after_burst.stet).
-- The array of words stays within three and a half times the most that was ever live, besides a few young areas (moving_heap.tests). That counts each entry and each root as a live word, and is for heaps with no table objects or pauses. With the collector's marks and lists, the whole process was measured by hand at 3.2 to 4.1 times, on loads that hash most old objects.
+- The array of words keeps to its bound, on generated loads and on the worst that's known, which reaches 3.95 times (moving_heap.tests and test/rebuilt_list.stet). With the collector's marks and lists, the whole process was measured by hand at 3.2 to 4.1 times, on loads that hash most old objects, and at 7 times on that worst one, as its many roots each take several words.
 
 Generated runs compare the heap with a plain model after every step, with and without a limit, table objects or pauses, on objects of up to 1,100 fields and young areas of up to 3,000 words. tests/wide_objects.tests tries each size near one of the collector's limits. test/recorded_runs.stet compares long runs on larger heaps with the answers of the package before it was tuned, given today's rules for doubling. test/large.stet runs a million keys, and test/hashed_lists.stet builds long hashed lists under a limit.

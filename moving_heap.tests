@@ -68,7 +68,7 @@ fn check_memory(young_words: Size, count: Size, field_count: Size, stride: Size,
   expect heap.memory.size <= most_live * 7 / 2 + 8 * young_words
 }
 
-test "hashing old objects doesn't take the memory past three and a half times what's live" {
+test "a steady turnover of hashed objects keeps the memory within 3.5 times what's live" {
   check_memory(each(16, 100), each(1000, 1400), each(0, 2, 9), each(1, 2))
 }
 
@@ -172,7 +172,7 @@ fn play_rounds(young_words: Size, rounds: [Round]) -> F64 {
   var heap = Heap(Options { young_words }), most_live = 1
   for round in rounds {
     most_live = max(most_live, round.play(edit heap))
-    expect heap.memory.size <= most_live * 7 / 2 + 8 * young_words
+    expect heap.memory.size <= 4 * most_live + 15 * young_words + 2
   }
 
   F64(heap.memory.size) / F64(most_live)

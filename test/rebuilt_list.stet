@@ -5,7 +5,7 @@ import moving_heap { Heap, Object, Options, Root }
 
 const young_words = 4096
 const most_live = 1_907_813
-const highest_address = most_live * 7 / 2 + 8 * young_words
+const highest_address = 4 * most_live + 15 * young_words + 2
 
 fn main() {
   var heap = Heap(Options { young_words })
