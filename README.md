@@ -192,12 +192,15 @@ bench/runtime.stet runs ten million steps of a language runtime's load on a mill
 - An allocation is refused only straight after a full collection, and only if the words still in use and the new object would pass `max_words`. That none of those words is garbage is only tested.
 - An allocation that succeeds leaves `used_words` within `max_words`, and no allocation runs more than one collection.
 - While a heap is paused, an allocation that would keep `used_words` within `max_words` isn't refused, and runs no collection.
-- A new heap isn't paused. Pausing and resuming change nothing but the count of pauses, and no other call changes that. Resuming a heap that isn't paused never returns.
+- If the heap has doubled when `collect_young` or the last pause ends, the next allocation outside a pause runs a full collection, unless another has come first. `collect_young` always runs a young one, and `collect_young_or_all` runs a full one just if the heap has doubled. What counts as doubled is only tested.
+- `with_root` and `with_table` release the root or the table that they make, whether the work returns or fails.
+- A new heap isn't paused. Pausing and resuming change nothing but the count of pauses and when the next collection comes, and no other call changes that count. Resuming a heap that isn't paused never returns.
 - A hash is never 0. Asking for one adds no word and never collects.
 - Packing an integer, a reference or a header into a word loses nothing.
 
 **Where the proofs stop**
 - They know an object by its address. So it's only tested that `==` tells objects apart, and that an object that you read back from a field, a root or a table compares equal and gives the right `kind`.
+- The work that `with_root` or `with_table` runs can make any calls, so the rules are proved of those calls one by one. That these two do nothing else to the heap, and pass on the work's result or failure, is only tested.
 - They're about calls that return. That a call doesn't panic or loop forever is only tested.
 - They say nothing of a heap after a panic, or of time or memory.
 
@@ -207,11 +210,13 @@ bench/runtime.stet runs ten million steps of a language runtime's load on a mill
 
 **Only tested**
 - Garbage is freed, and a dead weak key loses its entry.
-- A dead table object is freed, and keeps nothing alive. Dead ones don't pile up, even if they're empty (tests/dead_tables.tests and test/dead_tables.stet).
+- Garbage doesn't pile up from frame to frame, so long as each allocates outside a pause or calls `collect_young_or_all` (tests/frames.tests and test/frames.stet).
+- A root or a table for a piece of work keeps nothing alive once that has ended, however the pieces nest (tests/pieces_of_work.tests).
+- A dead table object is freed, and keeps nothing alive. Dead ones don't pile up, even if they're empty (tests/dead_tables.tests, test/dead_tables.stet and test/small_dead_tables.stet).
 - A new object has the kind and the fields that it was given, and `set_field` leaves other fields alone.
 - The young area has the size that `young_words` asks for.
 - A `Table` stays as strong or as weak as it was made. `entry_count` and `entry_at` list its entries, which keep their positions. `table_entry_count` and `table_entry_at` do the same for a table object.
-- The numbers in a `Report` and in `HeapFull`, the answers of `field_count`, `object_words` and `is_young`, and which collection is due, including after a pause.
+- The numbers in a `Report` and in `HeapFull`, the answers of `field_count`, `object_words` and `is_young`, and which collection is due in other cases than those above.
 - A repair's time doesn't depend on the keys that stayed put, or on old table objects (test/quick_repairs.stet).
 - A chain of 200,000 table objects is collected quickly, and moving one of a million entries visits none of them (test/large_table_objects.stet).
 - Five million objects are made in one pause in under two seconds (test/long_pause.stet).

@@ -33,6 +33,7 @@ pub data Report {
 // allocation outside a pause runs a full collection.
 pub fn Heap.collect_young(edit self) -> ignorable Report {
   claim if (old self).is_valid() { @has_kept_all(old self) }
+  claim result.scope == :young and if @has_doubled() { @owes_full_collection }
 
   report = @collect(:young)
   @note_if_doubled()
@@ -50,6 +51,8 @@ pub fn Heap.collect_all(edit self) -> ignorable Report {
 // to keep garbage from piling up, even in a heap that only allocates while it's paused.
 pub fn Heap.collect_young_or_all(edit self) -> ignorable Report {
   claim if (old self).is_valid() { @has_kept_all(old self) }
+  claim (result.scope == :full) == (old self).has_doubled()
+  claim @collections == old @collections + 1 and @last_report == result
 
   if @has_doubled() { @collect_all() } else { @collect_young() }
 }
@@ -68,6 +71,7 @@ pub fn Heap.pause_collecting(edit self) {
 pub fn Heap.resume_collecting(edit self) {
   claim (old self).is_paused() and @is_paused() == (old @pauses > 1)
   claim @pauses == old @pauses - 1 and @has_only_rescheduled(old self)
+  claim if not @is_paused() and @has_doubled() { @owes_full_collection }
 
   if not @is_paused() { panic("a heap that isn't paused was resumed") }
   @pauses -= 1

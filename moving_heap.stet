@@ -129,6 +129,13 @@ pub unique type Heap {
   claim every pub method except [with_root, with_table] {
     @max_words == old @max_words and if (old self).is_young_limit_safe() { @is_young_limit_safe() }
   }
+  claim every pub method except [with_root, with_table] {
+    if (old self).heeds_what_it_owes() { @heeds_what_it_owes() }
+  }
+  // Nothing but a full collection settles one that's owed.
+  claim every pub method except [with_root, with_table] {
+    if old @owes_full_collection { @owes_full_collection or @has_collected_all(old self) }
+  }
   claim every pub method except [pause_collecting, resume_collecting, with_root, with_table] {
     @pauses == old @pauses
   }
@@ -168,12 +175,24 @@ spec fn Heap.is_young_limit_safe(self) -> Bool {
   @young_limit - @young_area.start + @old_area.used_words() <= @max_words
 }
 
+// Whether an allocation outside a pause would take its slow path, if a full collection is owed.
+spec fn Heap.heeds_what_it_owes(self) -> Bool {
+  if @owes_full_collection and @pauses == 0 { @young_limit <= @young_area.start }
+}
+
+// Whether the next allocation has to run a full collection.
+spec fn Heap.must_collect_all(self) -> Bool {
+  @owes_full_collection and @pauses == 0 and @heeds_what_it_owes()
+}
+
+spec fn Heap.has_collected_all(self, before: Heap) -> Bool {
+  @collections == before.collections + 1 and @last_report?.scope == :full
+}
+
 // Whether a heap that has been asked for this many words is right to say that it's full. It has to
 // have just run a full collection, as only that leaves no garbage to count.
 spec fn Heap.is_too_full_for(self, words: Int, before: Heap) -> Bool {
-  @collections == before.collections + 1
-    and @last_report?.scope == :full
-    and @used_words() + words > @max_words
+  @has_collected_all(before) and @used_words() + words > @max_words
 }
 
 // Whether the heap is paused, and this many more words would be within max_words.
@@ -189,6 +208,7 @@ spec fn Heap.is_placed_by_fit(self, object: Object, words: Int) -> Bool {
 pub fn Heap.new(options: Options = Options {}) -> Heap {
   claim result.max_words == options.max_words and result.is_young_limit_safe()
   claim result.is_valid() and result.id == options.id and not result.is_paused()
+  claim not result.owes_full_collection
 
   young_end = word.first_address + options.young_words
   Heap {
@@ -219,6 +239,7 @@ pub inline fn Heap.allocate(edit self, fields: [Value], kind: u16 = 0) -> Object
   claim if fails { @is_too_full_for(1 + fields.size, old self) }
   claim if succeeds and (old self).is_young_limit_safe() { @used_words() <= @max_words }
   claim @collections <= old @collections + 1
+  claim if (old self).must_collect_all() { @has_collected_all(old self) }
   claim every value in fields { @owns(value) }
   claim if succeeds { result.heap_id == @id }
   claim if (old self).is_paused_with_room(1 + fields.size) {
@@ -263,6 +284,7 @@ pub inline fn Heap.allocate_blank(edit self, field_count: Size, kind: u16 = 0) -
   claim if fails { @is_too_full_for(1 + field_count, old self) }
   claim if succeeds and (old self).is_young_limit_safe() { @used_words() <= @max_words }
   claim @collections <= old @collections + 1
+  claim if (old self).must_collect_all() { @has_collected_all(old self) }
   claim if succeeds { result.heap_id == @id }
   claim if (old self).is_paused_with_room(1 + field_count) {
     succeeds
@@ -491,7 +513,10 @@ fn Heap.allocate_after_making_room(edit self, kind: u16) -> Object {
   claim if fails { @is_too_full_for(1 + old @new_fields.size, old self) }
   claim if succeeds { @used_words() <= @max_words and result.heap_id == @id }
   claim if (old self).is_young_limit_safe() { @is_young_limit_safe() }
+  claim if (old self).heeds_what_it_owes() { @heeds_what_it_owes() }
+  claim if old @owes_full_collection { @owes_full_collection or @has_collected_all(old self) }
   claim @collections <= old @collections + 1
+  claim if (old self).must_collect_all() { @has_collected_all(old self) }
   claim if (old self).is_paused_with_room(1 + old @new_fields.size) {
     succeeds
       and @collections == old @collections

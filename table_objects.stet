@@ -19,6 +19,7 @@ pub fn Heap.allocate_table(
   claim if fails { @is_too_full_for(1 + field_count, old self) }
   claim if succeeds and (old self).is_young_limit_safe() { @used_words() <= @max_words }
   claim @collections <= old @collections + 1
+  claim if (old self).must_collect_all() { @has_collected_all(old self) }
   claim if succeeds { result.heap_id == @id }
   claim if (old self).is_paused_with_room(1 + field_count) {
     succeeds
