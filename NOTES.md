@@ -4,20 +4,17 @@
 None.
 
 ## Rules that must always hold
-1. An object's identity hash never changes.
-2. A live key always finds its own entry in every live table, whether the key moved, or the table, or both. No other object finds it, and a new table object never shows a dead one's entries.
-3. Only an object that was hashed and then moved grows, by one word, once. No other object pays a word for hashes or tables.
-4. A collection has room for all that it moves, growth included, before it moves anything.
-5. A repair revisits just the entries whose keys moved, however large the table is.
-6. Whatever I can still reach, through any mix of fields, tables and table objects, comes through a collection as I left it, and a full collection frees the rest. A dead table object keeps nothing alive through it, and never makes the heap say that it's full.
-7. I'm told that the heap is full only when what I can still reach leaves no room, whatever I've hashed. That counts the hidden words that live objects have after a full collection, and no garbage. An exact fit is accepted.
-8. An allocation that succeeds never leaves the heap over its limit.
-9. Whether an allocation succeeds or is refused, every hash is unchanged and every live key finds its own entry.
-10. An object's address and the value of its hash are the same on every run. They aren't promised from one version of the package to the next.
-11. A heap never reads or changes anything through a handle from a heap with another id. It panics, and says that another heap is involved, even if either has collected.
-12. An object that's made during a pause is like any other, so all of these rules hold for it.
-13. Garbage never piles up from frame to frame, so long as I allocate outside a pause or call `collect_young_or_all` in each.
-14. A root or a table for a piece of work keeps nothing alive once that has returned or failed.
+These hold for every object, even one that was made during a pause, and after every allocation, even one that's refused.
+
+1. An object's identity hash never changes, and a live key always finds its own entry in every live table, whether the key moved, or the table, or both. No other object finds that entry, and a new table object never shows a dead one's entries.
+2. Only an object that was hashed and then moved grows, by one word, once. No other object pays a word for hashes or tables.
+3. A collection has room for all that it moves, growth included, before it moves anything.
+4. A repair revisits just the entries whose keys moved, however large the table is.
+5. Whatever can still be reached, through any mix of fields, tables and table objects, comes through a collection as it was left, and a full collection frees the rest. A dead table object keeps nothing alive through it. Nor does the root or the table for a piece of work that has returned or failed.
+6. An allocation that succeeds never leaves the heap over its limit, and one is refused only when what can still be reached leaves no room. That counts the hidden words that live objects have after a full collection, and no garbage, not even a dead table object. An exact fit is accepted.
+7. Garbage never piles up from frame to frame, so long as each frame allocates outside a pause or calls `collect_young_or_all`.
+8. An object's address and the value of its hash are the same on every run of one version of the package.
+9. A heap never reads or changes anything through a handle from a heap with another id. It panics, and says that another heap is involved, even if either has collected.
 
 ## Other rules
 - An object that's larger than the young area starts old, and during a pause so does one that doesn't fit in what's left there. Any other becomes old at the first collection that it survives.
