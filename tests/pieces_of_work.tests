@@ -100,3 +100,29 @@ test "just the pieces that are under way keep anything alive, however the others
 
   expect heap.collect_all().moved_words == 0
 }
+
+test "a piece of work that's refused leaves its own pause and its other roots in place" {
+  var heap = Heap(Options { max_words: 30 })
+  expect heap.with_root(heap.allocate([:int(1), :int(2)]), (inner, _) => {
+    inner.pause_collecting()
+    _ = inner.hold(inner.allocate_blank(4))
+    _ = inner.allocate_blank(100)
+  }) fails HeapFull { requested_words: 101, live_words: 8, max_words: 30 }
+
+  expect heap.collections == 1 and heap.last_report?.scope == :full and heap.is_paused()
+  heap.collect_all()
+  expect heap.used_words() == 5
+}
+
+test "an object that a piece of work returns is good until the next collection" {
+  var heap = Heap()
+  pair = heap.with_root(heap.allocate([:int(1), :int(2)]), (inner, root) => {
+    inner.collect_all()
+    inner.resolve(root)
+  })
+
+  expect heap.field(pair, 0) == :int(1) and heap.field(pair, 1) == :int(2)
+  expect heap.collections == 1
+  heap.collect_all()
+  expect heap.used_words() == 0
+}
