@@ -1,10 +1,6 @@
-// When to collect, and the three phases of a collection: mark, reserve, and then move.
+// The three phases of a collection: mark, reserve, and then move. schedule.stet says when one runs.
 
 part of moving_heap
-
-// Between full collections, a heap may collect early once for each this many words of max_words.
-// So a full one that turns out to be needless costs about this many moves for each early one.
-const words_per_early_collection = 128
 
 // What a collection covers: `:young` for the young area, or `:full` for both.
 pub type Scope = evacuation.Scope
@@ -36,7 +32,8 @@ pub fn Heap.collect_young(edit self) -> ignorable Report {
   claim result.scope == :young and if @has_doubled() { @owes_full_collection }
 
   report = @collect(:young)
-  @note_if_doubled()
+  @owe_full_collection_if_doubled()
+  @update_young_limit()
   report
 }
 
@@ -57,98 +54,6 @@ pub fn Heap.collect_young_or_all(edit self) -> ignorable Report {
   if @has_doubled() { @collect_all() } else { @collect_young() }
 }
 
-// Stops allocations from collecting until `resume_collecting`, apart from one that would pass
-// `max_words`. Meanwhile, objects that the young area has no room for start old. Pauses nest.
-pub fn Heap.pause_collecting(edit self) {
-  claim @is_paused() and @pauses == old @pauses + 1 and @has_only_rescheduled(old self)
-
-  @pauses += 1
-  @update_young_limit()
-}
-
-// Ends one pause, without collecting. It panics if the heap isn't paused. If the heap has doubled
-// when the last pause ends, the next allocation outside a pause runs a full collection.
-pub fn Heap.resume_collecting(edit self) {
-  claim (old self).is_paused() and @is_paused() == (old @pauses > 1)
-  claim @pauses == old @pauses - 1 and @has_only_rescheduled(old self)
-  claim if not @is_paused() and @has_doubled() { @owes_full_collection }
-
-  if not @is_paused() { panic("a heap that isn't paused was resumed") }
-  @pauses -= 1
-  if not @is_paused() { @note_if_doubled() }
-}
-
-pub fn Heap.is_paused(self) -> Bool { @pauses > 0 }
-
-// How much of the room that the old area leaves under max_words may be filled before collecting.
-//
-// Stopping short of half leaves room for a young collection, even if every word is a hashed object
-// that survives. But the room may be short because of old garbage, so after enough young
-// collections it's all used, and running out of it brings a full one.
-fn young_share(room: Int, max_words: WordCount, young_collections: Int) -> Int {
-  claim result <= room
-
-  is_early = room > 0 and young_collections < max_words / words_per_early_collection
-  if is_early { (room - 1) / 2 } else { room }
-}
-
-// What a full collection has to go through, counting each entry and each root as a word, and each
-// table object as a few more.
-fn Heap.weight(self) -> Int {
-  @used_words() + @tables.entry_count + @table_objects.weight() + @root_slots.in_use().size
-}
-
-// Waiting for the heap to double keeps the cost of copying in proportion to what's allocated.
-fn Heap.has_doubled(self, new_words: Int = 0) -> Bool {
-  @weight() + new_words > 2 * (@last_weight + 2 * (@young_end - @young_area.start))
-}
-
-// An allocation asks whether the heap has doubled only if the young area has no room for it, which
-// may never happen. So call this wherever else the old area may have grown.
-fn Heap.note_if_doubled(edit self) {
-  if @has_doubled() { @owes_full_collection = true }
-  @update_young_limit()
-}
-
-// Whether the next allocation has to collect, even if the young area has room for it.
-fn Heap.is_collection_due(self) -> Bool {
-  (@owes_full_collection or @has_added_much_to_tables()) and not @is_paused()
-}
-
-// Tables and their entries are outside the heap, so without this, dead table objects could fill any
-// amount of memory before they filled the young area.
-fn Heap.has_added_much_to_tables(self) -> Bool {
-  @table_objects.added_weight > @young_end - @young_area.start
-}
-
-// Runs whichever collection is due, before making an object that the young area has no room for.
-fn Heap.make_room(edit self, words: Int) {
-  claim if (old self).is_valid() { @is_valid() and @has_kept_all(old self) }
-  claim @new_fields.size == old @new_fields.size
-  claim if (old self).is_paused_with_room(words) { succeeds and identical(self, old self) }
-
-  proof if @is_valid() { keeps_itself(self) }
-  young_words = @young_end - @young_area.start
-  must_collect = words <= young_words or @has_added_much_to_tables()
-  needed_words = @used_words() + words
-
-  // A pause gives way only to max_words, since garbage mustn't get an allocation refused.
-  if @is_paused() and needed_words <= @max_words { return }
-
-  // Only a full collection can show that there's no room, and an allocation runs just one. So a
-  // young one has to be sure to leave room, even if every young object survives and grows.
-  growth = if must_collect { @young_area.pending_growth } else { 0 }
-  if @owes_full_collection or @has_doubled(words) or needed_words + growth > @max_words {
-    _ = @collect(:full)
-  } else if must_collect {
-    _ = @collect(:young)
-  }
-
-  if @used_words() + words > @max_words {
-    fail HeapFull { requested_words: words, live_words: @used_words(), max_words: @max_words }
-  }
-}
-
 fn Heap.collect(edit self, scope: Scope) -> Report {
   claim if (old self).is_valid() { @is_valid() and @has_kept_all(old self) }
   claim @collections == old @collections + 1 and @new_fields.size == old @new_fields.size
@@ -159,9 +64,7 @@ fn Heap.collect(edit self, scope: Scope) -> Report {
   spec ready = self
   report = Report { ..@evacuate(mover, moved_words), freed_tables }
   @table_objects.shrink_thinned()
-  if scope is :full { (@last_weight, @owes_full_collection) = (@weight(), false) }
-  @young_collections = if scope is :full { 0 } else { @young_collections + 1 }
-  @update_young_limit()
+  @reschedule_after(scope)
   @last_report = report
   proof if (old self).is_valid() {
     evacuation_keeps_all(self, ready, mover, moved_words)

@@ -5,6 +5,7 @@
 pub module
 
 part collection
+part schedule
 part table_objects
 part tables
 part proofs/changing
@@ -95,7 +96,7 @@ pub unique type Heap {
   young_end: Address,
   // Allocation takes its slow path here, which is short of young_end if max_words is near, or
   // if a collection is due already.
-  young_limit: SmallInt,
+  young_limit: SmallInt = 0,
   old_area: Area,
   max_words: WordCount,
   remembered_fields: RememberedSet = RememberedSet(),
@@ -211,21 +212,20 @@ pub fn Heap.new(options: Options = Options {}) -> Heap {
   claim not result.owes_full_collection
 
   young_end = word.first_address + options.young_words
-  Heap {
+  var heap = Heap {
     id: options.id,
     memory: List.filled(young_end, word.nil),
     young_area: Area(word.first_address),
     young_end,
-    young_limit: min(
-      young_end,
-      word.first_address + young_share(options.max_words, options.max_words, 0),
-    ),
     old_area: Area(young_end),
     max_words: options.max_words,
     tables: TableSet(young_end),
     table_objects: TableObjects(young_end),
     marker: Marker(young_end),
   }
+
+  heap.update_young_limit()
+  heap
 }
 
 // Makes an object with these fields. The heap stores its kind, and gives that no meaning.
@@ -489,18 +489,20 @@ pub fn Heap.with_root<T: Owned, E>(
   outcome
 }
 
-fn Heap.has_young_room(self, words: Int) -> Bool { @young_area.top + words <= @young_limit }
+// Runs any collection that's due before an object of this many words is made, and fails if the
+// object then doesn't fit in max_words. An allocation comes here whenever its quick path is closed:
+// because the young area is full, max_words is near, or a collection is due for another reason.
+fn Heap.make_room(edit self, words: Int) {
+  claim if (old self).is_valid() { @is_valid() and @has_kept_all(old self) }
+  claim @new_fields.size == old @new_fields.size
+  claim if (old self).is_paused_with_room(words) { succeeds and identical(self, old self) }
 
-// Call this after a collection, and whenever else the old area's size or the pauses change.
-fn Heap.update_young_limit(edit self) {
-  share = young_share(@max_words - @old_area.used_words(), @max_words, @young_collections)
-  @young_limit = min(@young_end, @young_area.start + share)
-  @lower_young_limit_if_due()
-}
-
-// This sends the next allocation down its slow path, so the quick one needs no test of its own.
-inline fn Heap.lower_young_limit_if_due(edit self) {
-  if @is_collection_due() { @young_limit = min(@young_limit, @young_area.start) }
+  proof if @is_valid() { keeps_itself(self) }
+  scope = @collection_due(words) else return
+  _ = @collect(scope)
+  if @used_words() + words > @max_words {
+    fail HeapFull { requested_words: words, live_words: @used_words(), max_words: @max_words }
+  }
 }
 
 // Makes an object out of new_fields.
