@@ -8,6 +8,7 @@ part collection
 part schedule
 part table_objects
 part tables
+part proofs/allocating
 part proofs/changing
 part proofs/evacuating
 part proofs/kept
@@ -125,29 +126,26 @@ pub unique type Heap {
   // What the latest collection did, even if an allocation started it.
   pub readonly last_report: Report? = none,
 }
+  // A heap keeps its id.
   claim every pub method { @id == old @id }
-  // The work that `with_root` and `with_table` run can make any calls, each with its own claims.
-  claim every pub method except [with_root, with_table] {
-    @max_words == old @max_words and if (old self).is_young_limit_safe() { @is_young_limit_safe() }
-  }
-  claim every pub method except [with_root, with_table] {
-    if (old self).heeds_what_it_owes() { @heeds_what_it_owes() }
-  }
-  // Nothing but a full collection settles one that's owed.
-  claim every pub method except [with_root, with_table] {
-    if old @owes_full_collection { @owes_full_collection or @has_collected_all(old self) }
-  }
+  // No call changes max_words, lets the quick path pass it, or forgets a collection that's owed.
+  // This claim and the rest leave out `with_root` and `with_table`, since the work that they run
+  // can make any calls, each with its own claims.
+  claim every pub method except [with_root, with_table] { @has_kept_schedule(old self) }
+  // Only pausing and resuming change the count of pauses.
   claim every pub method except [pause_collecting, resume_collecting, with_root, with_table] {
     @pauses == old @pauses
   }
+  // The record of the hashes that have been given out is never lost, so none is given twice.
   claim every pub method except [identity_hash, with_root, with_table] {
     @identities == old @identities
   }
+  // A Table stays in use until it's released, so no new one can take its slot.
   claim every pub method except [new_table, release_table, with_root, with_table] {
     identical(@tables.pool, old @tables.pool)
   }
-  // The others take objects or roots, so each has a claim of its own for when those are this
-  // heap's.
+  // A valid heap stays valid, and keeps its objects and its roots. The calls that are left out take
+  // objects or roots, so each has a claim of its own for when those are this heap's.
   claim every pub method except [
     allocate,
     set_field,
@@ -169,41 +167,6 @@ pub unique type Heap {
 // it's given, so it can't return if one has another id, and of those that it gives out.
 spec fn Heap.owns(self, value: Value) -> Bool {
   if value is :object(object) { object.heap_id == @id }
-}
-
-// Whether filling the young area up to young_limit would keep the heap within max_words.
-spec fn Heap.is_young_limit_safe(self) -> Bool {
-  @young_limit - @young_area.start + @old_area.used_words() <= @max_words
-}
-
-// Whether an allocation outside a pause would take its slow path, if a full collection is owed.
-spec fn Heap.heeds_what_it_owes(self) -> Bool {
-  if @owes_full_collection and @pauses == 0 { @young_limit <= @young_area.start }
-}
-
-// Whether the next allocation has to run a full collection.
-spec fn Heap.must_collect_all(self) -> Bool {
-  @owes_full_collection and @pauses == 0 and @heeds_what_it_owes()
-}
-
-spec fn Heap.has_collected_all(self, before: Heap) -> Bool {
-  @collections == before.collections + 1 and @last_report?.scope == :full
-}
-
-// Whether a heap that has been asked for this many words is right to say that it's full. It has to
-// have just run a full collection, as only that leaves no garbage to count.
-spec fn Heap.is_too_full_for(self, words: Int, before: Heap) -> Bool {
-  @has_collected_all(before) and @used_words() + words > @max_words
-}
-
-// Whether the heap is paused, and this many more words would be within max_words.
-pub spec fn Heap.is_paused_with_room(self, words: Int) -> Bool {
-  @pauses > 0 and @used_words() + words <= @max_words
-}
-
-// Whether an object that's made next is young just if it fits in what's left of the young area.
-spec fn Heap.is_placed_by_fit(self, object: Object, words: Int) -> Bool {
-  (object.address < @young_end) == (words <= @young_end - @young_area.top)
 }
 
 pub fn Heap.new(options: Options = Options {}) -> Heap {
@@ -233,20 +196,9 @@ pub fn Heap.new(options: Options = Options {}) -> Heap {
 pub inline fn Heap.allocate(edit self, fields: [Value], kind: u16 = 0) -> Object fails HeapFull {
   spec was_valid = (old self).is_valid() and every value in fields { (old self).has_value(value) }
 
-  claim if was_valid { @is_valid() and @has_kept_all(old self) }
-  claim if was_valid and succeeds { @is_new(result, 1 + fields.size, old self) }
+  claim @has_allocated(if succeeds { result } else { none }, 1 + fields.size, was_valid, old self)
   claim if was_valid and succeeds { not @has_table_at(result.address) }
-  claim if fails { @is_too_full_for(1 + fields.size, old self) }
-  claim if succeeds and (old self).is_young_limit_safe() { @used_words() <= @max_words }
-  claim @collections <= old @collections + 1
-  claim if (old self).must_collect_all() { @has_collected_all(old self) }
   claim every value in fields { @owns(value) }
-  claim if succeeds { result.heap_id == @id }
-  claim if (old self).is_paused_with_room(1 + fields.size) {
-    succeeds
-      and @collections == old @collections
-      and if was_valid { (old self).is_placed_by_fit(result, 1 + fields.size) }
-  }
 
   // The fields are copied here, as passing them on would make every call store them first.
   if not @has_young_room(1 + fields.size) {
@@ -278,19 +230,8 @@ pub inline fn Heap.allocate_blank(edit self, field_count: Size, kind: u16 = 0) -
     fails HeapFull {
   spec was_valid = (old self).is_valid()
 
-  claim if was_valid { @is_valid() and @has_kept_all(old self) }
-  claim if was_valid and succeeds { @is_new(result, 1 + field_count, old self) }
+  claim @has_allocated(if succeeds { result } else { none }, 1 + field_count, was_valid, old self)
   claim if was_valid and succeeds { not @has_table_at(result.address) }
-  claim if fails { @is_too_full_for(1 + field_count, old self) }
-  claim if succeeds and (old self).is_young_limit_safe() { @used_words() <= @max_words }
-  claim @collections <= old @collections + 1
-  claim if (old self).must_collect_all() { @has_collected_all(old self) }
-  claim if succeeds { result.heap_id == @id }
-  claim if (old self).is_paused_with_room(1 + field_count) {
-    succeeds
-      and @collections == old @collections
-      and if was_valid { (old self).is_placed_by_fit(result, 1 + field_count) }
-  }
 
   if not @has_young_room(1 + field_count) {
     @make_room(1 + field_count)
@@ -508,24 +449,12 @@ fn Heap.make_room(edit self, words: Int) {
 // Makes an object out of new_fields.
 fn Heap.allocate_after_making_room(edit self, kind: u16) -> Object {
   spec was_valid = (old self).is_valid()
+  spec words = 1 + old @new_fields.size
 
-  claim if was_valid { @is_valid() and @has_kept_all(old self) }
-  claim if was_valid and succeeds { @is_new(result, 1 + old @new_fields.size, old self) }
+  claim @has_allocated(if succeeds { result } else { none }, words, was_valid, old self)
   claim if was_valid and succeeds { not @has_table_at(result.address) }
-  claim if fails { @is_too_full_for(1 + old @new_fields.size, old self) }
-  claim if succeeds { @used_words() <= @max_words and result.heap_id == @id }
-  claim if (old self).is_young_limit_safe() { @is_young_limit_safe() }
-  claim if (old self).heeds_what_it_owes() { @heeds_what_it_owes() }
-  claim if old @owes_full_collection { @owes_full_collection or @has_collected_all(old self) }
-  claim @collections <= old @collections + 1
-  claim if (old self).must_collect_all() { @has_collected_all(old self) }
-  claim if (old self).is_paused_with_room(1 + old @new_fields.size) {
-    succeeds
-      and @collections == old @collections
-      and if was_valid {
-        (old self).is_placed_by_fit(result, 1 + old @new_fields.size)
-      }
-  }
+  claim if succeeds { @used_words() <= @max_words }
+  claim @has_kept_schedule(old self)
 
   field_count = @new_fields.size
   @make_room(1 + field_count) catch failure {

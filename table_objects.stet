@@ -13,19 +13,8 @@ pub fn Heap.allocate_table(
 ) -> Object fails HeapFull {
   spec was_valid = (old self).is_valid()
 
-  claim if was_valid { @is_valid() and @has_kept_all(old self) }
-  claim if was_valid and succeeds { @is_new(result, 1 + field_count, old self) }
+  claim @has_allocated(if succeeds { result } else { none }, 1 + field_count, was_valid, old self)
   claim if was_valid and succeeds { @has_strength(result, keys) and @is_empty_table(result) }
-  claim if fails { @is_too_full_for(1 + field_count, old self) }
-  claim if succeeds and (old self).is_young_limit_safe() { @used_words() <= @max_words }
-  claim @collections <= old @collections + 1
-  claim if (old self).must_collect_all() { @has_collected_all(old self) }
-  claim if succeeds { result.heap_id == @id }
-  claim if (old self).is_paused_with_room(1 + field_count) {
-    succeeds
-      and @collections == old @collections
-      and if was_valid { (old self).is_placed_by_fit(result, 1 + field_count) }
-  }
 
   object = @allocate_blank(field_count, kind)
   spec ordinary = self
