@@ -119,6 +119,8 @@ fn Heap.mark(edit self, scope: Scope) -> Size {
   freed_tables
 }
 
+// Marks what both sorts of table keep alive. It frees the dead table objects' tables, and returns
+// how many.
 fn Heap.mark_tables(edit self, scope: Scope) -> Size {
   spec is_sound = (old @tables).can_mark(scope, old @marker, old @memory)
     and (old @table_objects).can_mark(scope, old @marker, old @memory)
@@ -137,8 +139,12 @@ fn Heap.mark_tables(edit self, scope: Scope) -> Size {
       and @table_objects.has_kept_survivors(old @table_objects, @marker.live)
   }
 
-  if not @table_objects.has_any_in(scope) {
-    @tables.mark(scope, edit @marker, edit @memory)
+  @tables.mark_strong(scope, edit @marker, edit @memory)
+
+  // Waiting for a weak key writes to its header, which for a dead key is a needless cache miss. So
+  // try to do without. That can't work beside table objects, which may yet keep more keys alive.
+  if not @table_objects.has_any_in(scope)
+      and @tables.settle_weak(scope, edit @marker, edit @memory) {
     proof if is_sound {
       table_objects.none_need_marking(@table_objects, scope, @marker, @memory)
     }
@@ -146,7 +152,7 @@ fn Heap.mark_tables(edit self, scope: Scope) -> Size {
     return 0
   }
 
-  @tables.mark_or_wait(scope, edit @marker, edit @memory)
+  @tables.wait_for_weak_keys(scope, edit @marker, edit @memory)
   spec waiting = @marker
   @table_objects.mark(scope, edit @marker, edit @memory)
   proof if is_sound {

@@ -59,7 +59,7 @@ pub fn TableObjects.add(edit self, owner: Address, keys: KeyStrength) {
   @peaks[slot] = 0
   @directory.put(owner, word.of_int(slot))
   @added_weight += table_weight
-  if owner < @tables.young_end { @tables.mark_due(slot) }
+  if owner < @tables.young_end { @tables.make_due(slot) }
 }
 
 // Returns the slot of an object's table, or none if it's an ordinary object.
@@ -109,7 +109,7 @@ pub fn TableObjects.mark(edit self, scope: Scope, edit marker: Marker, edit memo
   claim if is_sound { marker.is_sound(memory) and marker.follows_from(old marker) }
   claim if is_sound { @is_marked(scope, marker.live) }
 
-  if scope is :full { @tables.mark_all_due() }
+  if scope is :full { @tables.make_all_due() }
   for position, slot in @tables.due {
     invariant if is_sound { marker.is_sound(memory) and marker.follows_from(old marker) }
     invariant if is_sound {

@@ -90,7 +90,7 @@ pub inline fn TableSet.put(edit self, slot: Size, key: Address, value: Word) {
   size_before = @table(slot).entries.size
   @slots[slot].table.put(key, value)
   @entry_count += @table(slot).entries.size - size_before
-  if @slots[slot].table.count_in(:young) > 0 { @mark_due(slot) }
+  if @slots[slot].table.count_in(:young) > 0 { @make_due(slot) }
 }
 
 pub inline fn TableSet.remove(edit self, slot: Size, key: Address) -> Word? {
@@ -113,54 +113,62 @@ pub fn TableSet.shrink(edit self, slot: Size) {
   @slots[slot].table.shrink()
 }
 
-// Marks whatever the tables keep alive, and all that can be reached from that or from the roots.
-pub fn TableSet.mark(edit self, scope: Scope, edit marker: Marker, edit memory: [Word]) {
+// Marks whatever the strong tables keep alive, and all that can be reached from that or from the
+// roots. `settle_weak` or `wait_for_weak_keys` then deals with the weak ones.
+pub fn TableSet.mark_strong(edit self, scope: Scope, edit marker: Marker, edit memory: [Word]) {
   spec is_sound = (old self).can_mark(scope, old marker, old memory)
 
   claim marker.is_idle() and @has_tables_of(old self)
   claim if is_sound { marker.is_sound(memory) and marker.follows_from(old marker) }
   claim if is_sound {
-    @is_valid() and @is_due_for(scope) and @is_marked(marker.live)
+    @is_valid() and @is_due_for(scope) and @has_had_strong(scope, marker)
   }
 
-  if scope is :full { @mark_all_due() }
+  if scope is :full { @make_all_due() }
   _ = @run_round(:keep_strong, scope, edit marker, edit memory)
-
-  // A round or two usually settles the weak entries, without touching a dead key.
   marker.keep_reachable(edit memory)
+}
+
+// Marks the values of the weak keys that are known to survive, and returns whether that settled
+// them all. A round or two usually does. Its answer is no use if more keys may be marked afterward.
+pub fn TableSet.settle_weak(self, scope: Scope, edit marker: Marker, edit memory: [Word]) -> Bool {
+  spec is_sound = @can_mark(scope, old marker, old memory)
+    and @is_due_for(scope)
+    and @has_had_strong(scope, old marker)
+    and (old marker).is_idle()
+
+  claim if (old marker).is_idle() { marker.is_idle() }
+  claim if is_sound { marker.is_sound(memory) and marker.follows_from(old marker) }
+  claim if is_sound {
+    @has_had_strong(scope, marker) and if result { @is_marked(marker.live) }
+  }
+
   for _ in 0..2 {
+    invariant if (old marker).is_idle() { marker.is_idle() }
     invariant if is_sound { marker.is_sound(memory) and marker.follows_from(old marker) }
-    invariant if is_sound { @has_had(:keep_strong, scope, marker, @due.size) }
+    invariant if is_sound { @has_had_strong(scope, marker) }
 
     if @run_round(:keep_values_of_live_keys, scope, edit marker, edit memory) {
       proof if is_sound {
         rounds_mark_all(self, scope, marker, memory, :keep_values_of_live_keys)
       }
 
-      return
+      return true
     }
 
     marker.keep_reachable(edit memory)
   }
 
-  _ = @run_round(:wait_for_keys, scope, edit marker, edit memory)
-  marker.keep_reachable(edit memory)
-  proof if is_sound { rounds_mark_all(self, scope, marker, memory, :wait_for_keys) }
+  false
 }
 
-// Does the work of `mark` if more may be marked afterward. A weak entry's value waits for its key.
-pub fn TableSet.mark_or_wait(edit self, scope: Scope, edit marker: Marker, edit memory: [Word]) {
-  spec is_sound = (old self).can_mark(scope, old marker, old memory)
+// Has each weak entry's value wait for its key, so that it's kept whenever the key is marked.
+pub fn TableSet.wait_for_weak_keys(self, scope: Scope, edit marker: Marker, edit memory: [Word]) {
+  spec is_sound = @can_mark(scope, old marker, old memory) and @has_had_strong(scope, old marker)
 
-  claim @has_tables_of(old self)
   claim if is_sound { marker.is_sound(memory) and marker.follows_from(old marker) }
-  claim if is_sound {
-    @is_valid() and @is_due_for(scope) and @has_had_all(scope, marker)
-  }
+  claim if is_sound { @has_had_all(scope, marker) }
 
-  if scope is :full { @mark_all_due() }
-  _ = @run_round(:keep_strong, scope, edit marker, edit memory)
-  marker.keep_reachable(edit memory)
   _ = @run_round(:wait_for_keys, scope, edit marker, edit memory)
 }
 
@@ -345,7 +353,8 @@ inline fn mark_entries(
   is_settled
 }
 
-pub fn TableSet.mark_all_due(edit self) {
+// Lists every table for the next collection to visit, as a full one has to.
+pub fn TableSet.make_all_due(edit self) {
   claim @has_tables_of(old self) and @has_made_due(old self)
   claim if (old self).is_valid() { @is_valid() and @is_due_for(:full) }
   claim if (old self).is_valid() {
@@ -359,10 +368,11 @@ pub fn TableSet.mark_all_due(edit self) {
       every slot in @pool.in_use()[..position] { @due.has(slot) }
     }
 
-    @mark_due(@pool.in_use()[position])
+    @make_due(@pool.in_use()[position])
   }
 }
 
-pub fn TableSet.mark_due(edit self, slot: Size) {
+// Lists a table for the next collection to visit.
+pub fn TableSet.make_due(edit self, slot: Size) {
   if not replace(edit @slots[slot].is_due, true) { @due.push(slot) }
 }

@@ -81,10 +81,14 @@ pub spec fn TableSet.is_marked_at(self, slot: Int, live: LiveMap) -> Bool {
   }
 }
 
+// Whether the marker has been given all that the strong tables keep alive.
+pub spec fn TableSet.has_had_strong(self, scope: Scope, marker: Marker) -> Bool {
+  @has_had(:keep_strong, scope, marker, @due.size)
+}
+
 // Whether every table will be marked once the marker is idle, whatever else it marks until then.
 pub spec fn TableSet.has_had_all(self, scope: Scope, marker: Marker) -> Bool {
-  @has_had(:keep_strong, scope, marker, @due.size)
-    and @has_had(:wait_for_keys, scope, marker, @due.size)
+  @has_had_strong(scope, marker) and @has_had(:wait_for_keys, scope, marker, @due.size)
 }
 
 // The same, of one table.
@@ -124,7 +128,7 @@ proof fn rounds_mark_all(
   last: Round,
 ) {
   require tables.can_mark(scope, marker, memory), tables.is_due_for(scope), marker.is_idle()
-  require tables.has_had(:keep_strong, scope, marker, tables.due.size)
+  require tables.has_had_strong(scope, marker)
   require last is not :keep_strong, tables.has_had(last, scope, marker, tables.due.size)
   claim tables.is_marked(marker.live)
 
