@@ -59,11 +59,14 @@ fn Heap.collect(edit self, scope: Scope) -> Report {
   claim @collections == old @collections + 1 and @new_fields.size == old @new_fields.size
 
   freed_tables = @mark(scope)
+  thinning = @table_objects.thinning_tables(scope)
   mover = @plan(scope)
   moved_words = @reserve(mover)
   spec ready = self
   report = Report { ..@evacuate(mover, moved_words), freed_tables }
-  @table_objects.shrink_thinned()
+
+  // Shrinking may allocate, so it comes after the move.
+  @table_objects.shrink_thinned(thinning)
   @reschedule_after(scope)
   @last_report = report
   proof if (old self).is_valid() {

@@ -27,8 +27,6 @@ pub type TableObjects {
   owners: List<Word> = [],
   // For each slot, the most entries that its table has had since it was made or last shrank.
   peaks: List<Size> = [],
-  // The weak tables that the collection under way may leave with far fewer entries.
-  thinning: List<Size> = [],
   // Gives each owner's slot, as an integer.
   directory: AddressTable,
   // Room for the list of moves that the directory receives.
@@ -174,21 +172,13 @@ pub fn TableObjects.free_dead(edit self, scope: ProofOnly<Scope>, live: LiveMap)
   freed
 }
 
-// Takes all the memory that repairing the tables and the directory could need, and lists the tables
-// for `shrink_thinned`.
+// Takes all the memory that repairing the tables and the directory could need.
 pub fn TableObjects.reserve(edit self, scope: Scope) {
   claim identical((@owners, @directory), (old @owners, old @directory)) and @has_room_for(scope)
   claim @tables.has_only_reserved(old @tables)
 
   @tables.reserve(scope)
   table_set.reserve_moves(edit @moves, @directory, scope)
-  for slot in @tables.due {
-    // Shrinking visits every entry, so a table whose entries are mostly out of scope is left alone.
-    table = @tables.table(slot)
-    if @tables.keys(slot) is :weak and 2 * table.count_in(scope) > table.entries.size {
-      @thinning.push(slot)
-    }
-  }
 }
 
 // Follows the owners that moved, and repairs their tables. The directory's entries aren't counted.
@@ -210,11 +200,20 @@ pub simd fn TableObjects.repair(edit self, scope: Scope, live: LiveMap) -> Count
   @tables.repair(scope, live)
 }
 
-// Shrinks the tables that lost most of their keys. That may allocate, so it comes after the move.
-pub fn TableObjects.shrink_thinned(edit self) {
+// Returns the slots of the weak tables that the collection under way may leave with far fewer
+// entries. Shrinking visits every entry, so one whose entries are mostly out of scope is left out.
+pub fn TableObjects.thinning_tables(self, scope: Scope) -> List<Size> {
+  @tables.due.filter(slot => {
+    table = @tables.table(slot)
+    @tables.keys(slot) is :weak and 2 * table.count_in(scope) > table.entries.size
+  })
+}
+
+// Shrinks those of them that did lose most of their keys.
+pub fn TableObjects.shrink_thinned(edit self, slots: [Size]) {
   claim @has_kept_all(old self) and if (old self).is_valid() { @is_valid() }
 
-  for slot in @thinning.take() { @shrink_if_sparse(slot) }
+  for slot in slots { @shrink_if_sparse(slot) }
 }
 
 fn TableObjects.shrink_if_sparse(edit self, slot: Size) {
