@@ -197,7 +197,7 @@ pub inline fn Heap.allocate(edit self, fields: [Value], kind: u16 = 0) -> Object
   spec was_valid = (old self).is_valid() and every value in fields { (old self).has_value(value) }
 
   claim @has_allocated(if succeeds { result } else { none }, 1 + fields.size, was_valid, old self)
-  claim if was_valid and succeeds { not @has_table_at(result.address) }
+  claim if was_valid and succeeds { not @has_table_object_at(result.address) }
   claim every value in fields { @owns(value) }
 
   // The fields are copied here, as passing them on would make every call store them first.
@@ -231,7 +231,7 @@ pub inline fn Heap.allocate_blank(edit self, field_count: Size, kind: u16 = 0) -
   spec was_valid = (old self).is_valid()
 
   claim @has_allocated(if succeeds { result } else { none }, 1 + field_count, was_valid, old self)
-  claim if was_valid and succeeds { not @has_table_at(result.address) }
+  claim if was_valid and succeeds { not @has_table_object_at(result.address) }
 
   if not @has_young_room(1 + field_count) {
     @make_room(1 + field_count)
@@ -452,7 +452,7 @@ fn Heap.allocate_after_making_room(edit self, kind: u16) -> Object {
   spec words = 1 + old @new_fields.size
 
   claim @has_allocated(if succeeds { result } else { none }, words, was_valid, old self)
-  claim if was_valid and succeeds { not @has_table_at(result.address) }
+  claim if was_valid and succeeds { not @has_table_object_at(result.address) }
   claim if succeeds { @used_words() <= @max_words }
   claim @has_kept_schedule(old self)
 

@@ -14,7 +14,9 @@ pub fn Heap.allocate_table(
   spec was_valid = (old self).is_valid()
 
   claim @has_allocated(if succeeds { result } else { none }, 1 + field_count, was_valid, old self)
-  claim if was_valid and succeeds { @has_strength(result, keys) and @is_empty_table(result) }
+  claim if was_valid and succeeds {
+    @has_strength(result, keys) and @is_empty_table_object(result)
+  }
 
   object = @allocate_blank(field_count, kind)
   spec ordinary = self
@@ -29,7 +31,7 @@ pub fn Heap.allocate_table(
 
 pub fn Heap.is_table(self, object: Object) -> Bool {
   claim object.heap_id == @id
-  claim if @is_valid() { result == @has_table_at(object.address) }
+  claim if @is_valid() { result == @has_table_object_at(object.address) }
 
   @key_strength(object) is not none
 }
@@ -41,7 +43,7 @@ pub fn Heap.key_strength(self, object: Object) -> KeyStrength? {
     if result is some(keys) {
       @has_strength(object, keys)
     } else {
-      not @has_table_at(object.address)
+      not @has_table_object_at(object.address)
     }
   }
 
@@ -53,7 +55,8 @@ pub fn Heap.key_strength(self, object: Object) -> KeyStrength? {
 pub inline fn Heap.table_get(self, table: Object, key: Object) -> Value? {
   claim table.heap_id == @id and key.heap_id == @id and if result is some(value) { @owns(value) }
   claim if @is_valid() {
-    @has_table_answer(table, key.address, result) and if result is some(value) { @has_value(value) }
+    @has_answer_in_table_object(table, key.address, result)
+      and if result is some(value) { @has_value(value) }
   }
 
   @decode(try @table_objects.tables.table(@slot_of(table)).get(@address_of(key)))
@@ -64,8 +67,8 @@ pub inline fn Heap.table_put(edit self, table: Object, key: Object, value: Value
   claim table.heap_id == @id and key.heap_id == @id and @owns(value)
   claim if (old self).is_valid() and (old self).has(key) and (old self).has_value(value) {
     @is_valid()
-      and @has_table_answer(table, key.address, value)
-      and @has_only_changed_entry(table, key, old self)
+      and @has_answer_in_table_object(table, key.address, value)
+      and @has_only_changed_key_in_table_object(table, key, old self)
   }
 
   @table_objects.put(@slot_of(table), @address_of(key), encode(value, @id, @collections))
@@ -76,9 +79,9 @@ pub inline fn Heap.table_put(edit self, table: Object, key: Object, value: Value
 pub inline fn Heap.table_remove(edit self, table: Object, key: Object) -> ignorable Value? {
   claim table.heap_id == @id and key.heap_id == @id and if result is some(value) { @owns(value) }
   claim if (old self).is_valid() {
-    (old self).has_table_answer(table, key.address, result)
-      and @has_table_answer(table, key.address, none)
-      and @has_only_changed_entry(table, key, old self)
+    (old self).has_answer_in_table_object(table, key.address, result)
+      and @has_answer_in_table_object(table, key.address, none)
+      and @has_only_changed_key_in_table_object(table, key, old self)
   }
 
   claim if (old self).is_valid() and result is some(value) { @has_value(value) }

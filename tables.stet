@@ -28,7 +28,7 @@ pub fn Heap.new_table(edit self, keys: KeyStrength = :strong) -> Table {
 // Gives up a table and all of its entries.
 pub fn Heap.release_table(edit self, take table: Table) {
   claim table.heap_id == @id
-  claim @has_only_changed(table, old self) and @tables.entries(table.slot).is_empty()
+  claim @has_only_changed_table(table, old self) and @tables.entries(table.slot).is_empty()
   claim every slot: Int {
     @tables.pool.has(slot) == (slot != table.slot and (old @tables).pool.has(slot))
   }
@@ -61,7 +61,8 @@ pub fn Heap.with_table<T: Owned, E>(
 pub inline fn Heap.get(self, table: Table, key: Object) -> Value? {
   claim table.heap_id == @id and key.heap_id == @id and if result is some(value) { @owns(value) }
   claim if @is_valid() {
-    @has_answer(table, key.address, result) and if result is some(value) { @has_value(value) }
+    @has_answer_in_table(table, key.address, result)
+      and if result is some(value) { @has_value(value) }
   }
 
   (slot, address) = (table.slot_in(@id), @address_of(key))
@@ -76,8 +77,8 @@ pub inline fn Heap.put(edit self, table: Table, key: Object, value: Value) {
   claim table.heap_id == @id and key.heap_id == @id and @owns(value)
   claim if (old self).is_valid() and (old self).has(key) and (old self).has_value(value) {
     @is_valid()
-      and @has_answer(table, key.address, value)
-      and @has_kept_other_keys(table, key, old self)
+      and @has_answer_in_table(table, key.address, value)
+      and @has_only_changed_key_in_table(table, key, old self)
   }
 
   @tables.put(table.slot_in(@id), @address_of(key), encode(value, @id, @collections))
@@ -87,9 +88,9 @@ pub inline fn Heap.put(edit self, table: Table, key: Object, value: Value) {
 pub inline fn Heap.remove(edit self, table: Table, key: Object) -> ignorable Value? {
   claim table.heap_id == @id and key.heap_id == @id and if result is some(value) { @owns(value) }
   claim if (old self).is_valid() {
-    (old self).has_answer(table, key.address, result)
-      and @has_answer(table, key.address, none)
-      and @has_kept_other_keys(table, key, old self)
+    (old self).has_answer_in_table(table, key.address, result)
+      and @has_answer_in_table(table, key.address, none)
+      and @has_only_changed_key_in_table(table, key, old self)
   }
 
   claim if (old self).is_valid() and result is some(value) { @has_value(value) }

@@ -112,14 +112,14 @@ pub spec fn Heap.has_only_hashed(self, address: Int, before: Heap) -> Bool {
     }
 }
 
-// Whether nothing has changed but one table's entries.
-pub spec fn Heap.has_only_changed(self, table: Table, before: Heap) -> Bool {
+// Whether nothing has changed but one Table's entries.
+pub spec fn Heap.has_only_changed_table(self, table: Table, before: Heap) -> Bool {
   identical(self, Heap { ..before, tables: @tables })
     and @tables.agrees_but_for(table.slot, before.tables)
 }
 
-// Whether this is the value of a key's one entry in a table, or none if it has no entry.
-pub spec fn Heap.has_answer(self, table: Table, key: Int, answer: Value?) -> Bool {
+// Whether this is the value of a key's one entry in a Table, or none if it has no entry.
+pub spec fn Heap.has_answer_in_table(self, table: Table, key: Int, answer: Value?) -> Bool {
   is_answer(@tables.entries(table.slot), key, answer)
 }
 
@@ -134,9 +134,14 @@ pub spec fn Heap.has_field(self, address: Int, index: Int, value: Value) -> Bool
     and is_encoding(peek(@memory, address + 1 + index), value)
 }
 
-// Whether a table's other keys have the entries that they had.
-pub spec fn Heap.has_kept_other_keys(self, table: Table, key: Object, before: Heap) -> Bool {
-  @has_only_changed(table, before)
+// Whether nothing has changed but one key's entry in one Table.
+pub spec fn Heap.has_only_changed_key_in_table(
+  self,
+  table: Table,
+  key: Object,
+  before: Heap,
+) -> Bool {
+  @has_only_changed_table(table, before)
     and agree_but_for(key.address, @tables.entries(table.slot), before.tables.entries(table.slot))
 }
 

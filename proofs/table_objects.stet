@@ -3,7 +3,9 @@
 part of moving_heap
 
 // Whether the object at this address is a table object.
-pub spec fn Heap.has_table_at(self, address: Int) -> Bool { @table_objects.has_owner(address) }
+pub spec fn Heap.has_table_object_at(self, address: Int) -> Bool {
+  @table_objects.has_owner(address)
+}
 
 // Whether each table object that survives is still one, as strong or as weak, with the entries of
 // its keys that survive and no others. No ordinary object has become one.
@@ -26,8 +28,8 @@ pub spec fn Heap.has_kept_table_objects(self, before: Heap) -> Bool {
 }
 
 // Whether this is the value of a key's one entry in a table object, or none if it has no entry.
-pub spec fn Heap.has_table_answer(self, table: Object, key: Int, answer: Value?) -> Bool {
-  @has_table_at(table.address) and every slot: Int {
+pub spec fn Heap.has_answer_in_table_object(self, table: Object, key: Int, answer: Value?) -> Bool {
+  @has_table_object_at(table.address) and every slot: Int {
     if @table_objects.owner(slot) == table.address {
       is_answer(@table_objects.tables.entries(slot), key, answer)
     }
@@ -36,14 +38,14 @@ pub spec fn Heap.has_table_answer(self, table: Object, key: Int, answer: Value?)
 
 // Whether a table object is as strong or as weak as this says.
 pub spec fn Heap.has_strength(self, table: Object, keys: KeyStrength) -> Bool {
-  @has_table_at(table.address) and every slot: Int {
+  @has_table_object_at(table.address) and every slot: Int {
     if @table_objects.owner(slot) == table.address {
       @table_objects.tables.is_strong(slot) == (keys is :strong)
     }
   }
 }
 
-pub spec fn Heap.is_empty_table(self, table: Object) -> Bool {
+pub spec fn Heap.is_empty_table_object(self, table: Object) -> Bool {
   every slot: Int {
     if @table_objects.owner(slot) == table.address {
       @table_objects.tables.entries(slot).is_empty()
@@ -52,7 +54,12 @@ pub spec fn Heap.is_empty_table(self, table: Object) -> Bool {
 }
 
 // Whether nothing has changed but one key's entry in one table object, and when to collect.
-pub spec fn Heap.has_only_changed_entry(self, table: Object, key: Object, before: Heap) -> Bool {
+pub spec fn Heap.has_only_changed_key_in_table_object(
+  self,
+  table: Object,
+  key: Object,
+  before: Heap,
+) -> Bool {
   identical(self, Heap { ..before, table_objects: @table_objects, young_limit: @young_limit })
     and every slot: Int {
       (entries, earlier) =
