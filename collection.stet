@@ -203,7 +203,7 @@ fn Heap.evacuate(edit self, mover: Evacuation, moved_words: Size) -> Report {
   spec was_ready = @is_ready(mover, moved_words)
   proof if was_ready {
     survivors_have_places(self, mover, moved_words)
-    live_map.new_layout_has_survivors(@marker.live, @young_end, 1 << 48)
+    live_map.new_layout_has_survivors(@marker.live, @young_end, word.address_end)
   }
 
   @relocate_roots(mover.scope)
@@ -222,7 +222,7 @@ fn Heap.evacuate(edit self, mover: Evacuation, moved_words: Size) -> Report {
   @young_area.restart_at(@young_area.start)
   if mover.scope is :full { @old_area.restart_at(mover.start) }
   @old_area.extend(moved_words)
-  @layout = proof_only(@marker.live.new_layout(1 << 48))
+  @layout = proof_only(@marker.live.new_layout(word.address_end))
   @collections += 1
   Report {
     scope: mover.scope,

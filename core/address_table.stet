@@ -187,7 +187,7 @@ pub inline fn AddressTable.relocate(
     and (moves.size > 0 or (old self).count_in(scope) == 0)
     and every number, entry in old @entries {
       (if relocated(entry.value) returns value { value == outcome[number].value })
-        and if relocated(word.of_object(entry.key, 0)) returns key {
+        and if relocated(word.of_address(entry.key)) returns key {
           word.to_address(key) == outcome[number].key
         }
     }
@@ -217,7 +217,7 @@ pub inline fn AddressTable.relocate(
       edit entry = @entries[number]
       entry.value = relocated(entry.value)
       if scope is :full or entry.key < @young_end {
-        to = word.to_address(relocated(word.of_object(entry.key, 0)))
+        to = word.to_address(relocated(word.of_address(entry.key)))
         moves[listed] = Move { entry: number, to }
         listed += 1
       } else {

@@ -52,7 +52,7 @@ pub fn TableObjects.add(edit self, owner: Address, keys: KeyStrength) {
 
   slot = @tables.add(keys)
   @owners.grow_to(slot + 1, word.nil)
-  @owners[slot] = word.of_object(owner, 0)
+  @owners[slot] = word.of_address(owner)
   @peaks.grow_to(slot + 1, 0)
   @peaks[slot] = 0
   @directory.put(owner, word.of_int(slot))

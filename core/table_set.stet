@@ -337,7 +337,7 @@ inline fn mark_entries(
     entry = table.entry_in(scope, at)
     match round {
       :keep_strong => {
-        marker.keep(edit memory, word.of_object(entry.key, 0))
+        marker.keep(edit memory, word.of_address(entry.key))
         marker.keep(edit memory, entry.value)
       }
       :keep_values_of_live_keys => {

@@ -8,9 +8,12 @@
 
 pub type Word = u64
 
-// A position in the heap's memory, counted in words. The largest young area, and two copies of the
-// largest old area with every object grown, fit below this.
-pub type Address = Int where 0 <= it < 1 << 48
+// A reference has 48 bits for an address, so every address is below this. The largest young area,
+// and two copies of the largest old area with every object grown, fit below it.
+pub const address_end = 1 << 48
+
+// A position in the heap's memory, counted in words.
+pub type Address = Int where 0 <= it < address_end
 
 // An object's kind, or else large_kind, which means that only its header has room to say.
 pub type KindHint = u16 where it <= large_kind
@@ -44,6 +47,10 @@ pub fn of_object(address: Address, kind: KindHint) -> Word {
 
   (u64(address) << 16) | (u64(kind) << 2)
 }
+
+// A reference for the collector to mark or to move, from a table that knows only the address. Its
+// hint isn't the object's kind, so it mustn't reach a field, a root or a caller.
+pub fn of_address(address: Address) -> Word { of_object(address, kind: 0) }
 
 // A reference to the same object, once that has moved.
 pub fn moved_to(reference: Word, address: Address) -> Word {

@@ -30,7 +30,7 @@ pub spec fn KeyIndex.has_refiled(self, place: Place, filed: (u32, Word), before:
 // Whether each key has a lane of its own that a search will come to, and no other lane has a key.
 pub spec fn KeyIndex.is_valid(self) -> Bool {
   (every key, place in @places {
-    0 <= key < 1 << 48
+    0 <= key < word.address_end
       and 0 <= place.bucket < @buckets.size
       and @bucket_at(place.bucket).tags[place.lane] == tag_of(key)
       and @is_full_between(@home_of(key), place.bucket)

@@ -8,7 +8,7 @@ import ../word { Word, peek }
 // Has each object's header, by its address.
 pub spec data Layout { heads: SpecMap<Int, Word> = SpecMap() }
 
-pub spec fn Layout.has(self, at: Int) -> Bool { 0 < at < 1 << 48 and @heads.has(at) }
+pub spec fn Layout.has(self, at: Int) -> Bool { 0 < at < word.address_end and @heads.has(at) }
 
 pub spec fn Layout.head(self, at: Int) -> Word { @heads.get(at) else word.nil }
 

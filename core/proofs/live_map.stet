@@ -94,7 +94,7 @@ pub spec fn LiveMap.destination(self, at: Int) -> Int {
 // Whether every survivor will have an address of its own, at or above floor.
 pub spec fn LiveMap.is_one_to_one(self, floor: Int) -> Bool {
   (every at: Int {
-    if @keeps(at) { max(floor, 1) <= @destination(at) < 1 << 48 }
+    if @keeps(at) { max(floor, 1) <= @destination(at) < word.address_end }
   })
     and every at: Int {
       every other: Int {
@@ -108,7 +108,9 @@ pub spec fn LiveMap.new_head(self, at: Int) -> Word {
 }
 
 // Whether a layout has just the survivors, at their new addresses.
-pub spec fn LiveMap.is_new_layout(self, layout: Layout) -> Bool { @is_new_below(layout, 1 << 48) }
+pub spec fn LiveMap.is_new_layout(self, layout: Layout) -> Bool {
+  @is_new_below(layout, word.address_end)
+}
 
 pub spec fn LiveMap.is_new_below(self, layout: Layout, end: Int) -> Bool {
   (every at: Int {
@@ -135,7 +137,7 @@ pub spec fn LiveMap.new_layout(self, end: Int) -> Layout {
 }
 
 pub proof fn new_layout_has_survivors(live: LiveMap, floor: Int, end: Int) {
-  require live.is_one_to_one(floor), end <= 1 << 48
+  require live.is_one_to_one(floor), end <= word.address_end
   decreases max(end, 0)
   claim live.is_new_below(live.new_layout(end), end)
 
@@ -147,7 +149,7 @@ pub spec fn LiveMap.forwarded(self, value: Word) -> Word {
   opaque
   if not word.points_below(value, @condemned_end) { return value }
   to = @position(word.to_address(value))
-  if 0 <= to < 1 << 48 { word.moved_to(value, to) } else { value }
+  if 0 <= to < word.address_end { word.moved_to(value, to) } else { value }
 }
 
 // Whether updating a value again would leave it as it is.

@@ -34,11 +34,6 @@ pub spec fn Marks.room(self, from: Int, to: Int) -> Int {
   @live.count(from, to) + @growth.count(from, to)
 }
 
-pub proof fn bits_of_block(bitmap: Bitmap, block: Int) {
-  first = 64 * block - bitmap.skew
-  claim every at in first..first + 64 { bitmap.has(at) == has_bit(bitmap.word(block), at - first) }
-}
-
 pub proof fn count_of_next(bitmap: Bitmap, address: Int) {
   claim bitmap.count_below(address + 1) == bitmap.count_below(address) + Int(bitmap.has(address))
 }
@@ -79,10 +74,6 @@ proof fn ones_below_next(bits: u64, bit: Int) {
   claim ones_below(bits, bit + 1) == ones_below(bits, bit) + Int(has_bit(bits, bit)) by {
     cases bit
   }
-}
-
-pub proof fn room_of_word(marks: Marks, at: Int) {
-  claim marks.room(at, at + 1) == Int(marks.live.has(at)) + Int(marks.growth.has(at))
 }
 
 // Each word's room is inside that of any range that it's in.

@@ -80,7 +80,7 @@ pub spec fn forwarded_entries(entries: [Entry], live: LiveMap) -> [Entry] {
 }
 
 pub spec fn forwarded_entry(entry: Entry, live: LiveMap) -> Entry {
-  key = word.to_address(live.forwarded(word.of_object(entry.key, 0)))
+  key = word.to_address(live.forwarded(word.of_address(entry.key)))
   Entry { key, value: live.forwarded(entry.value) }
 }
 
