@@ -1,8 +1,9 @@
 // Makes and drops many table objects without asking for a collection, and checks that the process
 // stays small.
 
-import moving_heap { Heap, Object, Root }
-import runtime
+import moving_heap { Heap, Root }
+import ../tests/helpers { hold_keys, item }
+import ./process_size
 
 const key_count = 1000
 const ring_size = 100
@@ -18,18 +19,13 @@ fn main() {
     var world = World()
     for step in 0..if load is :dropped | :kept { 50_000 } else { 10_000 } {
       world.take_step(load, step)
-      check_memory()
+      process_size.check_below(most_bytes)
     }
 
     if load is :kept { world.check_ring() }
   }
 
   check_empty_tables()
-}
-
-fn check_memory() {
-  bytes = runtime.read(:resident) else panic("the process's size isn't known")
-  if bytes >= most_bytes { panic("dead tables piled up") }
 }
 
 // Each of these takes one word of the heap, and becomes old before it dies.
@@ -39,18 +35,13 @@ fn check_empty_tables() {
   for step in 0..4_000_000 {
     table = heap.allocate_table()
     heap.set_field(heap.resolve(ring), step % 50_000, :object(table))
-    if step % 1000 == 0 { check_memory() }
+    if step % 1000 == 0 { process_size.check_below(most_bytes) }
   }
 }
 
 fn World.new() -> World {
   var heap = Heap()
-  keys = heap.hold(heap.allocate_blank(key_count))
-  for at in 0..key_count {
-    key = heap.allocate([])
-    heap.set_field(heap.resolve(keys), at, :object(key))
-  }
-
+  keys = hold_keys(edit heap, key_count)
   ring = heap.hold(heap.allocate_blank(ring_size))
   heap.collect_young()
   World { heap, keys, ring }
@@ -65,28 +56,25 @@ fn World.take_step(edit self, load: Load, step: Int) {
   for at in 0..key_count {
     if load is :dead_keys {
       key = @heap.allocate([])
-      @heap.table_put(@item(@ring, step % ring_size), key, :int(at))
+      @heap.table_put(item(@heap, @ring, step % ring_size), key, :int(at))
     } else {
-      @heap.table_put(table, @item(@keys, at), :int(at))
+      @heap.table_put(table, item(@heap, @keys, at), :int(at))
     }
   }
 
   if load is :emptied {
-    for at in 0..key_count { @heap.table_remove(table, @item(@keys, at)) }
+    for at in 0..key_count { @heap.table_remove(table, item(@heap, @keys, at)) }
   }
 }
 
 fn World.check_ring(self) {
   for place in 0..ring_size {
-    table = @item(@ring, place)
+    table = item(@heap, @ring, place)
     if @heap.table_entry_count(table) != key_count { panic("a live table lost entries") }
     for at in 0..key_count {
-      if @heap.table_get(table, @item(@keys, at)) != :int(at) { panic("a key lost its entry") }
+      if @heap.table_get(table, item(@heap, @keys, at)) != :int(at) {
+        panic("a key lost its entry")
+      }
     }
   }
-}
-
-fn World.item(self, array: Root, at: Int) -> Object {
-  :object(item) = @heap.field(@heap.resolve(array), at) else panic("an object was lost")
-  item
 }

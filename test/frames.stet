@@ -1,7 +1,8 @@
 // Runs long frame loops that keep little alive, and checks that garbage doesn't pile up.
 
 import moving_heap { Heap, Report, Root }
-import runtime
+import ../tests/helpers { item }
+import ./process_size
 
 const scene_size = 1000
 const frame_count = 36_000
@@ -26,8 +27,7 @@ fn check_table_objects() {
     }
 
     expect_young(game.heap.collect_young())
-    bytes = runtime.read(:resident) else panic("the process's size isn't known")
-    if bytes >= 150_000_000 { panic("dead table objects piled up") }
+    process_size.check_below(150_000_000)
   }
 }
 
@@ -53,7 +53,7 @@ fn check_paused_frames() {
 
   heap = game.heap
   for at in 0..scene_size {
-    :object(pair) = heap.field(heap.resolve(game.scene), at) else panic("a pair was lost")
+    pair = item(heap, game.scene, at)
     if (heap.field(pair, 0), heap.field(pair, 1)) != (:int(frame_count - 1), :int(at)) {
       panic("a pair isn't the last frame's")
     }

@@ -2,6 +2,7 @@
 // allocation may be refused.
 
 import moving_heap { Heap, Options, WordCount }
+import ../tests/helpers { child }
 
 // A header, two fields and a hidden word.
 const link_words = 4
@@ -31,8 +32,7 @@ fn run_rounds(max_words: WordCount, length: Size, rounds: Size) {
     for number, hash in reverse hashes {
       if heap.field(link, 0) != :int(number) { panic("a link's number changed") }
       if heap.identity_hash(link) != hash { panic("a hash changed") }
-      :object(earlier) = heap.field(link, 1) else panic("a link was lost")
-      link = earlier
+      link = child(heap, link, 1)
     }
 
     if heap.field_count(link) != 0 { panic("the list doesn't end where it began") }

@@ -3,6 +3,7 @@
 
 import moving_heap { Heap, Root, Table }
 import random
+import ../tests/helpers { item }
 
 const key_count = 1_000_000
 
@@ -38,7 +39,7 @@ fn World.replace_key(edit self, at: Int) {
 }
 
 fn World.check_key(edit self, at: Int) {
-  :object(key) = @heap.field(@heap.resolve(@keys), at) else panic("a key was lost")
+  key = item(@heap, @keys, at)
   if @heap.field(key, 0) != :int(at) { panic("a key's field changed") }
   if @heap.get(@table, key) != :int(at) { panic("a key lost its entry") }
   if at % 2 == 0 and @heap.identity_hash(key) != @hashes[at] { panic("a hash changed") }

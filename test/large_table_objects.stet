@@ -1,6 +1,7 @@
 // Runs table objects that are large, deeply nested, or very many.
 
-import moving_heap { Heap, KeyStrength, Object, Options, Root, Scope }
+import moving_heap { Heap, KeyStrength, Options, Scope }
+import ../tests/helpers { add_key, child, collect, hold_keys, item }
 
 const old_key_count = 1_000_000
 const chain_length = 200_000
@@ -17,8 +18,7 @@ fn main() {
 
 fn check_large_table() {
   var heap = Heap()
-  keys = heap.hold(heap.allocate_blank(old_key_count + 100))
-  for at in 0..old_key_count { add_key(edit heap, keys, at) }
+  keys = hold_keys(edit heap, old_key_count, spare: 100)
   heap.collect_young()
   table = heap.hold(heap.allocate_table())
   for at in 0..old_key_count {
@@ -67,7 +67,7 @@ fn check_chain(is_forward: Bool, scope: Scope) {
   heap.release(last)
   if heap.collections != 0 { panic("the chain isn't young") }
   start = Clock.monotonic()
-  report = if scope is :full { heap.collect_all() } else { heap.collect_young() }
+  report = collect(edit heap, scope)
   if Clock.monotonic() - start >= 2s { panic("a chain of tables took too long to collect") }
   if report.freed_tables != 0 or report.repaired_entries != chain_length - 1 {
     panic("a chain of tables didn't survive")
@@ -86,22 +86,11 @@ fn check_dictionaries() {
   for at in 0..owner_count {
     owner = heap.allocate([:object(heap.allocate_table())])
     heap.set_field(heap.resolve(owners), at, :object(owner))
-    :object(dictionary) = heap.field(owner, 0) else panic("a dictionary was lost")
-    heap.table_put(dictionary, owner, :int(at))
+    heap.table_put(child(heap, owner, 0), owner, :int(at))
   }
 
   heap.release(owners)
   if heap.collect_all().freed_tables != owner_count or heap.used_words() != 0 {
     panic("dictionaries kept their owners alive")
   }
-}
-
-fn add_key(edit heap: Heap, keys: Root, at: Int) {
-  key = heap.allocate([])
-  heap.set_field(heap.resolve(keys), at, :object(key))
-}
-
-fn item(heap: Heap, array: Root, at: Int) -> Object {
-  :object(found) = heap.field(heap.resolve(array), at) else panic("an object was lost")
-  found
 }

@@ -1,6 +1,7 @@
 // Counts the collections of a large heap that has little room left under its limit.
 
 import moving_heap { Heap, HeapFull, Options, Root, WordCount }
+import ../tests/helpers { item }
 
 // Each takes two words.
 const link_count = 5_000_000
@@ -23,10 +24,7 @@ fn check_young_garbage(max_words: WordCount) {
 fn check_old_garbage() {
   var heap = Heap(Options { max_words: 10_000_100 })
   list = hold_list(edit heap)
-  for _ in 0..link_count / 2 {
-    :object(next) = heap.field(heap.resolve(list), 0) else panic("a link was lost")
-    heap.set_root(list, next)
-  }
+  for _ in 0..link_count / 2 { heap.set_root(list, item(heap, list, 0)) }
 
   before = heap.collections
   if make_pairs(edit heap, most_full: 2) == 0 { panic("the old garbage was never collected") }

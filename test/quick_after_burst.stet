@@ -1,6 +1,7 @@
 // Checks that a collection's time doesn't depend on what the heap once held and has let go.
 
 import moving_heap { Heap, Scope }
+import ../tests/helpers { collect }
 
 // Looking at each thing that was let go would take hundreds of times as long.
 const allowed_slowdown = 20
@@ -93,11 +94,7 @@ fn fastest_pause(edit heap: Heap, scope: Scope) -> Duration {
     table = heap.new_table()
     for _ in 0..50 { heap.put(table, heap.allocate([]), :nil) }
     start = Clock.monotonic()
-    match scope {
-      :young => heap.collect_young()
-      :full => heap.collect_all()
-    }
-
+    collect(edit heap, scope)
     fastest = min(fastest, Clock.monotonic() - start)
     heap.release_table(table)
   }

@@ -6,6 +6,7 @@
 
 import moving_heap { Heap, KeyStrength, Object, Options, Root, Table, Value }
 import random
+import ../tests/helpers { item }
 
 const steps = 400_000
 const table_count = 4
@@ -128,8 +129,7 @@ fn Run.any_slot(edit self) -> Int { @rng.below(@heap.field_count(@heap.resolve(@
 
 fn Run.any_object(edit self) -> Object {
   slot = @any_slot()
-  :object(object) = @heap.field(@heap.resolve(@pool), slot) else panic("an object was lost")
-  object
+  item(@heap, @pool, slot)
 }
 
 fn Run.any_value(edit self) -> Value {

@@ -2,7 +2,7 @@
 // process stays small.
 
 import moving_heap { Heap, Options }
-import runtime
+import ./process_size
 
 const table_count = 20_000_000
 
@@ -18,9 +18,6 @@ fn check(options: Options, has_entry: Bool, most_bytes: Int) {
   for number in 0..table_count {
     table = heap.allocate_table()
     if has_entry { heap.table_put(table, table, :nil) }
-    if number % 5000 == 0 {
-      bytes = runtime.read(:resident) else panic("the process's size isn't known")
-      if bytes >= most_bytes { panic("small dead tables piled up") }
-    }
+    if number % 5000 == 0 { process_size.check_below(most_bytes) }
   }
 }

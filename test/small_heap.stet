@@ -1,6 +1,7 @@
 // Counts the full collections of a heap that has few objects, but large tables or many roots.
 
-import moving_heap { Heap, Object, Options, Root }
+import moving_heap { Heap, Options, Root }
+import ../tests/helpers { hold_keys, item }
 
 const key_count = 1000
 const ring_size = 1000
@@ -19,14 +20,14 @@ fn check_tables() {
   tables = List.filled_by(100, _ => world.heap.new_table())
   for number, table in tables {
     for at in 0..key_count {
-      world.heap.put(table, world.key(at), :int(number * key_count + at))
+      world.heap.put(table, item(world.heap, world.keys, at), :int(number * key_count + at))
     }
   }
 
   if world.make_pairs().full_collections > 200 { panic("entries caused needless full collections") }
   for number, table in tables {
     for at in 0..key_count {
-      if world.heap.get(table, world.key(at)) != :int(number * key_count + at) {
+      if world.heap.get(table, item(world.heap, world.keys, at)) != :int(number * key_count + at) {
         panic("a key lost its entry")
       }
     }
@@ -38,7 +39,10 @@ fn check_tables() {
 
 fn check_roots() {
   var world = World()
-  roots = List.filled_by(1000 * key_count, at => world.heap.hold(world.key(at % key_count)))
+  roots = List.filled_by(
+    1000 * key_count,
+    at => world.heap.hold(item(world.heap, world.keys, at % key_count)),
+  )
   if world.make_pairs().full_collections > 30 { panic("roots caused needless full collections") }
   for root in take roots { world.heap.release(root) }
   world.check_is_small_again()
@@ -46,19 +50,9 @@ fn check_roots() {
 
 fn World.new() -> World {
   var heap = Heap(Options { young_words: 4096 })
-  keys = heap.hold(heap.allocate_blank(key_count))
-  for at in 0..key_count {
-    key = heap.allocate([])
-    heap.set_field(heap.resolve(keys), at, :object(key))
-  }
-
+  keys = hold_keys(edit heap, key_count)
   ring = heap.hold(heap.allocate_blank(ring_size))
   World { heap, keys, ring }
-}
-
-fn World.key(self, at: Int) -> Object {
-  :object(key) = @heap.field(@heap.resolve(@keys), at) else panic("a key was lost")
-  key
 }
 
 // The ring keeps each pair for long enough that most become old garbage.

@@ -1,5 +1,5 @@
-import moving_heap { Heap, Options, Value }
-import ./helpers { child }
+import moving_heap { Heap, Options, Scope, Value }
+import ./helpers { child, collect }
 
 test "a collection moves what's held, and frees the rest" {
   var heap = Heap()
@@ -77,13 +77,13 @@ test "a young object that only an old one refers to survives, time after time" {
   var heap = Heap()
   root = heap.hold(heap.allocate_blank(1))
   heap.collect_young()
-  is_full = each(false, true)
+  scope = each(Scope.all)
   for number in 0..3 {
     // The field is remembered, but holds an integer by the time of the collection.
     discarded = heap.allocate([])
     heap.set_field(heap.resolve(root), 0, :object(discarded))
     heap.set_field(heap.resolve(root), 0, :int(9))
-    if is_full { heap.collect_all() } else { heap.collect_young() }
+    collect(edit heap, scope)
     expect heap.field(heap.resolve(root), 0) == :int(9)
 
     young = heap.allocate([:int(number)])

@@ -2,30 +2,22 @@
 
 import moving_heap { Heap, KeyStrength, Object, Options, Root, Scope }
 import random
-import ./helpers { child, collect }
+import ./helpers { collect, hold_keys, item }
 
-// Returns a root for an array of old objects.
-fn hold_keys(edit heap: Heap, count: Size) -> Root {
-  keys = heap.hold(heap.allocate_blank(count))
-  for at in 0..count {
-    key = heap.allocate([])
-    heap.set_field(heap.resolve(keys), at, :object(key))
-  }
-
+fn hold_old_keys(edit heap: Heap, count: Size) -> Root {
+  keys = hold_keys(edit heap, count)
   heap.collect_all()
   keys
 }
 
 fn fill(edit heap: Heap, table: Object, keys: Root, count: Size) {
-  for at in 0..count {
-    heap.table_put(table, child(heap, heap.resolve(keys), at), :int(at))
-  }
+  for at in 0..count { heap.table_put(table, item(heap, keys, at), :int(at)) }
 }
 
 // The two tables count as 16 entries.
 test "any allocation collects once table objects have gained more than young_words entries" {
   var heap = Heap(Options { young_words: 32 })
-  keys = hold_keys(edit heap, 20)
+  keys = hold_old_keys(edit heap, 20)
   (before, added) = (heap.collections, each(16, 17))
   (first, second) = (heap.allocate_table(), heap.allocate_table(:weak))
   fill(edit heap, first, keys, 10)
@@ -47,13 +39,13 @@ test "any allocation collects once table objects have gained more than young_wor
 
 test "replaced values, a Table's entries and those from before a collection aren't counted" {
   var heap = Heap(Options { young_words: 16 })
-  keys = hold_keys(edit heap, 20)
+  keys = hold_old_keys(edit heap, 20)
   (root, by_hand) = (heap.hold(heap.allocate_table()), heap.new_table())
   fill(edit heap, heap.resolve(root), keys, 20)
   heap.collect_young()
   before = heap.collections
   fill(edit heap, heap.resolve(root), keys, 20)
-  for at in 0..20 { heap.put(by_hand, child(heap, heap.resolve(keys), at), :nil) }
+  for at in 0..20 { heap.put(by_hand, item(heap, keys, at), :nil) }
   _ = heap.allocate([])
   expect heap.collections == before
 }
@@ -61,7 +53,7 @@ test "replaced values, a Table's entries and those from before a collection aren
 // A young collection would grow the hashed object, and leave no room beside the old garbage.
 test "the collection that entries bring is a full one if a young one might leave no room" {
   var heap = Heap(Options { young_words: 8, max_words: 35 })
-  keys = hold_keys(edit heap, 9)
+  keys = hold_old_keys(edit heap, 9)
   garbage = heap.hold(heap.allocate_blank(5))
   heap.collect_all()
   heap.release(garbage)
@@ -117,7 +109,7 @@ test "whatever their size, dead young table objects outweigh the young area by a
   shapes: Shapes,
 ) {
   var heap = Heap(Options { young_words }), dead_weight = 0
-  keys = hold_keys(edit heap, 5)
+  keys = hold_old_keys(edit heap, 5)
   for number in 0..600 {
     (shape, before) = (shapes[number % shapes.size], heap.collections)
     table = heap.allocate_table(shape.keys, shape.field_count)

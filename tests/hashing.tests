@@ -1,7 +1,7 @@
-import moving_heap { Heap, Options }
-import ./helpers { child }
+import moving_heap { Heap, Options, Scope }
+import ./helpers { child, collect }
 
-type Event = hash | collect_young | collect_all
+type Event = hash | collect(Scope)
 
 test "in any order of events, a hash stays the same, and only a move after it adds a word" {
   var heap = Heap(Options { young_words: 4 })
@@ -10,10 +10,9 @@ test "in any order of events, a hash stays the same, and only a move after it ad
   var hashes = Set<u64>(), has_grown = false
   for _ in 0..5 {
     address = heap.resolve(root).address
-    match each(Event.all) {
+    match each(Event.hash, :collect(:young), :collect(:full)) {
       :hash => hashes.add(heap.identity_hash(heap.resolve(root)))
-      :collect_young => heap.collect_young()
-      :collect_all => heap.collect_all()
+      :collect(scope) => collect(edit heap, scope)
     }
 
     object = heap.resolve(root)
@@ -30,7 +29,7 @@ test "there's room even if every object doubles in size" {
   hashes = roots.map(root => heap.identity_hash(heap.resolve(root)))
   expect heap.collections == 0 and heap.used_words() == 100
 
-  report = if each(false, true) { heap.collect_all() } else { heap.collect_young() }
+  report = collect(edit heap, each(Scope.all))
   expect report.reserved_words == 200 and report.moved_words == 200 and report.grown_objects == 100
   expect roots.map(root => heap.identity_hash(heap.resolve(root))) == hashes
 }
