@@ -14,37 +14,75 @@ fn panic_message(action: fn()) -> Text? {
   none
 }
 
+// A call takes an Object as a table object, as a key or a value in one, or as any object at all.
+type Role = table | in_table | any_object
+
 // Every way to hand an Object to the package, directly or inside another value.
-type Use =
-  | kind
-  | field_count
-  | object_words
-  | is_young
-  | read_field
-  | write_field
-  | store
-  | allocate
-  | allocate_old
-  | allocate_too_large
-  | hold
-  | with_root
-  | set_root
-  | hash
-  | get
-  | put
-  | put_value
-  | remove
-  | compare_left
-  | compare_right
-  | compare_values
-  | search_list
+table ObjectUse      | role: Role {
+  kind               | :any_object
+  field_count        | :any_object
+  object_words       | :any_object
+  is_young           | :any_object
+  read_field         | :any_object
+  write_field        | :any_object
+  store              | :any_object
+  allocate           | :any_object
+  allocate_old       | :any_object
+  allocate_too_large | :any_object
+  hold               | :any_object
+  with_root          | :any_object
+  set_root           | :any_object
+  hash               | :any_object
+  get                | :any_object
+  put                | :any_object
+  put_value          | :any_object
+  remove             | :any_object
+  compare_left       | :any_object
+  compare_right      | :any_object
+  compare_values     | :any_object
+  search_list        | :any_object
+  is_table           | :any_object
+  key_strength       | :any_object
+  table_get          | :table
+  table_put          | :table
+  table_remove       | :table
+  table_entry_count  | :table
+  table_entry_at     | :table
+  table_get_key      | :in_table
+  table_put_key      | :in_table
+  table_put_value    | :in_table
+  table_remove_key   | :in_table
+}
 
 // Every way to hand it a Root, and a Table.
 type RootUse = resolve | set_root | release
 type TableUse = get | put | remove | entry_count | entry_at | release_table
 
+type Use = object(ObjectUse) | root(RootUse) | table(TableUse)
+
+fn every_use() -> List<Use> {
+  ObjectUse.all.map(use => Use.object(use))
+    + RootUse.all.map(use => Use.root(use))
+    + TableUse.all.map(use => Use.table(use))
+}
+
+type Sort = ordinary | table_object
+
+// The sorts of object that a call can be tried with.
+fn Use.sorts(self) -> List<Sort> {
+  if self is :object(use) and use.role is not :any_object { [:table_object] } else { Sort.all }
+}
+
+// It has a field, and an entry if it's a table object, so that every call has something to read.
+fn make(edit heap: Heap, sort: Sort) -> Object {
+  if sort is :ordinary { return heap.allocate([:nil]) }
+  table = heap.allocate_table(:strong, 1)
+  heap.table_put(table, table, :nil)
+  table
+}
+
 // `fresh` stands in for any other object that the call takes.
-fn use_object(edit heap: Heap, use: Use, object: Object, fresh: Object) {
+fn use_object(edit heap: Heap, use: ObjectUse, object: Object, fresh: Object) {
   table = heap.new_table()
   match use {
     :kind => _ = heap.kind(object)
@@ -69,6 +107,17 @@ fn use_object(edit heap: Heap, use: Use, object: Object, fresh: Object) {
     :compare_right => _ = fresh != object
     :compare_values => _ = Value.object(object) == :object(fresh)
     :search_list => _ = [object].has(fresh)
+    :is_table => _ = heap.is_table(object)
+    :key_strength => _ = heap.key_strength(object)
+    :table_get => _ = heap.table_get(object, fresh)
+    :table_put => heap.table_put(object, fresh, :nil)
+    :table_remove => heap.table_remove(object, fresh)
+    :table_entry_count => _ = heap.table_entry_count(object)
+    :table_entry_at => _ = heap.table_entry_at(object, 0)
+    :table_get_key => _ = heap.table_get(fresh, object)
+    :table_put_key => heap.table_put(fresh, object, :nil)
+    :table_put_value => heap.table_put(fresh, fresh, :object(object))
+    :table_remove_key => heap.table_remove(fresh, object)
   }
 }
 
@@ -93,57 +142,50 @@ fn use_table(edit heap: Heap, use: TableUse, take table: Table, fresh: Object) {
 
 fn small_heap(id: HeapId) -> Heap { Heap(Options { young_words: 16, max_words: 100, id }) }
 
-fn use_own_object(id: HeapId, use: Use, is_stale: Bool) {
+fn use_own_object(id: HeapId, use: ObjectUse, sort: Sort, is_stale: Bool) {
   var heap = small_heap(id)
-  object = heap.allocate([:nil])
+  object = make(edit heap, sort)
   if is_stale { heap.collect_all() }
 
-  // After a collection, this has the stale object's address.
-  fresh = heap.allocate([:nil])
+  // After a collection, this has the stale object's address, so only the handle can show the fault.
+  fresh = make(edit heap, sort)
   use_object(edit heap, use, object, fresh)
 }
 
 test "an Object from before a collection is refused" {
-  (id, use) = (each(0, 65_535), each(Use.all))
-  expect panic_message(() => use_own_object(id, use, false)) is none
-  expect panic_message(() => use_own_object(id, use, true)) == stale_message
+  (id, use) = (each(0, 65_535), each(ObjectUse.all))
+  sort = each(Use.object(use).sorts())
+  expect panic_message(() => use_own_object(id, use, sort, false)) is none
+  expect panic_message(() => use_own_object(id, use, sort, true)) == stale_message
 }
-
-type AnyUse = object(Use) | root(RootUse) | table(TableUse)
 
 // A heap has a root and a table for one object. Any that it made earlier put those at an address
 // and in slots that the other heap may not even have.
 type History { id: HeapId, earlier_objects: Few = 0, collections: Few = 0 }
 type Few = Int where 0 <= it <= 20
 
-fn every_use() -> List<AnyUse> {
-  Use.all.map(use => AnyUse.object(use))
-    + RootUse.all.map(use => AnyUse.root(use))
-    + TableUse.all.map(use => AnyUse.table(use))
-}
-
-fn heap_after(history: History) -> (Heap, Root, Table) {
+fn heap_after(history: History, sort: Sort) -> (Heap, Root, Table) {
   var heap = small_heap(history.id)
-  for _ in 0..history.earlier_objects { _ = add_key(edit heap) }
-  (root, table) = add_key(edit heap)
+  for _ in 0..history.earlier_objects { _ = hold_key(edit heap, sort) }
+  (root, table) = hold_key(edit heap, sort)
   for _ in 0..history.collections { heap.collect_all() }
   (heap, root, table)
 }
 
-fn add_key(edit heap: Heap) -> (Root, Table) {
-  (key, table) = (heap.allocate([:nil]), heap.new_table())
+fn hold_key(edit heap: Heap, sort: Sort) -> (Root, Table) {
+  (key, table) = (make(edit heap, sort), heap.new_table())
   heap.put(table, key, :int(1))
   (heap.hold(key), table)
 }
 
 // Makes a call with one handle from the other heap, or from the same one if there's no other.
-fn use_handle(use: AnyUse, history: History, other: History?) {
-  (made, own_root, own_table) = heap_after(history)
+fn use_handle(use: Use, sort: Sort, history: History, other: History?) {
+  (made, own_root, own_table) = heap_after(history, sort)
   var heap = made, root = own_root, table = own_table
   fresh = heap.resolve(root)
   var object = fresh
   if other is some(other_history) {
-    (other_heap, other_root, other_table) = heap_after(other_history)
+    (other_heap, other_root, other_table) = heap_after(other_history, sort)
     object = other_heap.resolve(other_root)
     root = other_root
     table = other_table
@@ -156,9 +198,11 @@ fn use_handle(use: AnyUse, history: History, other: History?) {
   }
 }
 
-fn expect_refusal(use: AnyUse, history: History, other: History) {
-  expect panic_message(() => use_handle(use, history, none)) is none
-  expect panic_message(() => use_handle(use, history, other)) == other_heap_message
+fn expect_refusal(use: Use, history: History, other: History) {
+  for sort in use.sorts() {
+    expect panic_message(() => use_handle(use, sort, history, none)) is none
+    expect panic_message(() => use_handle(use, sort, history, other)) == other_heap_message
+  }
 }
 
 test "every call refuses a handle from a heap with another id, whichever has collected" {
@@ -168,7 +212,7 @@ test "every call refuses a handle from a heap with another id, whichever has col
 }
 
 test "a handle is refused for its id, whatever either heap has done" (
-  use: AnyUse,
+  use: Use,
   history: History,
   other: History,
 ) {
@@ -225,70 +269,13 @@ test "another heap's object can't overwrite one of this heap's" {
   expect message == other_heap_message
 }
 
-// Every call that takes a table object, and every other way to hand an Object to the calls for
-// them.
-type TableCall = get | put | remove | entry_count | entry_at
-type TableObjectUse = table(TableCall) | key(TableCall) | value | is_table | key_strength
-
-fn call_table(edit heap: Heap, call: TableCall, table: Object, key: Object) {
-  match call {
-    :get => _ = heap.table_get(table, key)
-    :put => heap.table_put(table, key, :nil)
-    :remove => heap.table_remove(table, key)
-    :entry_count => _ = heap.table_entry_count(table)
-    :entry_at => _ = heap.table_entry_at(table, 0)
-  }
-}
-
-fn use_table_object(edit heap: Heap, use: TableObjectUse, object: Object, fresh: Object) {
-  match use {
-    :table(call) => call_table(edit heap, call, object, fresh)
-    :key(call) => call_table(edit heap, call, fresh, object)
-    :value => heap.table_put(fresh, fresh, :object(object))
-    :is_table => _ = heap.is_table(object)
-    :key_strength => _ = heap.key_strength(object)
-  }
-}
-
-fn table_with_entry(edit heap: Heap) -> Object {
-  table = heap.allocate_table()
-  heap.table_put(table, table, :nil)
-  table
-}
-
-// Each of these has the address of a good table object, so only the handle's check can refuse it.
-type Origin = own | stale | other_heap
-
-fn use_table_object_from(origin: Origin, use: TableObjectUse) {
-  var heap = small_heap(1), other = small_heap(2)
-  object = if origin is :other_heap {
-    table_with_entry(edit other)
-  } else {
-    table_with_entry(edit heap)
-  }
-
-  if origin is :stale { heap.collect_all() }
-  fresh = table_with_entry(edit heap)
-  use_table_object(edit heap, use, object, fresh)
-}
-
-test "a table object's calls refuse a stale object, and one from a heap with another id" {
-  use = each(
-    TableCall.all.map(call => TableObjectUse.table(call))
-      + [:key(:get), :key(:put), :key(:remove), :value, :is_table, :key_strength]
-  )
-  expect panic_message(() => use_table_object_from(:own, use)) is none
-  expect panic_message(() => use_table_object_from(:stale, use)) == stale_message
-  expect panic_message(() => use_table_object_from(:other_heap, use)) == other_heap_message
-}
-
 test "a table object's calls refuse an ordinary object as the table" {
-  (call, young_words) = (each(TableCall.all), each(0, 16))
+  (use, young_words) = (each(ObjectUse.all.filter(use => use.role is :table)), each(0, 16))
   message = panic_message(() => {
     var heap = Heap(Options { young_words })
-    root = heap.hold(table_with_entry(edit heap))
+    root = heap.hold(make(edit heap, :table_object))
     object = heap.allocate([:int(0)])
-    call_table(edit heap, call, object, heap.resolve(root))
+    use_object(edit heap, use, object, heap.resolve(root))
   })
 
   expect message == "the object isn't a table"
