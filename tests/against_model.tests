@@ -2,7 +2,7 @@
 
 import moving_heap { Heap, HeapFull, KeyStrength, Object, Options, Root, Table, Value }
 import random
-import ./model { Content, Id, Model, ModelTable, Node }
+import ./model { Content, Due, Id, Model, ModelTable, Node }
 
 const table_count = 4
 
@@ -17,6 +17,16 @@ type Operands = List<Operand> where it.size <= 12
 
 // A limit that a run soon reaches. It has room for the object that `ensure_root` makes.
 type TightLimit = Int where 2 <= it <= 80
+
+// The three calls that make an object.
+type Allocation = given(List<Content>) | blank(Width) | table(KeyStrength, Width)
+
+fn Allocation.fields(self) -> List<Content> {
+  match self {
+    :given(fields) => fields
+    :blank(width) | :table(_, width) => List.filled(width, Content.nil)
+  }
+}
 
 type Step =
   | allocate(Operands)
@@ -72,12 +82,12 @@ fn World.ensure_root(edit self) {
 
 fn World.take_step(edit self, step: Step) {
   match step {
-    :allocate(operands) => @allocate(operands.map(operand => @content(operand)))
+    :allocate(operands) => @allocate(:given(@contents(operands)))
     :allocate_wide(width, last) => {
-      @allocate(List.filled(width, Content.int(-1)) + last.map(operand => @content(operand)))
+      @allocate(:given(List.filled(width, Content.int(-1)) + @contents(last)))
     }
-    :allocate_blank(width) => @allocate(List.filled(width, Content.nil), is_blank: true)
-    :allocate_table(keys, width) => @allocate(List.filled(width, Content.nil), keys: keys)
+    :allocate_blank(width) => @allocate(:blank(width))
+    :allocate_table(keys, width) => @allocate(:table(keys, width))
     :write(object, field, operand) => @write(@picked(object), field, @content(operand))
     :write_leaf(object, field) => @write_leaf(@picked(object), field)
     :set_root(root, object) => {
@@ -114,7 +124,7 @@ fn World.take_step(edit self, step: Step) {
     :collect_young => {
       expect @heap.collect_young().scope == :young
       @follow_collection([])
-      @expect_full_if_doubled()
+      @model.owe_full_if_doubled(@options.young_words)
     }
     :collect_all => {
       expect @heap.collect_all().scope == :full
@@ -124,7 +134,7 @@ fn World.take_step(edit self, step: Step) {
       is_full = @model.has_doubled(@options.young_words)
       expect (@heap.collect_young_or_all().scope == :full) == is_full
       @follow_collection([])
-      @expect_full_if_doubled()
+      @model.owe_full_if_doubled(@options.young_words)
     }
     :pause => {
       @heap.pause_collecting()
@@ -133,59 +143,48 @@ fn World.take_step(edit self, step: Step) {
     :resume => if @model.pauses > 0 {
       @heap.resume_collecting()
       @model.pauses -= 1
-      if @model.pauses == 0 { @expect_full_if_doubled() }
+      if @model.pauses == 0 { @model.owe_full_if_doubled(@options.young_words) }
     }
   }
 
   @compare()
 }
 
-// With `keys`, it makes a table object.
-fn World.allocate(edit self, fields: [Content], is_blank: Bool = false, keys: KeyStrength? = none) {
-  collections = @heap.collections
+fn World.allocate(edit self, allocation: Allocation) {
+  (fields, collections) = (allocation.fields(), @heap.collections)
   (requested_words, max_words) = (1 + fields.size, @options.max_words)
-  is_full = @model.is_full_due(requested_words, @options.young_words, max_words)
-  object = @allocate_in_heap(fields, is_blank, keys) catch failure {
+  due = @model.due_before(requested_words, @options.young_words, max_words)
+  object = @allocate_in_heap(allocation) catch failure {
     live_words = @model.live_words(fields)
     expect live_words + requested_words > max_words
     expect failure == HeapFull { requested_words, live_words, max_words }
-    @follow_allocation(collections, is_full, fields)
+    @follow_allocation(collections, due, fields)
     return
   }
 
   expect @heap.used_words() <= max_words
-  @follow_allocation(collections, is_full, fields)
+  @follow_allocation(collections, due, fields)
   @roots.push(@heap.hold(object))
   is_old = @model.starts_old(requested_words, @options.young_words)
   id = @model.add(Node { fields, is_old })
   @model.roots.push(id)
-  if keys is not none {
-    @model.tables.push(ModelTable { is_weak: keys == :weak, owner: id })
-    @model.added_entries += 8
+  if allocation is :table(keys, _) { @model.add_table_to(id, is_weak: keys is :weak) }
+}
+
+fn World.allocate_in_heap(edit self, allocation: Allocation) -> Object {
+  kind = u16(@model.next_id)
+  match allocation {
+    :given(fields) => @heap.allocate(fields.map(field => @value(field)), kind)
+    :blank(width) => @heap.allocate_blank(width, kind)
+    :table(keys, width) => @heap.allocate_table(keys, width, kind)
   }
 }
 
-fn World.allocate_in_heap(
-  edit self,
-  fields: [Content],
-  is_blank: Bool,
-  keys: KeyStrength?,
-) -> Object {
-  kind = u16(@model.next_id)
-  if keys is some(strength) { return @heap.allocate_table(strength, fields.size, kind) }
-  if is_blank { return @heap.allocate_blank(fields.size, kind) }
-  @heap.allocate(fields.map(field => @value(field)), kind)
-}
-
-fn World.follow_allocation(edit self, collections_before: Int, is_full: Bool?, fields: [Content]) {
-  expect @heap.collections == collections_before + Int(is_full is not none)
-  if is_full is none { return }
-  expect (@heap.last_report?.scope == :full) == is_full
+fn World.follow_allocation(edit self, collections_before: Int, due: Due, fields: [Content]) {
+  expect @heap.collections == collections_before + Int(due is not :nothing)
+  if due is :nothing { return }
+  expect (@heap.last_report?.scope == :full) == (due is :full)
   @follow_collection(fields)
-}
-
-fn World.expect_full_if_doubled(edit self) {
-  if @model.has_doubled(@options.young_words) { @model.must_run_full = true }
 }
 
 fn World.write(edit self, id: Id, field: FieldPick, content: Content) {
@@ -199,7 +198,7 @@ fn World.write(edit self, id: Id, field: FieldPick, content: Content) {
 // Makes an object that only this field refers to.
 fn World.write_leaf(edit self, id: Id, field: FieldPick) {
   (leaf, root_count) = (@model.next_id, @roots.size)
-  @allocate([])
+  @allocate(:given([]))
   if @roots.size == root_count { return }
   @compare()
   if @objects.has(id) { @write(id, field, :node(leaf)) }
@@ -248,7 +247,10 @@ fn World.compare(edit self) {
     @compare_value(:object(@heap.resolve(@roots[at])), :node(@model.roots[at]))
   }
 
-  for at in 0..table_count { @compare_entries(at) }
+  for at in 0..table_count {
+    count = @heap.entry_count(@tables[at])
+    @compare_entries(List.filled_by(count, position => @heap.entry_at(@tables[at], position)), at)
+  }
 
   // Every object finds its own entry in each table, or none if it has none.
   for at, table in @tables {
@@ -265,11 +267,12 @@ fn World.compare(edit self) {
   }
 }
 
-fn World.compare_entries(edit self, at: Int) {
+// Compares what a Table or a table object lists with the model's table at this position.
+fn World.compare_entries(edit self, listed: [(Object, Value)], at: Int) {
   entries = @model.tables[at].entries
-  expect @heap.entry_count(@tables[at]) == entries.size
+  expect listed.size == entries.size
   for position, id in entries.keys() {
-    (key, value) = @heap.entry_at(@tables[at], position)
+    (key, value) = listed[position]
     @compare_value(:object(key), :node(id))
     @compare_value(value, entries.get(id) else panic("the model has no such entry"))
   }
@@ -293,18 +296,9 @@ fn World.compare_object(edit self, object: Object, id: Id) {
   for index, content in node.fields { @compare_value(@heap.field(object, index), content) }
   expect @heap.is_table(object) == @model.tables.any(table => table.owner == id)
   if @model.tables.find_where(table => table.owner == id) is some(at) {
-    @compare_table_object(object, at)
-  }
-}
-
-fn World.compare_table_object(edit self, object: Object, at: Int) {
-  entries = @model.tables[at].entries
-  expect (@heap.key_strength(object) == :weak) == @model.tables[at].is_weak
-  expect @heap.table_entry_count(object) == entries.size
-  for position, id in entries.keys() {
-    (key, value) = @heap.table_entry_at(object, position)
-    @compare_value(:object(key), :node(id))
-    @compare_value(value, entries.get(id) else panic("the model has no such entry"))
+    expect (@heap.key_strength(object) == :weak) == @model.tables[at].is_weak
+    count = @heap.table_entry_count(object)
+    @compare_entries(List.filled_by(count, position => @heap.table_entry_at(object, position)), at)
   }
 }
 
@@ -330,6 +324,10 @@ fn World.content(self, operand: Operand) -> Content {
     :int(number) => :int(number)
     :object(pick) => :node(@picked(pick))
   }
+}
+
+fn World.contents(self, operands: [Operand]) -> List<Content> {
+  operands.map(operand => @content(operand))
 }
 
 fn World.value(self, content: Content) -> Value {

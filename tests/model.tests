@@ -40,6 +40,9 @@ pub data Model {
   must_run_full: Bool = false,
 }
 
+// The collection that an allocation runs.
+pub type Due = nothing | young | full
+
 pub data Outcome {
   reserved_words: Int = 0,
   moved_words: Int = 0,
@@ -57,6 +60,12 @@ pub fn Model.add(edit self, take node: Node) -> Id {
   id
 }
 
+// Makes a node a table object.
+pub fn Model.add_table_to(edit self, owner: Id, is_weak: Bool) {
+  @tables.push(ModelTable { is_weak, owner })
+  @added_entries += 8
+}
+
 pub fn Model.put(edit self, table: Int, key: Id, value: Content) {
   @added_entries += Int(@tables[table].owner is not none and not @tables[table].entries.has(key))
   @tables[table].entries[key] = value
@@ -67,31 +76,35 @@ pub fn Model.put(edit self, table: Int, key: Id, value: Content) {
   }
 }
 
-// Whether an allocation of this many words runs a full collection, or none if it runs no
-// collection.
-pub fn Model.is_full_due(self, words: Int, young_words: Int, max_words: Int) -> Bool? {
+pub fn Model.due_before(self, words: Int, young_words: Int, max_words: Int) -> Due {
   young_nodes = @nodes.values().filter(node => not node.is_old)
   needed = @words() + words
   if @pauses > 0 {
-    return if needed > max_words { true } else { none }
+    return if needed > max_words { :full } else { :nothing }
   }
 
-  if @must_run_full { return true }
+  if @must_run_full { return :full }
   young_total = young_nodes.sum(node => node.words()) + words
   room = max_words - @nodes.values().filter(node => node.is_old).sum(node => node.words())
   is_early = @young_collections_in_a_row < max_words / 128 and 2 * young_total >= room
   has_many_entries = @added_entries > young_words
   if young_total <= young_words and needed <= max_words and not is_early and not has_many_entries {
-    return none
+    return :nothing
   }
 
-  if @has_doubled(young_words, words) or needed > max_words { return true }
-  if words > young_words and not has_many_entries { return none }
-  needed + young_nodes.count(node => node.hash is not none) > max_words
+  if @has_doubled(young_words, words) or needed > max_words { return :full }
+  if words > young_words and not has_many_entries { return :nothing }
+  growth = young_nodes.count(node => node.hash is not none)
+  if needed + growth > max_words { :full } else { :young }
 }
 
 pub fn Model.has_doubled(self, young_words: Int, new_words: Int = 0) -> Bool {
   @size() + new_words > 2 * (@last_size + 2 * young_words)
+}
+
+// Call this after a young collection that was asked for, and when the last pause ends.
+pub fn Model.owe_full_if_doubled(edit self, young_words: Int) {
+  if @has_doubled(young_words) { @must_run_full = true }
 }
 
 // Whether a new node starts old, once any collection that was due has run.
