@@ -474,8 +474,9 @@ fn Heap.allocate_after_making_room(edit self, kind: u16) -> Object {
   @object_at(address, kind)
 }
 
-// Puts an object in the young area, or in the old area if it doesn't fit there.
-fn Heap.place_blank(edit self, field_count: Size, kind: u16) -> Address {
+// Puts an object in the young area, or in the old area if it doesn't fit there. It's inline
+// since a paused heap whose young area is full comes here for every object.
+inline fn Heap.place_blank(edit self, field_count: Size, kind: u16) -> Address {
   claim if (old self).is_valid() {
     @is_valid()
       and @has_only_added(old self)

@@ -203,10 +203,16 @@ pub simd fn TableObjects.repair(edit self, scope: Scope, live: LiveMap) -> Count
 // Returns the slots of the weak tables that the collection under way may leave with far fewer
 // entries. Shrinking visits every entry, so one whose entries are mostly out of scope is left out.
 pub fn TableObjects.thinning_tables(self, scope: Scope) -> List<Size> {
-  @tables.due.filter(slot => {
+  // There are usually none, and `filter` would allocate even then.
+  var slots = List<Size>()
+  for slot in @tables.due {
     table = @tables.table(slot)
-    @tables.keys(slot) is :weak and 2 * table.count_in(scope) > table.entries.size
-  })
+    if @tables.keys(slot) is :weak and 2 * table.count_in(scope) > table.entries.size {
+      slots.push(slot)
+    }
+  }
+
+  slots
 }
 
 // Shrinks those of them that did lose most of their keys.
