@@ -17,24 +17,18 @@ These hold for every object, even one that was made during a pause, and after ev
 9. A heap never reads or changes anything through a handle from a heap with another id. It panics, and says that another heap is involved, even if either has collected.
 
 ## Other rules
-- An object that's larger than the young area starts old, and during a pause so does one that doesn't fit in what's left there. Any other becomes old at the first collection that it survives.
-- While a heap is paused, an allocation collects only if it would take `used_words` past `max_words`. That's a full collection, even if the object could never fit, and there are no early ones.
-- Pauses nest. A new heap isn't paused, and resuming one that isn't paused panics. Pausing and resuming never collect, and no collection ends a pause.
-- An early collection counts toward the README's `max_words / 128`, and so does any other young one, even from `collect_young`.
-- An allocation runs at most one collection. It's a full one if the heap has roughly doubled since the last full one, or could pass `max_words`. If it would otherwise run a young one, that supposes that every young object survives, and that the hashed ones grow.
+- An object that's larger than the young area starts old. Outside a pause, making one runs a full collection if the heap has doubled, but a young one only if table objects and their entries call for it.
+- An allocation that would pass `max_words` runs its full collection even if the object could never fit.
+- Hashing and collecting are never refused, so hidden words may take the heap past `max_words`. Allocations then fail until enough is released.
+- To decide whether a young collection would leave room within `max_words`, an allocation supposes that every young object survives, and that the hashed ones grow.
+- Near the limit, a heap that isn't paused collects early, just before new objects take half of the room that the old area leaves. It does that only until there have been `max_words / 128` young collections in a row, even ones that were asked for. It then uses all of the room, and running out brings a full collection, which starts the count again.
+- Toward doubling, each entry of either sort of table and each held root counts as one word, both now and at the last full collection. An empty `Table` counts as nothing, and a table object as eight words more than it takes. An allocation counts its new object too.
 - A full collection that's owed to the next allocation stays owed even if the heap shrinks meanwhile, as when roots are released. Any full collection settles it.
 - `collect_young_or_all` goes by the heap's size when it's called, young garbage included, and not by what's owed. If it runs a young collection, that's just like `collect_young`.
-- Toward doubling, each table entry and each held root counts as one word, both now and at the last full collection. So adding many of them can bring a full collection. That includes the entries of table objects. An empty `Table` counts as nothing, but each table object counts as eight words more than it takes.
-- A collection takes the memory that its survivors need from the system, so it's never refused. `max_words` refuses only allocations.
-- An allocation or a collection that the system has no memory for ends the program. `HeapFull` comes only from `max_words`, whose default is too large to reach.
-- `max_words` counts objects only. Hidden words may take the heap past it, and allocations then fail until enough is released.
-- Apart from its tables' entries, the heap keeps the memory that it has taken until it's dropped. That's usually a little over twice the most that was ever live, counting entries, roots and table objects as doubling does, besides the tables. It can reach README.md's bound if a full collection has no room to slide the old area down, as after old objects have been hashed. All that's made during a pause counts as live for this.
-- A hash is never 0, and no two objects of a heap ever share one. Hashes are predictable, so they're no use as secrets.
-- A table keeps its keys alive, unless it's made with weak keys.
-- A weak entry's value lives only while something else keeps its key alive. If the key is old, its entry stays until a full collection.
-- A `Root` or a `Table` isn't a heap object.
-- A piece of work releases only its own root or table. Any others that it made, and any pause that it began, outlast it.
-- A table object keeps its entries alive only while it's alive itself. An old one counts as alive until a full collection.
-- A freed table object's entries count as neither visited, repaired nor dropped.
-- The collection that new table objects and their entries bring comes even if the next object starts old.
+- An entry that's added to a table object counts toward the next collection even if it's been removed since, or was added during a pause. Replacing a value adds none.
+- An old object counts as alive until a full collection. Until then, an old weak key keeps its entry, and an old table object keeps its entries alive.
+- A table object gives back its entries' memory when it's freed, or once most of them have been removed or dropped. The rest of its memory outside the heap is kept for the next one.
+- In a `Report`, a freed table object's entries count as neither visited, repaired nor dropped.
 - A table's entries keep their positions as keys move. When one is removed, or its weak key dies, the last entry takes its place.
+- A piece of work releases only its own root or table. Any others that it made, and any pause that it began, outlast it.
+- All that's made during a pause counts as live toward the memory that a heap keeps, and so does each table object's eight words.

@@ -41,7 +41,7 @@ fn Game.show(edit self, at: Int, step: Step, object: Object) {
   @heap.set_field(@heap.resolve(@scene), at, :object(object))
 }
 
-// The most that a step adds to the heap, counting as README.md does for doubling.
+// The most that a step adds to the heap, counting as NOTES.md does for doubling.
 fn weight_of(step: Step) -> Int {
   match step {
     :object(field_count) => 1 + field_count
