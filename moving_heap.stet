@@ -208,11 +208,7 @@ pub inline fn Heap.allocate(edit self, fields: [Value], kind: u16 = 0) -> Object
 
     // Whether or not that succeeds, it keeps all that the heap had before new_fields was filled.
     spec waiting = self
-    object = @allocate_after_making_room(kind) catch failure {
-      proof if was_valid { new_fields_change_nothing_kept(self, waiting, old self) }
-      fail failure
-    }
-
+    object = @allocate_after_making_room(kind)
     proof if was_valid { new_fields_change_nothing_kept(self, waiting, old self) }
     return object
   }

@@ -132,6 +132,8 @@ fn Evacuation.copy_survivors(self, edit memory: [Word], live: LiveMap, moved_wor
 
   proof if is_ready { areas_can_slide(self, live) }
   if @scope is :full { slide(edit memory, live, @old_area, @lift) }
+
+  // The old survivors have been copied, and sliding the young ones has to leave them alone.
   prove if is_ready and @scope is :full {
     has_copied(memory, old memory, live, @old_area.start, @old_area.top, @lift, true)
   }

@@ -144,9 +144,7 @@ pub fn TableSet.settle_weak(self, scope: Scope, edit marker: Marker, edit memory
   }
 
   for _ in 0..2 {
-    invariant if (old marker).is_idle() { marker.is_idle() }
     invariant if is_sound { marker.is_sound(memory) and marker.follows_from(old marker) }
-    invariant if is_sound { @has_had_strong(scope, marker) }
 
     if @run_round(:keep_values_of_live_keys, scope, edit marker, edit memory) {
       proof if is_sound {

@@ -185,8 +185,6 @@ proof fn hashing_keeps_valid(heap: Heap, before: Heap, address: Int) {
   prove heap.layout.describes(heap.memory)
   prove every at: Int {
     if heap.layout.has(at) { heap.remembers_fields_of(at) }
-  } by {
-    prove before.remembers_fields_of(at)
   }
 
   if u64.of(given) is some(new) {

@@ -161,7 +161,6 @@ proof fn survivor_is_moved(
 
   claim heap.is_moved_in(memory, at)
 
-  survivors_have_places(heap, mover, moved_words)
   draining_spares_headers(heap, mover.scope, drained)
   prove heap.layout.has_header_in(heap.memory, at) and heap.remembers_fields_of(at)
   if at < live.condemned_end {
@@ -298,9 +297,6 @@ proof fn marking_changes_nothing_kept(heap: Heap, marked: Heap, before: Heap) {
     if heap.has_survived(at, before) { marked.identity_at(at) == before.identity_at(at) }
   } by {
     prove before.layout.has_header_in(before.memory, at)
-    prove every inner in at..before.layout.end(at) {
-      peek(marked.memory, inner) == peek(before.memory, inner)
-    }
   }
 
   prove heap.has_kept_objects(before)

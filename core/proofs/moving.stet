@@ -95,7 +95,6 @@ proof fn old_area_goes_down(mover: Evacuation, live: LiveMap) {
     live.position(at) + Int(live.marks().growth.has(at)) < at
   } by {
     marks.count_rises(live.marks().live, mover.old_area.start, at)
-    marks.count_of_next(live.marks().growth, at)
     marks.count_rises(live.marks().growth, at + 1, high)
   }
 }

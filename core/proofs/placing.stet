@@ -59,7 +59,7 @@ pub proof fn room_is_enough(mover: Evacuation, live: LiveMap) {
   // Each area's survivors fit in its own share.
   marks_are_in_areas(mover, live)
   area_needs_no_more(live, mover.young_area)
-  area_needs_no_more(live, mover.old_area)
+  area_needs_no_more(live, mover.old_area)  // This matters only in a full collection.
 }
 
 proof fn marks_are_in_areas(mover: Evacuation, live: LiveMap) {
@@ -123,6 +123,8 @@ pub proof fn survivors_are_apart(mover: Evacuation, live: LiveMap) {
 
   marks_are_in_areas(mover, live)
   marks.room_rises(live.marks(), live.low(mover.young_area), live.high(mover.young_area))
+
+  // The young survivors go after the old ones, whose room is never negative.
   marks.room_rises(live.marks(), live.low(mover.old_area), live.high(mover.old_area))
   objects_keep_order(live, mover.young_area, mover.start + mover.old_room(live))
   if mover.scope is :full { objects_keep_order(live, mover.old_area, mover.start) }
@@ -160,7 +162,6 @@ proof fn objects_keep_order(live: LiveMap, area: Area, start: Int) {
     }
   } by {
     object_takes_its_room(live, at)
-    marks.room_rises(live.marks(), live.layout.end(at), live.high(area))
   }
 }
 

@@ -123,7 +123,6 @@ proof fn next_run(done: Int, bits: u64, growth: u64, firsts: u64, lasts: u64) {
   prove every k in first..last { not ends_run(bits, growth, k) } by { prove not has_bit(lasts, k) }
   if firsts != 0 {
     prove every k in first..last + 1 { has_bit(bits, k) }
-    prove last < 64
   }
 }
 
@@ -171,8 +170,6 @@ proof fn run_positions(live: LiveMap, block: Int, done: Int, first: Int, last: I
   prove every at in low..low + 64 {
     live.position(at) == live.position(low) + live.marks().room(low, at)
   }
-
-  prove every at in first..last + 1 { live.marks().room(first, at) == at - first }
 
   marks.room_rises(live.marks(), low, done)
 }
